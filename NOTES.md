@@ -1,0 +1,30 @@
+# Notes
+
+## Open questions about the spec
+- **What if two drafts for one panel are both waiting?** A draft is the panel's whole schedule, so
+  approving the second would silently drop the first one's circuits. It's refused as out of date,
+  and has to be written again on the new schedule.
+- **Does the breaker that feeds a subpanel have a load?** The subpanel's circuits already count on
+  every feeder above it, so enter that breaker with 0 amps, just to hold its slots. Any other
+  figure is counted as a load of its own.
+- **Is phase A the same leg in every panel?** It's taken to be, with no transformers between panels.
+  A panel can only have phases that the panel upstream has.
+- **May a master approve their own draft?** Yes. The spec asks only that a master approves.
+- **Who sees what?** One server is for one crew, and everyone who's signed in sees everything.
+
+## Rules that must always hold
+1. No phase of any feeder is ever overloaded by what has been approved, whenever the drafts were
+   written and in whatever order they were approved.
+2. A continuous load counts at exactly 125 percent on every feeder back to the supply, and no more,
+   however many panels it passes through.
+3. A breaker sits in slots that exist, that are adjacent and on different phases, and that no other
+   breaker has.
+4. Only a master approves or returns a draft.
+5. A panel's schedule changes only when a master approves it, and becomes just what they approved.
+6. An approval never undoes another that the draft's author hadn't seen.
+7. A draft and the decision on it are never rewritten or lost.
+
+## Other rules
+- A load that exactly equals a feeder's capacity isn't an overload. Nothing is rounded.
+- A multipole breaker puts its full amps on each of its phases.
+- A circuit has to say whether it's continuous. There's no default.
