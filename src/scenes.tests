@@ -1,0 +1,27 @@
+// Helpers for the tests that run the real server on a simulated network, disk and clock.
+import server/scenarios { TestClient, as_user }
+
+// Mia is the master. Ann and Bo are electricians.
+pub const crew_settings: List<Text> = [
+  "MASTERS=mia:mia-0123456789abcdef",
+  "ELECTRICIANS=ann:ann-0123456789abcdef,bo:bo-0123456789abcdef",
+]
+
+pub fn signed_in(name: Str) -> TestClient {
+  as_user(name).with_header("authorization", "Bearer {name}-0123456789abcdef")
+}
+
+// The usual layout, as JSON: odd slots on the left, even ones on the right, and a phase to each
+// row.
+pub fn slots_json(phases: Str = "ABC", count: Int = 12) -> Text {
+  slots = List.filled_by(count, i => {
+    phase = Char(phases.bytes[i / 2 % phases.size])
+    "\{\"number\":{i + 1},\"column\":{i % 2 + 1},\"row\":{i / 2 + 1},\"phase\":\"{phase}\"}"
+  })
+
+  "[{slots.join(",")}]"
+}
+
+pub fn panel_json(name: Str, amps: Str, slots: Str = slots_json()) -> Text {
+  "\{\"name\":\"{name}\",\"feeder_amps\":{amps},\"slots\":{slots}}"
+}

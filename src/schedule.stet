@@ -1,0 +1,43 @@
+// A panel's slots, and the feeder that powers it.
+import json { Json }
+
+const max_slots = 200
+
+pub type Name = Text
+  where not it.is_blank() and it.char_count() <= 80, "must have 1 to 80 characters"
+
+pub type Amps = Decimal(2) where 0 <= it <= 100_000
+pub type Capacity = Amps where it > 0, "must be more than 0"
+
+// A split-phase service has just two of these.
+pub type Phase = a | b | c
+
+pub Phase is Json {
+  a as "A"
+  b as "B"
+  c as "C"
+}
+
+// A slot's number, column or row.
+pub type Ordinal = Int where 1 <= it <= 1_000
+
+// `number` is what's stamped on the panel. It says nothing about where the slot is: in most panels
+// slot 3 is below slot 1, and slot 2 is across from it.
+pub data Slot { number: Ordinal, column: Ordinal, row: Ordinal, phase: Phase }
+pub Slot is Json
+
+pub type Layout = List<Slot>
+  where 1 <= it.size <= max_slots and are_distinct(it),
+    "must be 1 to 200 slots, each with its own number and its own place"
+
+fn are_distinct(slots: [Slot]) -> Bool {
+  every i in 0..slots.size {
+    every j in 0..i {
+      slots[i].number != slots[j].number
+        and (slots[i].column != slots[j].column or slots[i].row != slots[j].row)
+    }
+  }
+}
+
+// Everything about a panel that it takes a master's approval to change.
+pub data Schedule { feeder_amps: Capacity, slots: Layout }
