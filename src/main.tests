@@ -1,5 +1,5 @@
 import server/scenarios { anonymous, kill, start }
-import ./scenes { crew_settings, panel_json, signed_in, slots_json }
+import ./scenes { add_panel, crew_settings, panel_json, signed_in, slots_json }
 
 with scenarios
 
@@ -40,5 +40,43 @@ test "a panel that couldn't exist is refused" {
 
     expect ann.post("/panels", panel_json("MDP", "200", slots_json("AN"))).status() == 400
     expect ann.post("/panels", panel_json(" ", "200")).text_at("field") == "name"
+  })
+}
+
+test "panels are listed in pages, each with the panel that feeds it" {
+  with_server(() => {
+    (bo, main_panel) = (signed_in("bo"), add_panel("MDP", "200"))
+    subpanel = add_panel("LP-1", "100", main_panel)
+    expect bo.get("/panels/{subpanel}").text_at("fed_from") == main_panel
+    expect bo.get("/panels/nowhere").status() == 404
+
+    first = bo.get("/panels?limit=1")
+    expect first.text_at("panels.0.name") == "MDP" and first.json_at("panels.0.fed_from") == "null"
+    second = bo.get("/panels?limit=1&from={first.text_at("next")}")
+    expect second.text_at("panels.0.name") == "LP-1" and second.json_at("next") == "null"
+  })
+}
+
+test "a panel has to say what feeds it, and can only have that panel's phases" {
+  with_server(() => {
+    ann = signed_in("ann")
+    unsaid = panel_json("LP-1", "100").replace(`"fed_from":null,`, "")
+    expect ann.post("/panels", unsaid).text_at("field") == "fed_from"
+    unknown = panel_json("LP-1", "100", fed_from: "nowhere")
+    expect ann.post("/panels", unknown).text_at("error") == "no_such_panel"
+
+    house = ann.post("/panels", panel_json("House", "200", slots_json("AB"))).text_at("id")
+    refused = ann.post("/panels", panel_json("Garage", "60", slots_json("BC"), house))
+    expect refused.text_at("message") == "the panel upstream has no phase C"
+    expect ann.post("/panels", panel_json("Garage", "60", slots_json("B"), house)).status() == 201
+  })
+}
+
+test "panels go 50 deep, and no further" {
+  with_server(() => {
+    var deepest = add_panel("P1", "100")
+    for depth in 2..=50 { deepest = add_panel("P{depth}", "100", deepest) }
+    refused = signed_in("ann").post("/panels", panel_json("P51", "100", fed_from: deepest))
+    expect refused.text_at("error") == "too_deep"
   })
 }

@@ -6,21 +6,55 @@ import server/verbs { Verbs }
 import ./schedule { Capacity, Layout, Name, Schedule }
 import ./state { database, State }
 
-pub fn add_routes(edit router: http.Router<Text>) { router.write("POST /panels", create) }
+pub fn add_routes(edit router: http.Router<Text>) {
+  router.write("POST /panels", create)
+  router.read("GET /panels", list)
+  router.read("GET /panels/:id", show)
+}
 
-data NewPanel is Json { name: Name, feeder_amps: Capacity, slots: Layout }
-data PanelView is Json { id: Text, name: Text, feeder_amps: Capacity, slots: Layout }
+data PanelView { id: Text, name: Text, fed_from: Text?, feeder_amps: Capacity, slots: Layout }
+PanelView is Json { writes_null = true }
 
 fn view(state: State, id: Str) -> PanelView {
   panel = error.found(state.panels.get(id))
   Schedule { feeder_amps, slots } = panel.schedule
-  PanelView { id, name: panel.name, feeder_amps, slots }
+  PanelView { id, name: panel.name, fed_from: panel.fed_from(), feeder_amps, slots }
 }
 
+// `fed_from` has to be sent, with null for the supply. If leaving it out meant the supply, a slip
+// would keep a subpanel's load off the feeders that really carry it.
+data NewPanel is Json { name: Name, fed_from: Text??, feeder_amps: Capacity, slots: Layout }
+
 fn create(caller: SignedIn<Text>, request: Request, new: NewPanel) -> Response {
+  fed_from =
+    error.check_field("fed_from", new.fed_from, "must be a panel's id, or null for the supply")
+  schedule = Schedule { feeder_amps: new.feeder_amps, slots: new.slots }
   database.write(request, caller, (state, tx) => {
     id = tx.new_id()
-    state.add_panel(id, new.name, Schedule { feeder_amps: new.feeder_amps, slots: new.slots })
+    state.add_panel(id, new.name, fed_from, schedule)
     Created(view(state, id)).respond()
+  })
+}
+
+fn show(_: SignedIn<Text>, request: Request, id: Str) -> PanelView {
+  database.read(request, state => view(state, id))
+}
+
+pub type PageSize = Int where 1 <= it <= 200
+data Wanted is http.Query { from: Text = "", limit: PageSize = 50 }
+
+data PanelSummary { id: Text, name: Text, fed_from: Text? }
+PanelSummary is Json { writes_null = true }
+
+data PanelList { panels: List<PanelSummary>, next: Text? }
+PanelList is Json { writes_null = true }
+
+fn list(_: SignedIn<Text>, request: Request, wanted: Wanted) -> PanelList {
+  database.read(request, state => {
+    page = state.panels.all().page(wanted.from, wanted.limit, (id, panel) => {
+      PanelSummary { id, name: panel.name, fed_from: panel.fed_from() }
+    })
+
+    PanelList { panels: page.items, next: page.next }
   })
 }

@@ -1,4 +1,5 @@
 // Helpers for the tests that run the real server on a simulated network, disk and clock.
+import json
 import server/scenarios { TestClient, as_user }
 
 // Mia is the master. Ann and Bo are electricians.
@@ -22,6 +23,12 @@ pub fn slots_json(phases: Str = "ABC", count: Int = 12) -> Text {
   "[{slots.join(",")}]"
 }
 
-pub fn panel_json(name: Str, amps: Str, slots: Str = slots_json()) -> Text {
-  "\{\"name\":\"{name}\",\"feeder_amps\":{amps},\"slots\":{slots}}"
+pub fn panel_json(name: Str, amps: Str, slots: Str = slots_json(), fed_from: Str? = none) -> Text {
+  upstream = if fed_from is some(id) { json.quote(id) } else { "null" }
+  "\{\"name\":\"{name}\",\"fed_from\":{upstream},\"feeder_amps\":{amps},\"slots\":{slots}}"
+}
+
+// Adds a three-phase panel of 12 slots, and returns its id.
+pub fn add_panel(name: Str, amps: Str, fed_from: Str? = none) -> Text {
+  signed_in("ann").post("/panels", panel_json(name, amps, fed_from: fed_from)).text_at("id")
 }

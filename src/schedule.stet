@@ -10,7 +10,11 @@ pub type Amps = Decimal(2) where 0 <= it <= 100_000
 pub type Capacity = Amps where it > 0, "must be more than 0"
 
 // A split-phase service has just two of these.
-pub type Phase = a | b | c
+pub table Phase | letter: Literal {
+  a             | "A"
+  b             | "B"
+  c             | "C"
+}
 
 pub Phase is Json {
   a as "A"
@@ -41,3 +45,8 @@ fn are_distinct(slots: [Slot]) -> Bool {
 
 // Everything about a panel that it takes a master's approval to change.
 pub data Schedule { feeder_amps: Capacity, slots: Layout }
+
+// The phases that the panel's feeder brings to it, in order.
+pub fn Schedule.phases(self) -> List<Phase> {
+  Phase.all.filter(phase => @slots.any(slot => slot.phase == phase))
+}
