@@ -17,7 +17,7 @@ PanelView is Json { writes_null = true }
 
 fn view(state: State, id: Str) -> PanelView {
   panel = error.found(state.panels.get(id))
-  Schedule { feeder_amps, slots } = panel.schedule
+  Schedule { feeder_amps, slots, .. } = panel.schedule
   PanelView { id, name: panel.name, fed_from: panel.fed_from(), feeder_amps, slots }
 }
 
@@ -28,7 +28,7 @@ data NewPanel is Json { name: Name, fed_from: Text??, feeder_amps: Capacity, slo
 fn create(caller: SignedIn<Text>, request: Request, new: NewPanel) -> Response {
   fed_from =
     error.check_field("fed_from", new.fed_from, "must be a panel's id, or null for the supply")
-  schedule = Schedule { feeder_amps: new.feeder_amps, slots: new.slots }
+  schedule = Schedule { feeder_amps: new.feeder_amps, slots: new.slots, circuits: [] }
   database.write(request, caller, (state, tx) => {
     id = tx.new_id()
     state.add_panel(id, new.name, fed_from, schedule)

@@ -1,4 +1,4 @@
-// A panel's slots, and the feeder that powers it.
+// A panel's slots, the circuits in them, and the feeder that powers it.
 import json { Json }
 
 const max_slots = 200
@@ -43,8 +43,27 @@ fn are_distinct(slots: [Slot]) -> Bool {
   }
 }
 
+// The numbers of a breaker's slots, in any order. Each needs a phase of its own, and there are
+// three.
+pub type Poles = List<Ordinal> where 1 <= it.size <= 3, "must be 1 to 3 slot numbers"
+
+// `amps` is the actual load on each pole, with no markup.
+pub data Circuit { label: Name, slots: Poles, amps: Amps, continuous: Bool }
+pub Circuit is Json
+
+pub type Circuits = List<Circuit> where it.size <= max_slots, "must be at most 200 circuits"
+
 // Everything about a panel that it takes a master's approval to change.
-pub data Schedule { feeder_amps: Capacity, slots: Layout }
+pub data Schedule { feeder_amps: Capacity, slots: Layout, circuits: Circuits }
+
+pub fn Schedule.slot(self, number: Int) -> Slot? {
+  claim match result {
+    some(found) => found.number == number and @slots.has(found)
+    none => every slot in @slots { slot.number != number }
+  }
+
+  @slots.first_where(slot => slot.number == number)
+}
 
 // The phases that the panel's feeder brings to it, in order.
 pub fn Schedule.phases(self) -> List<Phase> {

@@ -1,0 +1,90 @@
+// Where a breaker may sit: in adjacent free slots, on different phases.
+import error
+import ./schedule { Poles, Schedule, Slot }
+
+// The values are slot numbers.
+pub type Fault = no_such_slot(Int) | slot_taken(Int) | not_adjacent(Int, Int) | same_phase(Int, Int)
+
+pub data Misplaced { circuit: Int, fault: Fault }
+
+pub spec fn is_well_placed(schedule: Schedule) -> Bool {
+  every i in 0..schedule.circuits.size {
+    sits_well(schedule, schedule.circuits[i].slots) and is_free(schedule, i)
+  }
+}
+
+// No earlier circuit has any of this one's slots.
+spec fn is_free(schedule: Schedule, at: Int) -> Bool {
+  every earlier in schedule.circuits[..at] {
+    every number in schedule.circuits[at].slots { not earlier.slots.has(number) }
+  }
+}
+
+// The slots exist, in one column and on different phases, and each but the lowest has another of
+// them right below it.
+spec fn sits_well(schedule: Schedule, poles: [Int]) -> Bool {
+  every i in 0..poles.size {
+    schedule.slot(poles[i]) is some(one) and every j in 0..poles.size {
+      schedule.slot(poles[j]) is some(other)
+        and one.column == other.column
+        and (i == j or one.phase != other.phase)
+        and (other.row <= one.row
+          or any k in 0..poles.size { schedule.slot(poles[k])?.row == one.row + 1 })
+    }
+  }
+}
+
+// Returns the first breaker that can't sit where the schedule has it.
+pub fn find_misplaced(schedule: Schedule) -> Misplaced? {
+  claim (result is none) == is_well_placed(schedule)
+
+  for at, circuit in schedule.circuits {
+    if breaker_fault(schedule, circuit.slots) is some(fault) {
+      return Misplaced { circuit: at, fault }
+    }
+
+    for number in circuit.slots {
+      if schedule.circuits[..at].any(earlier => earlier.slots.has(number)) {
+        return Misplaced { circuit: at, fault: :slot_taken(number) }
+      }
+    }
+  }
+
+  none
+}
+
+fn breaker_fault(schedule: Schedule, poles: Poles) -> Fault? {
+  claim (result is none) == sits_well(schedule, poles)
+
+  var seated = List<Slot>()
+  for number in poles {
+    slot = schedule.slot(number) else return :no_such_slot(number)
+    for other in seated {
+      if other.number == number { return :slot_taken(number) }
+
+      // Different slots that fit in as many rows as there are poles leave no gap.
+      if other.column != slot.column or (other.row - slot.row).abs() >= poles.size {
+        return :not_adjacent(other.number, number)
+      }
+
+      if other.phase == slot.phase { return :same_phase(other.number, number) }
+    }
+
+    seated.push(slot)
+  }
+
+  none
+}
+
+pub fn Misplaced.refusal(self) -> error.Error {
+  refusal = match @fault {
+    :no_such_slot(n) => error.new(422, "the panel has no slot {n}", code: "no_such_slot")
+    :slot_taken(n) => error.new(422, "slot {n} is already in use", code: "slot_taken")
+    :not_adjacent(m, n) =>
+      error.new(422, "slots {m} and {n} aren't in one unbroken run", code: "not_adjacent")
+    :same_phase(m, n) =>
+      error.new(422, "slots {m} and {n} are on the same phase", code: "same_phase")
+  }
+
+  error.with_field(refusal, "circuits[{@circuit}].slots")
+}
