@@ -7,11 +7,13 @@ import server/config
 import server/http
 import server/saved_state
 import ./access { Crew }
+import ./drafts
 import ./panels
 import ./state { database }
 
 fn add_routes(edit router: http.Router<Text>) {
   panels.add_routes(edit router)
+  drafts.add_routes(edit router)
   router.health("/healthz", () => true)
 }
 

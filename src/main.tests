@@ -1,5 +1,8 @@
 import server/scenarios { anonymous, kill, start }
-import ./scenes { add_panel, crew_settings, panel_json, signed_in, slots_json }
+import ./samples { circuit }
+import ./scenes {
+  add_draft, add_panel, crew_settings, draft_json, panel_json, signed_in, slots_json,
+}
 
 with scenarios
 
@@ -78,5 +81,74 @@ test "panels go 50 deep, and no further" {
     for depth in 2..=50 { deepest = add_panel("P{depth}", "100", deepest) }
     refused = signed_in("ann").post("/panels", panel_json("P51", "100", fed_from: deepest))
     expect refused.text_at("error") == "too_deep"
+  })
+}
+
+// ## Drafts
+
+test "a draft is stored with its author, and leaves the panel as it was" {
+  with_server(() => {
+    (bo, panel) = (signed_in("bo"), add_panel("MDP", "200"))
+    id = add_draft(panel, 0, [circuit([1, 3], 30, true)])
+    draft = bo.get("/drafts/{id}")
+    expect draft.text_at("author") == "ann" and draft.text_at("panel_id") == panel
+    expect draft.json_at("circuits.0.slots") == "[1,3]" and draft.json_at("feeder_amps") == "200.00"
+    expect bo.get("/panels/{panel}").int_at("circuits.size") == 0
+    expect bo.get("/drafts/nowhere").status() == 404
+    expect bo.post("/panels/nowhere/drafts", draft_json(0, [])).status() == 404
+    expect bo.post("/panels/{panel}/drafts", draft_json(1, [])).text_at("error") == "out_of_date"
+  })
+}
+
+test "a misplaced breaker is refused, with which circuit and why" {
+  with_server(() => {
+    (ann, panel) = (signed_in("ann"), add_panel("MDP", "200"))
+    (poles, code, why) = each(
+      (circuit([13]), "no_such_slot", "the panel has no slot 13"),
+      (circuit([3, 1]), "slot_taken", "slot 1 is already in use"),
+      (circuit([3, 4]), "not_adjacent", "slots 3 and 4 aren't in one unbroken run"),
+    )
+
+    refused = ann.post("/panels/{panel}/drafts", draft_json(0, [circuit([1]), poles]))
+    expect refused.status() == 422 and refused.text_at("error") == code
+    expect refused.text_at("message") == "circuits[1].slots: {why}"
+    expect ann.get("/drafts").int_at("drafts.size") == 0
+  })
+}
+
+test "a circuit has to give a load, and say whether it's continuous" {
+  with_server(() => {
+    path = "/panels/{add_panel("MDP", "200")}/drafts"
+    (good, bad, field) = each(
+      (`,"continuous":false`, "", "continuous"),
+      ("10.00", "-10", "amps"),
+      ("[1]", "[]", "slots"),
+      ("[1]", "[1,3,5,7]", "slots"),
+    )
+
+    refused = signed_in("ann").post(path, draft_json(0, [circuit([1])]).replace(good, bad))
+    expect refused.status() == 400 and refused.text_at("field") == "circuits[0].{field}"
+  })
+}
+
+test "a draft may correct a panel's slots, but not its phases" {
+  with_server(() => {
+    path = "/panels/{add_panel("MDP", "200")}/drafts"
+    (slots, code) = each((slots_json("AB"), "phases_changed"), (slots_json("AABC"), "same_phase"))
+    body = draft_json(0, [circuit([1, 3])]).replace(`"circuits"`, "\"slots\":{slots},\"circuits\"")
+    expect signed_in("ann").post(path, body).text_at("error") == code
+  })
+}
+
+test "drafts are listed oldest first, for one panel or for all" {
+  with_server(() => {
+    (one, other) = (add_panel("LP-1", "100"), add_panel("LP-2", "100"))
+    ids = [add_draft(one, 0, []), add_draft(other, 0, []), add_draft(one, 0, [])]
+    mia = signed_in("mia")
+    expect mia.get("/drafts").int_at("drafts.size") == 3
+    first = mia.get("/drafts?panel={one}&limit=1")
+    expect first.text_at("drafts.0.id") == ids[0]
+    expect mia.get("/drafts?panel={one}&from={first.text_at("next")}").text_at("drafts.0.id")
+      == ids[2]
   })
 }

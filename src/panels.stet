@@ -3,7 +3,7 @@ import error
 import json { Json }
 import server/http { Created, Reply, Request, Response, SignedIn }
 import server/verbs { Verbs }
-import ./schedule { Capacity, Layout, Name, Schedule }
+import ./schedule { Capacity, Circuits, Layout, Name, Schedule }
 import ./state { database, State }
 
 pub fn add_routes(edit router: http.Router<Text>) {
@@ -12,13 +12,30 @@ pub fn add_routes(edit router: http.Router<Text>) {
   router.read("GET /panels/:id", show)
 }
 
-data PanelView { id: Text, name: Text, fed_from: Text?, feeder_amps: Capacity, slots: Layout }
+data PanelView {
+  id: Text,
+  name: Text,
+  fed_from: Text?,
+  revision: Int,
+  feeder_amps: Capacity,
+  slots: Layout,
+  circuits: Circuits,
+}
+
 PanelView is Json { writes_null = true }
 
 fn view(state: State, id: Str) -> PanelView {
   panel = error.found(state.panels.get(id))
-  Schedule { feeder_amps, slots, .. } = panel.schedule
-  PanelView { id, name: panel.name, fed_from: panel.fed_from(), feeder_amps, slots }
+  Schedule { feeder_amps, slots, circuits } = panel.schedule
+  PanelView {
+    id,
+    name: panel.name,
+    fed_from: panel.fed_from(),
+    revision: panel.revision,
+    feeder_amps,
+    slots,
+    circuits,
+  }
 }
 
 // `fed_from` has to be sent, with null for the supply. If leaving it out meant the supply, a slip

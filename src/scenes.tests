@@ -1,6 +1,7 @@
 // Helpers for the tests that run the real server on a simulated network, disk and clock.
 import json
 import server/scenarios { TestClient, as_user }
+import ./schedule { Circuit }
 
 // Mia is the master. Ann and Bo are electricians.
 pub const crew_settings: List<Text> = [
@@ -31,4 +32,13 @@ pub fn panel_json(name: Str, amps: Str, slots: Str = slots_json(), fed_from: Str
 // Adds a three-phase panel of 12 slots, and returns its id.
 pub fn add_panel(name: Str, amps: Str, fed_from: Str? = none) -> Text {
   signed_in("ann").post("/panels", panel_json(name, amps, fed_from: fed_from)).text_at("id")
+}
+
+pub fn draft_json(based_on: Int, circuits: [Circuit]) -> Text {
+  "\{\"based_on\":{based_on},\"circuits\":{json.encode(copy circuits)}}"
+}
+
+// Has Ann write a draft, and returns its id.
+pub fn add_draft(panel_id: Str, based_on: Int, circuits: [Circuit]) -> Text {
+  signed_in("ann").post("/panels/{panel_id}/drafts", draft_json(based_on, circuits)).text_at("id")
 }

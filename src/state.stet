@@ -3,13 +3,16 @@ import error
 import unicode
 import server/saved_state { Tx }
 import server/store
+import ./placement
 import ./schedule { Name, Schedule }
 
 const max_depth = 50
 
 // A feeder goes by the id of the panel that it powers. `feeders` is every one that carries this
 // panel's load: its own first, and then each one upstream, back to the supply.
-pub data Panel { name: Name, feeders: List<Text>, schedule: Schedule }
+//
+// `schedule` is the one in force, and `revision` counts the approvals that led to it.
+pub data Panel { name: Name, feeders: List<Text>, schedule: Schedule, revision: Size }
 
 // Returns none if the panel is fed straight from the supply.
 pub fn Panel.fed_from(self) -> Text? { @feeders.get(1) }
@@ -20,8 +23,29 @@ pub PanelIndexes is store.Indexes<Text, Panel> {
   fn add_keys(edit self, _id: Text, panel: Panel) { @name.add_unique(unicode.name_key(panel.name)) }
 }
 
+// A whole schedule, proposed in place of the panel's revision `based_on`. It can't be edited, so
+// what a master approves is what they read. An edit is a new draft.
+pub data Draft {
+  panel_id: Text,
+  based_on: Size,
+  schedule: Schedule,
+  author: Text,
+  written_at: Moment,
+}
+
+// A draft is listed under its panel, and under "" for every panel.
+pub data DraftIndexes { panel: store.Index<Text> }
+
+pub DraftIndexes is store.Indexes<Text, Draft> {
+  fn add_keys(edit self, _id: Text, draft: Draft) {
+    @panel.add(draft.panel_id)
+    @panel.add("")
+  }
+}
+
 pub type State {
   pub readonly panels: store.Table<Text, Panel, store.InMemory, PanelIndexes> = store.Table(),
+  pub readonly drafts: store.Table<Text, Draft, store.InMemory, DraftIndexes> = store.Table(),
 }
 
 pub State is store.Tables
@@ -37,7 +61,7 @@ pub fn State.add_panel(edit self, id: Str, name: Name, fed_from: Text?, schedule
     feeders.extend(upstream.feeders)
   }
 
-  panel = Panel { name, feeders, schedule }
+  panel = Panel { name, feeders, schedule, revision: 0 }
   if @panels.has_conflict(id, panel) {
     fail error.conflict("another panel has that name", code: "name_taken")
   }
@@ -59,9 +83,37 @@ fn check_can_feed(upstream: Panel, schedule: Schedule) {
   }
 }
 
+// Loads aren't checked until approval, since there may be room by then.
+pub fn State.add_draft(
+  edit self,
+  tx: Tx,
+  id: Str,
+  panel_id: Str,
+  based_on: Size,
+  schedule: Schedule,
+) {
+  panel = error.found(@panels.get(panel_id))
+  check_is_current(panel, based_on)
+  if schedule.phases() != panel.schedule.phases() {
+    fail error.new(422, "new slots have to have the panel's phases", code: "phases_changed")
+  }
+
+  if placement.find_misplaced(schedule) is some(misplaced) { fail misplaced.refusal() }
+  @drafts.insert(id, Draft { panel_id, based_on, schedule, author: tx.user_id, written_at: tx.now })
+}
+
+fn check_is_current(panel: Panel, based_on: Size) {
+  if based_on != panel.revision {
+    fail error.conflict(
+      "the draft is based on revision {based_on}, but the panel is at {panel.revision}",
+      code: "out_of_date",
+    )
+  }
+}
+
 pub State is saved_state.Stored {
   fn rules(before: State, after: State, edit tx: Tx) {
-    State { panels } = after  // A new table won't compile until it's listed here.
+    State { panels, drafts } = after  // A new table won't compile until it's listed here.
 
     stay_in_place = panels.all_changes(before.panels, (id, was, now) => match (was, now) {
       (_, none) => false
@@ -70,6 +122,12 @@ pub State is saved_state.Stored {
     })
 
     tx.guard_rule("a panel's feeders lead back to the supply, and never change", stay_in_place)
+
+    drafts_stand = drafts.all_changes(before.drafts, (_, was, now) => {
+      was is none and now?.author == tx.user_id
+    })
+
+    tx.guard_rule("a draft names its author, and is never rewritten", drafts_stand)
   }
 }
 
