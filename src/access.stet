@@ -1,8 +1,10 @@
 // Who is on the crew, and who is a master. Everyone who's signed in may read everything.
+import error
 import settings
 import server/auth
 import server/config
 import server/http
+import server/saved_state { Tx }
 
 const electrician_role = 0
 pub const master_role = 1
@@ -32,4 +34,9 @@ pub fn Crew.sign_in(self, request: http.SignInRequest) -> auth.SignIn<Text> {
   }
 
   auth.by_proof(auth.verify_token(request.bearer(), @electricians), electrician_role)
+}
+
+// A route that takes `Staff` has already checked this. Asking again in the change covers any other.
+pub fn check_master(tx: Tx) {
+  if tx.role < master_role { fail error.forbidden("only a master can do that") }
 }

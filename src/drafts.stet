@@ -1,17 +1,21 @@
 // The routes for drafts.
 import error
 import json { Json }
-import server/http { Created, Reply, Request, Response, SignedIn }
+import server/http { Created, Reply, Request, Response, SignedIn, Staff }
 import server/verbs { Verbs }
 import ./panels { PageSize }
 import ./schedule { Capacity, Circuits, Layout, Schedule }
-import ./state { database, State }
+import ./state { database, Reason, State, Status }
 
 pub fn add_routes(edit router: http.Router<Text>) {
   router.write("POST /panels/:id/drafts", create)
   router.read("GET /drafts", list)
   router.read("GET /drafts/:id", show)
+  router.write("POST /drafts/:id/return", send_back)
+  router.write("POST /drafts/:id/withdraw", withdraw)
 }
+
+data DecisionView is Json { by: Text, at: Moment, reason: Text? }
 
 data DraftView is Json {
   id: Text,
@@ -19,6 +23,8 @@ data DraftView is Json {
   based_on: Int,
   author: Text,
   written_at: Moment,
+  status: Status,
+  decision: DecisionView?,
   feeder_amps: Capacity,
   slots: Layout,
   circuits: Circuits,
@@ -32,6 +38,12 @@ fn view(state: State, id: Str) -> DraftView {
     based_on: draft.based_on,
     author: draft.author,
     written_at: draft.written_at,
+    status: draft.status(),
+    decision: draft.decision.map(made => DecisionView {
+      by: made.by,
+      at: made.at,
+      reason: made.reason,
+    }),
     feeder_amps: draft.schedule.feeder_amps,
     slots: draft.schedule.slots,
     circuits: draft.schedule.circuits,
@@ -56,25 +68,50 @@ fn create(caller: SignedIn<Text>, request: Request, id: Str, new: NewDraft) -> R
   })
 }
 
+data Return is Json { reason: Reason }
+
+fn send_back(caller: Staff<Text>, request: Request, id: Str, body: Return) -> Response {
+  database.write(request, caller, (state, tx) => {
+    state.return_draft(tx, id, body.reason)
+    http.json_of(200, view(state, id))
+  })
+}
+
+fn withdraw(caller: SignedIn<Text>, request: Request, id: Str) -> Response {
+  database.write(request, caller, (state, tx) => {
+    state.withdraw_draft(tx, id)
+    http.json_of(200, view(state, id))
+  })
+}
+
 fn show(_: SignedIn<Text>, request: Request, id: Str) -> DraftView {
   database.read(request, state => view(state, id))
 }
 
-data Wanted is http.Query { panel: Text?, from: Text = "", limit: PageSize = 50 }
-data DraftSummary is Json { id: Text, panel_id: Text, author: Text, written_at: Moment }
+data Wanted is http.Query { panel: Text?, status: Status?, from: Text = "", limit: PageSize = 50 }
+
+data DraftSummary is Json {
+  id: Text,
+  panel_id: Text,
+  author: Text,
+  written_at: Moment,
+  status: Status,
+}
 
 data DraftList { drafts: List<DraftSummary>, next: Text? }
 DraftList is Json { writes_null = true }
 
 fn list(_: SignedIn<Text>, request: Request, wanted: Wanted) -> DraftList {
   database.read(request, state => {
-    rows = state.drafts.all_with_key(it => it.panel, wanted.panel else "")
+    listing: (Text, Text) = (wanted.panel else "", wanted.status?.name else "")
+    rows = state.drafts.all_with_key(it => it.listing, listing)
     page = rows.page(wanted.from, wanted.limit, (id, draft) => {
       DraftSummary {
         id,
         panel_id: draft.panel_id,
         author: draft.author,
         written_at: draft.written_at,
+        status: draft.status(),
       }
     })
 

@@ -152,3 +152,37 @@ test "drafts are listed oldest first, for one panel or for all" {
       == ids[2]
   })
 }
+
+// ## Decisions
+
+const too_crowded = `{"reason":"Leave two spares."}`
+
+test "only a master returns a draft, with a reason, and only once" {
+  with_server(() => {
+    (ann, mia) = (signed_in("ann"), signed_in("mia"))
+    path = "/drafts/{add_draft(add_panel("MDP", "200"), 0, [])}"
+    expect ann.post("{path}/return", too_crowded).status() == 403
+    expect mia.post("{path}/return", `{"reason":" "}`).status() == 400
+    expect mia.post("{path}/return", too_crowded).status() == 200
+
+    again = mia.post("{path}/return", `{"reason":"On second thought."}`)
+    expect again.status() == 409 and again.text_at("message") == "the draft was already returned"
+    draft = ann.get(path)
+    expect draft.text_at("status") == "returned" and draft.text_at("decision.by") == "mia"
+    expect draft.text_at("decision.reason") == "Leave two spares."
+  })
+}
+
+test "only its author withdraws a draft, and it leaves the master's queue" {
+  with_server(() => {
+    (mia, panel) = (signed_in("mia"), add_panel("MDP", "200"))
+    (mistake, mended) = (add_draft(panel, 0, []), add_draft(panel, 0, [circuit([1])]))
+    expect signed_in(each("bo", "mia")).post("/drafts/{mistake}/withdraw", "").status() == 403
+    expect signed_in("ann").post("/drafts/{mistake}/withdraw", "").text_at("status") == "withdrawn"
+
+    queue = mia.get("/drafts?status=pending")
+    expect queue.int_at("drafts.size") == 1 and queue.text_at("drafts.0.id") == mended
+    expect mia.get("/drafts?panel={panel}&status=withdrawn").text_at("drafts.0.id") == mistake
+    expect mia.get("/drafts?status=lost").status() == 400
+  })
+}

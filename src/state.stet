@@ -1,8 +1,10 @@
 // The stored data, and the rules that every change to it has to follow.
 import error
+import json { Json }
 import unicode
 import server/saved_state { Tx }
 import server/store
+import ./access
 import ./placement
 import ./schedule { Name, Schedule }
 
@@ -23,6 +25,16 @@ pub PanelIndexes is store.Indexes<Text, Panel> {
   fn add_keys(edit self, _id: Text, panel: Panel) { @name.add_unique(unicode.name_key(panel.name)) }
 }
 
+pub type Status = pending | approved | returned | withdrawn
+pub Status is Json
+
+pub type Outcome = Status where it is not :pending
+
+pub type Reason = Text
+  where not it.is_blank() and it.char_count() <= 2_000, "must have 1 to 2,000 characters"
+
+pub data Decision { outcome: Outcome, by: Text, at: Moment, reason: Reason? = none }
+
 // A whole schedule, proposed in place of the panel's revision `based_on`. It can't be edited, so
 // what a master approves is what they read. An edit is a new draft.
 pub data Draft {
@@ -31,15 +43,21 @@ pub data Draft {
   schedule: Schedule,
   author: Text,
   written_at: Moment,
+  decision: Decision? = none,
 }
 
-// A draft is listed under its panel, and under "" for every panel.
-pub data DraftIndexes { panel: store.Index<Text> }
+pub fn Draft.status(self) -> Status { @decision?.outcome else :pending }
+
+// A draft is listed by its panel and its status, where "" stands for any.
+pub data DraftIndexes { listing: store.Index<(Text, Text)> }
 
 pub DraftIndexes is store.Indexes<Text, Draft> {
   fn add_keys(edit self, _id: Text, draft: Draft) {
-    @panel.add(draft.panel_id)
-    @panel.add("")
+    status = draft.status().name
+    @listing.add((draft.panel_id, status))
+    @listing.add((draft.panel_id, ""))
+    @listing.add(("", status))
+    @listing.add(("", ""))
   }
 }
 
@@ -111,6 +129,32 @@ fn check_is_current(panel: Panel, based_on: Size) {
   }
 }
 
+pub fn State.return_draft(edit self, tx: Tx, id: Str, reason: Reason) {
+  access.check_master(tx)
+  draft = @pending_draft(id)
+  decision = Decision { outcome: :returned, by: tx.user_id, at: tx.now, reason }
+  @drafts.put(id, Draft { ..draft, decision })
+}
+
+pub fn State.withdraw_draft(edit self, tx: Tx, id: Str) {
+  draft = @pending_draft(id)
+  if draft.author != tx.user_id {
+    fail error.forbidden("only its author can withdraw a draft", code: "not_author")
+  }
+
+  decision = Decision { outcome: :withdrawn, by: tx.user_id, at: tx.now }
+  @drafts.put(id, Draft { ..draft, decision })
+}
+
+fn State.pending_draft(self, id: Str) -> Draft {
+  draft = error.found(@drafts.get(id))
+  if draft.decision is some(decision) {
+    fail error.conflict("the draft was already {decision.outcome}", code: "already_decided")
+  }
+
+  draft
+}
+
 pub State is saved_state.Stored {
   fn rules(before: State, after: State, edit tx: Tx) {
     State { panels, drafts } = after  // A new table won't compile until it's listed here.
@@ -123,11 +167,30 @@ pub State is saved_state.Stored {
 
     tx.guard_rule("a panel's feeders lead back to the supply, and never change", stay_in_place)
 
-    drafts_stand = drafts.all_changes(before.drafts, (_, was, now) => {
-      was is none and now?.author == tx.user_id
+    drafts_stand = drafts.all_changes(before.drafts, (_, was, now) => match (was, now) {
+      (_, none) => false
+      (none, some(added)) => added.author == tx.user_id and added.decision is none
+      (some(earlier), some(edited)) => earlier == Draft { ..edited, decision: none }
     })
 
-    tx.guard_rule("a draft names its author, and is never rewritten", drafts_stand)
+    tx.guard_rule("a draft is decided once, and is never rewritten", drafts_stand)
+
+    rightly_decided = drafts.all_changes(before.drafts, (_, _, now) => {
+      draft = now else return true
+      decision = draft.decision else return true
+      has_right = if decision.outcome is :withdrawn {
+        draft.author == tx.user_id
+      } else {
+        tx.role >= access.master_role
+      }
+
+      has_right and decision.by == tx.user_id
+    })
+
+    tx.guard_rule(
+      "only a master approves or returns, and only the author withdraws",
+      rightly_decided,
+    )
   }
 }
 
