@@ -3,14 +3,16 @@ import error
 import json { Json }
 import server/http { Created, Reply, Request, Response, SignedIn, Staff }
 import server/verbs { Verbs }
+import ./load { CountedAmps }
 import ./panels { PageSize }
-import ./schedule { Capacity, Circuits, Layout, Schedule }
-import ./state { database, Reason, State, Status }
+import ./schedule { Capacity, Circuits, Layout, Phase, Schedule }
+import ./state { database, Feeder, Overloaded, Reason, State, Status }
 
 pub fn add_routes(edit router: http.Router<Text>) {
   router.write("POST /panels/:id/drafts", create)
   router.read("GET /drafts", list)
   router.read("GET /drafts/:id", show)
+  router.write("POST /drafts/:id/approve", approve)
   router.write("POST /drafts/:id/return", send_back)
   router.write("POST /drafts/:id/withdraw", withdraw)
 }
@@ -66,6 +68,42 @@ fn create(caller: SignedIn<Text>, request: Request, id: Str, new: NewDraft) -> R
     state.add_draft(tx, draft_id, id, new.based_on, schedule)
     Created(view(state, draft_id)).respond()
   })
+}
+
+fn approve(caller: Staff<Text>, request: Request, id: Str) -> Response {
+  database.write(request, caller, (state, tx) => {
+    state.approve(tx, id) catch Overloaded(refusal) { return explain_overloads(refusal.feeders) }
+    http.json_of(200, view(state, id))
+  })
+}
+
+data Overload is Json {
+  panel_id: Text,
+  panel_name: Text,
+  phase: Phase,
+  load_amps: CountedAmps,
+  feeder_amps: Capacity,
+}
+
+data OverloadRefusal is Json { error: Text, message: Text, overloads: List<Overload> }
+
+fn explain_overloads(feeders: [Feeder]) -> Response {
+  var overloads = List<Overload>(), sentences = List<Text>()
+  for feeder in feeders {
+    Feeder { panel_id, panel_name, capacity, load } = feeder
+    for phase in Phase.all.filter(phase => load.overloads(capacity, phase)) {
+      load_amps = load.on(phase)
+      overloads.push(Overload { panel_id, panel_name, phase, load_amps, feeder_amps: capacity })
+      (carried, rated) =
+        (load_amps.text().without_trailing_zeros(), capacity.text().without_trailing_zeros())
+      sentences.push(
+        "phase {phase.letter} of the {rated} A feeder to {panel_name} would carry {carried} A"
+      )
+    }
+  }
+
+  refusal = OverloadRefusal { error: "overloaded", message: sentences.join("; "), overloads }
+  http.json(409, json.encode(refusal))
 }
 
 data Return is Json { reason: Reason }

@@ -1,7 +1,8 @@
+import json
 import server/scenarios { anonymous, kill, start }
 import ./samples { circuit }
 import ./scenes {
-  add_draft, add_panel, crew_settings, draft_json, panel_json, signed_in, slots_json,
+  add_draft, add_panel, approve, crew_settings, draft_json, panel_json, signed_in, slots_json,
 }
 
 with scenarios
@@ -184,5 +185,90 @@ test "only its author withdraws a draft, and it leaves the master's queue" {
     expect queue.int_at("drafts.size") == 1 and queue.text_at("drafts.0.id") == mended
     expect mia.get("/drafts?panel={panel}&status=withdrawn").text_at("drafts.0.id") == mistake
     expect mia.get("/drafts?status=lost").status() == 400
+  })
+}
+
+test "only a master's approval puts a schedule in force, and an edit needs another" {
+  with_server(() => {
+    (ann, panel) = (signed_in("ann"), add_panel("MDP", "200"))
+    first = add_draft(panel, 0, [circuit([1], 16)])
+    expect ann.post("/drafts/{first}/approve", "").status() == 403
+    expect approve(first).text_at("decision.by") == "mia"
+    expect approve(first).text_at("error") == "already_decided"
+    expect ann.post("/drafts/{first}/withdraw", "").status() == 409
+
+    edited = add_draft(panel, 1, [circuit([1], 12)])
+    expect ann.get("/panels/{panel}").json_at("circuits.0.amps") == "16.00"
+    expect approve(edited).status() == 200
+    in_force = ann.get("/panels/{panel}")
+    expect in_force.json_at("circuits.0.amps") == "12.00" and in_force.int_at("revision") == 2
+    expect in_force.text_at("approved_draft") == edited
+    expect ann.get("/drafts/{first}").json_at("circuits.0.amps") == "16.00"
+  })
+}
+
+test "a draft that was returned or withdrawn can't be approved" {
+  with_server(() => {
+    id = add_draft(add_panel("MDP", "200"), 0, [])
+    (name, action) = each(("mia", "return"), ("ann", "withdraw"))
+    expect signed_in(name).post("/drafts/{id}/{action}", too_crowded).status() == 200
+    expect approve(id).text_at("error") == "already_decided"
+  })
+}
+
+test "a draft can't undo an approval that came after it was written" {
+  with_server(() => {
+    panel = add_panel("MDP", "200")
+    (one, other) = (add_draft(panel, 0, [circuit([1])]), add_draft(panel, 0, [circuit([2])]))
+    expect approve(other).status() == 200
+    expect approve(one).text_at("error") == "out_of_date"
+    expect signed_in("ann").get("/panels/{panel}").json_at("circuits.0.slots") == "[2]"
+  })
+}
+
+test "the markup on a continuous load reaches the supply, and doesn't compound" {
+  with_server(() => {
+    lighting = add_panel("LP-1", "200", add_panel("DP-1", "200", add_panel("MDP", "100")))
+    refused = approve(add_draft(lighting, 0, [circuit([1], 80.01, true)]))
+    expect refused.status() == 409
+    expect refused.text_at("message") == "phase A of the 100 A feeder to MDP would carry 100.0125 A"
+    expect approve(add_draft(lighting, 0, [circuit([1], 80, true)])).status() == 200
+  })
+}
+
+test "approval counts what was approved since the draft was written, and what was freed" {
+  with_server(() => {
+    main_panel = add_panel("MDP", "100")
+    (east, west) = (add_panel("East", "100", main_panel), add_panel("West", "100", main_panel))
+    waiting = add_draft(east, 0, [circuit([1, 3], 60)])
+    expect approve(add_draft(west, 0, [circuit([3, 5], 60)])).status() == 200
+
+    refused = approve(waiting)
+    expect refused.text_at("error") == "overloaded" and refused.int_at("overloads.size") == 1
+    expect refused.text_at("overloads.0.panel_id") == main_panel
+    expect refused.text_at("overloads.0.phase") == "B"
+    expect refused.json_at("overloads.0.load_amps") == "120.0000"
+    expect refused.json_at("overloads.0.feeder_amps") == "100.00"
+
+    expect approve(add_draft(west, 1, [circuit([3, 5], 40)])).status() == 200
+    expect approve(waiting).status() == 200
+  })
+}
+
+fn resize_feeder(panel: Str, based_on: Int, amps: Int) -> Text {
+  body =
+    json.object().put("based_on", based_on).put("feeder_amps", amps).put("circuits", List<Int>())
+  signed_in("ann").post("/panels/{panel}/drafts", body.finish()).text_at("id")
+}
+
+test "a feeder's new capacity needs approval, and has to carry the panels downstream" {
+  with_server(() => {
+    main_panel = add_panel("MDP", "100")
+    heater = add_draft(add_panel("LP-1", "200", main_panel), 0, [circuit([1], 150)])
+    larger = resize_feeder(main_panel, 0, 200)
+    expect approve(heater).text_at("error") == "overloaded"
+    expect approve(larger).status() == 200 and approve(heater).status() == 200
+    expect approve(resize_feeder(main_panel, 1, 149)).text_at("error") == "overloaded"
+    expect approve(resize_feeder(main_panel, 1, 150)).status() == 200
   })
 }

@@ -17,6 +17,7 @@ data PanelView {
   name: Text,
   fed_from: Text?,
   revision: Int,
+  approved_draft: Text?,
   feeder_amps: Capacity,
   slots: Layout,
   circuits: Circuits,
@@ -32,6 +33,7 @@ fn view(state: State, id: Str) -> PanelView {
     name: panel.name,
     fed_from: panel.fed_from(),
     revision: panel.revision,
+    approved_draft: panel.approved_draft,
     feeder_amps,
     slots,
     circuits,

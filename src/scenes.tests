@@ -1,6 +1,6 @@
 // Helpers for the tests that run the real server on a simulated network, disk and clock.
 import json
-import server/scenarios { TestClient, as_user }
+import server/scenarios { Reply, TestClient, as_user }
 import ./schedule { Circuit }
 
 // Mia is the master. Ann and Bo are electricians.
@@ -42,3 +42,5 @@ pub fn draft_json(based_on: Int, circuits: [Circuit]) -> Text {
 pub fn add_draft(panel_id: Str, based_on: Int, circuits: [Circuit]) -> Text {
   signed_in("ann").post("/panels/{panel_id}/drafts", draft_json(based_on, circuits)).text_at("id")
 }
+
+pub fn approve(draft_id: Str) -> Reply { signed_in("mia").post("/drafts/{draft_id}/approve", "") }

@@ -5,8 +5,9 @@ import unicode
 import server/saved_state { Tx }
 import server/store
 import ./access
+import ./load { Load }
 import ./placement
-import ./schedule { Name, Schedule }
+import ./schedule { Capacity, Name, Schedule }
 
 const max_depth = 50
 
@@ -14,7 +15,13 @@ const max_depth = 50
 // panel's load: its own first, and then each one upstream, back to the supply.
 //
 // `schedule` is the one in force, and `revision` counts the approvals that led to it.
-pub data Panel { name: Name, feeders: List<Text>, schedule: Schedule, revision: Size }
+pub data Panel {
+  name: Name,
+  feeders: List<Text>,
+  schedule: Schedule,
+  revision: Size,
+  approved_draft: Text? = none,
+}
 
 // Returns none if the panel is fed straight from the supply.
 pub fn Panel.fed_from(self) -> Text? { @feeders.get(1) }
@@ -64,6 +71,10 @@ pub DraftIndexes is store.Indexes<Text, Draft> {
 pub type State {
   pub readonly panels: store.Table<Text, Panel, store.InMemory, PanelIndexes> = store.Table(),
   pub readonly drafts: store.Table<Text, Draft, store.InMemory, DraftIndexes> = store.Table(),
+
+  // What each feeder carries for all the panels that it serves, so that an approval only has to
+  // visit the feeders above its own panel.
+  loads: store.Table<Text, Load> = store.Table(),
 }
 
 pub State is store.Tables
@@ -129,6 +140,49 @@ fn check_is_current(panel: Panel, based_on: Size) {
   }
 }
 
+pub data Feeder { panel_id: Text, panel_name: Text, capacity: Capacity, load: Load }
+
+pub fn State.feeder(self, id: Str) -> Feeder {
+  panel = @panels.get(id) else panic("a panel is never deleted")
+  load = @loads.get(id) else Load {}
+  Feeder { panel_id: id, panel_name: panel.name, capacity: panel.schedule.feeder_amps, load }
+}
+
+// The feeders from a panel back to the supply, as they would be if `schedule` took the place of the
+// one in force.
+fn State.feeders_with(self, panel_id: Str, panel: Panel, schedule: Schedule) -> List<Feeder> {
+  (was, now) = (Load.of(panel.schedule), Load.of(schedule))
+  panel.feeders.map(id => {
+    feeder = @feeder(id)
+    capacity = if id == panel_id { schedule.feeder_amps } else { feeder.capacity }
+    Feeder { ..feeder, capacity, load: feeder.load.replacing(was, now) }
+  })
+}
+
+pub data Overloaded { feeders: List<Feeder> }
+
+pub fn State.approve(edit self, tx: Tx, id: Str) {
+  access.check_master(tx)
+  draft = @pending_draft(id)
+  panel = @panels.get(draft.panel_id) else panic("a panel is never deleted")
+  check_is_current(panel, draft.based_on)
+  feeders = @feeders_with(draft.panel_id, panel, draft.schedule)
+  overloaded = feeders.filter(feeder => not feeder.load.fits(feeder.capacity))
+  if not overloaded.is_empty() { fail Overloaded { feeders: overloaded } }
+
+  for feeder in feeders { @loads.put(feeder.panel_id, feeder.load) }
+  revised = Panel {
+    ..panel,
+    schedule: draft.schedule,
+    revision: panel.revision + 1,
+    approved_draft: id,
+  }
+
+  @panels.put(draft.panel_id, revised)
+  decision = Decision { outcome: :approved, by: tx.user_id, at: tx.now }
+  @drafts.put(id, Draft { ..draft, decision })
+}
+
 pub fn State.return_draft(edit self, tx: Tx, id: Str, reason: Reason) {
   access.check_master(tx)
   draft = @pending_draft(id)
@@ -157,7 +211,7 @@ fn State.pending_draft(self, id: Str) -> Draft {
 
 pub State is saved_state.Stored {
   fn rules(before: State, after: State, edit tx: Tx) {
-    State { panels, drafts } = after  // A new table won't compile until it's listed here.
+    State { panels, drafts, loads } = after  // A new table won't compile until it's listed here.
 
     stay_in_place = panels.all_changes(before.panels, (id, was, now) => match (was, now) {
       (_, none) => false
@@ -191,6 +245,27 @@ pub State is saved_state.Stored {
       "only a master approves or returns, and only the author withdraws",
       rightly_decided,
     )
+
+    need_approval = panels.all_changes(before.panels, (id, was, now) => {
+      panel = now else return true
+      earlier = was else return panel.schedule.circuits.is_empty()
+      is_unchanged = panel.schedule == earlier.schedule and panel.revision == earlier.revision
+      is_unchanged or follows_approval(before, after, id, earlier, panel)
+    })
+
+    tx.guard_rule("a schedule changes only to a newly approved, up-to-date draft", need_approval)
+
+    take_effect = drafts.all_changes(before.drafts, (_, _, now) => {
+      draft = now else return true
+      draft.status() is not :approved or panels.get(draft.panel_id)?.schedule == draft.schedule
+    })
+
+    tx.guard_rule("an approved draft becomes its panel's schedule", take_effect)
+
+    // A feeder can be overloaded by more load, or by less capacity.
+    within_capacity = loads.all_changes(before.loads, (id, _, _) => after.is_within_capacity(id))
+      and panels.all_changes(before.panels, (id, _, _) => after.is_within_capacity(id))
+    tx.guard_rule("no feeder is overloaded", within_capacity)
   }
 }
 
@@ -198,4 +273,20 @@ fn State.leads_to_supply(self, id: Str, feeders: [Text]) -> Bool {
   if feeders.is_empty() or feeders[0] != id { return false }
   feeders.size == 1
     or (@panels.get(feeders[1]) is some(upstream) and upstream.feeders == feeders[1..])
+}
+
+fn follows_approval(before: State, after: State, panel_id: Str, was: Panel, now: Panel) -> Bool {
+  draft_id = now.approved_draft else return false
+  draft = before.drafts.get(draft_id) else return false
+  draft.decision is none
+    and after.drafts.get(draft_id)?.decision?.outcome == :approved
+    and draft.panel_id == panel_id
+    and draft.based_on == was.revision
+    and now.schedule == draft.schedule
+    and now.revision > was.revision
+}
+
+fn State.is_within_capacity(self, id: Str) -> Bool {
+  carried = @loads.get(id) else return true
+  @panels.get(id) is some(panel) and carried.fits(panel.schedule.feeder_amps)
 }
