@@ -3,10 +3,10 @@ import error
 import json { Json }
 import server/http { Created, Reply, Request, Response, SignedIn, Staff }
 import server/verbs { Verbs }
-import ./load { CountedAmps }
+import ./feeders { FeederView }
 import ./panels { PageSize }
-import ./schedule { Capacity, Circuits, Layout, Phase, Schedule }
-import ./state { database, Feeder, Overloaded, Reason, State, Status }
+import ./schedule { Capacity, Circuits, Layout, Schedule }
+import ./state { database, Overloaded, Reason, State, Status }
 
 pub fn add_routes(edit router: http.Router<Text>) {
   router.write("POST /panels/:id/drafts", create)
@@ -30,6 +30,7 @@ data DraftView is Json {
   feeder_amps: Capacity,
   slots: Layout,
   circuits: Circuits,
+  feeders_if_approved: List<FeederView>?,
 }
 
 fn view(state: State, id: Str) -> DraftView {
@@ -49,6 +50,7 @@ fn view(state: State, id: Str) -> DraftView {
     feeder_amps: draft.schedule.feeder_amps,
     slots: draft.schedule.slots,
     circuits: draft.schedule.circuits,
+    feeders_if_approved: state.feeders_if_approved(draft).map(all => all.map(feeders.view)),
   }
 }
 
@@ -72,38 +74,12 @@ fn create(caller: SignedIn<Text>, request: Request, id: Str, new: NewDraft) -> R
 
 fn approve(caller: Staff<Text>, request: Request, id: Str) -> Response {
   database.write(request, caller, (state, tx) => {
-    state.approve(tx, id) catch Overloaded(refusal) { return explain_overloads(refusal.feeders) }
+    state.approve(tx, id) catch Overloaded(refusal) {
+      return feeders.explain_overloads(refusal.feeders)
+    }
+
     http.json_of(200, view(state, id))
   })
-}
-
-data Overload is Json {
-  panel_id: Text,
-  panel_name: Text,
-  phase: Phase,
-  load_amps: CountedAmps,
-  feeder_amps: Capacity,
-}
-
-data OverloadRefusal is Json { error: Text, message: Text, overloads: List<Overload> }
-
-fn explain_overloads(feeders: [Feeder]) -> Response {
-  var overloads = List<Overload>(), sentences = List<Text>()
-  for feeder in feeders {
-    Feeder { panel_id, panel_name, capacity, load } = feeder
-    for phase in Phase.all.filter(phase => load.overloads(capacity, phase)) {
-      load_amps = load.on(phase)
-      overloads.push(Overload { panel_id, panel_name, phase, load_amps, feeder_amps: capacity })
-      (carried, rated) =
-        (load_amps.text().without_trailing_zeros(), capacity.text().without_trailing_zeros())
-      sentences.push(
-        "phase {phase.letter} of the {rated} A feeder to {panel_name} would carry {carried} A"
-      )
-    }
-  }
-
-  refusal = OverloadRefusal { error: "overloaded", message: sentences.join("; "), overloads }
-  http.json(409, json.encode(refusal))
 }
 
 data Return is Json { reason: Reason }

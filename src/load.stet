@@ -2,12 +2,19 @@
 //
 // The 125 percent is applied once, to a circuit's own amps. Feeders only add up those figures, so
 // the markup can't compound on the way to the supply.
+import json { Json }
 import ./schedule { Capacity, Circuit, Phase, Schedule }
 
 // Amps as they count against a feeder. Four places hold 125 percent of any load exactly.
 pub type CountedAmps = Decimal(4)
 
 pub data Load { a: CountedAmps = 0, b: CountedAmps = 0, c: CountedAmps = 0 }
+
+pub Load is Json {
+  a as "A"
+  b as "B"
+  c as "C"
+}
 
 pub fn Load.on(self, phase: Phase) -> CountedAmps {
   match phase {

@@ -272,3 +272,28 @@ test "a feeder's new capacity needs approval, and has to carry the panels downst
     expect approve(resize_feeder(main_panel, 1, 150)).status() == 200
   })
 }
+
+test "a draft shows what it would do to each feeder, and a panel what they carry now" {
+  with_server(() => {
+    (bo, main_panel) = (signed_in("bo"), add_panel("MDP", "50"))
+    subpanel = add_panel("LP-1", "100", main_panel)
+    waiting = add_draft(subpanel, 0, [circuit([1, 3], 16, true)])
+    expect bo.get("/drafts/{waiting}").json_at("feeders_if_approved.1.is_overloaded") == "false"
+    expect approve(add_draft(main_panel, 0, [circuit([1], 35)])).status() == 200
+
+    draft = bo.get("/drafts/{waiting}")
+    expect draft.json_at("feeders_if_approved.0.load_amps")
+      == `{"A":20.0000,"B":20.0000,"C":0.0000}`
+    expect draft.json_at("feeders_if_approved.1.load_amps.A") == "55.0000"
+    expect draft.json_at("feeders_if_approved.1.is_overloaded") == "true"
+
+    panel = bo.get("/panels/{subpanel}")
+    expect panel.json_at("feeders.0.load_amps.A") == "0.0000"
+    expect panel.text_at("feeders.1.panel_name") == "MDP"
+    expect panel.json_at("feeders.1.load_amps.A") == "35.0000"
+
+    // Once it's out of date, it can't be approved at all.
+    expect not approve(add_draft(subpanel, 0, [])).contains("feeders_if_approved")
+    expect not bo.get("/drafts/{waiting}").contains("feeders_if_approved")
+  })
+}

@@ -3,6 +3,7 @@ import error
 import json { Json }
 import server/http { Created, Reply, Request, Response, SignedIn }
 import server/verbs { Verbs }
+import ./feeders { FeederView }
 import ./schedule { Capacity, Circuits, Layout, Name, Schedule }
 import ./state { database, State }
 
@@ -21,6 +22,7 @@ data PanelView {
   feeder_amps: Capacity,
   slots: Layout,
   circuits: Circuits,
+  feeders: List<FeederView>,
 }
 
 PanelView is Json { writes_null = true }
@@ -37,6 +39,7 @@ fn view(state: State, id: Str) -> PanelView {
     feeder_amps,
     slots,
     circuits,
+    feeders: panel.feeders.map(feeder_id => feeders.view(state.feeder(feeder_id))),
   }
 }
 

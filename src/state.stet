@@ -159,6 +159,14 @@ fn State.feeders_with(self, panel_id: Str, panel: Panel, schedule: Schedule) -> 
   })
 }
 
+// The feeders as approving this draft now would leave them. Returns none if it has been decided, or
+// is out of date.
+pub fn State.feeders_if_approved(self, draft: Draft) -> List<Feeder>? {
+  panel = @panels.get(draft.panel_id) else panic("a panel is never deleted")
+  if draft.decision is not none or draft.based_on != panel.revision { return none }
+  @feeders_with(draft.panel_id, panel, draft.schedule)
+}
+
 pub data Overloaded { feeders: List<Feeder> }
 
 pub fn State.approve(edit self, tx: Tx, id: Str) {
