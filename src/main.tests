@@ -85,6 +85,32 @@ test "panels go 50 deep, and no further" {
   })
 }
 
+test "a master can retire a panel once nothing depends on it" {
+  with_server(() => {
+    (ann, mia, main_panel) = (signed_in("ann"), signed_in("mia"), add_panel("MDP", "200"))
+    subpanel = add_panel("LP-1", "100", main_panel)
+    expect approve(add_draft(subpanel, 0, [circuit([1])])).status() == 200
+    for id in [main_panel, subpanel] {
+      expect mia.post("/panels/{id}/retire", "").text_at("error") == "in_use"
+    }
+
+    expect approve(add_draft(subpanel, 1, [])).status() == 200
+    waiting = add_draft(subpanel, 2, [circuit([1])])
+    expect ann.post("/panels/{subpanel}/retire", "").status() == 403
+    expect mia.post("/panels/{subpanel}/retire", "").json_at("is_retired") == "true"
+
+    expect approve(waiting).text_at("error") == "retired"
+    expect ann.post("/panels/{subpanel}/drafts", draft_json(2, [])).text_at("error") == "retired"
+    expect ann.post("/panels", panel_json("LP-2", "60", fed_from: subpanel)).text_at("error")
+      == "retired"
+    expect ann.get("/drafts?panel={subpanel}").int_at("drafts.size") == 3
+
+    expect mia.post("/panels/{main_panel}/retire", "").status() == 200
+    expect ann.post("/panels", panel_json("LP-1", "100")).status() == 201
+    expect ann.get("/panels").int_at("panels.size") == 1
+  })
+}
+
 // ## Drafts
 
 test "a draft is stored with its author, and leaves the panel as it was" {

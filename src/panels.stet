@@ -1,7 +1,7 @@
 // The routes for panels.
 import error
 import json { Json }
-import server/http { Created, Reply, Request, Response, SignedIn }
+import server/http { Created, Reply, Request, Response, SignedIn, Staff }
 import server/verbs { Verbs }
 import ./feeders { FeederView }
 import ./schedule { Capacity, Circuits, Layout, Name, Schedule }
@@ -11,12 +11,14 @@ pub fn add_routes(edit router: http.Router<Text>) {
   router.write("POST /panels", create)
   router.read("GET /panels", list)
   router.read("GET /panels/:id", show)
+  router.write("POST /panels/:id/retire", retire)
 }
 
 data PanelView {
   id: Text,
   name: Text,
   fed_from: Text?,
+  is_retired: Bool,
   revision: Int,
   approved_draft: Text?,
   feeder_amps: Capacity,
@@ -34,6 +36,7 @@ fn view(state: State, id: Str) -> PanelView {
     id,
     name: panel.name,
     fed_from: panel.fed_from(),
+    is_retired: panel.is_retired,
     revision: panel.revision,
     approved_draft: panel.approved_draft,
     feeder_amps,
@@ -58,6 +61,13 @@ fn create(caller: SignedIn<Text>, request: Request, new: NewPanel) -> Response {
   })
 }
 
+fn retire(caller: Staff<Text>, request: Request, id: Str) -> Response {
+  database.write(request, caller, (state, tx) => {
+    state.retire_panel(tx, id)
+    http.json_of(200, view(state, id))
+  })
+}
+
 fn show(_: SignedIn<Text>, request: Request, id: Str) -> PanelView {
   database.read(request, state => view(state, id))
 }
@@ -74,6 +84,7 @@ PanelList is Json { writes_null = true }
 fn list(_: SignedIn<Text>, request: Request, wanted: Wanted) -> PanelList {
   database.read(request, state => {
     page = state.panels.all().page(wanted.from, wanted.limit, (id, panel) => {
+      if panel.is_retired { return none }
       PanelSummary { id, name: panel.name, fed_from: panel.fed_from() }
     })
 

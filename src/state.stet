@@ -21,15 +21,20 @@ pub data Panel {
   schedule: Schedule,
   revision: Size,
   approved_draft: Text? = none,
+  is_retired: Bool = false,
 }
 
 // Returns none if the panel is fed straight from the supply.
 pub fn Panel.fed_from(self) -> Text? { @feeders.get(1) }
 
-pub data PanelIndexes { name: store.Index<Text> }
+pub data PanelIndexes { name: store.Index<Text>, fed_from: store.Index<Text> }
 
 pub PanelIndexes is store.Indexes<Text, Panel> {
-  fn add_keys(edit self, _id: Text, panel: Panel) { @name.add_unique(unicode.name_key(panel.name)) }
+  fn add_keys(edit self, _id: Text, panel: Panel) {
+    if panel.is_retired { return }
+    @name.add_unique(unicode.name_key(panel.name))
+    if panel.fed_from() is some(upstream_id) { @fed_from.add(upstream_id) }
+  }
 }
 
 pub type Status = pending | approved | returned | withdrawn
@@ -99,6 +104,10 @@ pub fn State.add_panel(edit self, id: Str, name: Name, fed_from: Text?, schedule
 }
 
 fn check_can_feed(upstream: Panel, schedule: Schedule) {
+  if upstream.is_retired {
+    fail error.conflict("the panel upstream was retired", code: "retired")
+  }
+
   if upstream.feeders.size >= max_depth {
     fail error.new(422, "panels can be at most {max_depth} deep", code: "too_deep")
   }
@@ -110,6 +119,17 @@ fn check_can_feed(upstream: Panel, schedule: Schedule) {
       fail error.new(422, "the panel upstream has no phase {phase.letter}", code: "no_such_phase")
     }
   }
+}
+
+// Frees the panel's name, as when it was entered under the wrong feeder. Its drafts are kept.
+pub fn State.retire_panel(edit self, tx: Tx, id: Str) {
+  access.check_master(tx)
+  panel = error.found(@panels.get(id))
+  if not panel.schedule.circuits.is_empty() or @panels.count_by(it => it.fed_from, id) > 0 {
+    fail error.conflict("the panel has circuits, or feeds another panel", code: "in_use")
+  }
+
+  @panels.put(id, Panel { ..panel, is_retired: true })
 }
 
 // Loads aren't checked until approval, since there may be room by then.
@@ -132,6 +152,10 @@ pub fn State.add_draft(
 }
 
 fn check_is_current(panel: Panel, based_on: Size) {
+  if panel.is_retired {
+    fail error.conflict("the panel was retired", code: "retired")
+  }
+
   if based_on != panel.revision {
     fail error.conflict(
       "the draft is based on revision {based_on}, but the panel is at {panel.revision}",
@@ -159,11 +183,12 @@ fn State.feeders_with(self, panel_id: Str, panel: Panel, schedule: Schedule) -> 
   })
 }
 
-// The feeders as approving this draft now would leave them. Returns none if it has been decided, or
-// is out of date.
+// The feeders as approving this draft now would leave them. Returns none if it couldn't be approved
+// whatever their loads.
 pub fn State.feeders_if_approved(self, draft: Draft) -> List<Feeder>? {
   panel = @panels.get(draft.panel_id) else panic("a panel is never deleted")
-  if draft.decision is not none or draft.based_on != panel.revision { return none }
+  if draft.decision is not none { return none }
+  check_is_current(panel, draft.based_on) catch _ { return none }
   @feeders_with(draft.panel_id, panel, draft.schedule)
 }
 
