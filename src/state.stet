@@ -1,4 +1,6 @@
-// The stored data, and the rules that every change to it has to follow.
+// The stored data, and the changes that can be made to it.
+part rules
+
 import error
 import json { Json }
 import unicode
@@ -240,86 +242,4 @@ fn State.pending_draft(self, id: Str) -> Draft {
   }
 
   draft
-}
-
-pub State is saved_state.Stored {
-  fn rules(before: State, after: State, edit tx: Tx) {
-    State { panels, drafts, loads } = after  // A new table won't compile until it's listed here.
-
-    stay_in_place = panels.all_changes(before.panels, (id, was, now) => match (was, now) {
-      (_, none) => false
-      (none, some(added)) => before.leads_to_supply(id, added.feeders)
-      (some(earlier), some(edited)) => edited.feeders == earlier.feeders
-    })
-
-    tx.guard_rule("a panel's feeders lead back to the supply, and never change", stay_in_place)
-
-    drafts_stand = drafts.all_changes(before.drafts, (_, was, now) => match (was, now) {
-      (_, none) => false
-      (none, some(added)) => added.author == tx.user_id and added.decision is none
-      (some(earlier), some(edited)) => earlier == Draft { ..edited, decision: none }
-    })
-
-    tx.guard_rule("a draft is decided once, and is never rewritten", drafts_stand)
-
-    rightly_decided = drafts.all_changes(before.drafts, (_, _, now) => {
-      draft = now else return true
-      decision = draft.decision else return true
-      has_right = if decision.outcome is :withdrawn {
-        draft.author == tx.user_id
-      } else {
-        tx.role >= access.master_role
-      }
-
-      has_right and decision.by == tx.user_id
-    })
-
-    tx.guard_rule(
-      "only a master approves or returns, and only the author withdraws",
-      rightly_decided,
-    )
-
-    need_approval = panels.all_changes(before.panels, (id, was, now) => {
-      panel = now else return true
-      earlier = was else return panel.schedule.circuits.is_empty()
-      is_unchanged = panel.schedule == earlier.schedule and panel.revision == earlier.revision
-      is_unchanged or follows_approval(before, after, id, earlier, panel)
-    })
-
-    tx.guard_rule("a schedule changes only to a newly approved, up-to-date draft", need_approval)
-
-    take_effect = drafts.all_changes(before.drafts, (_, _, now) => {
-      draft = now else return true
-      draft.status() is not :approved or panels.get(draft.panel_id)?.schedule == draft.schedule
-    })
-
-    tx.guard_rule("an approved draft becomes its panel's schedule", take_effect)
-
-    // A feeder can be overloaded by more load, or by less capacity.
-    within_capacity = loads.all_changes(before.loads, (id, _, _) => after.is_within_capacity(id))
-      and panels.all_changes(before.panels, (id, _, _) => after.is_within_capacity(id))
-    tx.guard_rule("no feeder is overloaded", within_capacity)
-  }
-}
-
-fn State.leads_to_supply(self, id: Str, feeders: [Text]) -> Bool {
-  if feeders.is_empty() or feeders[0] != id { return false }
-  feeders.size == 1
-    or (@panels.get(feeders[1]) is some(upstream) and upstream.feeders == feeders[1..])
-}
-
-fn follows_approval(before: State, after: State, panel_id: Str, was: Panel, now: Panel) -> Bool {
-  draft_id = now.approved_draft else return false
-  draft = before.drafts.get(draft_id) else return false
-  draft.decision is none
-    and after.drafts.get(draft_id)?.decision?.outcome == :approved
-    and draft.panel_id == panel_id
-    and draft.based_on == was.revision
-    and now.schedule == draft.schedule
-    and now.revision > was.revision
-}
-
-fn State.is_within_capacity(self, id: Str) -> Bool {
-  carried = @loads.get(id) else return true
-  @panels.get(id) is some(panel) and carried.fits(panel.schedule.feeder_amps)
 }

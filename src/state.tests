@@ -1,0 +1,122 @@
+// These break each rule on purpose. The routes never do, so nothing else would notice if a rule
+// were weakened.
+import ./samples { circuit, two_columns }
+
+// Mia is the master.
+fn tx_for(name: Str) -> Tx {
+  saved_state.fake_tx(name, Moment.epoch(), if name == "mia" { access.master_role } else { 0 })
+}
+
+// "main" feeds "sub". Of Ann's drafts for "sub", "done" was approved, which left "stale" out of
+// date.
+fn sample_job() -> State {
+  var state = State {}
+  state.add_panel("main", "MDP", none, two_columns([]))
+  state.add_panel("sub", "LP-1", "main", two_columns([]))
+  state.add_draft(tx_for("ann"), "stale", "sub", 0, two_columns([]))
+  state.add_draft(tx_for("ann"), "done", "sub", 0, two_columns([circuit([1], 50)]))
+  state.approve(tx_for("mia"), "done")
+  state.add_draft(tx_for("ann"), "waiting", "sub", 1, two_columns([circuit([1], 60)]))
+  state
+}
+
+// Returns the name of the rule that this edit to the sample job breaks, or "" if it's allowed.
+fn broken_by<E>(name: Str, make_edit: fn(edit State) fails E) -> Text {
+  before = sample_job()
+  var after = copy before, tx = tx_for(name)
+  make_edit(edit after)
+  saved_state.run_rules(before, after, edit tx)
+  if tx.broken_rule is some(rule) { "{rule.text()}" } else { "" }
+}
+
+fn State.edit_panel(edit self, id: Str, change: fn(edit Panel)) {
+  expect @panels.update(id, change)
+}
+
+fn State.edit_draft(edit self, id: Str, change: fn(edit Draft)) {
+  expect @drafts.update(id, change)
+}
+
+fn State.mark(edit self, id: Str, outcome: Outcome, by: Str) {
+  @edit_draft(id, draft => draft.decision = Decision { outcome, by, at: Moment.epoch() })
+}
+
+test "a panel stays where it is" {
+  rule = "a panel's feeders lead back to the supply, and never change"
+  expect broken_by("mia", state => state.panels.remove("sub")) == rule
+  expect broken_by("mia", state => state.edit_panel("sub", panel => panel.feeders = ["sub"]))
+    == rule
+
+  shortcut = Panel { name: "LP-2", feeders: ["new", "sub"], schedule: two_columns([]), revision: 0 }
+  expect broken_by("ann", state => state.panels.insert("new", shortcut)) == rule
+  expect broken_by("ann", state => state.add_panel("new", "LP-2", "sub", two_columns([]))) == ""
+}
+
+test "drafts and decisions stand" {
+  rule = "a draft is decided once, and is never rewritten"
+  expect broken_by("ann", state => state.drafts.remove("waiting")) == rule
+  expect broken_by(
+    "ann",
+    state => state.edit_draft("waiting", draft => draft.schedule.circuits = []),
+  ) == rule
+  expect broken_by("mia", state => state.mark("done", :returned, "mia")) == rule
+  expect broken_by(
+    "bo",
+    state => state.add_draft(tx_for("ann"), "forged", "main", 0, two_columns([])),
+  ) == rule
+}
+
+test "each decision takes the right person" {
+  rule = "only a master approves or returns, and only the author withdraws"
+  expect broken_by("ann", state => state.mark("waiting", each(:approved, :returned), "ann")) == rule
+  expect broken_by("bo", state => state.mark("waiting", :withdrawn, "bo")) == rule
+  expect broken_by("mia", state => state.mark("waiting", :returned, "bo")) == rule
+  expect broken_by("ann", state => state.withdraw_draft(tx_for("ann"), "waiting")) == ""
+  expect broken_by("mia", state => state.approve(tx_for("mia"), "waiting")) == ""
+}
+
+test "not even a master can change a schedule except by approving it" {
+  rule = "a schedule changes only to a newly approved, up-to-date draft"
+  expect broken_by(
+    "mia",
+    state => state.edit_panel("sub", panel => panel.schedule.feeder_amps = 400),
+  ) == rule
+  expect broken_by("mia", state => state.edit_panel("sub", panel => panel.revision = 0)) == rule
+
+  prefilled = Panel {
+    name: "LP-2",
+    feeders: ["new"],
+    schedule: two_columns([circuit([1])]),
+    revision: 0,
+  }
+
+  expect broken_by("mia", state => state.panels.insert("new", prefilled)) == rule
+
+  slipped_in = broken_by("mia", state => {
+    state.approve(tx_for("mia"), "waiting")
+    state.edit_panel("sub", panel => panel.schedule.circuits = [circuit([1], 61)])
+  })
+
+  expect slipped_in == rule
+}
+
+test "an out-of-date draft can't be forced through" {
+  forced = broken_by("mia", state => {
+    state.edit_panel("sub", panel => panel.revision = 0)
+    state.approve(tx_for("mia"), "stale")
+    state.edit_panel("sub", panel => panel.revision = 2)
+  })
+
+  expect forced == "a schedule changes only to a newly approved, up-to-date draft"
+}
+
+test "an approval takes effect" {
+  expect broken_by("mia", state => state.mark("waiting", :approved, "mia"))
+    == "an approved draft becomes its panel's schedule"
+}
+
+test "no feeder is overloaded" {
+  expect broken_by("mia", state => state.loads.put("main", Load { c: 100 })) == ""
+  expect broken_by("mia", state => state.loads.put("main", Load { c: 100.0025 }))
+    == "no feeder is overloaded"
+}
