@@ -1,5 +1,8 @@
 import json
-import server/scenarios { anonymous, kill, start }
+import tasks
+import server/access_test { Customer }
+import server/request_search
+import server/scenarios { Reply, anonymous, kill, start }
 import ./samples { circuit }
 import ./scenes {
   add_draft, add_panel, approve, crew_settings, draft_json, panel_json, signed_in, slots_json,
@@ -322,4 +325,89 @@ test "a draft shows what it would do to each feeder, and a panel what they carry
     expect not approve(add_draft(subpanel, 0, [])).contains("feeders_if_approved")
     expect not bo.get("/drafts/{waiting}").contains("feeders_if_approved")
   })
+}
+
+// ## Races, failures and access
+
+// Three subpanels of a 100 A panel, each with a draft of 40 A on phase A. Only two can be approved.
+fn rival_drafts(main_panel: Str) -> List<Text> {
+  List.filled_by(3, i => add_draft(add_panel("LP-{i}", "100", main_panel), 0, [
+    circuit([1], 32, true),
+  ]))
+}
+
+fn load_on_a(panel: Str) -> Text {
+  signed_in("bo").get("/panels/{panel}").json_at("feeders.0.load_amps.A")
+}
+
+test "approvals at the same time can't overload a feeder between them" {
+  with_server(() => {
+    main_panel = add_panel("MDP", "100")
+    ids = rival_drafts(main_panel)
+    statuses = simulate(only: [], () => tasks.map_index(3, i => approve(ids[i]).status()))
+    expect statuses.sorted() == [200, 200, 409]
+    expect load_on_a(main_panel) == "80.0000"
+  })
+}
+
+test "when a draft is approved and withdrawn at the same time, just one of those happens" {
+  with_server(() => {
+    panel = add_panel("MDP", "100")
+    id = add_draft(panel, 0, [circuit([1], 10)])
+    replies = simulate(only: [], () => tasks.map_index(2, i => {
+      if i == 0 { approve(id) } else { signed_in("ann").post("/drafts/{id}/withdraw", "") }
+    }))
+
+    expect replies.map(reply => reply.status()).sorted() == [200, 409]
+    expect load_on_a(panel) == if replies[0].status() == 200 { "10.0000" } else { "0.0000" }
+  })
+}
+
+fn approve_with_key(id: Str) -> Reply {
+  signed_in("mia").with_header("idempotency-key", id).post("/drafts/{id}/approve", "")
+}
+
+test "whatever fails, an acknowledged approval is kept, and a retry doesn't count it twice" {
+  set_time_limit(120s)
+  with_server(() => {
+    main_panel = add_panel("MDP", "100")
+    ids = rival_drafts(main_panel)
+    replies = simulate(() => tasks.map_index(3, i => approve_with_key(ids[i])))
+    for i, reply in replies {
+      if reply.end is :status(200) {
+        expect signed_in("bo").get("/drafts/{ids[i]}").text_at("status") == "approved"
+      }
+    }
+
+    expect ids.map(id => approve_with_key(id).status()).sorted() == [200, 200, 409]
+    expect load_on_a(main_panel) == "80.0000"
+  })
+}
+
+// Takes a small job through every route, for the two tests that make up requests of their own.
+fn set_up_job(name: Str) -> Customer {
+  (ann, mia) = (signed_in("ann"), signed_in("mia"))
+  main_panel = add_panel("{name} MDP", "30")
+  subpanel = add_panel("{name} LP", "25", main_panel)
+  _ = mia.post("/panels/{add_panel("{name} old", "25")}/retire", "")
+  _ = approve(add_draft(main_panel, 0, [circuit([1, 3], 10)]))
+  _ = mia.post("/drafts/{add_draft(subpanel, 0, [circuit([1], 20, true)])}/return", too_crowded)
+  _ = ann.post("/drafts/{add_draft(subpanel, 0, [circuit([2], 20)])}/withdraw", "")
+  _ = add_draft(subpanel, 0, [circuit([1], 16, true)])
+  _ = add_panel("{name} spare", "25", subpanel)
+  Customer {
+    people: [mia, ann],
+    refused: [(ann, "POST /drafts/:id/approve /drafts/:id/return /panels/:id/retire")],
+  }
+}
+
+// The crew shares everything, so this tries strangers on every route, and Ann on a master's.
+test "each route turns away those who may not use it" {
+  set_time_limit(5m)
+  access_test.run(with_server, set_up_job, [:shared("/*")])
+}
+
+test "no sequence of requests breaks a rule" (seed: request_search.Seed) {
+  set_time_limit(5m)
+  request_search.run(with_server, seed, set_up_job)
 }
