@@ -20,7 +20,9 @@ pub State is saved_state.Stored {
       (some(earlier), some(edited)) => earlier == Draft { ..edited, decision: none }
     })
 
-    tx.guard_rule("a draft is decided once, and is never rewritten", drafts_stand)
+    kept_drafts_stand =
+      tx.keeps_rule("a draft is decided once, and is never rewritten", drafts_stand)
+    proved require kept_drafts_stand
 
     rightly_decided = drafts.all_changes(before.drafts, (_, _, now) => {
       draft = now else return true
@@ -34,10 +36,11 @@ pub State is saved_state.Stored {
       has_right and decision.by == tx.user_id
     })
 
-    tx.guard_rule(
+    kept_rightly_decided = tx.keeps_rule(
       "only a master approves or returns, and only the author withdraws",
       rightly_decided,
     )
+    proved require kept_rightly_decided
 
     need_approval = panels.all_changes(before.panels, (id, was, now) => {
       panel = now else return true
@@ -46,19 +49,27 @@ pub State is saved_state.Stored {
       is_unchanged or follows_approval(before, after, id, earlier, panel)
     })
 
-    tx.guard_rule("a schedule changes only to a newly approved, up-to-date draft", need_approval)
+    kept_need_approval =
+      tx.keeps_rule("a schedule changes only to a newly approved, up-to-date draft", need_approval)
+    proved require kept_need_approval
 
     take_effect = drafts.all_changes(before.drafts, (_, _, now) => {
       draft = now else return true
       draft.status() is not :approved or panels.get(draft.panel_id)?.schedule == draft.schedule
     })
 
-    tx.guard_rule("an approved draft becomes its panel's schedule", take_effect)
+    kept_take_effect = tx.keeps_rule("an approved draft becomes its panel's schedule", take_effect)
+    proved require kept_take_effect
 
     // A feeder can be overloaded by more load, or by less capacity.
     within_capacity = loads.all_changes(before.loads, (id, _, _) => after.is_within_capacity(id))
       and panels.all_changes(before.panels, (id, _, _) => after.is_within_capacity(id))
     tx.guard_rule("no feeder is overloaded", within_capacity)
+
+    if not tx.skips_proof {
+      proved require if before.is_safe() { after.is_safe() }
+      proved require if before.is_safe() { stay_in_place and within_capacity }
+    }
   }
 }
 

@@ -1,5 +1,5 @@
 // The stored data, and the changes that can be made to it.
-part rules
+part rules, safety
 
 import error
 import json { Json }
@@ -9,7 +9,7 @@ import server/store
 import ./access
 import ./load { Load }
 import ./placement
-import ./schedule { Capacity, Name, Schedule }
+import ./schedule { Capacity, Name, Phase, Schedule }
 
 const max_depth = 50
 
@@ -177,6 +177,18 @@ pub fn State.feeder(self, id: Str) -> Feeder {
 // The feeders from a panel back to the supply, as they would be if `schedule` took the place of the
 // one in force.
 fn State.feeders_with(self, panel_id: Str, panel: Panel, schedule: Schedule) -> List<Feeder> {
+  claim result.size == panel.feeders.size
+  claim every i, feeder in result {
+    feeder.panel_id == panel.feeders[i]
+      and @panels.row(feeder.panel_id) is some(served)
+      and feeder.capacity
+        == (if feeder.panel_id == panel_id { schedule } else { served.schedule }).feeder_amps
+      and every phase: Phase {
+        feeder.load.on(phase).units
+          == @recorded_load(feeder.panel_id, phase) + load_added(panel, schedule, phase)
+      }
+  }
+
   (was, now) = (Load.of(panel.schedule), Load.of(schedule))
   panel.feeders.map(id => {
     feeder = @feeder(id)
@@ -197,15 +209,14 @@ pub fn State.feeders_if_approved(self, draft: Draft) -> List<Feeder>? {
 pub data Overloaded { feeders: List<Feeder> }
 
 pub fn State.approve(edit self, tx: Tx, id: Str) {
+  claim if (old self).is_safe() {
+    succeeds == (tx.role >= access.master_role and (old self).is_approvable(id))
+  }
+
   access.check_master(tx)
   draft = @pending_draft(id)
   panel = @panels.get(draft.panel_id) else panic("a panel is never deleted")
   check_is_current(panel, draft.based_on)
-  feeders = @feeders_with(draft.panel_id, panel, draft.schedule)
-  overloaded = feeders.filter(feeder => not feeder.load.fits(feeder.capacity))
-  if not overloaded.is_empty() { fail Overloaded { feeders: overloaded } }
-
-  for feeder in feeders { @loads.put(feeder.panel_id, feeder.load) }
   revised = Panel {
     ..panel,
     schedule: draft.schedule,
@@ -213,9 +224,56 @@ pub fn State.approve(edit self, tx: Tx, id: Str) {
     approved_draft: id,
   }
 
-  @panels.put(draft.panel_id, revised)
+  @revise(draft.panel_id, panel, revised)
   decision = Decision { outcome: :approved, by: tx.user_id, at: tx.now }
   @drafts.put(id, Draft { ..draft, decision })
+}
+
+fn State.revise(edit self, id: Str, panel: Panel, revised: Panel) {
+  proved require @panels.row(id) == panel and revised.feeders == panel.feeders
+  claim identical(@drafts, old @drafts)
+  claim if fails { identical(self, old self) }
+  claim if (old self).is_safe() {
+    fails == (old self).would_overload(id, panel, revised.schedule)
+  }
+
+  claim if succeeds {
+    @panels.differs_only_at(old @panels, id) and @panels.row(id) == revised
+  }
+
+  claim if (old self).is_safe() and placement.is_well_placed(revised.schedule) { @is_safe() }
+
+  feeders = @feeders_with(id, panel, revised.schedule)
+  overloaded = feeders.filter(feeder => not feeder.load.fits(feeder.capacity))
+  if not overloaded.is_empty() { fail Overloaded { feeders: overloaded } }
+
+  spec before = self
+  for at, feeder in feeders {
+    invariant every other: Text {
+      if panel.feeders[..at].has(other) {
+        @loads.row(other) is not none and every phase: Phase {
+          @recorded_load(other, phase)
+            == before.recorded_load(other, phase) + load_added(panel, revised.schedule, phase)
+        }
+      } else {
+        @loads.row(other) == before.loads.row(other)
+      }
+    }
+
+    @loads.put(feeder.panel_id, feeder.load)
+  }
+
+  @panels.put(id, revised)
+  prove every other: Text {
+    every phase: Phase {
+      @true_load(other, phase)
+        == before.true_load(other, phase)
+          + if panel.feeders.has(other) { load_added(panel, revised.schedule, phase) } else { 0 }
+    }
+  }
+
+  prove if before.is_safe() { @loads_add_up() }
+  prove if before.is_safe() and placement.is_well_placed(revised.schedule) { @panels_are_safe() }
 }
 
 pub fn State.return_draft(edit self, tx: Tx, id: Str, reason: Reason) {
