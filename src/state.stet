@@ -209,6 +209,7 @@ pub fn State.feeders_if_approved(self, draft: Draft) -> List<Feeder>? {
 pub data Overloaded { feeders: List<Feeder> }
 
 pub fn State.approve(edit self, tx: Tx, id: Str) {
+  // safety.stet says that no overload gets through. This says that nothing else is held up.
   claim if (old self).is_safe() {
     succeeds == (tx.role >= access.master_role and (old self).is_approvable(id))
   }
@@ -229,6 +230,9 @@ pub fn State.approve(edit self, tx: Tx, id: Str) {
   @drafts.put(id, Draft { ..draft, decision })
 }
 
+// Replaces a panel, and moves the load on each of its feeders to match, unless one would be
+// overloaded. The loads are today's, so they count all that was approved since the draft was
+// written.
 fn State.revise(edit self, id: Str, panel: Panel, revised: Panel) {
   proved require @panels.row(id) == panel and revised.feeders == panel.feeders
   claim identical(@drafts, old @drafts)
