@@ -1,0 +1,94 @@
+// Runs the built server on the largest job that its limits allow: a chain of 50 panels, each with
+// 200 slots and 200 circuits with the longest labels. Then it checks that a kill loses nothing.
+import exec
+import json { Json }
+import settings
+import web
+
+const master_token: Literal = "mia-0123456789abcdef"
+const depth = 50
+const slot_count = 200
+
+data Slot is Json { number: Int, column: Int, row: Int, phase: Text }
+data Circuit is Json { label: Text, slots: List<Int>, amps: Int, continuous: Bool }
+data NewDraft is Json { based_on: Int, circuits: List<Circuit> }
+data Saved is Json { id: Text }
+
+data NewPanel { name: Text, fed_from: Text?, feeder_amps: Int, slots: List<Slot> }
+NewPanel is Json { writes_null = true }
+
+fn launch(electricians: Setting) -> exec.Child {
+  program = settings.program("PROGRAM") else panic("PROGRAM isn't set")
+  options = exec.Start {
+    output: :pipe,
+    settings: [
+      exec.EnvVar { name: "MASTERS", value: "mia:{master_token}" },
+      exec.EnvVar { name: "ELECTRICIANS", value: electricians },
+    ],
+    overrides: exec.any_environment(),
+  }
+
+  :started(server) = exec.start(program, options) else panic("the server didn't start")
+  server
+}
+
+fn becomes_ready(server: exec.Child) -> Bool { Exec.stream(server, :output)?.next() is not none }
+
+fn start() -> exec.Child {
+  server = launch("ann:ann-0123456789abcdef")
+  if not becomes_ready(server) { panic("the server didn't start") }
+  server
+}
+
+// Every circuit is continuous, so 8 A on each of 100 slots a phase counts as 1,000 A.
+fn full_draft(based_on: Int, amps: Int) -> Text {
+  circuits = List.filled_by(slot_count, i => {
+    Circuit { label: "💡".repeat(80), slots: [i + 1], amps, continuous: true }
+  })
+
+  json.encode(NewDraft { based_on, circuits })
+}
+
+fn add_full_panel(api: web.Client, level: Int, fed_from: Text?) -> Text {
+  slots = List.filled_by(slot_count, i => {
+    Slot { number: i + 1, column: 1, row: i + 1, phase: if i % 2 == 0 { "A" } else { "B" } }
+  })
+
+  panel = NewPanel { name: "P{level}", fed_from, feeder_amps: 1_000 * (depth - level), slots }
+  id = api.post_json<Saved>("/panels", json.encode(panel)).id
+  draft = api.post_json<Saved>("/panels/{id}/drafts", full_draft(0, 8)).id
+  _ = api.post_json<Saved>("/drafts/{draft}/approve", "\{}")
+  id
+}
+
+fn main() {
+  if becomes_ready(launch("ann:{master_token}")) { panic("an electrician has a master's token") }
+  if becomes_ready(launch("mia:ann-0123456789abcdef")) {
+    panic("an electrician has a master's name")
+  }
+
+  url = settings.url("URL") else panic("URL isn't set")
+  api = web.Client { site: web.site(url), auth: web.bearer_from_secret(copy master_token, url) }
+  var server = start(), deepest = add_full_panel(api, 0, none)
+  for level in 1..depth { deepest = add_full_panel(api, level, deepest) }
+
+  _ = exec.stop(server, :kill, 0s)
+  server = start()
+  panel = api.get_json<json.Tree>("/panels/{deepest}")
+  if panel.at("feeders").item(depth - 1).at("load_amps").at("B").float() != 50_000.0 {
+    panic("the supply's load is wrong")
+  }
+
+  // Every feeder is exactly full, so any more overloads both phases of them all.
+  draft = api.post_json<Saved>("/panels/{deepest}/drafts", full_draft(1, 100_000)).id
+  :response(refusal) = api.send("/drafts/{draft}/approve", web.Request { method: "POST" })
+    else panic("there was no reply")
+  if refusal.status != 409
+      or json.parse(refusal.body).at("overloads").items().count() != 2 * depth {
+    panic("the overloads weren't all found")
+  }
+
+  _ = api.get("/panels?limit=200")
+  _ = api.get("/drafts?limit=200")
+  if exec.stop(server, :term, 10s) is not :exited(0) { panic("the server didn't stop cleanly") }
+}
