@@ -28,3 +28,10 @@
 - A load that exactly equals a feeder's capacity isn't an overload. Nothing is rounded.
 - A multipole breaker puts its full amps on each of its phases.
 - A circuit has to say whether it's continuous. There's no default.
+- A draft that would overload a feeder can be saved, and stays pending when its approval is refused.
+  It can be approved later, once there's room.
+- An out-of-date draft stays pending until it's returned or withdrawn.
+- A new panel's slots and capacity are taken as entered. Changing them takes an approval.
+- What feeds a panel, and which phases it has, can't be changed. Retire it and enter it again.
+- Two panels can't have the same name, ignoring case, unless one is retired.
+- The server won't start if a name or a token is in both `MASTERS` and `ELECTRICIANS`.
