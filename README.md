@@ -62,7 +62,11 @@ call mia /drafts/$draft/approve -X POST
 
 A draft is never edited: to change one, or an approved schedule, write another. Slots are adjacent
 if they're in one column and in consecutive rows. A list takes `?limit=`, and its `next` as `?from=`.
-A write that repeats an `Idempotency-Key` header gets the first reply.
+
+To retry a write safely, send it with an `Idempotency-Key` header. Once it's been saved, a repeat
+under that key gets the first reply, for a day, and a different request gets 409 `key_reused`. A
+refusal isn't remembered, so its repeat runs again: an approval that was refused as `overloaded`
+goes through under the same key once there's room.
 
 A refusal has an `error` code, a `message`, and the `field` at fault if there is one.
 

@@ -3,7 +3,7 @@ import random
 import tasks
 import server/access_test { Customer }
 import server/request_search
-import server/scenarios { Reply, anonymous, kill, start }
+import server/scenarios { Reply, anonymous, kill, start, wait }
 import ./model { Breaker, Job, Plan, Tens }
 import ./samples { circuit }
 import ./schedule { Amps, Circuit, Ordinal }
@@ -368,6 +368,37 @@ test "when a draft is approved and withdrawn at the same time, just one of those
 
 fn approve_with_key(id: Str) -> Reply {
   signed_in("mia").with_header("idempotency-key", id).post("/drafts/{id}/approve", "")
+}
+
+test "a refused write runs again under its key, and a saved one gets its first reply" {
+  with_server(() => {
+    main_panel = add_panel("MDP", "100")
+    heater = add_draft(add_panel("LP-1", "200", main_panel), 0, [circuit([1], 150)])
+    expect approve_with_key(heater).text_at("error") == "overloaded"
+    expect approve(resize_feeder(main_panel, 0, 400)).status() == 200
+    saved = approve_with_key(heater)
+    expect saved.status() == 200
+
+    kill()
+    start([])
+    repeated = approve_with_key(heater)
+    expect repeated.status() == 200 and repeated.body == saved.body
+    expect load_on_a(main_panel) == "150.0000"
+  })
+}
+
+test "a key stands for one request, for a day" {
+  with_server(() => {
+    ann = signed_in("ann").with_header("idempotency-key", "first-draft")
+    path = "/panels/{add_panel("MDP", "100")}/drafts"
+    id = ann.post(path, draft_json(0, [])).text_at("id")
+    expect ann.post(path, draft_json(0, [circuit([1])])).text_at("error") == "key_reused"
+
+    wait(23h)
+    expect ann.post(path, draft_json(0, [])).text_at("id") == id
+    wait(2h)
+    expect ann.post(path, draft_json(0, [])).text_at("id") != id
+  })
 }
 
 test "whatever fails, an acknowledged approval is kept, and a retry doesn't count it twice" {
