@@ -8,7 +8,8 @@ import ./model { Breaker, Job, Plan, Tens }
 import ./samples { circuit }
 import ./schedule { Amps, Circuit, Ordinal }
 import ./scenes {
-  add_draft, add_panel, approve, crew_settings, draft_json, panel_json, signed_in, slots_json,
+  add_draft, add_panel, approve, crew_settings, draft_json, panel_json, post_new_slots, signed_in,
+  slots_json,
 }
 
 with scenarios
@@ -164,12 +165,18 @@ test "a circuit has to give a load, and say whether it's continuous" {
   })
 }
 
-test "a draft may correct a panel's slots, but not its phases" {
+test "a draft's new slots have to have the panel's phases, and suit its breakers" {
   with_server(() => {
-    path = "/panels/{add_panel("MDP", "200")}/drafts"
-    (slots, code) = each((slots_json("AB"), "phases_changed"), (slots_json("AABC"), "same_phase"))
-    body = draft_json(0, [circuit([1, 3])]).replace(`"circuits"`, "\"slots\":{slots},\"circuits\"")
-    expect signed_in("ann").post(path, body).text_at("error") == code
+    (phases, new_phases, code) = each(
+      ("ABC", "AB", "phases_changed"),
+      ("AB", "AC", "phases_changed"),
+      ("AB", "ABC", "phases_changed"),
+      ("ABC", "AABC", "same_phase"),
+    )
+
+    panel = signed_in("ann").post("/panels", panel_json("MDP", "200", slots_json(phases)))
+    refused = post_new_slots(panel.text_at("id"), 0, slots_json(new_phases), [circuit([1, 3])])
+    expect refused.text_at("error") == code
   })
 }
 
@@ -302,6 +309,53 @@ test "a feeder's new capacity needs approval, and has to carry the panels downst
     expect approve(larger).status() == 200 and approve(heater).status() == 200
     expect approve(resize_feeder(main_panel, 1, 149)).text_at("error") == "overloaded"
     expect approve(resize_feeder(main_panel, 1, 150)).status() == 200
+  })
+}
+
+// What each feeder carries, from the panel's own back to the supply.
+fn loads_above(panel: Str) -> List<Text> {
+  shown = signed_in("bo").get("/panels/{panel}")
+  List.filled_by(shown.int_at("feeders.size"), i => shown.json_at("feeders.{i}.load_amps"))
+}
+
+test "new slots move an unchanged circuit's load on every feeder upstream, once they're approved" {
+  with_server(() => {
+    bo = signed_in("bo")
+    lighting = add_panel("LP-1", "100", add_panel("DP-1", "100", add_panel("MDP", "100")))
+    circuits = [circuit([1], 32, true)]
+    expect approve(add_draft(lighting, 0, circuits)).status() == 200
+
+    corrected = slots_json("BCA", 6)
+    draft = post_new_slots(lighting, 1, corrected, circuits)
+    expect draft.status() == 201 and draft.json_at("slots") == corrected
+    expect bo.get("/panels/{lighting}").json_at("slots") == slots_json()
+    expect loads_above(lighting) == List.filled(3, Text(`{"A":40.0000,"B":0.0000,"C":0.0000}`))
+
+    expect approve(draft.text_at("id")).status() == 200
+    expect bo.get("/panels/{lighting}").json_at("slots") == corrected
+    expect loads_above(lighting) == List.filled(3, Text(`{"A":0.0000,"B":40.0000,"C":0.0000}`))
+
+    // A draft that gives no slots is held to the new ones, and frees the phase that they gave it.
+    expect bo.post("/panels/{lighting}/drafts", draft_json(2, [circuit([7])])).text_at("error")
+      == "no_such_slot"
+    expect approve(add_draft(lighting, 2, [circuit([5], 10)])).json_at("slots") == corrected
+    expect loads_above(lighting) == List.filled(3, Text(`{"A":10.0000,"B":0.0000,"C":0.0000}`))
+  })
+}
+
+test "new slots can't move a load to a phase that has no room upstream" {
+  with_server(() => {
+    main_panel = add_panel("MDP", "100")
+    lighting = add_panel("LP-1", "100", add_panel("DP-1", "100", main_panel))
+    circuits = [circuit([1], 60)]
+    expect approve(add_draft(lighting, 0, circuits)).status() == 200
+    swapped = post_new_slots(lighting, 1, slots_json("BAC"), circuits).text_at("id")
+    expect approve(add_draft(main_panel, 0, [circuit([3], 50)])).status() == 200
+
+    expect approve(swapped).text_at("message")
+      == "phase B of the 100 A feeder to MDP would carry 110 A"
+    expect signed_in("bo").get("/panels/{lighting}").json_at("slots") == slots_json()
+    expect loads_above(main_panel) == [`{"A":60.0000,"B":50.0000,"C":0.0000}`]
   })
 }
 

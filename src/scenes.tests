@@ -38,6 +38,12 @@ pub fn draft_json(based_on: Int, circuits: [Circuit]) -> Text {
   "\{\"based_on\":{based_on},\"circuits\":{json.encode(copy circuits)}}"
 }
 
+// Has Ann send a draft that also changes the panel's slots.
+pub fn post_new_slots(panel_id: Str, based_on: Int, slots: Str, circuits: [Circuit]) -> Reply {
+  body = draft_json(based_on, circuits).replace(`"circuits"`, "\"slots\":{slots},\"circuits\"")
+  signed_in("ann").post("/panels/{panel_id}/drafts", body)
+}
+
 // Has Ann write a draft, and returns its id.
 pub fn add_draft(panel_id: Str, based_on: Int, circuits: [Circuit]) -> Text {
   signed_in("ann").post("/panels/{panel_id}/drafts", draft_json(based_on, circuits)).text_at("id")
