@@ -21,7 +21,9 @@
    breaker has.
 4. Only a master approves or returns a draft.
 5. A panel's schedule changes only when a master approves it, and becomes just what they approved.
-6. An approval never undoes another that the draft's author hadn't seen.
+   Each approval adds one revision, and the panel names that draft as its `approved_draft`.
+6. An approval never undoes another that the draft's author hadn't seen. A draft is based on its
+   panel's latest revision, both when it's written and when it's approved.
 7. A draft and the decision on it are never rewritten or lost.
 
 ## Other rules

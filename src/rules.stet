@@ -24,6 +24,15 @@ pub State is saved_state.Stored {
       tx.keeps_rule("a draft is decided once, and is never rewritten", drafts_stand)
     proved require kept_drafts_stand
 
+    start_current = drafts.all_changes(before.drafts, (_, was, now) => {
+      draft = now else return true
+      was is not none or panels.get(draft.panel_id)?.revision == draft.based_on
+    })
+
+    kept_start_current =
+      tx.keeps_rule("a new draft is based on its panel's latest revision", start_current)
+    proved require kept_start_current
+
     rightly_decided = drafts.all_changes(before.drafts, (_, _, now) => {
       draft = now else return true
       decision = draft.decision else return true
@@ -44,8 +53,10 @@ pub State is saved_state.Stored {
 
     need_approval = panels.all_changes(before.panels, (id, was, now) => {
       panel = now else return true
-      earlier = was else return panel.schedule.circuits.is_empty()
-      is_unchanged = panel.schedule == earlier.schedule and panel.revision == earlier.revision
+      earlier = was else return is_blank(panel)
+      is_unchanged = panel.schedule == earlier.schedule
+        and panel.revision == earlier.revision
+        and panel.approved_draft == earlier.approved_draft
       is_unchanged or follows_approval(before, after, id, earlier, panel)
     })
 
@@ -53,12 +64,16 @@ pub State is saved_state.Stored {
       tx.keeps_rule("a schedule changes only to a newly approved, up-to-date draft", need_approval)
     proved require kept_need_approval
 
-    take_effect = drafts.all_changes(before.drafts, (_, _, now) => {
+    take_effect = drafts.all_changes(before.drafts, (id, _, now) => {
       draft = now else return true
-      draft.status() is not :approved or panels.get(draft.panel_id)?.schedule == draft.schedule
+      if draft.status() is not :approved { return true }
+      earlier = before.panels.get(draft.panel_id) else return false
+      panel = panels.get(draft.panel_id) else return false
+      panel.approved_draft == id and follows_approval(before, after, draft.panel_id, earlier, panel)
     })
 
-    kept_take_effect = tx.keeps_rule("an approved draft becomes its panel's schedule", take_effect)
+    kept_take_effect =
+      tx.keeps_rule("an approved draft becomes its panel's next revision", take_effect)
     proved require kept_take_effect
 
     // A feeder can be overloaded by more load, or by less capacity.
@@ -69,6 +84,7 @@ pub State is saved_state.Stored {
     if not tx.skips_proof {
       proved require if before.is_safe() { after.is_safe() }
       proved require if before.is_safe() { stay_in_place and within_capacity }
+      proved require if before.history_is_sound() { after.history_is_sound() }
     }
   }
 }
@@ -79,6 +95,10 @@ fn State.leads_to_supply(self, id: Str, feeders: [Text]) -> Bool {
     or (@panels.get(feeders[1]) is some(upstream) and upstream.feeders == feeders[1..])
 }
 
+fn is_blank(panel: Panel) -> Bool {
+  panel.schedule.circuits.is_empty() and panel.revision == 0 and panel.approved_draft is none
+}
+
 fn follows_approval(before: State, after: State, panel_id: Str, was: Panel, now: Panel) -> Bool {
   draft_id = now.approved_draft else return false
   draft = before.drafts.get(draft_id) else return false
@@ -87,7 +107,7 @@ fn follows_approval(before: State, after: State, panel_id: Str, was: Panel, now:
     and draft.panel_id == panel_id
     and draft.based_on == was.revision
     and now.schedule == draft.schedule
-    and now.revision > was.revision
+    and now.revision == was.revision + 1
 }
 
 fn State.is_within_capacity(self, id: Str) -> Bool {

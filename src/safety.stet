@@ -2,7 +2,10 @@
 // proof that every change keeps it so. None of this runs.
 part of state
 
-pub proof fn new_job_is_safe() { claim State {}.is_safe() }
+pub proof fn new_job_is_safe() {
+  claim State {}.is_safe()
+  claim State {}.history_is_sound()
+}
 
 spec fn State.is_safe(self) -> Bool {
   @panels_are_safe() and @loads_add_up() and @drafts_are_well_placed()
@@ -46,6 +49,50 @@ spec fn State.loads_add_up(self) -> Bool {
 spec fn State.drafts_are_well_placed(self) -> Bool {
   every id: Text {
     if @drafts.row(id) is some(draft) { placement.is_well_placed(draft.schedule) }
+  }
+}
+
+spec fn State.history_is_sound(self) -> Bool {
+  @circuits_were_approved() and @approvals_are_counted() and @no_approvals_clash()
+}
+
+// No circuit is in force unless it's in the approved draft that its panel names.
+spec fn State.circuits_were_approved(self) -> Bool {
+  every id: Text {
+    if @panels.row(id) is some(panel) {
+      match panel.approved_draft {
+        none => panel.schedule.circuits.is_empty()
+        some(draft_id) => @drafts.row(draft_id) is some(draft)
+          and draft.decision?.outcome == :approved
+          and draft.panel_id == id
+          and draft.schedule == panel.schedule
+      }
+    }
+  }
+}
+
+spec fn State.approvals_are_counted(self) -> Bool {
+  every id: Text {
+    if @drafts.row(id) is some(draft) and draft.decision?.outcome == :approved {
+      @panels.row(draft.panel_id) is some(panel) and draft.based_on < panel.revision
+    }
+  }
+}
+
+// If two drafts that were written on one revision were both approved, the second would have dropped
+// the first one's circuits unseen.
+spec fn State.no_approvals_clash(self) -> Bool {
+  every one_id: Text {
+    every other_id: Text {
+      if @drafts.row(one_id) is some(one)
+          and @drafts.row(other_id) is some(other)
+          and one.decision?.outcome == :approved
+          and other.decision?.outcome == :approved
+          and one.panel_id == other.panel_id
+          and one.based_on == other.based_on {
+        one_id == other_id
+      }
+    }
   }
 }
 

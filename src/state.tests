@@ -8,14 +8,16 @@ fn tx_for(name: Str) -> Tx {
 }
 
 // "main" feeds "sub". Of Ann's drafts for "sub", "done" was approved, which left "stale" out of
-// date.
+// date. "stale twin" is out of date too, and "no change" isn't. Both have the schedule of "done".
 fn sample_job() -> State {
   var state = State {}
   state.add_panel("main", "MDP", none, two_columns([]))
   state.add_panel("sub", "LP-1", "main", two_columns([]))
   state.add_draft(tx_for("ann"), "stale", "sub", 0, two_columns([]))
   state.add_draft(tx_for("ann"), "done", "sub", 0, two_columns([circuit([1], 50)]))
+  state.add_draft(tx_for("ann"), "stale twin", "sub", 0, two_columns([circuit([1], 50)]))
   state.approve(tx_for("mia"), "done")
+  state.add_draft(tx_for("ann"), "no change", "sub", 1, two_columns([circuit([1], 50)]))
   state.add_draft(tx_for("ann"), "waiting", "sub", 1, two_columns([circuit([1], 60)]))
   state
 }
@@ -110,9 +112,58 @@ test "an out-of-date draft can't be forced through" {
   expect forced == "a schedule changes only to a newly approved, up-to-date draft"
 }
 
+test "a panel names only the draft that was last approved for it" {
+  rule = "a schedule changes only to a newly approved, up-to-date draft"
+  named: Text? = each(none, some("waiting"))
+  expect broken_by("mia", state => state.edit_panel("sub", panel => panel.approved_draft = named))
+    == rule
+
+  fresh = Panel { name: "LP-2", feeders: ["new"], schedule: two_columns([]), revision: 0 }
+  for added in [Panel { ..fresh, approved_draft: "done" }, Panel { ..fresh, revision: 1 }] {
+    expect broken_by("mia", state => state.panels.insert("new", added)) == rule
+  }
+}
+
+test "an approval adds just one revision" {
+  skipped = broken_by("mia", state => {
+    state.approve(tx_for("mia"), "waiting")
+    state.edit_panel("sub", panel => panel.revision = 3)
+  })
+
+  expect skipped == "a schedule changes only to a newly approved, up-to-date draft"
+}
+
+// A draft that's based on a later revision would come into date, and undo an approval unseen.
+test "a draft is written on the revision that's in force" {
+  (panel_id, based_on) = each(("sub", 0), ("sub", 2), ("nowhere", 0))
+  draft = Draft {
+    panel_id,
+    based_on,
+    schedule: two_columns([]),
+    author: "ann",
+    written_at: Moment.epoch(),
+  }
+
+  expect broken_by("ann", state => state.drafts.insert("new", draft))
+    == "a new draft is based on its panel's latest revision"
+}
+
+test "a draft isn't marked approved just because its schedule is the one in force" {
+  rule = "an approved draft becomes its panel's next revision"
+  expect broken_by("mia", state => state.mark(each("stale twin", "no change"), :approved, "mia"))
+    == rule
+
+  both_at_once = broken_by("mia", state => {
+    state.approve(tx_for("mia"), "no change")
+    state.mark("stale twin", :approved, "mia")
+  })
+
+  expect both_at_once == rule
+}
+
 test "an approval takes effect" {
   expect broken_by("mia", state => state.mark("waiting", :approved, "mia"))
-    == "an approved draft becomes its panel's schedule"
+    == "an approved draft becomes its panel's next revision"
 }
 
 test "no feeder is overloaded" {
