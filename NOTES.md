@@ -25,6 +25,7 @@
 6. An approval never undoes another that the draft's author hadn't seen. A draft is based on its
    panel's latest revision, both when it's written and when it's approved.
 7. A draft and the decision on it are never rewritten or lost.
+8. A panel's phases are within those of every panel upstream, and never change.
 
 ## Other rules
 - A load that exactly equals a feeder's capacity isn't an overload. Nothing is rounded.

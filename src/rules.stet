@@ -14,6 +14,15 @@ pub State is saved_state.Stored {
 
     tx.guard_rule("a panel's feeders lead back to the supply, and never change", stay_in_place)
 
+    have_phases = panels.all_changes(before.panels, (_, was, now) => {
+      panel = now else return true
+      if was is some(earlier) { return panel.schedule.phases() == earlier.schedule.phases() }
+      upstream = panels.get(panel.fed_from() else return true) else return false
+      supplies_phases(upstream.schedule, panel.schedule)
+    })
+
+    tx.guard_rule("a panel's phases are within those upstream, and never change", have_phases)
+
     drafts_stand = drafts.all_changes(before.drafts, (_, was, now) => match (was, now) {
       (_, none) => false
       (none, some(added)) => added.author == tx.user_id and added.decision is none
@@ -84,6 +93,7 @@ pub State is saved_state.Stored {
     if not tx.skips_proof {
       proved require if before.is_safe() { after.is_safe() }
       proved require if before.is_safe() { stay_in_place and within_capacity }
+      proved require if before.is_well_connected() { after.is_well_connected() and have_phases }
       proved require if before.history_is_sound() { after.history_is_sound() }
     }
   }
@@ -93,6 +103,13 @@ fn State.leads_to_supply(self, id: Str, feeders: [Text]) -> Bool {
   if feeders.is_empty() or feeders[0] != id { return false }
   feeders.size == 1
     or (@panels.get(feeders[1]) is some(upstream) and upstream.feeders == feeders[1..])
+}
+
+fn supplies_phases(upstream: Schedule, schedule: Schedule) -> Bool {
+  claim result == has_phases_of(upstream, schedule)
+
+  available = upstream.phases()
+  schedule.slots.all(slot => available.has(slot.phase))
 }
 
 fn is_blank(panel: Panel) -> Bool {

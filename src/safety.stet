@@ -4,6 +4,7 @@ part of state
 
 pub proof fn new_job_is_safe() {
   claim State {}.is_safe()
+  claim State {}.is_well_connected()
   claim State {}.history_is_sound()
 }
 
@@ -52,6 +53,52 @@ spec fn State.drafts_are_well_placed(self) -> Bool {
   }
 }
 
+spec fn State.is_well_connected(self) -> Bool {
+  @feeders_are_chains() and @phases_are_supplied() and @drafts_keep_phases()
+}
+
+// `true_load` goes by a panel's list of feeders. This says that the list skips none: it's the
+// panel's own, and then all those of the panel that feeds it.
+spec fn State.feeders_are_chains(self) -> Bool {
+  every id: Text {
+    if @panels.row(id) is some(panel) {
+      panel.feeders.size > 0 and panel.feeders[0] == id and every at, feeder_id in panel.feeders {
+        @panels.row(feeder_id) is some(served) and served.feeders == panel.feeders[at..]
+      }
+    }
+  }
+}
+
+// No slot is on a phase that any feeder between it and the supply lacks.
+spec fn State.phases_are_supplied(self) -> Bool {
+  every id: Text {
+    if @panels.row(id) is some(panel) {
+      every feeder_id in panel.feeders {
+        @panels.row(feeder_id) is some(served) and has_phases_of(served.schedule, panel.schedule)
+      }
+    }
+  }
+}
+
+spec fn State.drafts_keep_phases(self) -> Bool {
+  every id: Text {
+    if @drafts.row(id) is some(draft) {
+      @panels.row(draft.panel_id) is some(panel)
+        and have_same_phases(panel.schedule, draft.schedule)
+    }
+  }
+}
+
+spec fn has_phases_of(wider: Schedule, narrower: Schedule) -> Bool {
+  every phase: Phase {
+    if narrower.has_phase(phase) { wider.has_phase(phase) }
+  }
+}
+
+spec fn have_same_phases(one: Schedule, other: Schedule) -> Bool {
+  every phase: Phase { one.has_phase(phase) == other.has_phase(phase) }
+}
+
 spec fn State.history_is_sound(self) -> Bool {
   @circuits_were_approved() and @approvals_are_counted() and @no_approvals_clash()
 }
@@ -94,6 +141,12 @@ spec fn State.no_approvals_clash(self) -> Bool {
       }
     }
   }
+}
+
+spec fn can_feed(upstream: Panel, schedule: Schedule) -> Bool {
+  not upstream.is_retired
+    and upstream.feeders.size < 50
+    and has_phases_of(upstream.schedule, schedule)
 }
 
 spec fn State.is_approvable(self, draft_id: Text) -> Bool {

@@ -65,7 +65,13 @@ pub fn Schedule.slot(self, number: Int) -> Slot? {
   @slots.first_where(slot => slot.number == number)
 }
 
+pub spec fn Schedule.has_phase(self, phase: Phase) -> Bool {
+  any slot in @slots { slot.phase == phase }
+}
+
 // The phases that the panel's feeder brings to it, in order.
 pub fn Schedule.phases(self) -> List<Phase> {
+  claim every phase: Phase { result.has(phase) == @has_phase(phase) }
+
   Phase.all.filter(phase => @slots.any(slot => slot.phase == phase))
 }

@@ -106,6 +106,8 @@ pub fn State.add_panel(edit self, id: Str, name: Name, fed_from: Text?, schedule
 }
 
 fn check_can_feed(upstream: Panel, schedule: Schedule) {
+  claim succeeds == can_feed(upstream, schedule)
+
   if upstream.is_retired {
     fail error.conflict("the panel upstream was retired", code: "retired")
   }

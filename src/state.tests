@@ -24,7 +24,10 @@ fn sample_job() -> State {
 
 // Returns the name of the rule that this edit to the sample job breaks, or "" if it's allowed.
 fn broken_by<E>(name: Str, make_edit: fn(edit State) fails E) -> Text {
-  before = sample_job()
+  broken_in(sample_job(), name, make_edit)
+}
+
+fn broken_in<E>(before: State, name: Str, make_edit: fn(edit State) fails E) -> Text {
   var after = copy before, tx = tx_for(name)
   make_edit(edit after)
   saved_state.run_rules(before, after, edit tx)
@@ -52,6 +55,28 @@ test "a panel stays where it is" {
   shortcut = Panel { name: "LP-2", feeders: ["new", "sub"], schedule: two_columns([]), revision: 0 }
   expect broken_by("ann", state => state.panels.insert("new", shortcut)) == rule
   expect broken_by("ann", state => state.add_panel("new", "LP-2", "sub", two_columns([]))) == ""
+}
+
+const phase_rule = "a panel's phases are within those upstream, and never change"
+
+test "a panel can't have a phase that the one upstream lacks" {
+  (phase, rule) = each((Phase.b, ""), (Phase.c, phase_rule))
+  garage = Panel {
+    name: "Garage",
+    feeders: ["garage", "house"],
+    schedule: two_columns([], [:a, phase]),
+    revision: 0,
+  }
+
+  var job = State {}
+  job.add_panel("house", "House", none, two_columns([], [:a, :b]))
+  expect broken_in(job, "ann", state => state.panels.insert("garage", garage)) == rule
+}
+
+test "not even an approval takes a phase from a panel" {
+  var job = sample_job()
+  job.edit_draft("waiting", draft => draft.schedule = two_columns([], [:a, :b]))
+  expect broken_in(job, "mia", state => state.approve(tx_for("mia"), "waiting")) == phase_rule
 }
 
 test "drafts and decisions stand" {
