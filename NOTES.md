@@ -26,6 +26,7 @@
    panel's latest revision, both when it's written and when it's approved.
 7. A draft and the decision on it are never rewritten or lost.
 8. A panel's phases are within those of every panel upstream, and never change.
+9. Only a master retires a panel. It then stays retired and empty, and feeds no live panel.
 
 ## Other rules
 - A load that exactly equals a feeder's capacity isn't an overload. Nothing is rounded.

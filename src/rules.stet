@@ -85,6 +85,26 @@ pub State is saved_state.Stored {
       tx.keeps_rule("an approved draft becomes its panel's next revision", take_effect)
     proved require kept_take_effect
 
+    rightly_retired = panels.all_changes(before.panels, (_, was, now) => {
+      if was?.is_retired == true { return now == was }
+      now?.is_retired != true or tx.role >= access.master_role
+    })
+
+    kept_rightly_retired =
+      tx.keeps_rule("only a master retires a panel, and then it never changes", rightly_retired)
+    proved require kept_rightly_retired
+
+    retired_are_unused = panels.all_changes(before.panels, (id, _, now) => {
+      panel = now else return true
+      if panel.is_retired {
+        return panel.schedule.circuits.is_empty() and panels.count_by(it => it.fed_from, id) == 0
+      }
+
+      panels.get(panel.fed_from() else return true)?.is_retired == false
+    })
+
+    tx.guard_rule("a retired panel has no circuits, and feeds no live one", retired_are_unused)
+
     // A feeder can be overloaded by more load, or by less capacity.
     within_capacity = loads.all_changes(before.loads, (id, _, _) => after.is_within_capacity(id))
       and panels.all_changes(before.panels, (id, _, _) => after.is_within_capacity(id))
@@ -93,7 +113,8 @@ pub State is saved_state.Stored {
     if not tx.skips_proof {
       proved require if before.is_safe() { after.is_safe() }
       proved require if before.is_safe() { stay_in_place and within_capacity }
-      proved require if before.is_well_connected() { after.is_well_connected() and have_phases }
+      proved require if before.is_well_connected() { after.is_well_connected() }
+      proved require if before.is_well_connected() { have_phases and retired_are_unused }
       proved require if before.history_is_sound() { after.history_is_sound() }
     }
   }

@@ -54,7 +54,10 @@ spec fn State.drafts_are_well_placed(self) -> Bool {
 }
 
 spec fn State.is_well_connected(self) -> Bool {
-  @feeders_are_chains() and @phases_are_supplied() and @drafts_keep_phases()
+  @feeders_are_chains()
+    and @phases_are_supplied()
+    and @drafts_keep_phases()
+    and @retired_are_unused()
 }
 
 // `true_load` goes by a panel's list of feeders. This says that the list skips none: it's the
@@ -85,6 +88,19 @@ spec fn State.drafts_keep_phases(self) -> Bool {
     if @drafts.row(id) is some(draft) {
       @panels.row(draft.panel_id) is some(panel)
         and have_same_phases(panel.schedule, draft.schedule)
+    }
+  }
+}
+
+// Nothing draws on a retired panel: no circuit of its own, and no live panel at any depth below it.
+spec fn State.retired_are_unused(self) -> Bool {
+  every id: Text {
+    if @panels.row(id) is some(panel) {
+      if panel.is_retired {
+        panel.schedule.circuits.is_empty()
+      } else {
+        every feeder_id in panel.feeders { @panels.row(feeder_id)?.is_retired == false }
+      }
     }
   }
 }
@@ -147,6 +163,39 @@ spec fn can_feed(upstream: Panel, schedule: Schedule) -> Bool {
   not upstream.is_retired
     and upstream.feeders.size < 50
     and has_phases_of(upstream.schedule, schedule)
+}
+
+spec fn State.is_retirable(self, id: Text) -> Bool {
+  @panels.row(id) is some(panel)
+    and panel.schedule.circuits.is_empty()
+    and not @feeds_live_panel(id)
+}
+
+spec fn State.feeds_live_panel(self, id: Text) -> Bool {
+  any other_id: Text {
+    @panels.row(other_id) is some(other) and not other.is_retired and other.feeders.get(1) == id
+  }
+}
+
+// If a live panel were anywhere below this one, the last link of its chain would be live too.
+proof fn none_live_below(state: State, id: Text) {
+  claim if state.is_well_connected() and not state.feeds_live_panel(id) {
+    every other_id: Text {
+      if other_id != id and state.panels.row(other_id) is some(other) and not other.is_retired {
+        every at in 0..other.feeders.size { other.feeders[at] != id }
+      }
+    }
+  } by {
+    prove every other_id: Text {
+      if state.panels.row(other_id) is some(other) and not other.is_retired {
+        every at in 1..other.feeders.size {
+          state.panels.row(other.feeders[at - 1]) is some(link)
+            and not link.is_retired
+            and link.feeders.get(1) == other.feeders[at]
+        }
+      }
+    }
+  }
 }
 
 spec fn State.is_approvable(self, draft_id: Text) -> Bool {

@@ -127,12 +127,15 @@ fn check_can_feed(upstream: Panel, schedule: Schedule) {
 
 // Frees the panel's name, as when it was entered under the wrong feeder. Its drafts are kept.
 pub fn State.retire_panel(edit self, tx: Tx, id: Str) {
+  claim succeeds == (tx.role >= access.master_role and (old self).is_retirable(id))
+
   access.check_master(tx)
   panel = error.found(@panels.get(id))
   if not panel.schedule.circuits.is_empty() or @panels.count_by(it => it.fed_from, id) > 0 {
     fail error.conflict("the panel has circuits, or feeds another panel", code: "in_use")
   }
 
+  proof none_live_below(self, id)
   @panels.put(id, Panel { ..panel, is_retired: true })
 }
 

@@ -191,6 +191,56 @@ test "an approval takes effect" {
     == "an approved draft becomes its panel's next revision"
 }
 
+// "main" also feeds "spare", which is empty, and "old", which was retired.
+fn job_with_spares() -> State {
+  var state = sample_job()
+  state.add_panel("spare", "Spare", "main", two_columns([]))
+  state.add_panel("old", "Old", "main", two_columns([]))
+  state.add_draft(tx_for("ann"), "too late", "old", 0, two_columns([circuit([1])]))
+  state.retire_panel(tx_for("mia"), "old")
+  state
+}
+
+fn State.set_retired(edit self, id: Str, is_retired: Bool) {
+  @edit_panel(id, panel => panel.is_retired = is_retired)
+}
+
+test "only a master retires a panel, and that's final" {
+  (job, rule) = (job_with_spares(), "only a master retires a panel, and then it never changes")
+  expect broken_in(job, "mia", state => state.set_retired("spare", true)) == ""
+  expect broken_in(job, "ann", state => state.set_retired("spare", true)) == rule
+  expect broken_in(job, "mia", state => state.set_retired("old", false)) == rule
+
+  added_retired = broken_in(job, "ann", state => {
+    state.add_panel("new", "LP-2", none, two_columns([]))
+    state.set_retired("new", true)
+  })
+
+  expect added_retired == rule
+
+  refilled = broken_in(job, "mia", state => {
+    state.set_retired("old", false)
+    state.approve(tx_for("mia"), "too late")
+    state.set_retired("old", true)
+  })
+
+  expect refilled == rule
+}
+
+test "nothing draws on a retired panel" {
+  (job, rule) = (job_with_spares(), "a retired panel has no circuits, and feeds no live one")
+  expect broken_in(job, "mia", state => state.set_retired(each("main", "sub"), true)) == rule
+
+  orphan = Panel {
+    name: "LP-2",
+    feeders: ["new", "old", "main"],
+    schedule: two_columns([]),
+    revision: 0,
+  }
+
+  expect broken_in(job, "ann", state => state.panels.insert("new", orphan)) == rule
+}
+
 test "no feeder is overloaded" {
   expect broken_by("mia", state => state.loads.put("main", Load { c: 100 })) == ""
   expect broken_by("mia", state => state.loads.put("main", Load { c: 100.0025 }))
