@@ -53,8 +53,8 @@ data NewPanel is Json { name: Name, fed_from: Text??, feeder_amps: Capacity, slo
 fn create(caller: SignedIn<Text>, request: Request, new: NewPanel) -> Response {
   fed_from =
     error.check_field("fed_from", new.fed_from, "must be a panel's id, or null for the supply")
-  schedule = Schedule { feeder_amps: new.feeder_amps, slots: new.slots, circuits: [] }
   database.write(request, caller, (state, tx) => {
+    schedule = Schedule { feeder_amps: new.feeder_amps, slots: new.slots, circuits: [] }
     id = tx.new_id()
     state.add_panel(id, new.name, fed_from, schedule)
     Created(view(state, id)).respond()

@@ -159,24 +159,6 @@ spec fn State.no_approvals_clash(self) -> Bool {
   }
 }
 
-spec fn can_feed(upstream: Panel, schedule: Schedule) -> Bool {
-  not upstream.is_retired
-    and upstream.feeders.size < 50
-    and has_phases_of(upstream.schedule, schedule)
-}
-
-spec fn State.is_retirable(self, id: Text) -> Bool {
-  @panels.row(id) is some(panel)
-    and panel.schedule.circuits.is_empty()
-    and not @feeds_live_panel(id)
-}
-
-spec fn State.feeds_live_panel(self, id: Text) -> Bool {
-  any other_id: Text {
-    @panels.row(other_id) is some(other) and not other.is_retired and other.feeders.get(1) == id
-  }
-}
-
 // If a live panel were anywhere below this one, the last link of its chain would be live too.
 proof fn none_live_below(state: State, id: Text) {
   claim if state.is_well_connected() and not state.feeds_live_panel(id) {
@@ -196,27 +178,4 @@ proof fn none_live_below(state: State, id: Text) {
       }
     }
   }
-}
-
-spec fn State.is_approvable(self, draft_id: Text) -> Bool {
-  @drafts.row(draft_id) is some(draft)
-    and draft.decision is none
-    and @panels.row(draft.panel_id) is some(panel)
-    and not panel.is_retired
-    and panel.revision == draft.based_on
-    and not @would_overload(draft.panel_id, panel, draft.schedule)
-}
-
-spec fn State.would_overload(self, panel_id: Text, panel: Panel, schedule: Schedule) -> Bool {
-  any id in panel.feeders {
-    @panels.row(id) is some(served) and any phase: Phase {
-      capacity = if id == panel_id { schedule.feeder_amps } else { served.schedule.feeder_amps }
-      @true_load(id, phase) + load_added(panel, schedule, phase) > capacity.units * 100
-    }
-  }
-}
-
-// How much more each of a panel's feeders would carry under a new schedule.
-spec fn load_added(panel: Panel, schedule: Schedule, phase: Phase) -> Int {
-  load.own_load(schedule, phase) - load.own_load(panel.schedule, phase)
 }

@@ -1,5 +1,5 @@
 // The stored data, and the changes that can be made to it.
-part rules, safety
+part outcomes, rules, safety
 
 import error
 import json { Json }
@@ -89,6 +89,16 @@ pub State is store.Tables
 pub const database = saved_state.Database<State>.new()
 
 pub fn State.add_panel(edit self, id: Str, name: Name, fed_from: Text?, schedule: Schedule) {
+  claim succeeds == (old self).accepts_panel(name, fed_from, schedule)
+  claim if succeeds {
+    @panels.differs_only_at(old @panels, id)
+      and @panels.row(id) is some(added)
+      and added.name == name
+      and added.schedule == schedule
+      and not added.is_retired
+      and (old self).hangs_from(id, added, fed_from)
+  }
+
   var feeders: List<Text> = [id]
   if fed_from is some(upstream_id) {
     upstream = @panels.get(upstream_id)
@@ -97,12 +107,11 @@ pub fn State.add_panel(edit self, id: Str, name: Name, fed_from: Text?, schedule
     feeders.extend(upstream.feeders)
   }
 
-  panel = Panel { name, feeders, schedule, revision: 0 }
-  if @panels.has_conflict(id, panel) {
+  if @panels.count_by(it => it.name, unicode.name_key(name)) > 0 {
     fail error.conflict("another panel has that name", code: "name_taken")
   }
 
-  @panels.insert(id, panel)
+  @panels.insert(id, Panel { name, feeders, schedule, revision: 0 })
 }
 
 fn check_can_feed(upstream: Panel, schedule: Schedule) {
@@ -128,6 +137,11 @@ fn check_can_feed(upstream: Panel, schedule: Schedule) {
 // Frees the panel's name, as when it was entered under the wrong feeder. Its drafts are kept.
 pub fn State.retire_panel(edit self, tx: Tx, id: Str) {
   claim succeeds == (tx.role >= access.master_role and (old self).is_retirable(id))
+  claim if succeeds {
+    @panels.differs_only_at(old @panels, id)
+      and (old @panels).row(id) is some(was)
+      and @panels.row(id) == Panel { ..was, is_retired: true }
+  }
 
   access.check_master(tx)
   panel = error.found(@panels.get(id))
@@ -148,6 +162,13 @@ pub fn State.add_draft(
   based_on: Size,
   schedule: Schedule,
 ) {
+  claim succeeds == (old self).accepts_draft(panel_id, based_on, schedule)
+  claim if succeeds {
+    @drafts.differs_only_at(old @drafts, id)
+      and @drafts.row(id)
+        == Draft { panel_id, based_on, schedule, author: tx.user_id, written_at: tx.now }
+  }
+
   panel = error.found(@panels.get(panel_id))
   check_is_current(panel, based_on)
   if schedule.phases() != panel.schedule.phases() {
@@ -219,6 +240,10 @@ pub fn State.approve(edit self, tx: Tx, id: Str) {
     succeeds == (tx.role >= access.master_role and (old self).is_approvable(id))
   }
 
+  claim if succeeds {
+    @has_decided(old self, id, Decision { outcome: :approved, by: tx.user_id, at: tx.now })
+  }
+
   access.check_master(tx)
   draft = @pending_draft(id)
   panel = @panels.get(draft.panel_id) else panic("a panel is never deleted")
@@ -286,6 +311,11 @@ fn State.revise(edit self, id: Str, panel: Panel, revised: Panel) {
 }
 
 pub fn State.return_draft(edit self, tx: Tx, id: Str, reason: Reason) {
+  claim succeeds == (tx.role >= access.master_role and (old self).is_pending(id))
+  claim if succeeds {
+    @has_decided(old self, id, Decision { outcome: :returned, by: tx.user_id, at: tx.now, reason })
+  }
+
   access.check_master(tx)
   draft = @pending_draft(id)
   decision = Decision { outcome: :returned, by: tx.user_id, at: tx.now, reason }
@@ -293,6 +323,11 @@ pub fn State.return_draft(edit self, tx: Tx, id: Str, reason: Reason) {
 }
 
 pub fn State.withdraw_draft(edit self, tx: Tx, id: Str) {
+  claim succeeds == ((old self).is_pending(id) and (old @drafts).row(id)?.author == tx.user_id)
+  claim if succeeds {
+    @has_decided(old self, id, Decision { outcome: :withdrawn, by: tx.user_id, at: tx.now })
+  }
+
   draft = @pending_draft(id)
   if draft.author != tx.user_id {
     fail error.forbidden("only its author can withdraw a draft", code: "not_author")
