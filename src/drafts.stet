@@ -58,6 +58,15 @@ fn view(state: State, id: Str) -> DraftView {
 data NewDraft is Json { based_on: Size, circuits: Circuits, feeder_amps: Capacity?, slots: Layout? }
 
 fn create(caller: SignedIn<Text>, request: Request, id: Str, new: NewDraft) -> Response {
+  claim before State.add_draft(job, _, _, panel_id, based_on, given) {
+    panel_id == id
+      and based_on == new.based_on
+      and given.circuits == new.circuits
+      and job.panels.row(id) is some(panel)
+      and given.feeder_amps == (new.feeder_amps else panel.schedule.feeder_amps)
+      and given.slots == (new.slots else panel.schedule.slots)
+  }
+
   database.write(request, caller, (state, tx) => {
     current = error.found(state.panels.get(id)).schedule
     schedule = Schedule {
@@ -85,6 +94,10 @@ fn approve(caller: Staff<Text>, request: Request, id: Str) -> Response {
 data Return is Json { reason: Reason }
 
 fn send_back(caller: Staff<Text>, request: Request, id: Str, body: Return) -> Response {
+  claim before State.return_draft(_, _, draft_id, reason) {
+    draft_id == id and reason == body.reason
+  }
+
   database.write(request, caller, (state, tx) => {
     state.return_draft(tx, id, body.reason)
     http.json_of(200, view(state, id))

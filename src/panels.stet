@@ -51,6 +51,13 @@ fn view(state: State, id: Str) -> PanelView {
 data NewPanel is Json { name: Name, fed_from: Text??, feeder_amps: Capacity, slots: Layout }
 
 fn create(caller: SignedIn<Text>, request: Request, new: NewPanel) -> Response {
+  claim before State.add_panel(_, _, name, upstream_id, given) {
+    name == new.name
+      and new.fed_from == some(upstream_id)
+      and given.feeder_amps == new.feeder_amps
+      and given.slots == new.slots
+  }
+
   fed_from =
     error.check_field("fed_from", new.fed_from, "must be a panel's id, or null for the supply")
   database.write(request, caller, (state, tx) => {
