@@ -34,6 +34,18 @@ data DraftView is Json {
 }
 
 fn view(state: State, id: Str) -> DraftView {
+  // A master decides on what this shows.
+  claim if succeeds {
+    state.drafts.row(id) is some(draft)
+      and result.feeder_amps == draft.schedule.feeder_amps
+      and result.slots == draft.schedule.slots
+      and result.circuits == draft.schedule.circuits
+      and match state.feeders_if_approved(draft) {
+        none => result.feeders_if_approved is none
+        some(all) => result.feeders_if_approved is some(shown) and feeders.are_views_of(shown, all)
+      }
+  }
+
   draft = error.found(state.drafts.get(id))
   DraftView {
     id,

@@ -65,11 +65,17 @@ spec fn State.has_decided(self, before: State, draft_id: Text, decision: Decisio
 
 spec fn State.is_approvable(self, draft_id: Text) -> Bool {
   @drafts.row(draft_id) is some(draft)
-    and draft.decision is none
+    and @is_up_to_date(draft)
+    and @panels.row(draft.panel_id) is some(panel)
+    and not @would_overload(draft.panel_id, panel, draft.schedule)
+}
+
+// Nothing but the loads can stand in this draft's way.
+spec fn State.is_up_to_date(self, draft: Draft) -> Bool {
+  draft.decision is none
     and @panels.row(draft.panel_id) is some(panel)
     and not panel.is_retired
     and panel.revision == draft.based_on
-    and not @would_overload(draft.panel_id, panel, draft.schedule)
 }
 
 spec fn State.would_overload(self, panel_id: Text, panel: Panel, schedule: Schedule) -> Bool {
@@ -84,4 +90,20 @@ spec fn State.would_overload(self, panel_id: Text, panel: Panel, schedule: Sched
 // How much more each of a panel's feeders would carry under a new schedule.
 spec fn load_added(panel: Panel, schedule: Schedule, phase: Phase) -> Int {
   load.own_load(schedule, phase) - load.own_load(panel.schedule, phase)
+}
+
+// These are all of the panel's feeders, in order, each with its capacity and its true load.
+spec fn State.are_as_they_stand(self, feeders: [Feeder], panel: Panel) -> Bool {
+  feeders.size == panel.feeders.size and every i, feeder in feeders {
+    feeder.panel_id == panel.feeders[i]
+      and @panels.row(feeder.panel_id) is some(served)
+      and feeder.capacity == served.schedule.feeder_amps
+      and every phase: Phase {
+        feeder.load.on(phase).units == @true_load(feeder.panel_id, phase)
+      }
+  }
+}
+
+pub spec fn is_overloaded(feeder: Feeder) -> Bool {
+  any phase: Phase { feeder.load.on(phase).units > feeder.capacity.units * 100 }
 }

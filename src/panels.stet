@@ -30,6 +30,15 @@ data PanelView {
 PanelView is Json { writes_null = true }
 
 fn view(state: State, id: Str) -> PanelView {
+  claim if succeeds {
+    state.panels.row(id) is some(panel)
+      and result.feeder_amps == panel.schedule.feeder_amps
+      and result.slots == panel.schedule.slots
+      and result.circuits == panel.schedule.circuits
+      and result.revision == panel.revision
+      and feeders.are_views_of(result.feeders, state.feeders_of(panel))
+  }
+
   panel = error.found(state.panels.get(id))
   Schedule { feeder_amps, slots, circuits } = panel.schedule
   PanelView {
@@ -42,7 +51,7 @@ fn view(state: State, id: Str) -> PanelView {
     feeder_amps,
     slots,
     circuits,
-    feeders: panel.feeders.map(feeder_id => feeders.view(state.feeder(feeder_id))),
+    feeders: state.feeders_of(panel).map(feeders.view),
   }
 }
 

@@ -194,7 +194,14 @@ fn check_is_current(panel: Panel, based_on: Size) {
 
 pub data Feeder { panel_id: Text, panel_name: Text, capacity: Capacity, load: Load }
 
-pub fn State.feeder(self, id: Str) -> Feeder {
+// The feeders from a panel back to the supply, with what they carry now.
+pub fn State.feeders_of(self, panel: Panel) -> List<Feeder> {
+  claim if @is_safe() { @are_as_they_stand(result, panel) }
+
+  panel.feeders.map(id => @feeder(id))
+}
+
+fn State.feeder(self, id: Str) -> Feeder {
   panel = @panels.get(id) else panic("a panel is never deleted")
   load = @loads.get(id) else Load {}
   Feeder { panel_id: id, panel_name: panel.name, capacity: panel.schedule.feeder_amps, load }
@@ -226,6 +233,8 @@ fn State.feeders_with(self, panel_id: Str, panel: Panel, schedule: Schedule) -> 
 // The feeders as approving this draft now would leave them. Returns none if it couldn't be approved
 // whatever their loads.
 pub fn State.feeders_if_approved(self, draft: Draft) -> List<Feeder>? {
+  claim (result is not none) == @is_up_to_date(draft)
+
   panel = @panels.get(draft.panel_id) else panic("a panel is never deleted")
   if draft.decision is not none { return none }
   check_is_current(panel, draft.based_on) catch _ { return none }
@@ -242,6 +251,17 @@ pub fn State.approve(edit self, tx: Tx, id: Str) {
 
   claim if succeeds {
     @has_decided(old self, id, Decision { outcome: :approved, by: tx.user_id, at: tx.now })
+  }
+
+  // What the master was shown is what happens, if nothing has changed in between.
+  claim if (old self).is_safe()
+      and tx.role >= access.master_role
+      and (old @drafts).row(id) is some(draft)
+      and (old self).feeders_if_approved(draft) is some(shown) {
+    succeeds == shown.all(feeder => not is_overloaded(feeder))
+      and if succeeds {
+        @panels.row(draft.panel_id) is some(panel) and @are_as_they_stand(shown, panel)
+      }
   }
 
   access.check_master(tx)
