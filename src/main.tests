@@ -4,9 +4,9 @@ import tasks
 import server/access_test { Customer }
 import server/request_search
 import server/scenarios { Reply, anonymous, kill, start, wait }
-import ./model { Breaker, Job, Plan, Tens }
+import ./compare { Action, Choice, Edit, NewBreaker, NewPanel, Scale }
+import ./model { Layout, Verdict }
 import ./samples { circuit }
-import ./schedule { Amps, Circuit, Ordinal }
 import ./scenes {
   add_draft, add_panel, approve, crew_settings, draft_json, panel_json, post_new_slots, signed_in,
   slots_json,
@@ -502,114 +502,64 @@ test "no sequence of requests breaks a rule" (seed: request_search.Seed) {
 
 // ## The server against a plain model
 
-type PanelNumber = Int where 0 <= it < 5
-type Breakers = List<Breaker> where it.size <= 3
-type Choice = Int where 0 <= it < 100
-
-// `write` has the feeder's capacity in 20s of amps above 20. `decide` picks a waiting draft.
-type Action = write(PanelNumber, Tens, Breakers) | decide(Choice) | crash
+type FirstPanels = List<NewPanel> where 1 <= it.size <= 5
 type Actions = List<Action> where it.size <= 24
 
-data Waiting { id: Text, panel: Int, plan: Plan, is_stale: Bool = false }
-data DraftBody is json.Json { based_on: Int, feeder_amps: Int, circuits: List<Circuit> }
-
-fn post_plan(panel_id: Str, plan: Plan) -> Reply {
-  ann = signed_in("ann")
-  body = DraftBody {
-    based_on: ann.get("/panels/{panel_id}").int_at("revision"),
-    feeder_amps: plan.capacity,
-    circuits: plan.breakers.map(
-      it => circuit(it.slots().map(n => Ordinal(n)), Amps(it.tens_of_amps * 10), it.is_continuous)
-    ),
-  }
-
-  ann.post("/panels/{panel_id}/drafts", json.encode(body))
-}
-
-fn expect_same_loads(job: Job, panel_ids: [Text]) {
-  for panel, id in panel_ids {
-    shown = signed_in("bo").get("/panels/{id}")
-    for phase, letter in ["A", "B", "C"] {
-      expect shown.json_at("feeders.0.load_amps.{letter}")
-        == job.counted_amps(panel, phase).to_fixed(4)
-    }
-  }
-}
-
-fn approve_in_both(edit job: Job, edit waiting: List<Waiting>, at: Int) {
-  draft = copy waiting[at]
-  var proposed = copy job
-  proposed.plans[draft.panel] = draft.plan
-  reply = approve(draft.id)
-  if draft.is_stale {
-    expect reply.text_at("error") == "out_of_date"
-    _ = waiting.remove(at)
-  } else if proposed.overloads() > 0 {
-    expect reply.status() == 409 and reply.int_at("overloads.size") == proposed.overloads()
-  } else {
-    expect reply.status() == 200
-    job = proposed
-    _ = waiting.remove(at)
-    for edit other in waiting {
-      if other.panel == draft.panel { other.is_stale = true }
-    }
-  }
-}
-
-fn compare_with_model(actions: [Action]) {
-  with_server(() => {
-    var ids = List<Text>(), waiting = List<Waiting>()
-    var job = Job { plans: List.filled(model.upstream_of.size, Plan {}) }
-    for panel, upstream in model.upstream_of {
-      fed_from: Text? = if upstream is some(number) { ids[number] } else { none }
-      ids.push(add_panel("P{panel}", "80", fed_from))
-    }
-
-    for action in actions {
-      match action {
-        :write(panel, size, breakers) => {
-          plan = Plan { capacity: 20 + 20 * size, breakers }
-          reply = post_plan(ids[panel], plan)
-          expect reply.status() == if model.fit_in_panel(breakers) { 201 } else { 422 }
-          if reply.status() == 201 {
-            waiting.push(Waiting { id: reply.text_at("id"), panel, plan })
-          }
-        }
-        :decide(choice) => if not waiting.is_empty() {
-          approve_in_both(edit job, edit waiting, choice % waiting.size)
-          expect_same_loads(job, ids)
-        }
-        :crash => {
-          kill()
-          start([])
-        }
-      }
-    }
-
-    for at in reverse 0..waiting.size { approve_in_both(edit job, edit waiting, at) }
-    expect_same_loads(job, ids)
-  })
-}
-
-test "the server agrees with a plain model of the job" (actions: Actions) {
+test "the server agrees with a plain model of the job" (panels: FirstPanels, actions: Actions) {
   set_time_limit(5m)
-  compare_with_model(actions)
+  with_server(() => { _ = compare.run(panels, actions) })
+}
+
+// Most panels have all three phases, so that most can feed one another.
+fn random_layout(edit rng: random.Rng) -> Layout {
+  Layout.all[rng.below(if rng.below(2) == 0 { Layout.all.size } else { 4 })]
+}
+
+fn random_panel(edit rng: random.Rng) -> NewPanel {
+  upstream: Choice? = if rng.below(8) == 0 { none } else { Choice(rng.below(100)) }
+  NewPanel { upstream, capacity: rng.below(7), layout: random_layout(edit rng) }
+}
+
+fn random_edit(edit rng: random.Rng) -> Edit {
+  var change = Edit { panel: rng.below(100), capacity: none, layout: none, breakers: none }
+  if rng.below(2) == 0 { change.capacity = Scale(rng.below(7)) }
+  if rng.below(3) == 0 { change.layout = random_layout(edit rng) }
+  if change.layout is not none and rng.below(2) == 0 { return change }
+
+  change.breakers = List.filled_by(rng.below(4), _ => NewBreaker {
+    first: 1 + rng.below(9),
+    poles: 1 + rng.below(3),
+    load: rng.below(7),
+    is_continuous: rng.below(2) == 0,
+  })
+
+  change
+}
+
+fn random_action(edit rng: random.Rng) -> Action {
+  match rng.below(40) {
+    0 | 1 => :add(random_panel(edit rng))
+    2 => :retire(rng.below(100))
+    3 => :send_back(rng.below(100))
+    4 => :withdraw(rng.below(100))
+    5..=17 => :approve(rng.below(100))
+    else => :write(random_edit(edit rng))
+  }
 }
 
 // Generated lists are mostly too short to fill a feeder and then free it.
-test "the server agrees with the model over a long, busy job" {
+test "the server agrees with the model over long, busy jobs, which reach every verdict" {
   set_time_limit(5m)
-  var rng = random.new(each(1, 2, 3))
-  compare_with_model(List.filled_by(300, step => {
-    if step % 100 == 99 { return Action.crash }
-    if rng.below(2) == 0 { return Action.decide(rng.below(100)) }
-    breakers = List.filled_by(rng.below(4), _ => Breaker {
-      first: 1 + rng.below(9),
-      poles: 1 + rng.below(3),
-      tens_of_amps: rng.below(7),
-      is_continuous: rng.below(2) == 0,
+  var verdicts = List<Verdict>()
+  for seed in 1..=4 {
+    var rng = random.new(u64(seed))
+    panels = List.filled_by(5, _ => random_panel(edit rng))
+    actions = List.filled_by(400, step => {
+      if step % 100 == 99 { Action.crash } else { random_action(edit rng) }
     })
 
-    Action.write(rng.below(5), rng.below(7), breakers)
-  }))
+    with_server(() => verdicts.append(compare.run(panels, actions)))
+  }
+
+  expect Verdict.all.filter(verdict => not verdicts.has(verdict)) == []
 }

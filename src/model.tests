@@ -1,53 +1,129 @@
-// A plain model of a job, written from the spec, for main.tests to compare the server with. It
-// calls nothing of the server's, and adds up every circuit afresh each time.
+// A plain model of a job, written from the spec, for compare.tests to hold the server to. It calls
+// nothing of the server's, and adds up every circuit afresh each time.
 
-// Panel 0 feeds 1 and 3, panel 1 feeds 2, and panel 4 has a supply of its own.
-pub const upstream_of: List<Int?> = [none, 0, 1, 0, none]
+pub const phase_letters: List<Text> = ["A", "B", "C"]
 
-pub type Tens = Int where 0 <= it <= 6
-pub type FirstSlot = Int where 1 <= it <= 12
-pub type PoleCount = Int where 1 <= it <= 3
-
-// Panels have 12 slots in two columns, whose rows are on A, B, C, A, B and C.
-pub data Breaker { first: FirstSlot, poles: PoleCount, tens_of_amps: Tens, is_continuous: Bool }
-
-pub fn Breaker.slots(self) -> List<Int> { List.filled_by(@poles, i => @first + 2 * i) }
-
-pub fn fit_in_panel(breakers: [Breaker]) -> Bool {
-  used = breakers.flat_map(breaker => breaker.slots())
-  used.all(slot => slot <= 12) and Set.of(used).size == used.size
+// Slots are numbered across each row, and then down.
+pub table Layout | columns: Int | row_phases: Literal {
+  three_phase    | 2            | "ABCABC"
+  rotated        | 2            | "BCABCA"
+  paired         | 2            | "AABBCC"
+  narrow         | 1            | "CBACBACBA"
+  split_phase    | 2            | "ABABAB"
+  narrow_split   | 1            | "BABABA"
+  other_split    | 2            | "BCBC"
 }
 
-pub data Plan { capacity: Int = 80, breakers: List<Breaker> = [] }
-pub data Job { plans: List<Plan> }
+fn Layout.slot_count(self) -> Int { @columns * @row_phases.size }
+
+fn Layout.phase_of(self, slot: Int) -> Text {
+  row = (slot - 1) / @columns
+  @row_phases[row..row + 1]
+}
+
+fn Layout.is_within(self, other: Layout) -> Bool {
+  @row_phases.bytes.all(letter => other.row_phases.has(letter))
+}
+
+pub data Breaker { slots: List<Int>, amps: Int, is_continuous: Bool }
+pub data Plan { capacity: Int, layout: Layout, breakers: List<Breaker> = [] }
+
+fn Plan.seats(self, breaker: Breaker) -> Bool {
+  slots = breaker.slots.sorted()
+  slots.all(slot => slot <= @layout.slot_count())
+    and slots == List.filled_by(slots.size, i => slots[0] + i * @layout.columns)
+    and Set.of(slots.map(slot => @layout.phase_of(slot))).size == slots.size
+}
+
+fn Plan.is_well_placed(self) -> Bool {
+  used = @breakers.flat_map(breaker => breaker.slots)
+  @breakers.all(breaker => @seats(breaker)) and Set.of(used).size == used.size
+}
+
+// A panel is known by its position in the job.
+pub data Panel { upstream: Int?, plan: Plan, revision: Int = 0, is_retired: Bool = false }
+pub data Draft { panel: Int, based_on: Int, plan: Plan }
+pub data Job { panels: List<Panel> = [] }
+
+// What the server should say. Each refusal but `misplaced` has the name of its error code.
+pub type Verdict =
+  | accepted
+  | retired
+  | no_such_phase
+  | in_use
+  | phases_changed
+  | misplaced
+  | out_of_date
+  | overloaded
 
 // The actual amps of one kind on a feeder, with no markup.
-fn Job.actual_amps(self, panel: Int, phase: Int, is_continuous: Bool) -> Int {
+fn Job.actual_amps(self, panel: Int, phase: Str, is_continuous: Bool) -> Int {
   var amps = 0
-  for breaker in @plans[panel].breakers {
-    poles = breaker.slots().count(slot => (slot - 1) / 2 % 3 == phase)
-    if breaker.is_continuous == is_continuous { amps += poles * breaker.tens_of_amps * 10 }
+  plan = @panels[panel].plan
+  for breaker in plan.breakers {
+    poles = breaker.slots.count(slot => plan.layout.phase_of(slot) == phase)
+    if breaker.is_continuous == is_continuous { amps += poles * breaker.amps }
   }
 
-  for other, upstream in upstream_of {
-    if upstream == panel { amps += @actual_amps(other, phase, is_continuous) }
+  for number, other in @panels {
+    if other.upstream == panel { amps += @actual_amps(number, phase, is_continuous) }
   }
 
   amps
 }
 
-pub fn Job.counted_amps(self, panel: Int, phase: Int) -> F64 {
+pub fn Job.counted_amps(self, panel: Int, phase: Str) -> F64 {
   F64(@actual_amps(panel, phase, false)) + 1.25 * F64(@actual_amps(panel, phase, true))
+}
+
+pub fn Job.overloaded_phases(self, panel: Int) -> List<Text> {
+  phase_letters.filter(phase => @counted_amps(panel, phase) > F64(@panels[panel].plan.capacity))
 }
 
 // How many phases of how many feeders are overloaded, anywhere on the job.
 pub fn Job.overloads(self) -> Int {
-  var count = 0
-  for panel, plan in @plans {
-    for phase in 0..3 {
-      if @counted_amps(panel, phase) > F64(plan.capacity) { count += 1 }
-    }
+  List.filled_by(@panels.size, panel => @overloaded_phases(panel).size).sum()
+}
+
+pub fn Job.path_to_supply(self, panel: Int) -> List<Int> {
+  var path: List<Int> = [panel]
+  while @panels[path[path.size - 1]].upstream is some(upstream) { path.push(upstream) }
+  path
+}
+
+pub fn Job.add(edit self, upstream: Int?, plan: Plan) -> Verdict {
+  if upstream is some(number) {
+    if @panels[number].is_retired { return :retired }
+    if not plan.layout.is_within(@panels[number].plan.layout) { return :no_such_phase }
   }
 
-  count
+  @panels.push(Panel { upstream, plan })
+  :accepted
+}
+
+pub fn Job.retire(edit self, panel: Int) -> Verdict {
+  feeds_another = @panels.any(other => other.upstream == panel and not other.is_retired)
+  if feeds_another or not @panels[panel].plan.breakers.is_empty() { return :in_use }
+  @panels[panel].is_retired = true
+  :accepted
+}
+
+pub fn Job.judge_new_draft(self, draft: Draft) -> Verdict {
+  if @panels[draft.panel].is_retired { return :retired }
+  (was, now) = (@panels[draft.panel].plan.layout, draft.plan.layout)
+  if not was.is_within(now) or not now.is_within(was) { return :phases_changed }
+  if draft.plan.is_well_placed() { :accepted } else { :misplaced }
+}
+
+pub fn Job.after(self, draft: Draft) -> Job {
+  var job = copy self
+  job.panels[draft.panel].plan = draft.plan
+  job.panels[draft.panel].revision += 1
+  job
+}
+
+pub fn Job.judge_approval(self, draft: Draft) -> Verdict {
+  if @panels[draft.panel].is_retired { return :retired }
+  if @panels[draft.panel].revision != draft.based_on { return :out_of_date }
+  if @after(draft).overloads() > 0 { :overloaded } else { :accepted }
 }

@@ -13,12 +13,13 @@ pub fn signed_in(name: Str) -> TestClient {
   as_user(name).with_header("authorization", "Bearer {name}-0123456789abcdef")
 }
 
-// The usual layout, as JSON: odd slots on the left, even ones on the right, and a phase to each
-// row.
-pub fn slots_json(phases: Str = "ABC", count: Int = 12) -> Text {
+// A layout as JSON, numbered across each row, with a phase to each row. The usual one has odd slots
+// on the left and even ones on the right.
+pub fn slots_json(phases: Str = "ABC", count: Int = 12, columns: Int = 2) -> Text {
   slots = List.filled_by(count, i => {
-    phase = Char(phases.bytes[i / 2 % phases.size])
-    "\{\"number\":{i + 1},\"column\":{i % 2 + 1},\"row\":{i / 2 + 1},\"phase\":\"{phase}\"}"
+    (column, row) = (i % columns, i / columns)
+    phase = Char(phases.bytes[row % phases.size])
+    "\{\"number\":{i + 1},\"column\":{column + 1},\"row\":{row + 1},\"phase\":\"{phase}\"}"
   })
 
   "[{slots.join(",")}]"

@@ -1,0 +1,209 @@
+// Takes the same actions on the running server and on the model, and expects the same of both.
+import json
+import server/scenarios { Reply, kill, start }
+import ./model { Breaker, Draft, Job, Layout, Plan, Verdict, phase_letters }
+import ./samples { circuit }
+import ./schedule { Amps, Circuit, Ordinal }
+import ./scenes { approve, panel_json, signed_in, slots_json }
+
+// Picks one of the panels, or of the waiting drafts.
+pub type Choice = Int where 0 <= it < 100
+
+// A capacity in 20s of amps above 20, or a load in 10s.
+pub type Scale = Int where 0 <= it <= 6
+
+pub type FirstSlot = Int where 1 <= it <= 12
+pub type PoleCount = Int where 1 <= it <= 3
+pub data NewBreaker { first: FirstSlot, poles: PoleCount, load: Scale, is_continuous: Bool }
+pub type NewBreakers = List<NewBreaker> where it.size <= 3
+
+pub data NewPanel { upstream: Choice?, capacity: Scale, layout: Layout }
+
+// What's none stays as it is.
+pub data Edit { panel: Choice, capacity: Scale?, layout: Layout?, breakers: NewBreakers? }
+
+pub type Action =
+  | write(Edit)
+  | approve(Choice)
+  | add(NewPanel)
+  | retire(Choice)
+  | send_back(Choice)
+  | withdraw(Choice)
+  | crash
+
+data Waiting { id: Text, draft: Draft }
+
+type Comparison {
+  job: Job = Job {},
+  panel_ids: List<Text> = [],
+  waiting: List<Waiting> = [],
+  verdicts: List<Verdict> = [],
+}
+
+// Returns the verdicts that came up, so that a test can tell what its actions reached.
+pub fn run(first_panels: [NewPanel], actions: [Action]) -> List<Verdict> {
+  var both = Comparison {}
+  for panel in first_panels { both.add(panel) }
+  for action in actions { both.act(action) }
+  for at in reverse 0..both.waiting.size { both.approve(at) }
+  both.expect_same_panels()
+  both.verdicts
+}
+
+fn Comparison.act(edit self, action: Action) {
+  match action {
+    :add(panel) => @add(panel)
+    :retire(choice) => @retire(choice % @panel_ids.size)
+    :write(change) => @write(change)
+    :approve(choice) => if not @waiting.is_empty() { @approve(choice % @waiting.size) }
+    :send_back(choice) => @give_up(choice, "mia", "return", "returned")
+    :withdraw(choice) => @give_up(choice, "ann", "withdraw", "withdrawn")
+    :crash => {
+      kill()
+      start([])
+    }
+  }
+}
+
+fn layout_json(layout: Layout) -> Text {
+  slots_json(layout.row_phases, layout.columns * layout.row_phases.size, layout.columns)
+}
+
+fn circuits_of(plan: Plan) -> List<Circuit> {
+  plan.breakers.map(it => circuit(it.slots.map(n => Ordinal(n)), Amps(it.amps), it.is_continuous))
+}
+
+fn Comparison.add(edit self, new: NewPanel) {
+  upstream = if @panel_ids.is_empty() { none } else { new.upstream.map(n => n % @panel_ids.size) }
+  plan = Plan { capacity: 20 + 20 * new.capacity, layout: new.layout }
+  fed_from: Text? = if upstream is some(number) { @panel_ids[number] } else { none }
+  body = panel_json("P{@panel_ids.size}", "{plan.capacity}", layout_json(plan.layout), fed_from)
+  reply = signed_in("ann").post("/panels", body)
+  if @agree(reply, @job.add(upstream, plan), 201) { @panel_ids.push(reply.text_at("id")) }
+}
+
+fn Comparison.retire(edit self, panel: Int) {
+  reply = signed_in("mia").post("/panels/{@panel_ids[panel]}/retire", "")
+  _ = @agree(reply, @job.retire(panel), 200)
+}
+
+fn Comparison.write(edit self, change: Edit) {
+  panel = change.panel % @panel_ids.size
+  var draft = Draft { panel, based_on: @job.panels[panel].revision, plan: @job.panels[panel].plan }
+  var body = "\{\"based_on\":{draft.based_on}"
+  if change.capacity is some(scale) {
+    draft.plan.capacity = 20 + 20 * scale
+    body += ",\"feeder_amps\":{draft.plan.capacity}"
+  }
+
+  if change.layout is some(layout) {
+    draft.plan.layout = layout
+    body += ",\"slots\":{layout_json(layout)}"
+  }
+
+  if change.breakers is some(breakers) {
+    step = draft.plan.layout.columns
+    draft.plan.breakers = breakers.map(it => Breaker {
+      slots: List.filled_by(it.poles, i => it.first + step * i),
+      amps: 10 * it.load,
+      is_continuous: it.is_continuous,
+    })
+  }
+
+  body += ",\"circuits\":{json.encode(circuits_of(draft.plan))}}"
+  reply = signed_in("ann").post("/panels/{@panel_ids[panel]}/drafts", body)
+  if @agree(reply, @job.judge_new_draft(draft), 201) {
+    expect_plan(reply, draft.plan)
+    @waiting.push(Waiting { id: reply.text_at("id"), draft })
+  }
+}
+
+// The master reads the draft first. It goes on waiting only if there may be room for it later.
+fn Comparison.approve(edit self, at: Int) {
+  Waiting { id, draft } = copy @waiting[at]
+  (verdict, proposed) = (@job.judge_approval(draft), @job.after(draft))
+  shown = signed_in("mia").get("/drafts/{id}")
+  expect_plan(shown, draft.plan)
+  if verdict is :accepted | :overloaded {
+    @expect_feeders(shown, "feeders_if_approved", proposed, draft.panel)
+  } else {
+    expect not shown.contains("feeders_if_approved")
+  }
+
+  reply = approve(id)
+  if @agree(reply, verdict, 200) { @job = proposed }
+  if verdict is :overloaded {
+    @expect_overloads(reply, proposed, draft.panel)
+  } else {
+    _ = @waiting.remove(at)
+  }
+
+  @expect_same_panels()
+}
+
+fn Comparison.give_up(edit self, choice: Choice, name: Str, route: Str, status: Str) {
+  if @waiting.is_empty() { return }
+  id = @waiting.remove(choice % @waiting.size).id
+  expect signed_in(name).post("/drafts/{id}/{route}", `{"reason":"No."}`).text_at("status")
+    == status
+  expect approve(id).text_at("error") == "already_decided"
+}
+
+const placement_codes: List<Text> = ["no_such_slot", "slot_taken", "not_adjacent", "same_phase"]
+
+// Expects the reply to give the model's verdict, and returns whether that's to accept.
+fn Comparison.agree(edit self, reply: Reply, verdict: Verdict, success: Int) -> Bool {
+  @verdicts.push(verdict)
+  expect reply.status() == match verdict {
+    :accepted => success
+    :no_such_phase | :phases_changed | :misplaced => 422
+    :retired | :in_use | :out_of_date | :overloaded => 409
+  }
+
+  match verdict {
+    :accepted => return true
+    :misplaced => expect placement_codes.has(reply.text_at("error"))
+    else => expect reply.text_at("error") == verdict.name
+  }
+
+  false
+}
+
+fn expect_plan(reply: Reply, plan: Plan) {
+  expect reply.json_at("feeder_amps") == "{plan.capacity}.00"
+  expect reply.json_at("slots") == layout_json(plan.layout)
+  expect reply.json_at("circuits") == json.encode(circuits_of(plan))
+}
+
+fn Comparison.expect_same_panels(self) {
+  for number, panel in @job.panels {
+    shown = signed_in("bo").get("/panels/{@panel_ids[number]}")
+    expect_plan(shown, panel.plan)
+    expect shown.int_at("revision") == panel.revision
+    expect shown.json_at("is_retired") == "{panel.is_retired}"
+    @expect_feeders(shown, "feeders", @job, number)
+  }
+}
+
+fn Comparison.expect_feeders(self, reply: Reply, field: Str, job: Job, panel: Int) {
+  feeders = job.path_to_supply(panel).map(number => {
+    loads = phase_letters.map(phase => "\"{phase}\":{job.counted_amps(number, phase).to_fixed(4)}")
+    "\{\"panel_id\":\"{@panel_ids[number]}\",\"panel_name\":\"P{number}\","
+      + "\"feeder_amps\":{job.panels[number].plan.capacity}.00,\"load_amps\":\{{loads.join(",")}},"
+      + "\"is_overloaded\":{not job.overloaded_phases(number).is_empty()}}"
+  })
+
+  expect reply.json_at(field) == "[{feeders.join(",")}]"
+}
+
+fn Comparison.expect_overloads(self, reply: Reply, job: Job, panel: Int) {
+  overloads = job.path_to_supply(panel)
+    .flat_map(number => job.overloaded_phases(number).map(phase => {
+      "\{\"panel_id\":\"{@panel_ids[number]}\",\"panel_name\":\"P{number}\",\"phase\":\"{phase}\","
+        + "\"load_amps\":{job.counted_amps(number, phase).to_fixed(4)},"
+        + "\"feeder_amps\":{job.panels[number].plan.capacity}.00}"
+    }))
+
+  expect reply.json_at("overloads") == "[{overloads.join(",")}]"
+  expect overloads.size == job.overloads()
+}
