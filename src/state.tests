@@ -46,6 +46,16 @@ fn State.mark(edit self, id: Str, outcome: Outcome, by: Str) {
   @edit_draft(id, draft => draft.decision = Decision { outcome, by, at: Moment.epoch() })
 }
 
+// Gives a panel a draft's schedule as its next revision, with no checks and no decision.
+fn State.put_in_force(edit self, panel_id: Str, draft_id: Str) {
+  draft = @drafts.get(draft_id) else panic("the sample has no such draft")
+  @edit_panel(panel_id, panel => {
+    panel.schedule = draft.schedule
+    panel.revision += 1
+    panel.approved_draft = draft_id
+  })
+}
+
 test "a panel stays where it is" {
   rule = "a panel's feeders lead back to the supply, and never change"
   expect broken_by("mia", state => state.panels.remove("sub")) == rule
@@ -54,6 +64,8 @@ test "a panel stays where it is" {
 
   shortcut = Panel { name: "LP-2", feeders: ["new", "sub"], schedule: two_columns([]), revision: 0 }
   expect broken_by("ann", state => state.panels.insert("new", shortcut)) == rule
+  no_feeder_of_its_own = Panel { ..shortcut, feeders: ["main"] }
+  expect broken_by("ann", state => state.panels.insert("new", no_feeder_of_its_own)) == rule
   expect broken_by("ann", state => state.add_panel("new", "LP-2", "sub", two_columns([]))) == ""
 }
 
@@ -91,6 +103,15 @@ test "drafts and decisions stand" {
     "bo",
     state => state.add_draft(tx_for("ann"), "forged", "main", 0, two_columns([])),
   ) == rule
+}
+
+test "a draft can't arrive already decided" {
+  decided = broken_by("mia", state => {
+    state.add_draft(tx_for("mia"), "new", "main", 0, two_columns([]))
+    state.mark("new", :returned, "mia")
+  })
+
+  expect decided == "a draft is decided once, and is never rewritten"
 }
 
 test "each decision takes the right person" {
@@ -147,6 +168,20 @@ test "a panel names only the draft that was last approved for it" {
   for added in [Panel { ..fresh, approved_draft: "done" }, Panel { ..fresh, revision: 1 }] {
     expect broken_by("mia", state => state.panels.insert("new", added)) == rule
   }
+}
+
+test "a draft goes into force only if it's approved, and only in its own panel" {
+  rule = "a schedule changes only to a newly approved, up-to-date draft"
+  expect broken_by("ann", state => state.put_in_force("sub", "waiting")) == rule
+
+  var job = job_with_spares()
+  job.add_draft(tx_for("ann"), "for spare", "spare", 0, two_columns([circuit([1])]))
+  in_two_panels = broken_in(job, "mia", state => {
+    state.approve(tx_for("mia"), "for spare")
+    state.put_in_force("main", "for spare")
+  })
+
+  expect in_two_panels == rule
 }
 
 test "an approval adds just one revision" {
@@ -245,4 +280,15 @@ test "no feeder is overloaded" {
   expect broken_by("mia", state => state.loads.put("main", Load { c: 100 })) == ""
   expect broken_by("mia", state => state.loads.put("main", Load { c: 100.0025 }))
     == "no feeder is overloaded"
+}
+
+test "a feeder can't shrink below what it carries" {
+  var job = sample_job()
+  job.add_draft(tx_for("ann"), "smaller", "main", 0, two_columns([], feeder_amps: 49.99))
+  shrunk = broken_in(job, "mia", state => {
+    state.put_in_force("main", "smaller")
+    state.mark("smaller", :approved, "mia")
+  })
+
+  expect shrunk == "no feeder is overloaded"
 }
