@@ -3,7 +3,7 @@ import random
 import tasks
 import server/access_test { Customer }
 import server/request_search
-import server/scenarios { Reply, anonymous, kill, start, wait }
+import server/scenarios { Reply, anonymous, kill, power_loss, start, wait }
 import ./compare { Action, Choice, Edit, NewBreaker, NewPanel, Scale }
 import ./model { Layout, Verdict }
 import ./samples { circuit }
@@ -34,6 +34,20 @@ test "a stranger is turned away" {
       expect stranger.post("/panels", panel_json("MDP", "200")).status() == 401
     }
   })
+}
+
+test "a crew may be all masters, and each decision has its own master's name" {
+  scenarios.run(
+    main,
+    settings: ["MASTERS=mia:mia-0123456789abcdef,max:max-0123456789abcdef"],
+    () => {
+      (mia, body) = (signed_in("mia"), panel_json("MDP", "200"))
+      expect signed_in("ann").post("/panels", body).status() == 401
+      panel = mia.post("/panels", body).text_at("id")
+      path = "/drafts/{mia.post("/panels/{panel}/drafts", draft_json(0, [])).text_at("id")}"
+      expect signed_in("max").post("{path}/approve", "").text_at("decision.by") == "max"
+    },
+  )
 }
 
 test "a panel that couldn't exist is refused" {
@@ -210,6 +224,24 @@ test "only a master returns a draft, with a reason, and only once" {
     draft = ann.get(path)
     expect draft.text_at("status") == "returned" and draft.text_at("decision.by") == "mia"
     expect draft.text_at("decision.reason") == "Leave two spares."
+  })
+}
+
+test "drafts and decisions outlast a power failure, with their revisions and times" {
+  with_server(() => {
+    (mia, panel) = (signed_in("mia"), add_panel("MDP", "200"))
+    approved = approve(add_draft(panel, 0, [circuit([1])])).text_at("id")
+    (returned, pending) = (add_draft(panel, 1, [circuit([2])]), add_draft(panel, 1, [circuit([3])]))
+    wait(2h)
+    reply = mia.post("/drafts/{returned}/return", too_crowded)
+    expect reply.int_at("based_on") == 1
+    expect reply.is_time_near("written_at", -2h) and reply.is_time_near("decision.at", 0s)
+
+    paths = [approved, returned, pending].map(id => "/drafts/{id}")
+    shown = paths.map(path => mia.get(path).body)
+    power_loss()
+    start([])
+    expect paths.map(path => mia.get(path).body) == shown
   })
 }
 
@@ -417,6 +449,33 @@ test "when a draft is approved and withdrawn at the same time, just one of those
 
     expect replies.map(reply => reply.status()).sorted() == [200, 409]
     expect load_on_a(panel) == if replies[0].status() == 200 { "10.0000" } else { "0.0000" }
+  })
+}
+
+test "of two drafts for one panel that are approved at the same time, one is out of date" {
+  with_server(() => {
+    panel = add_panel("MDP", "100")
+    ids = [add_draft(panel, 0, [circuit([1], 10)]), add_draft(panel, 0, [circuit([2], 20)])]
+    replies = simulate(only: [], () => tasks.map_index(2, i => approve(ids[i])))
+    winner = if replies[0].status() == 200 { 0 } else { 1 }
+    expect replies[1 - winner].text_at("error") == "out_of_date"
+    expect signed_in("bo").get("/panels/{panel}").text_at("approved_draft") == ids[winner]
+    expect load_on_a(panel) == "{10 + 10 * winner}.0000"
+  })
+}
+
+test "a panel that's retired as it gains a circuit and a subpanel gets both, or neither" {
+  with_server(() => {
+    panel = add_panel("MDP", "100")
+    id = add_draft(panel, 0, [circuit([1], 10)])
+    statuses = simulate(only: [], () => tasks.map_index(3, i => match i {
+      0 => signed_in("mia").post("/panels/{panel}/retire", "").status()
+      1 => approve(id).status()
+      else => signed_in("ann").post("/panels", panel_json("LP-1", "60", fed_from: panel)).status()
+    }))
+
+    is_retired = signed_in("bo").get("/panels/{panel}").json_at("is_retired") == "true"
+    expect statuses == if is_retired { [200, 409, 409] } else { [409, 200, 201] }
   })
 }
 
