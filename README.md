@@ -81,19 +81,47 @@ and panels go up to 50 deep. NOTES.md has the decisions that the spec left open.
 
 ## What's proved, and what's tested
 
-Proved for every route, starting from an empty store, and trusting the library that stores the rows:
+**Proved of the stored data, for every route,** starting from an empty store:
 - No phase of any feeder is overloaded. Its load is the sum of the approved circuits in its own panel
   and every panel downstream, each counted once, at 125 percent if it's continuous.
-- A master's approval of a pending, up-to-date draft, for a panel that isn't retired, is refused only
-  if a feeder would really be overloaded.
+- A panel's feeders are its own and then all those of the panel that feeds it, and never change.
+- A panel has no phase that any panel upstream lacks, and its phases never change.
 - In every stored schedule, each breaker is in adjacent slots on different phases, which no other
-  breaker has. The placement check refuses nothing else.
-- A draft is approved or returned only by a caller with the master's role, is decided once, and is
-  never rewritten or deleted.
-- A panel's circuits, slots and capacity change only to those of a draft that's being approved, and
-  that was based on the panel's latest revision.
+  breaker has.
+- A draft is approved or returned only by a caller with the master's role, and withdrawn only by its
+  author. It's decided once, and is never rewritten or deleted.
+- A panel's circuits, slots, capacity, `revision` and `approved_draft` change only when a draft is
+  approved. Each approval adds one revision, which has just that draft's schedule.
+- A draft is based on its panel's latest revision when it's written, and when it's approved. No two
+  that were written on the same revision of a panel are both approved.
+- Only a caller with the master's role retires a panel. It then never changes, has no circuits, and
+  has no live panel below it.
 
-Only tested: which role a token gets, reading requests and writing replies (including the loads that
-they show), keeping a panel's phases within those upstream, retiring panels, simultaneous requests,
-and surviving crashes and disk faults. The whole server is also compared with a plain model of a job.
-Sizes and ranges, and that no two slots share a number or a place, are checked as a request is read.
+**Proved of each change,** so that refusing everything wouldn't pass:
+
+| Change | It's accepted just when | It stores |
+|-|-|-|
+| A new panel | No live panel has its name, and `fed_from` is null, or a live panel less than 50 deep that has its phases | The name, capacity and slots that were sent, under the panel that `fed_from` named |
+| A new draft | Its panel is live and at `based_on`, the phases are the same, and the breakers are rightly placed | What was sent, with the panel's own slots and capacity where none were given |
+| An approval | A master asks, the draft is pending and up to date, its panel is live, and no feeder would be overloaded | The decision, with who and when |
+| A return | A master asks, and the draft is pending | The same, with the reason that was sent |
+| A withdrawal | Its author asks, and the draft is pending | The decision, with who and when |
+| Retiring | A master asks, and the panel has no circuits and feeds no live one | The panel as it was, retired |
+
+**Proved of what a master reads:** a draft and a panel show their stored circuits, slots and capacity,
+and a panel's `feeders` show the true loads. If nothing changes in between, a master's approval
+succeeds just when none of `feeders_if_approved` is marked overloaded, and leaves each of those
+feeders with the load and the capacity that were shown.
+
+**Where the proofs stop.** They trust the library that stores the rows. They go from a request that
+has been read into values to a reply that's yet to be written as JSON. The table is about the change
+itself, when it runs to its end: that its route calls it, and refuses nothing more, is only tested.
+A full disk or a time limit can still fail a valid request.
+
+**Checked at run time:** sizes and ranges, and that no two slots share a number or a place, as a
+request is read. The rules in src/rules.stet are also checked on every write, besides being proved.
+
+**Only tested:** which role a token gets, reading and writing JSON, the lists, which names count as the
+same, what a refusal says (including its `overloads`), repeats under an `Idempotency-Key`, simultaneous
+requests, and surviving crashes and disk faults. The whole server is also compared with a plain model,
+on generated trees of panels in seven layouts, and each rule on the data is shown to refuse a bad change.
