@@ -167,15 +167,5 @@ proof fn none_live_below(state: State, id: Text) {
         every at in 0..other.feeders.size { other.feeders[at] != id }
       }
     }
-  } by {
-    prove every other_id: Text {
-      if state.panels.row(other_id) is some(other) and not other.is_retired {
-        every at in 1..other.feeders.size {
-          state.panels.row(other.feeders[at - 1]) is some(link)
-            and not link.is_retired
-            and link.feeders.get(1) == other.feeders[at]
-        }
-      }
-    }
   }
 }
