@@ -33,10 +33,14 @@ pub type Action =
 
 data Waiting { id: Text, draft: Draft }
 
+// A draft as the lists should show it. Ann writes them all.
+data Written { panel_id: Text, at: Text, status: Text = "pending" }
+
 type Comparison {
   job: Job = Job {},
   panel_ids: List<Text> = [],
   waiting: List<Waiting> = [],
+  written: Map<Text, Written> = Map(),
   verdicts: List<Verdict> = [],
 }
 
@@ -47,6 +51,8 @@ pub fn run(first_panels: [NewPanel], actions: [Action]) -> List<Verdict> {
   for action in actions { both.act(action) }
   for at in reverse 0..both.waiting.size { both.approve(at) }
   both.expect_same_panels()
+  both.expect_panel_list()
+  both.expect_draft_lists()
   both.verdicts
 }
 
@@ -114,7 +120,9 @@ fn Comparison.write(edit self, change: Edit) {
   reply = signed_in("ann").post("/panels/{@panel_ids[panel]}/drafts", body)
   if @agree(reply, @job.judge_new_draft(draft), 201) {
     expect_plan(reply, draft.plan)
-    @waiting.push(Waiting { id: reply.text_at("id"), draft })
+    id = reply.text_at("id")
+    @written[id] = Written { panel_id: @panel_ids[panel], at: reply.text_at("written_at") }
+    @waiting.push(Waiting { id, draft })
   }
 }
 
@@ -131,7 +139,11 @@ fn Comparison.approve(edit self, at: Int) {
   }
 
   reply = approve(id)
-  if @agree(reply, verdict, 200) { @job = proposed }
+  if @agree(reply, verdict, 200) {
+    @job = proposed
+    @set_status(id, "approved")
+  }
+
   if verdict is :overloaded {
     @expect_overloads(reply, proposed, draft.panel)
   } else {
@@ -147,6 +159,12 @@ fn Comparison.give_up(edit self, choice: Choice, name: Str, route: Str, status: 
   expect signed_in(name).post("/drafts/{id}/{route}", `{"reason":"No."}`).text_at("status")
     == status
   expect approve(id).text_at("error") == "already_decided"
+  @set_status(id, status)
+}
+
+fn Comparison.set_status(edit self, id: Str, status: Str) {
+  edit draft = @written.get(id) else panic("only a draft that was written is decided")
+  draft.status = status
 }
 
 const placement_codes: List<Text> = ["no_such_slot", "slot_taken", "not_adjacent", "same_phase"]
@@ -179,9 +197,55 @@ fn Comparison.expect_same_panels(self) {
   for number, panel in @job.panels {
     shown = signed_in("bo").get("/panels/{@panel_ids[number]}")
     expect_plan(shown, panel.plan)
+    expect shown.text_at("name") == "P{number}"
+    expect shown.json_at("fed_from") == @upstream_json(number)
     expect shown.int_at("revision") == panel.revision
     expect shown.json_at("is_retired") == "{panel.is_retired}"
     @expect_feeders(shown, "feeders", @job, number)
+  }
+}
+
+fn Comparison.upstream_json(self, panel: Int) -> Text {
+  if @job.panels[panel].upstream is some(number) { json.quote(@panel_ids[number]) } else { "null" }
+}
+
+// Reads a list to its end, in small pages, and returns each item's JSON.
+fn read_list(name: Str, filters: Str = "") -> List<Text> {
+  var items = List<Text>(), cursor = ""
+  loop {
+    page = signed_in("bo").get("/{name}?limit=3&from={cursor}{filters}")
+    for i in 0..page.int_at("{name}.size") { items.push(page.json_at("{name}.{i}")) }
+    if page.json_at("next") == "null" { return items }
+    cursor = page.text_at("next")
+  }
+}
+
+fn Comparison.expect_panel_list(self) {
+  var live = List<Text>()
+  for number, id in @panel_ids {
+    if @job.panels[number].is_retired { continue }
+    live.push("\{\"id\":\"{id}\",\"name\":\"P{number}\",\"fed_from\":{@upstream_json(number)}}")
+  }
+
+  expect read_list("panels") == live
+}
+
+// An empty filter lets every draft through.
+fn Comparison.expect_draft_lists(self) {
+  for panel_id in @panel_ids + [""] {
+    for status in ["", "pending", "approved", "returned", "withdrawn"] {
+      var wanted = List<Text>()
+      for id, draft in @written {
+        if panel_id != "" and panel_id != draft.panel_id { continue }
+        if status != "" and status != draft.status { continue }
+        wanted.push(
+          "\{\"id\":\"{id}\",\"panel_id\":\"{draft.panel_id}\",\"author\":\"ann\","
+            + "\"written_at\":\"{draft.at}\",\"status\":\"{draft.status}\"}"
+        )
+      }
+
+      expect read_list("drafts", "&panel={panel_id}&status={status}") == wanted
+    }
   }
 }
 
