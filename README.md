@@ -108,15 +108,17 @@ and panels go up to 50 deep. NOTES.md has the decisions that the spec left open.
 | A withdrawal | Its author asks, and the draft is pending | The decision, with who and when |
 | Retiring | A master asks, and the panel has no circuits and feeds no live one | The panel as it was, retired |
 
-**Proved of what a master reads:** a draft and a panel show their stored circuits, slots and capacity,
-and a panel's `feeders` show the true loads. If nothing changes in between, a master's approval
-succeeds just when none of `feeders_if_approved` is marked overloaded, and leaves each of those
-feeders with the load and the capacity that were shown.
+**Proved of what the crew reads:** a draft and a panel are shown as they're stored, including a draft's
+status and decision, and what feeds a panel. A panel's `feeders` show the true loads, under the right
+names. If nothing changes in between, a master's approval succeeds just when none of
+`feeders_if_approved` is marked overloaded, and leaves each of those feeders with the load and the
+capacity that were shown.
 
 **Where the proofs stop.** They trust the library that stores the rows. They go from a request that
 has been read into values to a reply that's yet to be written as JSON. The table is about the change
-itself, when it runs to its end: that its route calls it, and refuses nothing more, is only tested.
-A full disk or a time limit can still fail a valid request.
+itself, when it runs to its end. That a route makes its change, refuses nothing more, and acts on and
+shows the draft or panel that was asked for, is only tested. A full disk, full memory or a time limit
+can still fail a valid request.
 
 **Checked at run time:** sizes and ranges, and that no two slots share a number or a place, as a
 request is read. The rules in src/rules.stet are also checked on every write, besides being proved.

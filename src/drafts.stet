@@ -46,6 +46,21 @@ fn view(state: State, id: Str) -> DraftView {
       }
   }
 
+  // An electrician wires a panel on what this says was decided.
+  claim if succeeds {
+    state.drafts.row(id) is some(draft)
+      and result.id == id
+      and result.panel_id == draft.panel_id
+      and result.based_on == draft.based_on
+      and result.author == draft.author
+      and result.written_at == draft.written_at
+      and match draft.decision {
+        none => result.status is :pending and result.decision is none
+        some(made) => result.status == made.outcome
+          and result.decision == DecisionView { by: made.by, at: made.at, reason: made.reason }
+      }
+  }
+
   draft = error.found(state.drafts.get(id))
   DraftView {
     id,

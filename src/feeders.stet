@@ -18,6 +18,7 @@ pub FeederView is Json
 pub spec fn are_views_of(views: [FeederView], feeders: [Feeder]) -> Bool {
   views.size == feeders.size and every i, feeder in feeders {
     views[i].panel_id == feeder.panel_id
+      and views[i].panel_name == feeder.panel_name
       and views[i].feeder_amps == feeder.capacity
       and views[i].load_amps == feeder.load
       and views[i].is_overloaded == state.is_overloaded(feeder)

@@ -92,11 +92,12 @@ spec fn load_added(panel: Panel, schedule: Schedule, phase: Phase) -> Int {
   load.own_load(schedule, phase) - load.own_load(panel.schedule, phase)
 }
 
-// These are all of the panel's feeders, in order, each with its capacity and its true load.
+// These are all of the panel's feeders, in order, each with its name, capacity and true load.
 spec fn State.are_as_they_stand(self, feeders: [Feeder], panel: Panel) -> Bool {
   feeders.size == panel.feeders.size and every i, feeder in feeders {
     feeder.panel_id == panel.feeders[i]
       and @panels.row(feeder.panel_id) is some(served)
+      and feeder.panel_name == served.name
       and feeder.capacity == served.schedule.feeder_amps
       and every phase: Phase {
         feeder.load.on(phase).units == @true_load(feeder.panel_id, phase)

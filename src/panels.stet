@@ -32,6 +32,11 @@ PanelView is Json { writes_null = true }
 fn view(state: State, id: Str) -> PanelView {
   claim if succeeds {
     state.panels.row(id) is some(panel)
+      and result.id == id
+      and result.name == panel.name
+      and result.fed_from == panel.feeders.get(1)
+      and result.is_retired == panel.is_retired
+      and result.approved_draft == panel.approved_draft
       and result.feeder_amps == panel.schedule.feeder_amps
       and result.slots == panel.schedule.slots
       and result.circuits == panel.schedule.circuits

@@ -214,6 +214,7 @@ fn State.feeders_with(self, panel_id: Str, panel: Panel, schedule: Schedule) -> 
   claim every i, feeder in result {
     feeder.panel_id == panel.feeders[i]
       and @panels.row(feeder.panel_id) is some(served)
+      and feeder.panel_name == served.name
       and feeder.capacity
         == (if feeder.panel_id == panel_id { schedule } else { served.schedule }).feeder_amps
       and every phase: Phase {
