@@ -13,6 +13,9 @@ feeder back to the supply would be overloaded, with continuous loads counted at 
 tokens of 16 bytes or more. To add or remove someone, change the list and restart. It listens on
 `HOST` and `PORT` (127.0.0.1:8080), and keeps its data in the folder `DATA` (data).
 
+Every panel and draft is also held in memory, for good: up to about 90 KB each. When that fills three
+quarters of `STET_MEMORY` (the machine's memory), writes start to get 507. Restart it with more.
+
 ## An example
 
 Ann enters a panel, and drafts a two-pole heater for it. Mia approves it.
@@ -60,13 +63,17 @@ call mia /drafts/$draft/approve -X POST
 | `POST /drafts/:id/withdraw` | Its author | Takes it back |
 | `GET /healthz` | Anyone | Says that the server is up |
 
+Give each supply leg the same letter in every panel, whatever is stamped on its bus. Enter a breaker
+that feeds a subpanel with 0 amps, since the subpanel's own circuits already count upstream.
+
 A draft is never edited: to change one, or an approved schedule, write another. Slots are adjacent
 if they're in one column and in consecutive rows. A list takes `?limit=`, and its `next` as `?from=`.
 
 To retry a write safely, send it with an `Idempotency-Key` header. Once it's been saved, a repeat
 under that key gets the first reply, for a day, and a different request gets 409 `key_reused`. A
 refusal isn't remembered, so its repeat runs again: an approval that was refused as `overloaded`
-goes through under the same key once there's room.
+goes through under the same key once there's room. Once the server's memory is half full, a reply of
+over 2,000 bytes isn't kept. Its repeat isn't done again either, but gets 409 `already_done`.
 
 A refusal has an `error` code, a `message`, and the `field` at fault if there is one.
 
