@@ -1,14 +1,30 @@
 # Notes
 
 ## Open questions about the spec
+- **Should there be a limit on what one person stores?** There's none, and nothing is ever deleted.
+  So one token, or a client stuck in a loop, can fill memory and stop everyone's writes until the
+  server is given more. Withdrawing the drafts frees nothing. With 256 MB, it takes about 2,100 of
+  the largest drafts, or 32,000 empty ones for a 200-slot panel. A daily quota would slow that down.
+  Deleting old withdrawn and returned drafts would free the room, but goes against rule 7.
+- **Should a draft point out that it changes the feeder or the slots?** It shows only the new ones,
+  and `feeders_if_approved` goes by them. So a draft that raises a 60 A feeder to 600 A looks safe,
+  unless the master compares it with the panel. It could show the old values beside the new.
+- **Should a new panel need approval?** It doesn't: any electrician enters its capacity and what
+  feeds it. If a subpanel is entered as fed from the supply, its load counts on no feeder above it.
+  The master first sees that in a draft's `feeders_if_approved`.
+- **Are names that only look alike the same?** They aren't. "MDP" with a zero-width space after it is
+  accepted beside "MDP", and so are control characters. Names could be held to visible characters.
 - **What if two drafts for one panel are both waiting?** A draft is the panel's whole schedule, so
   approving the second would silently drop the first one's circuits. It's refused as out of date,
   and has to be written again on the new schedule.
 - **Does the breaker that feeds a subpanel have a load?** The subpanel's circuits already count on
   every feeder above it, so enter that breaker with 0 amps, just to hold its slots. Any other
-  figure is counted as a load of its own.
+  figure is counted as a load of its own, which can refuse a safe schedule. A circuit could instead
+  name the panel that it feeds.
 - **Is phase A the same leg in every panel?** It's taken to be, with no transformers between panels.
-  A panel can only have phases that the panel upstream has.
+  A panel can only have phases that the panel upstream has. A subpanel that's wired to B and C but
+  entered as A and B is counted on A and B, so an overload on C would be missed. Each feeder could
+  instead say which upstream phase each of its legs is on.
 - **May a master approve their own draft?** Yes. The spec asks only that a master approves.
 - **Who sees what?** One server is for one crew, and everyone who's signed in sees everything.
 
