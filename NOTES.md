@@ -9,24 +9,8 @@
 - **Should a draft point out that it changes the feeder or the slots?** It shows only the new ones,
   and `feeders_if_approved` goes by them. So a draft that raises a 60 A feeder to 600 A looks safe,
   unless the master compares it with the panel. It could show the old values beside the new.
-- **Should a new panel need approval?** It doesn't: any electrician enters its capacity and what
-  feeds it. If a subpanel is entered as fed from the supply, its load counts on no feeder above it.
-  The master first sees that in a draft's `feeders_if_approved`.
 - **Are names that only look alike the same?** They aren't. "MDP" with a zero-width space after it is
   accepted beside "MDP", and so are control characters. Names could be held to visible characters.
-- **What if two drafts for one panel are both waiting?** A draft is the panel's whole schedule, so
-  approving the second would silently drop the first one's circuits. It's refused as out of date,
-  and has to be written again on the new schedule.
-- **Does the breaker that feeds a subpanel have a load?** The subpanel's circuits already count on
-  every feeder above it, so enter that breaker with 0 amps, just to hold its slots. Any other
-  figure is counted as a load of its own, which can refuse a safe schedule. A circuit could instead
-  name the panel that it feeds.
-- **Is phase A the same leg in every panel?** It's taken to be, with no transformers between panels.
-  A panel can only have phases that the panel upstream has. A subpanel that's wired to B and C but
-  entered as A and B is counted on A and B, so an overload on C would be missed. Each feeder could
-  instead say which upstream phase each of its legs is on.
-- **May a master approve their own draft?** Yes. The spec asks only that a master approves.
-- **Who sees what?** One server is for one crew, and everyone who's signed in sees everything.
 
 ## Rules that must always hold
 1. No phase of any feeder is ever overloaded by what has been approved, whenever the drafts were
@@ -50,8 +34,15 @@
 - A circuit has to say whether it's continuous. There's no default.
 - A draft that would overload a feeder can be saved, and stays pending when its approval is refused.
   It can be approved later, once there's room.
-- An out-of-date draft stays pending until it's returned or withdrawn.
-- A new panel's slots and capacity are taken as entered. Changing them takes an approval.
+- A draft is its panel's whole schedule, so of two on one revision, only one can be approved. The
+  other is out of date, and stays pending until it's returned or withdrawn.
+- A master may approve their own draft.
+- One server is for one crew, and everyone who's signed in sees everything.
+- A new panel needs no approval. Its slots, its capacity and what feeds it are taken as entered.
+  Changing the slots or the capacity takes an approval.
+- A phase letter means one leg throughout the job, with no transformers between panels.
+- A subpanel's feed breaker is entered with 0 amps, just to hold its slots. Any other figure is
+  counted as a load of its own.
 - What feeds a panel, and which phases it has, can't be changed. Retire it and enter it again.
 - Two panels can't have the same name, ignoring case, unless one is retired.
 - The server won't start if a name or a token is in both `MASTERS` and `ELECTRICIANS`.
