@@ -6,7 +6,8 @@ import server/request_search
 import server/scenarios { Reply, anonymous, kill, power_loss, start, wait }
 import ./compare { Action, Choice, Edit, NewBreaker, NewPanel, Scale }
 import ./model { Layout, Verdict }
-import ./samples { circuit }
+import ./samples { circuit, two_columns }
+import ./schedule { Circuit, Slot }
 import ./scenes {
   add_draft, add_panel, approve, crew_settings, draft_json, panel_json, post_new_slots, signed_in,
   slots_json,
@@ -413,6 +414,71 @@ test "a draft shows what it would do to each feeder, and a panel what they carry
     // Once it's out of date, it can't be approved at all.
     expect not approve(add_draft(subpanel, 0, [])).contains("feeders_if_approved")
     expect not bo.get("/drafts/{waiting}").contains("feeders_if_approved")
+  })
+}
+
+// ## What a draft changes
+
+const heater_circuit = Circuit { label: "Heater", slots: [1], amps: 40, continuous: false }
+
+// Slots 1 and 2 are in row 1 on phase A, and 3 and 4 in row 2 on phase B.
+fn four_slots() -> List<Slot> { two_columns([], [:a, :b]).slots }
+
+// Adds LP1, and takes it to revision 1, with a 60 A feeder and the heater.
+fn add_heater_panel() -> Text {
+  body = panel_json("LP1", "60", json.encode(four_slots()))
+  panel = signed_in("ann").post("/panels", body).text_at("id")
+  expect approve(add_draft(panel, 0, [heater_circuit])).status() == 200
+  panel
+}
+
+test "a draft shows that it changes the feeder, for as long as it could be approved" {
+  with_server(() => {
+    (mia, panel) = (signed_in("mia"), add_heater_panel())
+    rival = add_draft(panel, 1, [heater_circuit])
+    circuits = [heater_circuit, Circuit { label: "Kiln", slots: [2], amps: 50, continuous: false }]
+    body = json.object().put("based_on", 1).put("feeder_amps", 600).put("circuits", circuits)
+    created = signed_in("ann").post("/panels/{panel}/drafts", body.finish())
+    id = created.text_at("id")
+    expect created.status() == 201
+    for shown in [created, mia.get("/drafts/{id}")] {
+      expect shown.json_at("changes") == `{"feeder_amps":{"from":60.00,"to":600.00},"slots":[]}`
+    }
+
+    approved = approve(id)
+    expect approved.status() == 200
+    for shown in [approved, mia.get("/drafts/{id}"), mia.get("/drafts/{rival}")] {
+      expect shown.status() == 200 and not shown.contains(`"changes"`)
+    }
+  })
+}
+
+test "the same feeder and slots are no change, however they're sent" {
+  with_server(() => {
+    path = "/panels/{add_heater_panel()}/drafts"
+    unsaid = draft_json(1, [heater_circuit])
+    restated = "\"feeder_amps\":60.00,\"slots\":{json.encode(four_slots().reversed())},\"circuits\""
+    for body in [unsaid.replace(`"circuits"`, restated), unsaid] {
+      expect signed_in("ann").post(path, body).json_at("changes")
+        == `{"feeder_amps":null,"slots":[]}`
+    }
+  })
+}
+
+test "a draft shows each slot that it adds, removes or puts on another phase, lowest first" {
+  with_server(() => {
+    was = four_slots()
+    added = Slot { number: 5, column: 1, row: 3, phase: :a }
+    slots = json.encode([added, was[2], Slot { ..was[1], phase: :b }, was[0]])
+    draft = post_new_slots(add_heater_panel(), 1, slots, [heater_circuit])
+    expect draft.json_at("changes.feeder_amps") == "null"
+    expect draft.int_at("changes.slots.size") == 3
+    expect draft.json_at("changes.slots.0")
+      == `{"number":2,"from":{"column":2,"row":1,"phase":"A"},"to":{"column":2,"row":1,"phase":"B"}}`
+    expect draft.json_at("changes.slots.1")
+      == `{"number":4,"from":{"column":2,"row":2,"phase":"B"},"to":null}`
+    expect draft.json_at("changes.slots.2")
+      == `{"number":5,"from":null,"to":{"column":1,"row":3,"phase":"A"}}`
   })
 }
 
