@@ -120,6 +120,7 @@ fn Comparison.write(edit self, change: Edit) {
   reply = signed_in("ann").post("/panels/{@panel_ids[panel]}/drafts", body)
   if @agree(reply, @job.judge_new_draft(draft), 201) {
     expect_plan(reply, draft.plan)
+    @expect_changes(reply, draft)
     id = reply.text_at("id")
     @written[id] = Written { panel_id: @panel_ids[panel], at: reply.text_at("written_at") }
     @waiting.push(Waiting { id, draft })
@@ -134,12 +135,14 @@ fn Comparison.approve(edit self, at: Int) {
   expect_plan(shown, draft.plan)
   if verdict is :accepted | :overloaded {
     @expect_feeders(shown, "feeders_if_approved", proposed, draft.panel)
+    @expect_changes(shown, draft)
   } else {
-    expect not shown.contains("feeders_if_approved")
+    expect_no_preview(shown)
   }
 
   reply = approve(id)
   if @agree(reply, verdict, 200) {
+    expect_no_preview(reply)
     @job = proposed
     @set_status(id, "approved")
   }
@@ -156,8 +159,9 @@ fn Comparison.approve(edit self, at: Int) {
 fn Comparison.give_up(edit self, choice: Choice, name: Str, route: Str, status: Str) {
   if @waiting.is_empty() { return }
   id = @waiting.remove(choice % @waiting.size).id
-  expect signed_in(name).post("/drafts/{id}/{route}", `{"reason":"No."}`).text_at("status")
-    == status
+  reply = signed_in(name).post("/drafts/{id}/{route}", `{"reason":"No."}`)
+  expect reply.text_at("status") == status
+  expect_no_preview(reply)
   expect approve(id).text_at("error") == "already_decided"
   @set_status(id, status)
 }
@@ -191,6 +195,31 @@ fn expect_plan(reply: Reply, plan: Plan) {
   expect reply.json_at("feeder_amps") == "{plan.capacity}.00"
   expect reply.json_at("slots") == layout_json(plan.layout)
   expect reply.json_at("circuits") == json.encode(circuits_of(plan))
+}
+
+fn Comparison.expect_changes(self, reply: Reply, draft: Draft) {
+  (was, now) = (@job.panels[draft.panel].plan, draft.plan)
+  feeder = if was.capacity == now.capacity {
+    "null"
+  } else {
+    "\{\"from\":{was.capacity}.00,\"to\":{now.capacity}.00}"
+  }
+
+  slots = was.layout.slots_changed_by(now.layout).map(slot => {
+    (from, to) = (seat_json(was.layout, slot), seat_json(now.layout, slot))
+    "\{\"number\":{slot},\"from\":{from},\"to\":{to}}"
+  })
+
+  expect reply.json_at("changes") == "\{\"feeder_amps\":{feeder},\"slots\":[{slots.join(",")}]}"
+}
+
+fn seat_json(layout: Layout, slot: Int) -> Text {
+  seat = layout.seat_of(slot) else return "null"
+  "\{\"column\":{seat.column},\"row\":{seat.row},\"phase\":\"{seat.phase}\"}"
+}
+
+fn expect_no_preview(reply: Reply) {
+  expect not reply.contains("feeders_if_approved") and not reply.contains(`"changes"`)
 }
 
 fn Comparison.expect_same_panels(self) {

@@ -21,6 +21,19 @@ fn Layout.phase_of(self, slot: Int) -> Text {
   @row_phases[row..row + 1]
 }
 
+pub data Seat { column: Int, row: Int, phase: Text }
+
+pub fn Layout.seat_of(self, slot: Int) -> Seat? {
+  if slot > @slot_count() { return none }
+  Seat { column: (slot - 1) % @columns + 1, row: (slot - 1) / @columns + 1, phase: @phase_of(slot) }
+}
+
+// The slots that are added, removed, moved or put on another phase, lowest first.
+pub fn Layout.slots_changed_by(self, other: Layout) -> List<Int> {
+  numbers = List.filled_by(max(@slot_count(), other.slot_count()), i => i + 1)
+  numbers.filter(slot => @seat_of(slot) != other.seat_of(slot))
+}
+
 fn Layout.is_within(self, other: Layout) -> Bool {
   @row_phases.bytes.all(letter => other.row_phases.has(letter))
 }
