@@ -6,9 +6,6 @@
   server is given more. Withdrawing the drafts frees nothing. With 256 MB, it takes about 2,100 of
   the largest drafts, or 32,000 empty ones for a 200-slot panel. A daily quota would slow that down.
   Deleting old withdrawn and returned drafts would free the room, but goes against rule 7.
-- **Should a draft point out that it changes the feeder or the slots?** It shows only the new ones,
-  and `feeders_if_approved` goes by them. So a draft that raises a 60 A feeder to 600 A looks safe,
-  unless the master compares it with the panel. It could show the old values beside the new.
 - **Are names that only look alike the same?** They aren't. "MDP" with a zero-width space after it is
   accepted beside "MDP", and so are control characters. Names could be held to visible characters.
 
@@ -27,6 +24,8 @@
 7. A draft and the decision on it are never rewritten or lost.
 8. A panel's phases are within those of every panel upstream, and never change.
 9. Only a master retires a panel. It then stays retired and empty, and feeds no live panel.
+10. A draft that can be approved shows every change that it makes to its panel's feeder and slots,
+    and none that it doesn't make.
 
 ## Other rules
 - A load that exactly equals a feeder's capacity isn't an overload. Nothing is rounded.

@@ -57,7 +57,7 @@ call mia /drafts/$draft/approve -X POST
 | `POST /panels/:id/retire` | Master | Retires a panel that has no circuits and feeds no other |
 | `POST /panels/:id/drafts` | Crew | Proposes the panel's whole schedule. Send `based_on` (its revision) and `circuits`, and `feeder_amps` or `slots` to change those too |
 | `GET /drafts` | Crew | Lists drafts, oldest first. Filter by `?panel=` and `?status=` (`pending`, `approved`, `returned` or `withdrawn`) |
-| `GET /drafts/:id` | Crew | The draft and the decision on it. While it's pending and up to date, it has `feeders_if_approved` |
+| `GET /drafts/:id` | Crew | The draft and the decision on it. While it's pending and up to date, it has `feeders_if_approved` and `changes` |
 | `POST /drafts/:id/approve` | Master | Puts the draft in force, as the panel's next revision |
 | `POST /drafts/:id/return` | Master | Returns it. Send a `reason` |
 | `POST /drafts/:id/withdraw` | Its author | Takes it back |
@@ -68,6 +68,15 @@ that feeds a subpanel with 0 amps, since the subpanel's own circuits already cou
 
 A draft is never edited: to change one, or an approved schedule, write another. Slots are adjacent
 if they're in one column and in consecutive rows. A list takes `?limit=`, and its `next` as `?from=`.
+
+`feeders_if_approved` goes by the draft's own feeder and slots, so read `changes` too. It compares
+them with the panel's schedule in force. `feeder_amps` is null if they're equal. `slots` has each slot
+that's added, removed, moved or put on another phase, lowest first, with null where there's no such slot.
+
+```json
+{"feeder_amps":{"from":60.00,"to":600.00},
+ "slots":[{"number":4,"from":{"column":2,"row":2,"phase":"B"},"to":null}]}
+```
 
 To retry a write safely, send it with an `Idempotency-Key` header. Once it's been saved, a repeat
 under that key gets the first reply, for a day, and a different request gets 409 `key_reused`. A
@@ -119,7 +128,8 @@ and panels go up to 50 deep. NOTES.md has the decisions that the spec left open.
 status and decision, and what feeds a panel. A panel's `feeders` show the true loads, under the right
 names. If nothing changes in between, a master's approval succeeds just when none of
 `feeders_if_approved` is marked overloaded, and leaves each of those feeders with the load and the
-capacity that were shown.
+capacity that were shown. A draft has `changes` just when it has `feeders_if_approved`. They give every
+difference from its panel's feeder and slots, and nothing else, with each slot once and lowest first.
 
 **Where the proofs stop.** They trust the library that stores the rows. They go from a request that
 has been read into values to a reply that's yet to be written as JSON. The table is about the change

@@ -3,6 +3,7 @@ import error
 import json { Json }
 import server/http { Created, Reply, Request, Response, SignedIn, Staff }
 import server/verbs { Verbs }
+import ./changes { Changes }
 import ./feeders { FeederView }
 import ./panels { PageSize }
 import ./schedule { Capacity, Circuits, Layout, Schedule }
@@ -31,6 +32,7 @@ data DraftView is Json {
   slots: Layout,
   circuits: Circuits,
   feeders_if_approved: List<FeederView>?,
+  changes: Changes?,
 }
 
 fn view(state: State, id: Str) -> DraftView {
@@ -44,6 +46,16 @@ fn view(state: State, id: Str) -> DraftView {
         none => result.feeders_if_approved is none
         some(all) => result.feeders_if_approved is some(shown) and feeders.are_views_of(shown, all)
       }
+  }
+
+  // Those loads go by the draft's feeder and slots, so they come with what it changes in those.
+  claim if succeeds {
+    state.drafts.row(id) is some(draft) and match result.changes {
+      none => result.feeders_if_approved is none
+      some(shown) => result.feeders_if_approved is not none
+        and state.panels.row(draft.panel_id) is some(panel)
+        and shown.are_between(panel.schedule, draft.schedule)
+    }
   }
 
   // An electrician wires a panel on what this says was decided.
@@ -62,6 +74,8 @@ fn view(state: State, id: Str) -> DraftView {
   }
 
   draft = error.found(state.drafts.get(id))
+  panel = state.panels.get(draft.panel_id) else panic("a panel is never deleted")
+  if_approved = state.feeders_if_approved(draft)
   DraftView {
     id,
     panel_id: draft.panel_id,
@@ -77,7 +91,8 @@ fn view(state: State, id: Str) -> DraftView {
     feeder_amps: draft.schedule.feeder_amps,
     slots: draft.schedule.slots,
     circuits: draft.schedule.circuits,
-    feeders_if_approved: state.feeders_if_approved(draft).map(all => all.map(feeders.view)),
+    feeders_if_approved: if_approved.map(all => all.map(feeders.view)),
+    changes: if_approved.map(_ => Changes.between(panel.schedule, draft.schedule)),
   }
 }
 
