@@ -3,7 +3,7 @@ import random
 import tasks
 import server/access_test { Customer }
 import server/request_search
-import server/scenarios { Reply, anonymous, kill, power_loss, start, wait }
+import server/scenarios { Reply, anonymous, checkpoint, kill, move_clock, power_loss, start, wait }
 import ./compare { Action, Choice, Edit, NewBreaker, NewPanel, Scale }
 import ./model { Layout, Verdict }
 import ./samples { circuit, two_columns }
@@ -479,6 +479,100 @@ test "a draft shows each slot that it adds, removes or puts on another phase, lo
       == `{"number":4,"from":{"column":2,"row":2,"phase":"B"},"to":null}`
     expect draft.json_at("changes.slots.2")
       == `{"number":5,"from":null,"to":{"column":1,"row":3,"phase":"A"}}`
+  })
+}
+
+// ## The daily limit
+
+fn with_daily_limit(limit: Int, scene: fn()) {
+  scenarios.run(main, settings: crew_settings + ["DAILY_LIMIT={limit}"], scene)
+}
+
+fn post_panel(name: Str, panel_name: Str) -> Reply {
+  signed_in(name).post("/panels", panel_json(panel_name, "100"))
+}
+
+fn post_draft(name: Str, panel: Str) -> Reply {
+  signed_in(name).post("/panels/{panel}/drafts", draft_json(0, []))
+}
+
+fn is_over_limit(reply: Reply) -> Bool {
+  reply.status() == 429 and reply.text_at("error") == "daily_limit"
+}
+
+// Sets the clock to this long after the next midnight UTC.
+fn move_to_midnight(offset: Duration = 0s) {
+  now = Moment.from_ms(checkpoint().at)
+  move_clock(now.round_down(24h) + 24h + offset - now)
+}
+
+test "a person's panels and drafts stop at the limit, until midnight UTC" {
+  with_daily_limit(3, () => {
+    (ann, panel) = (signed_in("ann"), add_panel("MDP", "100"))
+    (path, misplaced) = ("/panels/{panel}/drafts", draft_json(0, [circuit([1, 2])]))
+    expect ann.post(path, misplaced).text_at("error") == "not_adjacent"
+    first = add_draft(panel, 0, [])
+    with_key = ann.with_header("idempotency-key", "second")
+    second = with_key.post(path, draft_json(0, []))
+    expect second.status() == 201
+    repeated = with_key.post(path, draft_json(0, []))
+    expect repeated.status() == 201 and repeated.body == second.body
+
+    for refused in [post_draft("ann", panel), post_panel("ann", "LP-1")] {
+      expect is_over_limit(refused)
+      expect refused.text_at("message")
+        == "you've reached the daily limit of 3 for panels and drafts, which resets at midnight UTC"
+    }
+
+    expect ann.get("/drafts").int_at("drafts.size") == 2
+    expect ann.get("/panels").int_at("panels.size") == 1
+    expect ann.post(path, misplaced).text_at("error") == "not_adjacent"
+    expect post_draft("bo", panel).status() == 201
+
+    expect ann.post("/drafts/{first}/withdraw", "").status() == 200
+    expect is_over_limit(post_draft("ann", panel))
+    kill()
+    start([])
+    expect is_over_limit(post_draft("ann", panel))
+
+    move_to_midnight(-1s)
+    expect is_over_limit(post_draft("ann", panel))
+    move_to_midnight()
+    expect List.filled_by(4, _ => post_draft("ann", panel).status()) == [201, 201, 201, 429]
+  })
+}
+
+test "drafts at the same time can't pass the limit, and a master at the limit still decides" {
+  with_daily_limit(3, () => {
+    mia = signed_in("mia")
+    panels = List.filled_by(3, i => post_panel("mia", "LP-{i}").text_at("id"))
+    expect is_over_limit(post_draft("mia", panels[0]))
+
+    replies = simulate(only: [], () => tasks.map_index(10, _ => post_draft("bo", panels[0])))
+    ids = replies.filter(reply => reply.status() == 201).map(reply => reply.text_at("id"))
+    expect ids.size == 3 and replies.count(is_over_limit) == 7
+
+    expect approve(ids[0]).status() == 200
+    expect mia.post("/drafts/{ids[1]}/return", too_crowded).status() == 200
+    expect mia.post("/panels/{panels[2]}/retire", "").status() == 200
+    expect is_over_limit(post_panel("mia", "LP-2")) and is_over_limit(post_panel("bo", "LP-2"))
+  })
+}
+
+test "the limit is 1,000 unless it's set" {
+  set_time_limit(120s)
+  with_server(() => {
+    panel = add_panel("MDP", "100")
+    for _ in 2..=1_000 { expect post_draft("ann", panel).status() == 201 }
+    expect is_over_limit(post_draft("ann", panel))
+  })
+}
+
+test "the server won't start with a limit that isn't a whole number from 1 to 1,000,000" {
+  scenarios.run(main, autostart: false, settings: crew_settings, () => {
+    since = checkpoint()
+    start(["DAILY_LIMIT={each("0", "1000001", "lots", "-1", "2.5", "")}"])
+    expect since.exit_codes() == [2] and since.was_logged("DAILY_LIMIT")
   })
 }
 
