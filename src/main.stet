@@ -7,6 +7,7 @@ import server/config
 import server/http
 import server/saved_state
 import ./access { Crew }
+import ./allowance { Allowance }
 import ./drafts
 import ./panels
 import ./state { database }
@@ -22,6 +23,7 @@ fn main() {
   host = settings.host("HOST") else "127.0.0.1"
   port = settings.port("PORT") else 8080
   crew = Crew.from_settings()
+  allowance = Allowance.from_settings()
   http_config = http.Config {
     max_body: 512 << 10,
     staff_role: access.master_role,
@@ -30,7 +32,7 @@ fn main() {
 
   // Check the settings first, since opening the data may upgrade it, and that can't be undone.
   http_config.validate(host)
-  with saved_state.Store = database.open() {
+  with settings.Given = settings.give(allowance), saved_state.Store = database.open() {
     cores.each(config.core_count(port), _ => {
       http.serve(
         host,

@@ -569,9 +569,10 @@ test "the limit is 1,000 unless it's set" {
 }
 
 test "the server won't start with a limit that isn't a whole number from 1 to 1,000,000" {
-  scenarios.run(main, autostart: false, settings: crew_settings, () => {
+  setting = "DAILY_LIMIT={each("0", "1000001", "lots", "-1", "2.5")}"
+  scenarios.run(main, autostart: false, settings: crew_settings + [setting], () => {
     since = checkpoint()
-    start(["DAILY_LIMIT={each("0", "1000001", "lots", "-1", "2.5", "")}"])
+    start([])
     expect since.exit_codes() == [2] and since.was_logged("DAILY_LIMIT")
   })
 }

@@ -3,8 +3,16 @@
 part of state
 
 pub State is saved_state.Stored {
+  fn add_to_change(before: State, edit after: State, edit tx: Tx) {
+    entries = after.entry_count() - before.entry_count()
+    if entries > 0 {
+      after.tallies.put((tx.user_id, allowance.day_of(tx.now)), after.tally(tx) + entries)
+    }
+  }
+
   fn rules(before: State, after: State, edit tx: Tx) {
-    State { panels, drafts, loads } = after  // A new table won't compile until it's listed here.
+    // A new table won't compile until it's listed here.
+    State { panels, drafts, loads, tallies } = after
 
     stay_in_place = panels.all_changes(before.panels, (id, was, now) => match (was, now) {
       (_, none) => false
@@ -110,6 +118,18 @@ pub State is saved_state.Stored {
       and panels.all_changes(before.panels, (id, _, _) => after.is_within_capacity(id))
     tx.guard_rule("no feeder is overloaded", within_capacity)
 
+    today = allowance.day_of(tx.now)
+    entries = after.entry_count() - before.entry_count()
+    are_counted = after.tally(tx) == before.tally(tx) + entries
+      and tallies.all_changes(before.tallies, (key, _, _) => key.0 == tx.user_id and key.1 == today)
+    kept_are_counted =
+      tx.keeps_rule("each entry is counted, for today and its author alone", are_counted)
+    proved require kept_are_counted
+
+    within_limit = entries == 0 or after.tally(tx) <= allowance.daily_limit()
+    kept_within_limit = tx.keeps_rule("nobody adds more than the limit in a day", within_limit)
+    proved require kept_within_limit
+
     if not tx.skips_proof {
       proved require if before.is_safe() { after.is_safe() }
       proved require if before.is_safe() { stay_in_place and within_capacity }
@@ -119,6 +139,8 @@ pub State is saved_state.Stored {
     }
   }
 }
+
+fn State.entry_count(self) -> Int { @panels.size() + @drafts.size() }
 
 fn State.leads_to_supply(self, id: Str, feeders: [Text]) -> Bool {
   if feeders.is_empty() or feeders[0] != id { return false }

@@ -7,6 +7,7 @@ import unicode
 import server/saved_state { Tx }
 import server/store
 import ./access
+import ./allowance
 import ./load { Load }
 import ./placement
 import ./schedule { Capacity, Name, Phase, Schedule }
@@ -82,11 +83,18 @@ pub type State {
   // What each feeder carries for all the panels that it serves, so that an approval only has to
   // visit the feeders above its own panel.
   loads: store.Table<Text, Load> = store.Table(),
+
+  // How many panels and drafts were added, by name and day. Past days are kept, so that setting the
+  // clock back doesn't give anyone a day's allowance again.
+  tallies: store.Table<(Text, Int), Size> = store.Table(),
 }
 
 pub State is store.Tables
 
 pub const database = saved_state.Database<State>.new()
+
+// How many panels and drafts the caller has added today.
+fn State.tally(self, tx: Tx) -> Size { @tallies.get((tx.user_id, allowance.day_of(tx.now))) else 0 }
 
 pub fn State.add_panel(edit self, id: Str, name: Name, fed_from: Text?, schedule: Schedule) {
   claim succeeds == (old self).accepts_panel(name, fed_from, schedule)

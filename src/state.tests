@@ -1,6 +1,12 @@
 // These break each rule on purpose. The routes never do, so nothing else would notice if a rule
 // were weakened.
+import settings
+import ./allowance { Allowance }
 import ./samples { circuit, two_columns }
+
+const daily_limit = 10
+
+with settings.Given = settings.give(Allowance { daily_limit })
 
 // Mia is the master.
 fn tx_for(name: Str) -> Tx {
@@ -291,4 +297,42 @@ test "a feeder can't shrink below what it carries" {
   })
 
   expect shrunk == "no feeder is overloaded"
+}
+
+// Ann has `left` entries left today.
+fn job_with_allowance(left: Int) -> State {
+  var job = sample_job()
+  job.tallies.put(("ann", 0), daily_limit - left)
+  job
+}
+
+fn State.slip_in_panel(edit self) {
+  panel = Panel { name: "LP-2", feeders: ["new"], schedule: two_columns([]), revision: 0 }
+  @panels.insert("new", panel)
+}
+
+fn State.slip_in_draft(edit self) {
+  @drafts.insert("new", @drafts.get("waiting") else panic("the sample has no such draft"))
+}
+
+test "panels and drafts count together, however they're added" {
+  rule = "nobody adds more than the limit in a day"
+  expect broken_in(job_with_allowance(0), "ann", state => state.slip_in_panel()) == rule
+  expect broken_in(job_with_allowance(0), "ann", state => state.slip_in_draft()) == rule
+  expect broken_in(job_with_allowance(0), "bo", state => state.slip_in_panel()) == ""
+
+  (left, broken) = each((1, rule), (2, ""))
+  both = broken_in(job_with_allowance(left), "ann", state => {
+    state.slip_in_panel()
+    state.slip_in_draft()
+  })
+
+  expect both == broken
+}
+
+test "nobody gets an entry back, or is charged for another's" {
+  (job, rule) = (job_with_allowance(5), "each entry is counted, for today and its author alone")
+  expect broken_in(job, "ann", state => state.tallies.remove(("ann", 0))) == rule
+  expect broken_in(job, "ann", state => state.tallies.put(("ann", 1), 1)) == rule
+  expect broken_in(job, "ann", state => state.tallies.put(("bo", 0), 1)) == rule
 }

@@ -17,13 +17,14 @@ data Saved is Json { id: Text }
 data NewPanel { name: Text, fed_from: Text?, feeder_amps: Int, slots: List<Slot> }
 NewPanel is Json { writes_null = true }
 
-fn launch(electricians: Setting) -> exec.Child {
+fn launch(electricians: Setting, daily_limit: Setting = "1000000") -> exec.Child {
   program = settings.program("PROGRAM") else panic("PROGRAM isn't set")
   options = exec.Start {
     output: :pipe,
     settings: [
       exec.EnvVar { name: "MASTERS", value: "mia:{master_token}" },
       exec.EnvVar { name: "ELECTRICIANS", value: electricians },
+      exec.EnvVar { name: "DAILY_LIMIT", value: daily_limit },
     ],
     overrides: exec.any_environment(),
   }
@@ -66,6 +67,9 @@ fn main() {
   if becomes_ready(launch("mia:ann-0123456789abcdef")) {
     panic("an electrician has a master's name")
   }
+
+  // A scene can't try this, since it unsets a variable that's empty.
+  if becomes_ready(launch("ann:ann-0123456789abcdef", "")) { panic("an empty limit was accepted") }
 
   url = settings.url("URL") else panic("URL isn't set")
   api = web.Client { site: web.site(url), auth: web.bearer_from_secret(copy master_token, url) }
