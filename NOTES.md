@@ -1,11 +1,9 @@
 # Notes
 
 ## Open questions about the spec
-- **Should there be a limit on what one person stores?** There's none, and nothing is ever deleted.
-  So one token, or a client stuck in a loop, can fill memory and stop everyone's writes until the
-  server is given more. Withdrawing the drafts frees nothing. With 256 MB, it takes about 2,100 of
-  the largest drafts, or 32,000 empty ones for a 200-slot panel. A daily quota would slow that down.
-  Deleting old withdrawn and returned drafts would free the room, but goes against rule 7.
+- **Is 1,000 entries a day low enough for a small server?** The limit slows a stuck client, but
+  nothing is deleted. A day of the largest drafts takes about 90 MB, so with 256 MB, one that goes
+  unnoticed still stops everyone's writes on its third day. A lower `DAILY_LIMIT` buys more time.
 - **Are names that only look alike the same?** They aren't. "MDP" with a zero-width space after it is
   accepted beside "MDP", and so are control characters. Names could be held to visible characters.
 
@@ -26,6 +24,8 @@
 9. Only a master retires a panel. It then stays retired and empty, and feeds no live panel.
 10. A draft that can be approved shows every change that it makes to its panel's feeder and slots,
     and none that it doesn't make.
+11. Nobody adds more panels and drafts than the limit in a UTC day, and one person's entries never
+    use up another's allowance.
 
 ## Other rules
 - A load that exactly equals a feeder's capacity isn't an overload. Nothing is rounded.
@@ -44,4 +44,9 @@
   counted as a load of its own.
 - What feeds a panel, and which phases it has, can't be changed. Retire it and enter it again.
 - Two panels can't have the same name, ignoring case, unless one is retired.
+- A new `DAILY_LIMIT` applies at once, to what has already been counted that day.
+- The day is that of the machine's clock. Setting it back doesn't give a day's entries again.
+- Entries from before the server had a daily limit aren't counted.
+- The server won't start if `DAILY_LIMIT` is set but empty, or if it has changed and the disk is too
+  full to save it.
 - The server won't start if a name or a token is in both `MASTERS` and `ELECTRICIANS`.

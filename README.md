@@ -13,6 +13,11 @@ feeder back to the supply would be overloaded, with continuous loads counted at 
 tokens of 16 bytes or more. To add or remove someone, change the list and restart. It listens on
 `HOST` and `PORT` (127.0.0.1:8080), and keeps its data in the folder `DATA` (data).
 
+Each person, master or not, may add 1,000 panels and drafts, counted together, in one UTC day. Set
+`DAILY_LIMIT` to change that, to a whole number from 1 to 1,000,000. The count goes by name, and
+survives a restart. Refusals and repeats don't count, and withdrawing, returning or retiring gives
+nothing back. Nothing else is limited.
+
 Every panel and draft is also held in memory, for good: up to about 90 KB each. When that fills three
 quarters of `STET_MEMORY` (the machine's memory), writes start to get 507. Restart it with more.
 
@@ -91,6 +96,7 @@ A refusal has an `error` code, a `message`, and the `field` at fault if there is
 | 422, for a breaker | `no_such_slot`, `slot_taken`, `not_adjacent`, `same_phase` |
 | 422, for a panel | `no_such_panel`, `no_such_phase`, `phases_changed`, `too_deep` |
 | 409 | `overloaded`, `out_of_date`, `already_decided`, `name_taken`, `in_use`, `retired` |
+| 429, for a panel or a draft that's otherwise right | `daily_limit` |
 
 Amps go up to 100,000, with two decimal places. A panel has up to 200 slots, on phases A, B and C,
 and panels go up to 50 deep. NOTES.md has the decisions that the spec left open.

@@ -3,7 +3,9 @@ import random
 import tasks
 import server/access_test { Customer }
 import server/request_search
-import server/scenarios { Reply, anonymous, checkpoint, kill, move_clock, power_loss, start, wait }
+import server/scenarios {
+  Reply, anonymous, checkpoint, kill, move_clock, power_loss, set_disk_fault, start, wait,
+}
 import ./compare { Action, Choice, Edit, NewBreaker, NewPanel, Scale }
 import ./model { Layout, Verdict }
 import ./samples { circuit, two_columns }
@@ -521,7 +523,7 @@ test "a person's panels and drafts stop at the limit, until midnight UTC" {
     for refused in [post_draft("ann", panel), post_panel("ann", "LP-1")] {
       expect is_over_limit(refused)
       expect refused.text_at("message")
-        == "you've reached the daily limit of 3 for panels and drafts, which resets at midnight UTC"
+        == "the daily limit of 3 for your panels and drafts is used up, and resets at midnight UTC"
     }
 
     expect ann.get("/drafts").int_at("drafts.size") == 2
@@ -556,6 +558,79 @@ test "drafts at the same time can't pass the limit, and a master at the limit st
     expect mia.post("/drafts/{ids[1]}/return", too_crowded).status() == 200
     expect mia.post("/panels/{panels[2]}/retire", "").status() == 200
     expect is_over_limit(post_panel("mia", "LP-2")) and is_over_limit(post_panel("bo", "LP-2"))
+  })
+}
+
+test "at the limit, a request that's wrong in another way gets its usual refusal" {
+  with_daily_limit(1, () => {
+    ann = signed_in("ann").with_header("idempotency-key", "only")
+    path = "/panels/{ann.post("/panels", panel_json("MDP", "100")).text_at("id")}/drafts"
+    expect ann.post(path, draft_json(0, [])).text_at("error") == "key_reused"
+
+    refused = [
+      ("/panels", panel_json("mdp", "100"), "name_taken"),
+      ("/panels", panel_json("LP-1", "100", fed_from: "nowhere"), "no_such_panel"),
+      ("/panels", panel_json("LP-1", "0"), "bad_request"),
+      ("/panels/nowhere/drafts", draft_json(0, []), "not_found"),
+      (path, draft_json(1, []), "out_of_date"),
+      (path, draft_json(0, []), "daily_limit"),
+    ]
+
+    for (to, body, code) in refused {
+      expect signed_in("ann").post(to, body).text_at("error") == code
+    }
+  })
+}
+
+test "the count goes by name, whatever becomes of the token, the role or the limit" {
+  with_daily_limit(2, () => {
+    panel = add_panel("MDP", "100")
+    id = add_draft(panel, 0, [])
+    start(["MASTERS=ann:new-0123456789abcdef", "ELECTRICIANS=bo:bo-0123456789abcdef"])
+    expect is_over_limit(post_draft("new", panel))
+
+    start(["DAILY_LIMIT=1"])
+    expect is_over_limit(post_draft("new", panel))
+    expect signed_in("new").post("/drafts/{id}/approve", "").status() == 200
+
+    start(["DAILY_LIMIT=3"])
+    expect post_panel("new", "LP-1").status() == 201 and is_over_limit(post_panel("new", "LP-2"))
+    start(["DAILY_LIMIT="])  // In a scene, this unsets it.
+    expect post_panel("new", "LP-2").status() == 201
+  })
+}
+
+test "a clock that's set back over midnight gives neither day's entries again" {
+  with_daily_limit(1, () => {
+    panel = add_panel("MDP", "100")
+    move_clock(24h)
+    expect post_draft("ann", panel).status() == 201
+    for step in [-24h, 24h] {
+      move_clock(step)
+      expect is_over_limit(post_draft("ann", panel))
+    }
+  })
+}
+
+test "whatever fails, a draft that's retried under its key is counted once" {
+  set_time_limit(120s)
+  with_daily_limit(2, () => {
+    path = "/panels/{add_panel("MDP", "100")}/drafts"
+    bo = signed_in("bo").with_header("idempotency-key", "retried")
+    _ = simulate(() => bo.post(path, draft_json(0, [])))
+    expect bo.post(path, draft_json(0, [])).status() == 201
+    expect List.filled_by(2, _ => signed_in("bo").post(path, draft_json(0, [])).status())
+      == [201, 429]
+  })
+}
+
+test "a server with a limit still starts on a full disk, and can be read" {
+  with_daily_limit(3, () => {
+    panel = add_panel("MDP", "100")
+    kill()
+    set_disk_fault(:full)
+    start([])
+    expect signed_in("bo").get("/panels/{panel}").status() == 200
   })
 }
 

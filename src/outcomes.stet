@@ -2,6 +2,11 @@
 // rules alone would be kept by a server that refused everything. None of this runs.
 part of state
 
+// Only the caller's own entries count, and only today's.
+spec fn State.has_allowance(self, tx: Tx) -> Bool {
+  (@tallies.row((tx.user_id, allowance.day_of(tx.now))) else 0) < @daily_limit
+}
+
 spec fn State.accepts_panel(self, name: Name, fed_from: Text?, schedule: Schedule) -> Bool {
   not @is_name_taken(name) and match fed_from {
     none => true

@@ -65,7 +65,7 @@ fn view(state: State, id: Str) -> PanelView {
 data NewPanel is Json { name: Name, fed_from: Text??, feeder_amps: Capacity, slots: Layout }
 
 fn create(caller: SignedIn<Text>, request: Request, new: NewPanel) -> Response {
-  claim before State.add_panel(_, _, name, upstream_id, given) {
+  claim before State.add_panel(_, _, _, name, upstream_id, given) {
     name == new.name
       and new.fed_from == some(upstream_id)
       and given.feeder_amps == new.feeder_amps
@@ -77,7 +77,7 @@ fn create(caller: SignedIn<Text>, request: Request, new: NewPanel) -> Response {
   database.write(request, caller, (state, tx) => {
     schedule = Schedule { feeder_amps: new.feeder_amps, slots: new.slots, circuits: [] }
     id = tx.new_id()
-    state.add_panel(id, new.name, fed_from, schedule)
+    state.add_panel(tx, id, new.name, fed_from, schedule)
     Created(view(state, id)).respond()
   })
 }

@@ -12,7 +12,7 @@ pub State is saved_state.Stored {
 
   fn rules(before: State, after: State, edit tx: Tx) {
     // A new table won't compile until it's listed here.
-    State { panels, drafts, loads, tallies } = after
+    State { panels, drafts, loads, tallies, daily_limit } = after
 
     stay_in_place = panels.all_changes(before.panels, (id, was, now) => match (was, now) {
       (_, none) => false
@@ -126,9 +126,13 @@ pub State is saved_state.Stored {
       tx.keeps_rule("each entry is counted, for today and its author alone", are_counted)
     proved require kept_are_counted
 
-    within_limit = entries == 0 or after.tally(tx) <= allowance.daily_limit()
+    within_limit = entries == 0 or after.tally(tx) <= before.daily_limit
     kept_within_limit = tx.keeps_rule("nobody adds more than the limit in a day", within_limit)
     proved require kept_within_limit
+
+    limit_stands = daily_limit == before.daily_limit or tx.user_id == ""
+    kept_limit_stands = tx.keeps_rule("nobody on the crew changes the limit", limit_stands)
+    proved require kept_limit_stands
 
     if not tx.skips_proof {
       proved require if before.is_safe() { after.is_safe() }

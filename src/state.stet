@@ -7,7 +7,7 @@ import unicode
 import server/saved_state { Tx }
 import server/store
 import ./access
-import ./allowance
+import ./allowance { DailyLimit }
 import ./load { Load }
 import ./placement
 import ./schedule { Capacity, Name, Phase, Schedule }
@@ -87,17 +87,43 @@ pub type State {
   // How many panels and drafts were added, by name and day. Past days are kept, so that setting the
   // clock back doesn't give anyone a day's allowance again.
   tallies: store.Table<(Text, Int), Size> = store.Table(),
+
+  // The setting DAILY_LIMIT, which is stored so that the rules can read it.
+  pub readonly daily_limit: DailyLimit = allowance.default_limit,
 }
 
 pub State is store.Tables
 
 pub const database = saved_state.Database<State>.new()
 
+pub fn State.set_daily_limit(edit self, limit: DailyLimit) { @daily_limit = limit }
+
 // How many panels and drafts the caller has added today.
 fn State.tally(self, tx: Tx) -> Size { @tallies.get((tx.user_id, allowance.day_of(tx.now))) else 0 }
 
-pub fn State.add_panel(edit self, id: Str, name: Name, fed_from: Text?, schedule: Schedule) {
-  claim succeeds == (old self).accepts_panel(name, fed_from, schedule)
+// Call this after every other check, so that a request that's wrong gets its usual refusal.
+fn State.check_allowance(self, tx: Tx) {
+  claim succeeds == @has_allowance(tx)
+
+  if @tally(tx) >= @daily_limit {
+    fail error.new(
+      429,
+      "the daily limit of {@daily_limit} for your panels and drafts is used up, and resets at midnight UTC",
+      code: "daily_limit",
+    )
+  }
+}
+
+pub fn State.add_panel(
+  edit self,
+  tx: Tx,
+  id: Str,
+  name: Name,
+  fed_from: Text?,
+  schedule: Schedule,
+) {
+  claim succeeds
+    == ((old self).accepts_panel(name, fed_from, schedule) and (old self).has_allowance(tx))
   claim if succeeds {
     @panels.differs_only_at(old @panels, id)
       and @panels.row(id) is some(added)
@@ -119,6 +145,7 @@ pub fn State.add_panel(edit self, id: Str, name: Name, fed_from: Text?, schedule
     fail error.conflict("another panel has that name", code: "name_taken")
   }
 
+  @check_allowance(tx)
   @panels.insert(id, Panel { name, feeders, schedule, revision: 0 })
 }
 
@@ -170,7 +197,8 @@ pub fn State.add_draft(
   based_on: Size,
   schedule: Schedule,
 ) {
-  claim succeeds == (old self).accepts_draft(panel_id, based_on, schedule)
+  claim succeeds
+    == ((old self).accepts_draft(panel_id, based_on, schedule) and (old self).has_allowance(tx))
   claim if succeeds {
     @drafts.differs_only_at(old @drafts, id)
       and @drafts.row(id)
@@ -184,6 +212,7 @@ pub fn State.add_draft(
   }
 
   if placement.find_misplaced(schedule) is some(misplaced) { fail misplaced.refusal() }
+  @check_allowance(tx)
   @drafts.insert(id, Draft { panel_id, based_on, schedule, author: tx.user_id, written_at: tx.now })
 }
 

@@ -1,12 +1,6 @@
 // These break each rule on purpose. The routes never do, so nothing else would notice if a rule
 // were weakened.
-import settings
-import ./allowance { Allowance }
 import ./samples { circuit, two_columns }
-
-const daily_limit = 10
-
-with settings.Given = settings.give(Allowance { daily_limit })
 
 // Mia is the master.
 fn tx_for(name: Str) -> Tx {
@@ -17,8 +11,8 @@ fn tx_for(name: Str) -> Tx {
 // date. "stale twin" is out of date too, and "no change" isn't. Both have the schedule of "done".
 fn sample_job() -> State {
   var state = State {}
-  state.add_panel("main", "MDP", none, two_columns([]))
-  state.add_panel("sub", "LP-1", "main", two_columns([]))
+  state.add_panel(tx_for("ann"), "main", "MDP", none, two_columns([]))
+  state.add_panel(tx_for("ann"), "sub", "LP-1", "main", two_columns([]))
   state.add_draft(tx_for("ann"), "stale", "sub", 0, two_columns([]))
   state.add_draft(tx_for("ann"), "done", "sub", 0, two_columns([circuit([1], 50)]))
   state.add_draft(tx_for("ann"), "stale twin", "sub", 0, two_columns([circuit([1], 50)]))
@@ -72,7 +66,10 @@ test "a panel stays where it is" {
   expect broken_by("ann", state => state.panels.insert("new", shortcut)) == rule
   no_feeder_of_its_own = Panel { ..shortcut, feeders: ["main"] }
   expect broken_by("ann", state => state.panels.insert("new", no_feeder_of_its_own)) == rule
-  expect broken_by("ann", state => state.add_panel("new", "LP-2", "sub", two_columns([]))) == ""
+  expect broken_by(
+    "ann",
+    state => state.add_panel(tx_for("ann"), "new", "LP-2", "sub", two_columns([])),
+  ) == ""
 }
 
 const phase_rule = "a panel's phases are within those upstream, and never change"
@@ -87,7 +84,7 @@ test "a panel can't have a phase that the one upstream lacks" {
   }
 
   var job = State {}
-  job.add_panel("house", "House", none, two_columns([], [:a, :b]))
+  job.add_panel(tx_for("ann"), "house", "House", none, two_columns([], [:a, :b]))
   expect broken_in(job, "ann", state => state.panels.insert("garage", garage)) == rule
 }
 
@@ -235,8 +232,8 @@ test "an approval takes effect" {
 // "main" also feeds "spare", which is empty, and "old", which was retired.
 fn job_with_spares() -> State {
   var state = sample_job()
-  state.add_panel("spare", "Spare", "main", two_columns([]))
-  state.add_panel("old", "Old", "main", two_columns([]))
+  state.add_panel(tx_for("ann"), "spare", "Spare", "main", two_columns([]))
+  state.add_panel(tx_for("ann"), "old", "Old", "main", two_columns([]))
   state.add_draft(tx_for("ann"), "too late", "old", 0, two_columns([circuit([1])]))
   state.retire_panel(tx_for("mia"), "old")
   state
@@ -253,7 +250,7 @@ test "only a master retires a panel, and that's final" {
   expect broken_in(job, "mia", state => state.set_retired("old", false)) == rule
 
   added_retired = broken_in(job, "ann", state => {
-    state.add_panel("new", "LP-2", none, two_columns([]))
+    state.add_panel(tx_for("ann"), "new", "LP-2", none, two_columns([]))
     state.set_retired("new", true)
   })
 
@@ -302,7 +299,7 @@ test "a feeder can't shrink below what it carries" {
 // Ann has `left` entries left today.
 fn job_with_allowance(left: Int) -> State {
   var job = sample_job()
-  job.tallies.put(("ann", 0), daily_limit - left)
+  job.tallies.put(("ann", 0), job.daily_limit - left)
   job
 }
 
@@ -335,4 +332,9 @@ test "nobody gets an entry back, or is charged for another's" {
   expect broken_in(job, "ann", state => state.tallies.remove(("ann", 0))) == rule
   expect broken_in(job, "ann", state => state.tallies.put(("ann", 1), 1)) == rule
   expect broken_in(job, "ann", state => state.tallies.put(("bo", 0), 1)) == rule
+}
+
+test "not even a master changes the limit" {
+  expect broken_by("mia", state => state.set_daily_limit(2_000))
+    == "nobody on the crew changes the limit"
 }
