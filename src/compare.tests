@@ -1,10 +1,10 @@
 // Takes the same actions on the running server and on the model, and expects the same of both.
 import json
 import server/scenarios { Reply, kill, start }
-import ./model { Breaker, Draft, Job, Layout, Plan, Verdict, phase_letters }
+import ./model { Breaker, Draft, Entries, Job, Layout, Panel, Person, Plan, Verdict, phase_letters }
 import ./samples { circuit }
 import ./schedule { Amps, Circuit, Ordinal }
-import ./scenes { approve, panel_json, signed_in, slots_json }
+import ./scenes { approve, move_to_midnight, panel_json, signed_in, slots_json }
 
 // Picks one of the panels, or of the waiting drafts.
 pub type Choice = Int where 0 <= it < 100
@@ -17,10 +17,16 @@ pub type PoleCount = Int where 1 <= it <= 3
 pub data NewBreaker { first: FirstSlot, poles: PoleCount, load: Scale, is_continuous: Bool }
 pub type NewBreakers = List<NewBreaker> where it.size <= 3
 
-pub data NewPanel { upstream: Choice?, capacity: Scale, layout: Layout }
+pub data NewPanel { by: Person, upstream: Choice?, capacity: Scale, layout: Layout }
 
 // What's none stays as it is.
-pub data Edit { panel: Choice, capacity: Scale?, layout: Layout?, breakers: NewBreakers? }
+pub data Edit {
+  by: Person,
+  panel: Choice,
+  capacity: Scale?,
+  layout: Layout?,
+  breakers: NewBreakers?,
+}
 
 pub type Action =
   | write(Edit)
@@ -30,13 +36,15 @@ pub type Action =
   | send_back(Choice)
   | withdraw(Choice)
   | crash
+  | midnight
 
-data Waiting { id: Text, draft: Draft }
+data Waiting { id: Text, author: Person, draft: Draft }
 
-// A draft as the lists should show it. Ann writes them all.
-data Written { panel_id: Text, at: Text, status: Text = "pending" }
+// A draft as the lists should show it.
+data Written { panel_id: Text, author: Person, at: Text, status: Text = "pending" }
 
 type Comparison {
+  entries: Entries,
   job: Job = Job {},
   panel_ids: List<Text> = [],
   waiting: List<Waiting> = [],
@@ -45,8 +53,8 @@ type Comparison {
 }
 
 // Returns the verdicts that came up, so that a test can tell what its actions reached.
-pub fn run(first_panels: [NewPanel], actions: [Action]) -> List<Verdict> {
-  var both = Comparison {}
+pub fn run(first_panels: [NewPanel], actions: [Action], daily_limit: Int) -> List<Verdict> {
+  var both = Comparison { entries: Entries { limit: daily_limit } }
   for panel in first_panels { both.add(panel) }
   for action in actions { both.act(action) }
   for at in reverse 0..both.waiting.size { both.approve(at) }
@@ -62,11 +70,15 @@ fn Comparison.act(edit self, action: Action) {
     :retire(choice) => @retire(choice % @panel_ids.size)
     :write(change) => @write(change)
     :approve(choice) => if not @waiting.is_empty() { @approve(choice % @waiting.size) }
-    :send_back(choice) => @give_up(choice, "mia", "return", "returned")
-    :withdraw(choice) => @give_up(choice, "ann", "withdraw", "withdrawn")
+    :send_back(choice) => @give_up(choice, "return", "returned")
+    :withdraw(choice) => @give_up(choice, "withdraw", "withdrawn")
     :crash => {
       kill()
       start([])
+    }
+    :midnight => {
+      move_to_midnight()
+      @entries.today.clear()
     }
   }
 }
@@ -84,8 +96,12 @@ fn Comparison.add(edit self, new: NewPanel) {
   plan = Plan { capacity: 20 + 20 * new.capacity, layout: new.layout }
   fed_from: Text? = if upstream is some(number) { @panel_ids[number] } else { none }
   body = panel_json("P{@panel_ids.size}", "{plan.capacity}", layout_json(plan.layout), fed_from)
-  reply = signed_in("ann").post("/panels", body)
-  if @agree(reply, @job.add(upstream, plan), 201) { @panel_ids.push(reply.text_at("id")) }
+  reply = signed_in(new.by.name).post("/panels", body)
+  verdict = @entries.admit(new.by, @job.judge_new_panel(upstream, plan))
+  if @agree(reply, verdict, 201) {
+    @job.panels.push(Panel { upstream, plan })
+    @panel_ids.push(reply.text_at("id"))
+  }
 }
 
 fn Comparison.retire(edit self, panel: Int) {
@@ -117,19 +133,20 @@ fn Comparison.write(edit self, change: Edit) {
   }
 
   body += ",\"circuits\":{json.encode(circuits_of(draft.plan))}}"
-  reply = signed_in("ann").post("/panels/{@panel_ids[panel]}/drafts", body)
-  if @agree(reply, @job.judge_new_draft(draft), 201) {
+  reply = signed_in(change.by.name).post("/panels/{@panel_ids[panel]}/drafts", body)
+  verdict = @entries.admit(change.by, @job.judge_new_draft(draft))
+  if @agree(reply, verdict, 201) {
     expect_plan(reply, draft.plan)
     @expect_changes(reply, draft)
-    id = reply.text_at("id")
-    @written[id] = Written { panel_id: @panel_ids[panel], at: reply.text_at("written_at") }
-    @waiting.push(Waiting { id, draft })
+    (id, author) = (reply.text_at("id"), change.by)
+    @written[id] = Written { panel_id: @panel_ids[panel], author, at: reply.text_at("written_at") }
+    @waiting.push(Waiting { id, author, draft })
   }
 }
 
 // The master reads the draft first. It goes on waiting only if there may be room for it later.
 fn Comparison.approve(edit self, at: Int) {
-  Waiting { id, draft } = copy @waiting[at]
+  Waiting { id, draft, .. } = copy @waiting[at]
   (verdict, proposed) = (@job.judge_approval(draft), @job.after(draft))
   shown = signed_in("mia").get("/drafts/{id}")
   expect_plan(shown, draft.plan)
@@ -156,9 +173,10 @@ fn Comparison.approve(edit self, at: Int) {
   @expect_same_panels()
 }
 
-fn Comparison.give_up(edit self, choice: Choice, name: Str, route: Str, status: Str) {
+fn Comparison.give_up(edit self, choice: Choice, route: Str, status: Str) {
   if @waiting.is_empty() { return }
-  id = @waiting.remove(choice % @waiting.size).id
+  Waiting { id, author, .. } = @waiting.remove(choice % @waiting.size)
+  name = if route == "withdraw" { author.name } else { "mia" }
   reply = signed_in(name).post("/drafts/{id}/{route}", `{"reason":"No."}`)
   expect reply.text_at("status") == status
   expect_no_preview(reply)
@@ -180,6 +198,7 @@ fn Comparison.agree(edit self, reply: Reply, verdict: Verdict, success: Int) -> 
     :accepted => success
     :no_such_phase | :phases_changed | :misplaced => 422
     :retired | :in_use | :out_of_date | :overloaded => 409
+    :daily_limit => 429
   }
 
   match verdict {
@@ -268,7 +287,7 @@ fn Comparison.expect_draft_lists(self) {
         if panel_id != "" and panel_id != draft.panel_id { continue }
         if status != "" and status != draft.status { continue }
         wanted.push(
-          "\{\"id\":\"{id}\",\"panel_id\":\"{draft.panel_id}\",\"author\":\"ann\","
+          "\{\"id\":\"{id}\",\"panel_id\":\"{draft.panel_id}\",\"author\":\"{draft.author.name}\","
             + "\"written_at\":\"{draft.at}\",\"status\":\"{draft.status}\"}"
         )
       }

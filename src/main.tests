@@ -7,12 +7,12 @@ import server/scenarios {
   Reply, anonymous, checkpoint, kill, move_clock, power_loss, set_disk_fault, start, wait,
 }
 import ./compare { Action, Choice, Edit, NewBreaker, NewPanel, Scale }
-import ./model { Layout, Verdict }
+import ./model { Layout, Person, Verdict }
 import ./samples { circuit, two_columns }
 import ./schedule { Circuit, Slot }
 import ./scenes {
-  add_draft, add_panel, approve, crew_settings, draft_json, panel_json, post_new_slots, signed_in,
-  slots_json,
+  add_draft, add_panel, approve, crew_settings, draft_json, move_to_midnight, panel_json,
+  post_new_slots, signed_in, slots_json,
 }
 
 with scenarios
@@ -502,12 +502,6 @@ fn is_over_limit(reply: Reply) -> Bool {
   reply.status() == 429 and reply.text_at("error") == "daily_limit"
 }
 
-// Sets the clock to this long after the next midnight UTC.
-fn move_to_midnight(offset: Duration = 0s) {
-  now = Moment.from_ms(checkpoint().at)
-  move_clock(now.round_down(24h) + 24h + offset - now)
-}
-
 test "a person's panels and drafts stop at the limit, until midnight UTC" {
   with_daily_limit(3, () => {
     (ann, panel) = (signed_in("ann"), add_panel("MDP", "100"))
@@ -802,8 +796,21 @@ type Actions = List<Action> where it.size <= 24
 
 test "the server agrees with a plain model of the job" (panels: FirstPanels, actions: Actions) {
   set_time_limit(5m)
-  with_server(() => { _ = compare.run(panels, actions) })
+  with_server(() => { _ = compare.run(panels, actions, 1_000) })
 }
+
+type SmallLimit = Int where 1 <= it <= 4
+
+test "the server agrees with the model under a small limit" (
+  panels: FirstPanels,
+  actions: Actions,
+  limit: SmallLimit,
+) {
+  set_time_limit(5m)
+  with_daily_limit(limit, () => { _ = compare.run(panels, actions, limit) })
+}
+
+fn random_person(edit rng: random.Rng) -> Person { Person.all[rng.below(Person.all.size)] }
 
 // Most panels have all three phases, so that most can feed one another.
 fn random_layout(edit rng: random.Rng) -> Layout {
@@ -812,11 +819,17 @@ fn random_layout(edit rng: random.Rng) -> Layout {
 
 fn random_panel(edit rng: random.Rng) -> NewPanel {
   upstream: Choice? = if rng.below(8) == 0 { none } else { Choice(rng.below(100)) }
-  NewPanel { upstream, capacity: rng.below(7), layout: random_layout(edit rng) }
+  NewPanel {
+    by: random_person(edit rng),
+    upstream,
+    capacity: rng.below(7),
+    layout: random_layout(edit rng),
+  }
 }
 
 fn random_edit(edit rng: random.Rng) -> Edit {
-  var change = Edit { panel: rng.below(100), capacity: none, layout: none, breakers: none }
+  by = random_person(edit rng)
+  var change = Edit { by, panel: rng.below(100), capacity: none, layout: none, breakers: none }
   if rng.below(2) == 0 { change.capacity = Scale(rng.below(7)) }
   if rng.below(3) == 0 { change.layout = random_layout(edit rng) }
   if change.layout is not none and rng.below(2) == 0 { return change }
@@ -846,14 +859,19 @@ fn random_action(edit rng: random.Rng) -> Action {
 test "the server agrees with the model over long, busy jobs, which reach every verdict" {
   set_time_limit(5m)
   var verdicts = List<Verdict>()
-  for seed in 1..=4 {
+  for seed in 1..=5 {
     var rng = random.new(u64(seed))
     panels = List.filled_by(5, _ => random_panel(edit rng))
     actions = List.filled_by(400, step => {
-      if step % 100 == 99 { Action.crash } else { random_action(edit rng) }
+      match step % 100 {
+        49 => Action.midnight
+        99 => Action.crash
+        else => random_action(edit rng)
+      }
     })
 
-    with_server(() => verdicts.append(compare.run(panels, actions)))
+    limit = if seed == 5 { 8 } else { 1_000 }
+    with_daily_limit(limit, () => verdicts.append(compare.run(panels, actions, limit)))
   }
 
   expect Verdict.all.filter(verdict => not verdicts.has(verdict)) == []

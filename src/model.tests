@@ -58,6 +58,11 @@ pub data Panel { upstream: Int?, plan: Plan, revision: Int = 0, is_retired: Bool
 pub data Draft { panel: Int, based_on: Int, plan: Plan }
 pub data Job { panels: List<Panel> = [] }
 
+pub type Person = ann | bo | mia
+
+// `today` has the author of each panel and draft that was accepted since midnight.
+pub data Entries { limit: Int, today: List<Person> = [] }
+
 // What the server should say. Each refusal but `misplaced` has the name of its error code.
 pub type Verdict =
   | accepted
@@ -68,6 +73,15 @@ pub type Verdict =
   | misplaced
   | out_of_date
   | overloaded
+  | daily_limit
+
+// Gives the last word on a panel or a draft, once it's been judged in every other way.
+pub fn Entries.admit(edit self, author: Person, verdict: Verdict) -> Verdict {
+  if verdict is not :accepted { return verdict }
+  if @today.count(other => other == author) >= @limit { return :daily_limit }
+  @today.push(author)
+  :accepted
+}
 
 // The actual amps of one kind on a feeder, with no markup.
 fn Job.actual_amps(self, panel: Int, phase: Str, is_continuous: Bool) -> Int {
@@ -104,13 +118,12 @@ pub fn Job.path_to_supply(self, panel: Int) -> List<Int> {
   path
 }
 
-pub fn Job.add(edit self, upstream: Int?, plan: Plan) -> Verdict {
+pub fn Job.judge_new_panel(self, upstream: Int?, plan: Plan) -> Verdict {
   if upstream is some(number) {
     if @panels[number].is_retired { return :retired }
     if not plan.layout.is_within(@panels[number].plan.layout) { return :no_such_phase }
   }
 
-  @panels.push(Panel { upstream, plan })
   :accepted
 }
 

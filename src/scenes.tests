@@ -1,6 +1,6 @@
 // Helpers for the tests that run the real server on a simulated network, disk and clock.
 import json
-import server/scenarios { Reply, TestClient, as_user }
+import server/scenarios { Reply, TestClient, as_user, checkpoint, move_clock }
 import ./schedule { Circuit }
 
 // Mia is the master. Ann and Bo are electricians.
@@ -51,3 +51,9 @@ pub fn add_draft(panel_id: Str, based_on: Int, circuits: [Circuit]) -> Text {
 }
 
 pub fn approve(draft_id: Str) -> Reply { signed_in("mia").post("/drafts/{draft_id}/approve", "") }
+
+// Sets the clock to this long after the next midnight UTC.
+pub fn move_to_midnight(offset: Duration = 0s) {
+  now = Moment.from_ms(checkpoint().at)
+  move_clock(now.round_down(24h) + 24h + offset - now)
+}
