@@ -646,6 +646,83 @@ test "the server won't start with a limit that isn't a whole number from 1 to 1,
   })
 }
 
+// ## Names
+
+test "a name with an invisible character is refused, with the first one's code" {
+  with_server(() => {
+    _ = add_panel("MDP", "100")
+    refused = [
+      ("MDP\u{200b}", "U+200B"),
+      ("MDP\u{fe0f}", "U+FE0F"),
+      ("LP\u{a0}1", "U+00A0"),
+      ("LP\n2", "U+000A"),
+      ("L\u{e0001}P\u{ad}", "U+E0001"),
+      ("MDP\t", "U+0009"),
+      ("\u{200b}", "U+200B"),
+      ("{"x".repeat(80)}\u{2060}", "U+2060"),
+    ]
+
+    for (name, code) in refused {
+      reply = post_panel("ann", name)
+      expect reply.status() == 400 and reply.text_at("error") == "bad_request"
+      expect reply.text_at("field") == "name"
+      expect reply.text_at("message") == "name: can't have the character {code}"
+    }
+
+    expect signed_in("ann").get("/panels").int_at("panels.size") == 1
+  })
+}
+
+test "a name may have any visible characters, even ones that look like others" {
+  with_server(() => {
+    for name in [
+      "MDP",
+      "LP 1",
+      "Café #2",
+      "厨房",
+      "\u{41c}DP",
+      "Cafe\u{301} ½ ⚡",
+      "厨".repeat(80),
+    ] {
+      expect post_panel("ann", name).text_at("name") == name
+    }
+
+    taken = post_panel("ann", "mdp")
+    expect taken.status() == 409 and taken.text_at("error") == "name_taken"
+    for name in ["", " ", "x".repeat(81)] {
+      expect post_panel("ann", name).text_at("message") == "name: must have 1 to 80 characters"
+    }
+  })
+}
+
+test "labels and reasons may have invisible characters" {
+  with_server(() => {
+    text = "Lights\u{200b}\n\u{a0}"
+    id = add_draft(add_panel("MDP", "100"), 0, [Circuit { ..circuit([1]), label: text }])
+    returned =
+      signed_in("mia").post("/drafts/{id}/return", json.object().put("reason", text).finish())
+    expect returned.text_at("circuits.0.label") == text
+      and returned.text_at("decision.reason") == text
+  })
+}
+
+// A build with no daily limit and no rule on names wrote these, as Ann added two panels. Only
+// the zeros that padded state.1 were cut off.
+const old_data: [(Str, [u8])] = embed "old_data/"
+
+test "a panel that was stored with an invisible character keeps its name, and works" {
+  scenarios.run(main, settings: crew_settings + ["DATA=."], files: old_data, () => {
+    (mia, name) = (signed_in("mia"), "MDP\u{200b}")
+    listed = mia.get("/panels")
+    expect listed.text_at("panels.0.name") == "MDP" and listed.text_at("panels.1.name") == name
+
+    panel = listed.text_at("panels.1.id")
+    expect approve(add_draft(panel, 0, [])).status() == 200
+    retired = mia.post("/panels/{panel}/retire", "")
+    expect retired.status() == 200 and retired.text_at("name") == name
+  })
+}
+
 // ## Races, failures and access
 
 // Three subpanels of a 100 A panel, each with a draft of 40 A on phase A. Only two can be approved.

@@ -27,7 +27,7 @@ pub fn slots_json(phases: Str = "ABC", count: Int = 12, columns: Int = 2) -> Tex
 
 pub fn panel_json(name: Str, amps: Str, slots: Str = slots_json(), fed_from: Str? = none) -> Text {
   upstream = if fed_from is some(id) { json.quote(id) } else { "null" }
-  "\{\"name\":\"{name}\",\"fed_from\":{upstream},\"feeder_amps\":{amps},\"slots\":{slots}}"
+  "\{\"name\":{json.quote(name)},\"fed_from\":{upstream},\"feeder_amps\":{amps},\"slots\":{slots}}"
 }
 
 // Adds a three-phase panel of 12 slots, and returns its id.
