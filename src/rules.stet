@@ -31,6 +31,16 @@ pub State is saved_state.Stored {
 
     tx.guard_rule("a panel's phases are within those upstream, and never change", have_phases)
 
+    names_are_visible = panels.all_changes(before.panels, (_, was, now) => {
+      panel = now else return true
+      if was is some(earlier) { return panel.name == earlier.name }
+      names.first_invisible(panel.name) is none
+    })
+
+    kept_names_are_visible =
+      tx.keeps_rule("a panel is given a visible name, which never changes", names_are_visible)
+    proved require kept_names_are_visible
+
     drafts_stand = drafts.all_changes(before.drafts, (_, was, now) => match (was, now) {
       (_, none) => false
       (none, some(added)) => added.author == tx.user_id and added.decision is none

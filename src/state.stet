@@ -9,6 +9,7 @@ import server/store
 import ./access
 import ./allowance { DailyLimit }
 import ./load { Load }
+import ./names
 import ./placement
 import ./schedule { Capacity, Name, Phase, Schedule }
 

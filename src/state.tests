@@ -72,6 +72,17 @@ test "a panel stays where it is" {
   ) == ""
 }
 
+test "a panel gets no invisible character in its name, but may keep one" {
+  rule = "a panel is given a visible name, which never changes"
+  twin = Panel { name: "MDP\u{200b}", feeders: ["twin"], schedule: two_columns([]), revision: 0 }
+  expect broken_by("ann", state => state.panels.insert("twin", twin)) == rule
+  expect broken_by("mia", state => state.edit_panel("sub", panel => panel.name = twin.name)) == rule
+
+  var job = sample_job()
+  job.panels.insert("twin", twin)
+  expect broken_in(job, "mia", state => state.retire_panel(tx_for("mia"), "twin")) == ""
+}
+
 const phase_rule = "a panel's phases are within those upstream, and never change"
 
 test "a panel can't have a phase that the one upstream lacks" {
