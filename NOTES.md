@@ -4,8 +4,9 @@
 - **Is 1,000 entries a day low enough for a small server?** The limit slows a stuck client, but
   nothing is deleted. A day of the largest drafts takes about 90 MB, so with 256 MB, one that goes
   unnoticed still stops everyone's writes on its third day. A lower `DAILY_LIMIT` buys more time.
-- **Are names that only look alike the same?** They aren't. "MDP" with a zero-width space after it is
-  accepted beside "MDP", and so are control characters. Names could be held to visible characters.
+- **Should a symbol that's drawn blank be refused in a name too?** Unicode counts U+2800, the blank
+  Braille pattern, as a symbol, and not as default ignorable. So it's allowed, and "MDP" with one
+  after it is accepted beside "MDP". A short list of such symbols could be refused as well.
 
 ## Rules that must always hold
 1. No phase of any feeder is ever overloaded by what has been approved, whenever the drafts were
@@ -26,6 +27,8 @@
     and none that it doesn't make.
 11. Nobody adds more panels and drafts than the limit in a UTC day, and one person's entries never
     use up another's allowance.
+12. A new panel's name has only letters, marks, numbers, punctuation, symbols and the ordinary space,
+    and nothing that's default ignorable. A stored panel's name never changes.
 
 ## Other rules
 - A load that exactly equals a feeder's capacity isn't an overload. Nothing is rounded.
@@ -44,6 +47,8 @@
   counted as a load of its own.
 - What feeds a panel, and which phases it has, can't be changed. Retire it and enter it again.
 - Two panels can't have the same name, ignoring case, unless one is retired.
+- A name with a character that isn't allowed is refused for that, even if it's also blank, too long
+  or taken.
 - A new `DAILY_LIMIT` applies at once, to what has already been counted that day.
 - The day is that of the machine's clock. Setting it back doesn't give a day's entries again.
 - Entries from before the server had a daily limit aren't counted.

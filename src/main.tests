@@ -565,6 +565,7 @@ test "at the limit, a request that's wrong in another way gets its usual refusal
       ("/panels", panel_json("mdp", "100"), "name_taken"),
       ("/panels", panel_json("LP-1", "100", fed_from: "nowhere"), "no_such_panel"),
       ("/panels", panel_json("LP-1", "0"), "bad_request"),
+      ("/panels", panel_json("LP\u{200b}", "100"), "bad_request"),
       ("/panels/nowhere/drafts", draft_json(0, []), "not_found"),
       (path, draft_json(1, []), "out_of_date"),
       (path, draft_json(0, []), "daily_limit"),
@@ -657,6 +658,7 @@ test "a name with an invisible character is refused, with the first one's code" 
       ("LP\u{a0}1", "U+00A0"),
       ("LP\n2", "U+000A"),
       ("L\u{e0001}P\u{ad}", "U+E0001"),
+      ("MDP\u{10ffff}", "U+10FFFF"),
       ("MDP\t", "U+0009"),
       ("\u{200b}", "U+200B"),
       ("{"x".repeat(80)}\u{2060}", "U+2060"),

@@ -7,14 +7,14 @@ spec fn State.has_allowance(self, tx: Tx) -> Bool {
   (@tallies.row((tx.user_id, allowance.day_of(tx.now))) else 0) < @daily_limit
 }
 
-spec fn State.accepts_panel(self, name: Name, fed_from: Text?, schedule: Schedule) -> Bool {
-  not @is_name_taken(name) and match fed_from {
+spec fn State.accepts_panel(self, name: Text, fed_from: Text?, schedule: Schedule) -> Bool {
+  names.first_invisible(name) is none and not @is_name_taken(name) and match fed_from {
     none => true
     some(upstream_id) => @panels.row(upstream_id) is some(upstream) and can_feed(upstream, schedule)
   }
 }
 
-spec fn State.is_name_taken(self, name: Name) -> Bool {
+spec fn State.is_name_taken(self, name: Text) -> Bool {
   any other_id: Text {
     @panels.row(other_id) is some(other)
       and not other.is_retired

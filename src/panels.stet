@@ -4,7 +4,8 @@ import json { Json }
 import server/http { Created, Reply, Request, Response, SignedIn, Staff }
 import server/verbs { Verbs }
 import ./feeders { FeederView }
-import ./schedule { Capacity, Circuits, Layout, Name, Schedule }
+import ./names { SentName }
+import ./schedule { Capacity, Circuits, Layout, Schedule }
 import ./state { database, State }
 
 pub fn add_routes(edit router: http.Router<Text>) {
@@ -62,7 +63,7 @@ fn view(state: State, id: Str) -> PanelView {
 
 // `fed_from` has to be sent, with null for the supply. If leaving it out meant the supply, a slip
 // would keep a subpanel's load off the feeders that really carry it.
-data NewPanel is Json { name: Name, fed_from: Text??, feeder_amps: Capacity, slots: Layout }
+data NewPanel is Json { name: SentName, fed_from: Text??, feeder_amps: Capacity, slots: Layout }
 
 fn create(caller: SignedIn<Text>, request: Request, new: NewPanel) -> Response {
   claim before State.add_panel(_, _, _, name, upstream_id, given) {

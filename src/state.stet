@@ -9,7 +9,7 @@ import server/store
 import ./access
 import ./allowance { DailyLimit }
 import ./load { Load }
-import ./names
+import ./names { SentName }
 import ./placement
 import ./schedule { Capacity, Name, Phase, Schedule }
 
@@ -119,7 +119,7 @@ pub fn State.add_panel(
   edit self,
   tx: Tx,
   id: Str,
-  name: Name,
+  name: SentName,
   fed_from: Text?,
   schedule: Schedule,
 ) {
@@ -134,6 +134,8 @@ pub fn State.add_panel(
       and (old self).hangs_from(id, added, fed_from)
   }
 
+  if names.first_invisible(name) is some(char) { fail names.refusal(char) }
+
   var feeders: List<Text> = [id]
   if fed_from is some(upstream_id) {
     upstream = @panels.get(upstream_id)
@@ -147,7 +149,7 @@ pub fn State.add_panel(
   }
 
   @check_allowance(tx)
-  @panels.insert(id, Panel { name, feeders, schedule, revision: 0 })
+  @panels.insert(id, Panel { name: Name(name), feeders, schedule, revision: 0 })
 }
 
 fn check_can_feed(upstream: Panel, schedule: Schedule) {
