@@ -15,11 +15,9 @@ fn is_allowed(char: Char) -> Bool {
 }
 
 pub fn first_invisible(name: Str) -> Char? {
-  for char in name.chars {
-    if not is_allowed(char) { return char }
-  }
+  claim (result is none) == every char in name.chars { is_allowed(char) }
 
-  none
+  name.char_list().first_where(char => not is_allowed(char))
 }
 
 pub fn refusal(char: Char) -> error.Error {

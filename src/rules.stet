@@ -128,8 +128,9 @@ pub State is saved_state.Stored {
       and panels.all_changes(before.panels, (id, _, _) => after.is_within_capacity(id))
     tx.guard_rule("no feeder is overloaded", within_capacity)
 
+    // This doesn't use `entry_count`, so that a slip there can't pass.
+    entries = (panels.size() - before.panels.size()) + (drafts.size() - before.drafts.size())
     today = allowance.day_of(tx.now)
-    entries = after.entry_count() - before.entry_count()
     are_counted = after.tally(tx) == before.tally(tx) + entries
       and tallies.all_changes(before.tallies, (key, _, _) => key.0 == tx.user_id and key.1 == today)
     kept_are_counted =

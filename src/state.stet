@@ -134,6 +134,8 @@ pub fn State.add_panel(
       and (old self).hangs_from(id, added, fed_from)
   }
 
+  claim if (old self).is_safe() and schedule.circuits.is_empty() { @is_safe() }
+
   if names.first_invisible(name) is some(char) { fail names.refusal(char) }
 
   var feeders: List<Text> = [id]
@@ -144,12 +146,17 @@ pub fn State.add_panel(
     feeders.extend(upstream.feeders)
   }
 
+  @check_name_is_free(name)
+  @check_allowance(tx)
+  @panels.insert(id, Panel { name: Name(name), feeders, schedule, revision: 0 })
+}
+
+fn State.check_name_is_free(self, name: Str) {
+  claim fails == @is_name_taken(name)
+
   if @panels.count_by(it => it.name, unicode.name_key(name)) > 0 {
     fail error.conflict("another panel has that name", code: "name_taken")
   }
-
-  @check_allowance(tx)
-  @panels.insert(id, Panel { name: Name(name), feeders, schedule, revision: 0 })
 }
 
 fn check_can_feed(upstream: Panel, schedule: Schedule) {
@@ -292,6 +299,14 @@ pub fn State.approve(edit self, tx: Tx, id: Str) {
 
   claim if succeeds {
     @has_decided(old self, id, Decision { outcome: :approved, by: tx.user_id, at: tx.now })
+  }
+
+  // The rule on phases compares them as lists.
+  claim if succeeds
+      and (old self).drafts_keep_phases()
+      and (old @drafts).row(id) is some(draft)
+      and (old @panels).row(draft.panel_id) is some(was) {
+    draft.schedule.phases() == was.schedule.phases()
   }
 
   // What the master was shown is what happens, if nothing has changed in between.
