@@ -11,7 +11,7 @@ const slot_count = 200
 
 data Slot is Json { number: Int, column: Int, row: Int, phase: Text }
 data Circuit is Json { label: Text, slots: List<Int>, amps: Int, continuous: Bool }
-data NewDraft is Json { based_on: Int, circuits: List<Circuit> }
+data NewDraft is Json { based_on: Int, circuits: List<Circuit>, slots: List<Slot>? = none }
 data Saved is Json { id: Text }
 
 data NewPanel { name: Text, fed_from: Text?, feeder_amps: Int, slots: List<Slot> }
@@ -50,16 +50,30 @@ fn full_draft(based_on: Int, amps: Int) -> Text {
   json.encode(NewDraft { based_on, circuits })
 }
 
-fn add_full_panel(api: web.Client, level: Int, fed_from: Text?) -> Text {
-  slots = List.filled_by(slot_count, i => {
-    Slot { number: i + 1, column: 1, row: i + 1, phase: if i % 2 == 0 { "A" } else { "B" } }
+fn full_layout(first: Int) -> List<Slot> {
+  List.filled_by(slot_count, i => {
+    Slot { number: first + i, column: 1, row: i + 1, phase: if i % 2 == 0 { "A" } else { "B" } }
   })
+}
 
+fn add_full_panel(api: web.Client, level: Int, fed_from: Text?) -> Text {
+  slots = full_layout(1)
   panel = NewPanel { name: "P{level}", fed_from, feeder_amps: 1_000 * (depth - level), slots }
   id = api.post_json<Saved>("/panels", json.encode(panel)).id
   draft = api.post_json<Saved>("/panels/{id}/drafts", full_draft(0, 8)).id
   _ = api.post_json<Saved>("/drafts/{draft}/approve", "\{}")
   id
+}
+
+// The name nearly fills the largest body, and only its last character is invisible.
+fn expect_long_name_refused(api: web.Client) {
+  name = "{"é".repeat(250_000)}\u{200b}"
+  panel = NewPanel { name, fed_from: none, feeder_amps: 100, slots: full_layout(1) }
+  request = web.Request { method: "POST", body: :json(json.encode(panel)) }
+  :response(refusal) = api.send("/panels", request) else panic("there was no reply")
+  if refusal.status != 400 or not refusal.body.contains("U+200B") {
+    panic("the long name wasn't refused for its invisible character")
+  }
 }
 
 fn main() {
@@ -92,6 +106,14 @@ fn main() {
     panic("the overloads weren't all found")
   }
 
+  // New numbers for every slot remove all the old ones, and add as many.
+  renumbered = json.encode(NewDraft { based_on: 1, circuits: [], slots: full_layout(801) })
+  shown = api.post_json<json.Tree>("/panels/{deepest}/drafts", renumbered)
+  if shown.at("changes").at("slots").items().count() != 2 * slot_count {
+    panic("the changes weren't all shown")
+  }
+
+  expect_long_name_refused(api)
   _ = api.get("/panels?limit=200")
   _ = api.get("/drafts?limit=200")
   if exec.stop(server, :term, 10s) is not :exited(0) { panic("the server didn't stop cleanly") }
