@@ -16,7 +16,7 @@ tokens of 16 bytes or more. To add or remove someone, change the list and restar
 Each person, master or not, may add 1,000 panels and drafts, counted together, in one UTC day. Set
 `DAILY_LIMIT` to change that, to a whole number from 1 to 1,000,000. The count goes by name, and
 survives a restart. Refusals and repeats don't count, and withdrawing, returning or retiring gives
-nothing back. Nothing else is limited.
+nothing back. Reading, approving, returning, withdrawing and retiring are never limited.
 
 Every panel and draft is also held in memory, for good: up to about 90 KB each. When that fills three
 quarters of `STET_MEMORY` (the machine's memory), writes start to get 507. Restart it with more.
@@ -123,13 +123,17 @@ and panels go up to 50 deep. NOTES.md has the decisions that the spec left open.
   that were written on the same revision of a panel are both approved.
 - Only a caller with the master's role retires a panel. It then never changes, has no circuits, and
   has no live panel below it.
+- Each new panel or draft adds one to its author's count for that UTC day, and nothing else changes
+  a count. No entry takes a count past the limit, and nobody on the crew can change the limit.
+- A new panel's name has only characters that the Unicode library calls printable and not default
+  ignorable. A panel's name never changes.
 
 **Proved of each change,** so that refusing everything wouldn't pass:
 
 | Change | It's accepted just when | It stores |
 |-|-|-|
-| A new panel | No live panel has its name, and `fed_from` is null, or a live panel less than 50 deep that has its phases | The name, capacity and slots that were sent, under the panel that `fed_from` named |
-| A new draft | Its panel is live and at `based_on`, the phases are the same, and the breakers are rightly placed | What was sent, with the panel's own slots and capacity where none were given |
+| A new panel | Its name has only allowed characters, no live panel has that name, its author is under today's limit, and `fed_from` is null, or a live panel less than 50 deep that has its phases | The name, capacity and slots that were sent, under the panel that `fed_from` named |
+| A new draft | Its panel is live and at `based_on`, the phases are the same, the breakers are rightly placed, and its author is under today's limit | What was sent, with the panel's own slots and capacity where none were given |
 | An approval | A master asks, the draft is pending and up to date, its panel is live, and no feeder would be overloaded | The decision, with who and when |
 | A return | A master asks, and the draft is pending | The same, with the reason that was sent |
 | A withdrawal | Its author asks, and the draft is pending | The decision, with who and when |
@@ -151,7 +155,9 @@ can still fail a valid request.
 **Checked at run time:** sizes and ranges, and that no two slots share a number or a place, as a
 request is read. The rules in src/rules.stet are also checked on every write, besides being proved.
 
-**Only tested:** which role a token gets, reading and writing JSON, the lists, which names count as the
-same, what a refusal says (including its `overloads`), repeats under an `Idempotency-Key`, simultaneous
-requests, and surviving crashes and disk faults. The whole server is also compared with a plain model,
-on generated trees of panels in seven layouts, and each rule on the data is shown to refuse a bad change.
+**Only tested:** which name and role a token gets, that the limit is the one in `DAILY_LIMIT`, reading
+and writing JSON, the lists, which names count as the same, which characters the library allows (for
+every code point), which refusal is given and what it says (including its `overloads`), repeats under an
+`Idempotency-Key`, simultaneous requests, opening older data, and surviving crashes and disk faults. The
+whole server is also compared with a plain model, on generated trees of panels in seven layouts and
+under small daily limits, and each rule on the data is shown to refuse a bad change.
