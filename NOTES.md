@@ -1,12 +1,7 @@
 # Notes
 
 ## Open questions about the spec
-- **Is 1,000 entries a day low enough for a small server?** The limit slows a stuck client, but
-  nothing is deleted. A day of the largest drafts takes about 90 MB, so with 256 MB, one that goes
-  unnoticed still stops everyone's writes on its third day. A lower `DAILY_LIMIT` buys more time.
-- **Should a symbol that's drawn blank be refused in a name too?** Unicode counts U+2800, the blank
-  Braille pattern, as a symbol, and not as default ignorable. So it's allowed, and "MDP" with one
-  after it is accepted beside "MDP". A short list of such symbols could be refused as well.
+None.
 
 ## Rules that must always hold
 1. No phase of any feeder is ever overloaded by what has been approved, whenever the drafts were
@@ -14,17 +9,19 @@
 2. A continuous load counts at exactly 125 percent on every feeder back to the supply, and no more,
    however many panels it passes through.
 3. A breaker sits in slots that exist, that are adjacent and on different phases, and that no other
-   breaker has.
+   breaker has, in whatever order drafts of both kinds were approved.
 4. Only a master approves or returns a draft.
-5. A panel's schedule changes only when a master approves it, and becomes just what they approved.
+5. A panel's schedule changes only when a master approves a draft. A whole schedule takes its place.
+   An amendment removes and adds just the circuits that it shows, and leaves the rest as it was.
    Each approval adds one revision, and the panel names that draft as its `approved_draft`.
 6. An approval never undoes another that the draft's author hadn't seen. A draft is based on its
-   panel's latest revision, both when it's written and when it's approved.
+   panel's latest revision when it's written, and a whole schedule still is when it's approved. An
+   amendment is never approved if one of its slots has changed since, even if it was changed back.
 7. A draft and the decision on it are never rewritten or lost.
 8. A panel's phases are within those of every panel upstream, and never change.
 9. Only a master retires a panel. It then stays retired and empty, and feeds no live panel.
-10. A draft that can be approved shows every change that it makes to its panel's feeder and slots,
-    and none that it doesn't make.
+10. A draft that can be approved shows every change that it makes to its panel's feeder, slots and
+    circuits, and none that it doesn't make.
 11. Nobody adds more panels and drafts than the limit in a UTC day, and one person's entries never
     use up another's allowance.
 12. A new panel's name has only letters, marks, numbers, punctuation, symbols and the ordinary space,
@@ -36,8 +33,12 @@
 - A circuit has to say whether it's continuous. There's no default.
 - A draft that would overload a feeder can be saved, and stays pending when its approval is refused.
   It can be approved later, once there's room.
-- A draft is its panel's whole schedule, so of two on one revision, only one can be approved. The
-  other is out of date, and stays pending until it's returned or withdrawn.
+- A draft that's out of date stays pending until it's returned or withdrawn.
+- An amendment may remove a circuit and add the same one. That only moves it to the end of the list,
+  so it isn't in `changes`, and puts no other amendment out of date.
+- A number in `remove` that's outside 1 to 1,000 gets 400, as it does in a circuit's `slots`.
+- In a new draft, a member that's null counts as not sent. An empty list counts as sent.
+- An amendment that's wrong in both `remove` and `add` is refused for `remove`.
 - A master may approve their own draft.
 - One server is for one crew, and everyone who's signed in sees everything.
 - A new panel needs no approval. Its slots, its capacity and what feeds it are taken as entered.
