@@ -70,8 +70,9 @@ call mia /drafts/$draft/approve -X POST
 
 A new panel's name may have only letters, marks, numbers, punctuation, symbols and the ordinary space,
 and nothing that Unicode calls default ignorable. Otherwise the reply is 400 `bad_request`, with the
-first such character's code, as in "U+200B". Visible lookalikes, such as a Cyrillic М for a Latin M,
-still make different names. Panels that are already stored keep their names.
+first such character's code, as in "U+200B". Lookalikes, such as a Cyrillic М for a Latin M, or
+U+2800 (the blank Braille pattern) for a space, are allowed and still make different names. Panels
+that are already stored keep their names.
 
 Give each supply leg the same letter in every panel, whatever is stamped on its bus. Enter a breaker
 that feeds a subpanel with 0 amps, since the subpanel's own circuits already count upstream.

@@ -683,6 +683,7 @@ test "a name may have any visible characters, even ones that look like others" {
       "Café #2",
       "厨房",
       "\u{41c}DP",
+      "MDP\u{2800}",
       "Cafe\u{301} ½ ⚡",
       "厨".repeat(80),
     ] {
