@@ -83,10 +83,13 @@ if they're in one column and in consecutive rows. A list takes `?limit=`, and it
 `feeders_if_approved` goes by the draft's own feeder and slots, so read `changes` too. It compares
 them with the panel's schedule in force. `feeder_amps` is null if they're equal. `slots` has each slot
 that's added, removed, moved or put on another phase, lowest first, with null where there's no such slot.
+`circuits` has those in force that would go, and those that would be new, lowest slot first. An edited
+circuit is in both. Two are the same if they differ only in the order of their `slots`.
 
 ```json
 {"feeder_amps":{"from":60.00,"to":600.00},
- "slots":[{"number":4,"from":{"column":2,"row":2,"phase":"B"},"to":null}]}
+ "slots":[{"number":4,"from":{"column":2,"row":2,"phase":"B"},"to":null}],
+ "circuits":{"removed":[{"label":"Pump","slots":[4],"amps":15.00,"continuous":false}],"added":[]}}
 ```
 
 To retry a write safely, send it with an `Idempotency-Key` header. Once it's been saved, a repeat

@@ -1,7 +1,9 @@
-// What a draft changes about its panel's feeder and slots. Either can hide an overload, since the
-// loads that a master is shown go by the new ones.
+// What a draft changes about its panel. A new feeder or new slots can hide an overload, since the
+// loads that a master is shown go by those, and a circuit that was left out is easily missed.
 import json { Json }
-import ./schedule { Capacity, Ordinal, Phase, Schedule }
+import ./schedule {
+  are_lowest_first, Capacity, Circuit, has_same, lowest_first, Ordinal, Phase, Schedule,
+}
 
 pub data FeederChange { from: Capacity, to: Capacity }
 pub data Seat { column: Ordinal, row: Ordinal, phase: Phase }
@@ -10,10 +12,13 @@ pub data Seat { column: Ordinal, row: Ordinal, phase: Phase }
 pub data SlotChange { number: Ordinal, from: Seat?, to: Seat? }
 SlotChange is Json { writes_null = true }
 
-pub data Changes { feeder_amps: FeederChange?, slots: List<SlotChange> }
+// An edited circuit is in both lists.
+pub data CircuitChanges { removed: List<Circuit>, added: List<Circuit> }
+
+pub data Changes { feeder_amps: FeederChange?, slots: List<SlotChange>, circuits: CircuitChanges }
 pub Changes is Json { writes_null = true }
 
-// These are all the differences, and no others, with the slots lowest first.
+// These are all the differences, and no others, each list lowest slot first.
 pub spec fn Changes.are_between(self, was: Schedule, now: Schedule) -> Bool {
   feeder_is_right = match @feeder_amps {
     none => was.feeder_amps == now.feeder_amps
@@ -30,7 +35,15 @@ pub spec fn Changes.are_between(self, was: Schedule, now: Schedule) -> Bool {
   none_is_missed = @covers(was, now) and @covers(now, was)
 
   are_in_order = every i in 1..@slots.size { @slots[i - 1].number < @slots[i].number }
-  feeder_is_right and all_are_real and none_is_missed and are_in_order
+  circuits_are_right =
+    are_only_in(@circuits.removed, was, now) and are_only_in(@circuits.added, now, was)
+  feeder_is_right and all_are_real and none_is_missed and are_in_order and circuits_are_right
+}
+
+// These are the circuits of `one` that `other` lacks, each once.
+spec fn are_only_in(shown: [Circuit], one: Schedule, other: Schedule) -> Bool {
+  is_permutation(shown, one.circuits.filter(circuit => not has_same(other.circuits, circuit)))
+    and are_lowest_first(shown)
 }
 
 // Each slot of `one` is just the same in `other`, or else is listed.
@@ -72,7 +85,14 @@ pub fn Changes.between(was: Schedule, now: Schedule) -> Changes {
     if from != to { slots.push(SlotChange { number, from, to }) }
   }
 
-  Changes { feeder_amps, slots }
+  circuits = CircuitChanges { removed: only_in(was, now), added: only_in(now, was) }
+  Changes { feeder_amps, slots, circuits }
+}
+
+fn only_in(one: Schedule, other: Schedule) -> List<Circuit> {
+  claim are_only_in(result, one, other)
+
+  lowest_first(one.circuits.filter(circuit => not circuit.is_among(other.circuits)))
 }
 
 fn numbers_in_either(one: Schedule, other: Schedule) -> List<Ordinal> {

@@ -87,8 +87,10 @@ fn layout_json(layout: Layout) -> Text {
   slots_json(layout.row_phases, layout.columns * layout.row_phases.size, layout.columns)
 }
 
-fn circuits_of(plan: Plan) -> List<Circuit> {
-  plan.breakers.map(it => circuit(it.slots.map(n => Ordinal(n)), Amps(it.amps), it.is_continuous))
+fn circuits_json(breakers: [Breaker]) -> Text {
+  json.encode(breakers.map(it => {
+    circuit(it.slots.map(n => Ordinal(n)), Amps(it.amps), it.is_continuous)
+  }))
 }
 
 fn Comparison.add(edit self, new: NewPanel) {
@@ -132,7 +134,7 @@ fn Comparison.write(edit self, change: Edit) {
     })
   }
 
-  body += ",\"circuits\":{json.encode(circuits_of(draft.plan))}}"
+  body += ",\"circuits\":{circuits_json(draft.plan.breakers)}}"
   reply = signed_in(change.by.name).post("/panels/{@panel_ids[panel]}/drafts", body)
   verdict = @entries.admit(change.by, @job.judge_new_draft(draft))
   if @agree(reply, verdict, 201) {
@@ -213,7 +215,7 @@ fn Comparison.agree(edit self, reply: Reply, verdict: Verdict, success: Int) -> 
 fn expect_plan(reply: Reply, plan: Plan) {
   expect reply.json_at("feeder_amps") == "{plan.capacity}.00"
   expect reply.json_at("slots") == layout_json(plan.layout)
-  expect reply.json_at("circuits") == json.encode(circuits_of(plan))
+  expect reply.json_at("circuits") == circuits_json(plan.breakers)
 }
 
 fn Comparison.expect_changes(self, reply: Reply, draft: Draft) {
@@ -229,7 +231,10 @@ fn Comparison.expect_changes(self, reply: Reply, draft: Draft) {
     "\{\"number\":{slot},\"from\":{from},\"to\":{to}}"
   })
 
-  expect reply.json_at("changes") == "\{\"feeder_amps\":{feeder},\"slots\":[{slots.join(",")}]}"
+  (removed, added) = (was.breakers_not_in(now), now.breakers_not_in(was))
+  expect reply.json_at("changes")
+    == "\{\"feeder_amps\":{feeder},\"slots\":[{slots.join(",")}],"
+      + "\"circuits\":\{\"removed\":{circuits_json(removed)},\"added\":{circuits_json(added)}}}"
 }
 
 fn seat_json(layout: Layout, slot: Int) -> Text {

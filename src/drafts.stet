@@ -48,7 +48,7 @@ fn view(state: State, id: Str) -> DraftView {
       }
   }
 
-  // Those loads go by the draft's feeder and slots, so they come with what it changes in those.
+  // Those loads go by what the draft would leave, so they come with all that it changes.
   claim if succeeds {
     state.drafts.row(id) is some(draft) and match result.changes {
       none => result.feeders_if_approved is none

@@ -444,7 +444,9 @@ test "a draft shows that it changes the feeder, for as long as it could be appro
     id = created.text_at("id")
     expect created.status() == 201
     for shown in [created, mia.get("/drafts/{id}")] {
-      expect shown.json_at("changes") == `{"feeder_amps":{"from":60.00,"to":600.00},"slots":[]}`
+      expect shown.json_at("changes")
+        == `{"feeder_amps":{"from":60.00,"to":600.00},"slots":[],"circuits":{"removed":[],"added":[`
+          + `{"label":"Kiln","slots":[2],"amps":50.00,"continuous":false}]}}`
     }
 
     approved = approve(id)
@@ -462,7 +464,7 @@ test "the same feeder and slots are no change, however they're sent" {
     restated = "\"feeder_amps\":60.00,\"slots\":{json.encode(four_slots().reversed())},\"circuits\""
     for body in [unsaid.replace(`"circuits"`, restated), unsaid] {
       expect signed_in("ann").post(path, body).json_at("changes")
-        == `{"feeder_amps":null,"slots":[]}`
+        == `{"feeder_amps":null,"slots":[],"circuits":{"removed":[],"added":[]}}`
     }
   })
 }

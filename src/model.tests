@@ -41,6 +41,16 @@ fn Layout.is_within(self, other: Layout) -> Bool {
 pub data Breaker { slots: List<Int>, amps: Int, is_continuous: Bool }
 pub data Plan { capacity: Int, layout: Layout, breakers: List<Breaker> = [] }
 
+fn Breaker.in_order(self) -> Breaker { Breaker { ..self, slots: @slots.sorted() } }
+
+// This plan's breakers that the other lacks, lowest slot first.
+pub fn Plan.breakers_not_in(self, other: Plan) -> List<Breaker> {
+  others = other.breakers.map(breaker => breaker.in_order())
+  @breakers
+    .filter(breaker => not others.has(breaker.in_order()))
+    .sorted_by(breaker => breaker.slots.sorted())
+}
+
 fn Plan.seats(self, breaker: Breaker) -> Bool {
   slots = breaker.slots.sorted()
   slots.all(slot => slot <= @layout.slot_count())

@@ -51,6 +51,44 @@ pub type Poles = List<Ordinal> where 1 <= it.size <= 3, "must be 1 to 3 slot num
 pub data Circuit { label: Name, slots: Poles, amps: Amps, continuous: Bool }
 pub Circuit is Json
 
+// Circuits are the same if they differ only in the order of their slots.
+pub spec fn are_same(one: Circuit, other: Circuit) -> Bool {
+  one.label == other.label
+    and one.amps == other.amps
+    and one.continuous == other.continuous
+    and (every number in one.slots { other.slots.has(number) })
+    and (every number in other.slots { one.slots.has(number) })
+}
+
+pub spec fn has_same(circuits: [Circuit], circuit: Circuit) -> Bool {
+  any other in circuits { are_same(circuit, other) }
+}
+
+pub fn Circuit.is_among(self, circuits: [Circuit]) -> Bool {
+  claim result == has_same(circuits, self)
+
+  circuits.any(other => {
+    @slots.all(number => other.slots.has(number))
+      and other.slots.all(number => @slots.has(number))
+      and other == Circuit { ..self, slots: other.slots }
+  })
+}
+
+// Each circuit has a slot that's as low as any of the next one's.
+pub spec fn are_lowest_first(circuits: [Circuit]) -> Bool {
+  every i in 1..circuits.size {
+    any low in circuits[i - 1].slots {
+      every number in circuits[i].slots { low <= number }
+    }
+  }
+}
+
+pub fn lowest_first(take circuits: List<Circuit>) -> List<Circuit> {
+  claim is_permutation(result, old circuits) and are_lowest_first(result)
+
+  circuits.sorted_by(circuit => circuit.slots.min() else panic("a breaker has a slot"))
+}
+
 pub type Circuits = List<Circuit> where it.size <= max_slots, "must be at most 200 circuits"
 
 // Everything about a panel that it takes a master's approval to change.
