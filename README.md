@@ -61,7 +61,7 @@ call mia /drafts/$draft/approve -X POST
 | `GET /panels/:id` | Crew | The approved schedule, its `revision`, and the load on each of its `feeders` |
 | `POST /panels/:id/retire` | Master | Retires a panel that has no circuits and feeds no other |
 | `POST /panels/:id/drafts` | Crew | Proposes the panel's whole schedule. Send `based_on` (its revision) and `circuits`, and `feeder_amps` or `slots` to change those too |
-| `GET /drafts` | Crew | Lists drafts, oldest first. Filter by `?panel=` and `?status=` (`pending`, `approved`, `returned` or `withdrawn`) |
+| `GET /drafts` | Crew | Lists drafts, oldest first, with `is_up_to_date` true for those that would show `changes`. Filter by `?panel=` and `?status=` (`pending`, `approved`, `returned` or `withdrawn`) |
 | `GET /drafts/:id` | Crew | The draft and the decision on it. While it's pending and up to date, it has `feeders_if_approved` and `changes` |
 | `POST /drafts/:id/approve` | Master | Puts the draft in force, as the panel's next revision |
 | `POST /drafts/:id/return` | Master | Returns it. Send a `reason` |

@@ -41,7 +41,7 @@ pub type Action =
 data Waiting { id: Text, author: Person, draft: Draft }
 
 // A draft as the lists should show it.
-data Written { panel_id: Text, author: Person, at: Text, status: Text = "pending" }
+data Written { draft: Draft, author: Person, at: Text, status: Text = "pending" }
 
 type Comparison {
   entries: Entries,
@@ -57,6 +57,7 @@ pub fn run(first_panels: [NewPanel], actions: [Action], daily_limit: Int) -> Lis
   var both = Comparison { entries: Entries { limit: daily_limit } }
   for panel in first_panels { both.add(panel) }
   for action in actions { both.act(action) }
+  both.expect_draft_list("", "")
   for at in reverse 0..both.waiting.size { both.approve(at) }
   both.expect_same_panels()
   both.expect_panel_list()
@@ -141,7 +142,7 @@ fn Comparison.write(edit self, change: Edit) {
     expect_plan(reply, draft.plan)
     @expect_changes(reply, draft)
     (id, author) = (reply.text_at("id"), change.by)
-    @written[id] = Written { panel_id: @panel_ids[panel], author, at: reply.text_at("written_at") }
+    @written[id] = Written { draft, author, at: reply.text_at("written_at") }
     @waiting.push(Waiting { id, author, draft })
   }
 }
@@ -187,8 +188,8 @@ fn Comparison.give_up(edit self, choice: Choice, route: Str, status: Str) {
 }
 
 fn Comparison.set_status(edit self, id: Str, status: Str) {
-  edit draft = @written.get(id) else panic("only a draft that was written is decided")
-  draft.status = status
+  edit written = @written.get(id) else panic("only a draft that was written is decided")
+  written.status = status
 }
 
 const placement_codes: List<Text> = ["no_such_slot", "slot_taken", "not_adjacent", "same_phase"]
@@ -283,23 +284,31 @@ fn Comparison.expect_panel_list(self) {
   expect read_list("panels") == live
 }
 
-// An empty filter lets every draft through.
 fn Comparison.expect_draft_lists(self) {
   for panel_id in @panel_ids + [""] {
     for status in ["", "pending", "approved", "returned", "withdrawn"] {
-      var wanted = List<Text>()
-      for id, draft in @written {
-        if panel_id != "" and panel_id != draft.panel_id { continue }
-        if status != "" and status != draft.status { continue }
-        wanted.push(
-          "\{\"id\":\"{id}\",\"panel_id\":\"{draft.panel_id}\",\"author\":\"{draft.author.name}\","
-            + "\"written_at\":\"{draft.at}\",\"status\":\"{draft.status}\"}"
-        )
-      }
-
-      expect read_list("drafts", "&panel={panel_id}&status={status}") == wanted
+      @expect_draft_list(panel_id, status)
     }
   }
+}
+
+// An empty filter lets every draft through.
+fn Comparison.expect_draft_list(self, panel_id: Str, status: Str) {
+  var wanted = List<Text>()
+  for id, written in @written {
+    its_panel = @panel_ids[written.draft.panel]
+    if panel_id != "" and panel_id != its_panel { continue }
+    if status != "" and status != written.status { continue }
+    is_up_to_date =
+      written.status == "pending" and @job.judge_approval(written.draft) is :accepted | :overloaded
+    wanted.push(
+      "\{\"id\":\"{id}\",\"panel_id\":\"{its_panel}\",\"author\":\"{written.author.name}\","
+        + "\"written_at\":\"{written.at}\",\"status\":\"{written.status}\","
+        + "\"is_up_to_date\":{is_up_to_date}}"
+    )
+  }
+
+  expect read_list("drafts", "&panel={panel_id}&status={status}") == wanted
 }
 
 fn Comparison.expect_feeders(self, reply: Reply, field: Str, job: Job, panel: Int) {

@@ -7,7 +7,7 @@ import ./changes { Changes }
 import ./feeders { FeederView }
 import ./panels { PageSize }
 import ./schedule { Capacity, Circuits, Layout, Schedule }
-import ./state { database, Overloaded, Reason, State, Status }
+import ./state { database, Draft, Overloaded, Reason, State, Status }
 
 pub fn add_routes(edit router: http.Router<Text>) {
   router.write("POST /panels/:id/drafts", create)
@@ -165,6 +165,21 @@ data DraftSummary is Json {
   author: Text,
   written_at: Moment,
   status: Status,
+  is_up_to_date: Bool,
+}
+
+fn summary(state: State, id: Str, draft: Draft) -> DraftSummary {
+  // `view` claims to show `changes` in just the same case.
+  claim result.is_up_to_date == (state.feeders_if_approved(draft) is not none)
+
+  DraftSummary {
+    id,
+    panel_id: draft.panel_id,
+    author: draft.author,
+    written_at: draft.written_at,
+    status: draft.status(),
+    is_up_to_date: state.is_current(draft),
+  }
 }
 
 data DraftList { drafts: List<DraftSummary>, next: Text? }
@@ -174,16 +189,7 @@ fn list(_: SignedIn<Text>, request: Request, wanted: Wanted) -> DraftList {
   database.read(request, state => {
     listing: (Text, Text) = (wanted.panel else "", wanted.status?.name else "")
     rows = state.drafts.all_with_key(it => it.listing, listing)
-    page = rows.page(wanted.from, wanted.limit, (id, draft) => {
-      DraftSummary {
-        id,
-        panel_id: draft.panel_id,
-        author: draft.author,
-        written_at: draft.written_at,
-        status: draft.status(),
-      }
-    })
-
+    page = rows.page(wanted.from, wanted.limit, (id, draft) => summary(state, id, draft))
     DraftList { drafts: page.items, next: page.next }
   })
 }

@@ -11,8 +11,8 @@ import ./model { Layout, Person, Verdict }
 import ./samples { circuit, two_columns }
 import ./schedule { Circuit, Slot }
 import ./scenes {
-  add_draft, add_panel, approve, crew_settings, draft_json, move_to_midnight, panel_json,
-  post_new_slots, signed_in, slots_json,
+  add_draft, add_panel, approve, crew_settings, draft_json, is_up_to_date, move_to_midnight,
+  panel_json, post_new_slots, signed_in, slots_json,
 }
 
 with scenarios
@@ -207,6 +207,21 @@ test "drafts are listed oldest first, for one panel or for all" {
     expect first.text_at("drafts.0.id") == ids[0]
     expect mia.get("/drafts?panel={one}&from={first.text_at("next")}").text_at("drafts.0.id")
       == ids[2]
+  })
+}
+
+test "a draft is listed as up to date until it's decided or overtaken, or its panel is retired" {
+  with_server(() => {
+    (panel, spare) = (add_panel("MDP", "100"), add_panel("Spare", "100"))
+    (first, too_large) = (add_draft(panel, 0, []), add_draft(panel, 0, [circuit([1], 101)]))
+    (mistake, for_spare) = (add_draft(panel, 0, []), add_draft(spare, 0, []))
+    ids = [first, too_large, mistake, for_spare]
+    expect signed_in("ann").post("/drafts/{mistake}/withdraw", "").status() == 200
+    expect ids.map(id => is_up_to_date(id)) == [true, true, false, true]
+    expect approve(first).status() == 200
+    expect ids.map(id => is_up_to_date(id)) == [false, false, false, true]
+    expect signed_in("mia").post("/panels/{spare}/retire", "").status() == 200
+    expect not is_up_to_date(for_spare)
   })
 }
 

@@ -52,6 +52,20 @@ pub fn add_draft(panel_id: Str, based_on: Int, circuits: [Circuit]) -> Text {
 
 pub fn approve(draft_id: Str) -> Reply { signed_in("mia").post("/drafts/{draft_id}/approve", "") }
 
+// What the list of drafts says of this one. Reading the draft has to agree.
+pub fn is_up_to_date(draft_id: Str) -> Bool {
+  (listed, shown) = (signed_in("mia").get("/drafts"), signed_in("mia").get("/drafts/{draft_id}"))
+  for i in 0..listed.int_at("drafts.size") {
+    if listed.text_at("drafts.{i}.id") != draft_id { continue }
+    has_changes = shown.contains(`"changes"`)
+    expect listed.json_at("drafts.{i}.is_up_to_date") == "{has_changes}"
+    expect shown.contains("feeders_if_approved") == has_changes
+    return has_changes
+  }
+
+  panic("the draft isn't on the first page")
+}
+
 // Sets the clock to this long after the next midnight UTC.
 pub fn move_to_midnight(offset: Duration = 0s) {
   now = Moment.from_ms(checkpoint().at)

@@ -278,14 +278,23 @@ fn State.feeders_with(self, panel_id: Str, panel: Panel, schedule: Schedule) -> 
   })
 }
 
+// Whether this draft could be approved now, if its feeders have room.
+pub fn State.is_current(self, draft: Draft) -> Bool {
+  claim result == @is_up_to_date(draft)
+
+  if draft.decision is not none { return false }
+  panel = @panels.get(draft.panel_id) else panic("a panel is never deleted")
+  check_is_current(panel, draft.based_on) catch _ { return false }
+  true
+}
+
 // The feeders as approving this draft now would leave them. Returns none if it couldn't be approved
 // whatever their loads.
 pub fn State.feeders_if_approved(self, draft: Draft) -> List<Feeder>? {
   claim (result is not none) == @is_up_to_date(draft)
 
+  if not @is_current(draft) { return none }
   panel = @panels.get(draft.panel_id) else panic("a panel is never deleted")
-  if draft.decision is not none { return none }
-  check_is_current(panel, draft.based_on) catch _ { return none }
   @feeders_with(draft.panel_id, panel, draft.schedule)
 }
 
