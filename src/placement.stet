@@ -1,9 +1,14 @@
 // Where a breaker may sit: in adjacent free slots, on different phases.
 import error
-import ./schedule { Poles, Schedule, Slot }
+import ./schedule { Circuit, Poles, Schedule, Slot }
 
 // The values are slot numbers.
-pub type Fault = no_such_slot(Int) | slot_taken(Int) | not_adjacent(Int, Int) | same_phase(Int, Int)
+pub type Fault =
+  | no_such_slot(Int)
+  | slot_empty(Int)
+  | slot_taken(Int)
+  | not_adjacent(Int, Int)
+  | same_phase(Int, Int)
 
 pub data Misplaced { circuit: Int, fault: Fault }
 
@@ -17,6 +22,17 @@ pub spec fn is_well_placed(schedule: Schedule) -> Bool {
 spec fn is_free(schedule: Schedule, at: Int) -> Bool {
   every earlier in schedule.circuits[..at] {
     every number in schedule.circuits[at].slots { not earlier.slots.has(number) }
+  }
+}
+
+// Each of `added` sits well in the schedule's slots, and shares none with `staying` or with
+// another.
+pub spec fn can_join(schedule: Schedule, staying: [Circuit], added: [Circuit]) -> Bool {
+  every i in 0..added.size {
+    sits_well(schedule, added[i].slots) and every number in added[i].slots {
+      (every other in staying { not other.slots.has(number) })
+        and every earlier in added[..i] { not earlier.slots.has(number) }
+    }
   }
 }
 
@@ -38,19 +54,40 @@ spec fn sits_well(schedule: Schedule, poles: [Int]) -> Bool {
 pub fn find_misplaced(schedule: Schedule) -> Misplaced? {
   claim (result is none) == is_well_placed(schedule)
 
-  for at, circuit in schedule.circuits {
+  find_misplaced_beside(schedule, [], schedule.circuits)
+}
+
+// Returns the first of `added` that can't sit in the schedule's slots, if they hold just `staying`.
+pub fn find_misplaced_beside(
+  schedule: Schedule,
+  staying: [Circuit],
+  added: [Circuit],
+) -> Misplaced? {
+  claim (result is none) == can_join(schedule, staying, added)
+
+  for at, circuit in added {
     if breaker_fault(schedule, circuit.slots) is some(fault) {
       return Misplaced { circuit: at, fault }
     }
 
     for number in circuit.slots {
-      if schedule.circuits[..at].any(earlier => earlier.slots.has(number)) {
+      if is_taken(number, staying) or is_taken(number, added[..at]) {
         return Misplaced { circuit: at, fault: :slot_taken(number) }
       }
     }
   }
 
   none
+}
+
+// Returns why there's no breaker in this slot, or none if there is one.
+pub fn find_vacancy(schedule: Schedule, number: Int) -> Fault? {
+  if schedule.slot(number) is none { return :no_such_slot(number) }
+  if is_taken(number, schedule.circuits) { none } else { :slot_empty(number) }
+}
+
+fn is_taken(number: Int, circuits: [Circuit]) -> Bool {
+  circuits.any(circuit => circuit.slots.has(number))
 }
 
 fn breaker_fault(schedule: Schedule, poles: Poles) -> Fault? {
@@ -76,15 +113,19 @@ fn breaker_fault(schedule: Schedule, poles: Poles) -> Fault? {
   none
 }
 
-pub fn Misplaced.refusal(self) -> error.Error {
-  refusal = match @fault {
+pub fn Fault.refusal(self) -> error.Error {
+  match self {
     :no_such_slot(n) => error.new(422, "the panel has no slot {n}", code: "no_such_slot")
+    :slot_empty(n) => error.new(422, "slot {n} has no breaker", code: "slot_empty")
     :slot_taken(n) => error.new(422, "slot {n} is already in use", code: "slot_taken")
     :not_adjacent(m, n) =>
       error.new(422, "slots {m} and {n} aren't in one unbroken run", code: "not_adjacent")
     :same_phase(m, n) =>
       error.new(422, "slots {m} and {n} are on the same phase", code: "same_phase")
   }
+}
 
-  error.with_field(refusal, "circuits[{@circuit}].slots")
+// `list` is the member of the request that had the circuit.
+pub fn Misplaced.refusal(self, list: Literal) -> error.Error {
+  error.with_field(@fault.refusal(), "{list}[{@circuit}].slots")
 }

@@ -91,6 +91,8 @@ pub fn lowest_first(take circuits: List<Circuit>) -> List<Circuit> {
 
 pub type Circuits = List<Circuit> where it.size <= max_slots, "must be at most 200 circuits"
 
+pub type SlotNumbers = List<Ordinal> where it.size <= max_slots, "must be at most 200 slot numbers"
+
 // Everything about a panel that it takes a master's approval to change.
 pub data Schedule { feeder_amps: Capacity, slots: Layout, circuits: Circuits }
 

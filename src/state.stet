@@ -221,7 +221,7 @@ pub fn State.add_draft(
     fail error.new(422, "new slots have to have the panel's phases", code: "phases_changed")
   }
 
-  if placement.find_misplaced(schedule) is some(misplaced) { fail misplaced.refusal() }
+  if placement.find_misplaced(schedule) is some(misplaced) { fail misplaced.refusal("circuits") }
   @check_allowance(tx)
   @drafts.insert(id, Draft { panel_id, based_on, schedule, author: tx.user_id, written_at: tx.now })
 }

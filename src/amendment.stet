@@ -1,0 +1,70 @@
+// A few circuits to take out of a panel and a few to put in, which leave the rest of it alone.
+import error
+import ./placement
+import ./schedule {
+  are_lowest_first, Circuit, Circuits, has_same, lowest_first, Schedule, SlotNumbers,
+}
+
+// `remove` has whole circuits, as they stood when the amendment was written.
+pub data Amendment { remove: Circuits, add: Circuits }
+
+spec fn is_named(circuit: Circuit, numbers: [Int]) -> Bool {
+  any number in circuit.slots { numbers.has(number) }
+}
+
+// Each slot in `remove` has a breaker, and once those are gone, there's a place for all of `add`.
+pub spec fn is_possible(schedule: Schedule, remove: [Int], add: [Circuit]) -> Bool {
+  are_in_use = every number in remove {
+    schedule.slot(number) is not none
+      and any circuit in schedule.circuits { circuit.slots.has(number) }
+  }
+
+  staying = schedule.circuits.filter(circuit => not is_named(circuit, remove))
+  are_in_use and placement.can_join(schedule, staying, add)
+}
+
+pub spec fn Amendment.is_as_asked(self, schedule: Schedule, remove: [Int], add: [Circuit]) -> Bool {
+  @add == add
+    and is_permutation(@remove, schedule.circuits.filter(circuit => is_named(circuit, remove)))
+    and are_lowest_first(@remove)
+}
+
+// Takes out the whole breaker in each slot of `remove`, and then finds a place for `add`.
+pub fn Amendment.of(schedule: Schedule, remove: SlotNumbers, add: Circuits) -> Amendment {
+  claim succeeds == is_possible(schedule, remove, add)
+  claim if succeeds { result.is_as_asked(schedule, remove, add) }
+
+  for at, number in remove {
+    if placement.find_vacancy(schedule, number) is some(fault) {
+      fail error.with_field(fault.refusal(), "remove[{at}]")
+    }
+  }
+
+  going = schedule.circuits.filter(circuit => circuit.slots.any(number => remove.has(number)))
+  staying = schedule.circuits.filter(circuit => not circuit.slots.any(number => remove.has(number)))
+  if placement.find_misplaced_beside(schedule, staying, add) is some(misplaced) {
+    fail misplaced.refusal("add")
+  }
+
+  Amendment { remove: lowest_first(going), add }
+}
+
+spec fn Amendment.staying(self, schedule: Schedule) -> [Circuit] {
+  schedule.circuits.filter(circuit => not has_same(@remove, circuit))
+}
+
+// The feeder, the slots and the other circuits are as they were, and the added ones come last.
+pub spec fn Amendment.leads_to(self, was: Schedule, now: Schedule) -> Bool {
+  now.feeder_amps == was.feeder_amps
+    and now.slots == was.slots
+    and now.circuits == @staying(was) + @add
+}
+
+// The amendment's slots have to be as they were when it was written. Each circuit then has slots of
+// its own, so there can't be too many.
+pub fn Amendment.applied_to(self, schedule: Schedule) -> Schedule {
+  claim @leads_to(schedule, result)
+
+  staying = schedule.circuits.filter(circuit => not circuit.is_among(@remove))
+  Schedule { ..schedule, circuits: staying + @add }
+}
