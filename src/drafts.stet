@@ -1,11 +1,13 @@
 // The routes for drafts.
 import error
+import format
 import json { Json }
 import server/http { Created, Reply, Request, Response, SignedIn, Staff }
 import server/verbs { Verbs }
 import ./changes { Changes }
 import ./feeders { FeederView }
 import ./panels { PageSize }
+import ./proposal { Proposal }
 import ./schedule { Capacity, Circuits, Layout, Schedule }
 import ./state { database, Draft, Overloaded, Reason, State, Status }
 
@@ -20,6 +22,41 @@ pub fn add_routes(edit router: http.Router<Text>) {
 
 data DecisionView is Json { by: Text, at: Moment, reason: Text? }
 
+// A whole schedule has the first three of these, and an amendment has the other two.
+data ProposalView is Json {
+  feeder_amps: Capacity? = none,
+  slots: Layout? = none,
+  circuits: Circuits? = none,
+  remove: Circuits? = none,
+  add: Circuits? = none,
+}
+
+fn proposal_view(proposal: Proposal) -> ProposalView {
+  match proposal {
+    :whole(it) => ProposalView {
+      feeder_amps: it.feeder_amps,
+      slots: it.slots,
+      circuits: it.circuits,
+    }
+    :amendment(it) => ProposalView { remove: it.remove, add: it.add }
+  }
+}
+
+spec fn ProposalView.shows(self, proposal: Proposal) -> Bool {
+  match proposal {
+    :whole(schedule) => @feeder_amps == schedule.feeder_amps
+      and @slots == schedule.slots
+      and @circuits == schedule.circuits
+      and @remove is none
+      and @add is none
+    :amendment(amendment) => @remove == amendment.remove
+      and @add == amendment.add
+      and @feeder_amps is none
+      and @slots is none
+      and @circuits is none
+  }
+}
+
 data DraftView is Json {
   id: Text,
   panel_id: Text,
@@ -28,9 +65,7 @@ data DraftView is Json {
   written_at: Moment,
   status: Status,
   decision: DecisionView?,
-  feeder_amps: Capacity,
-  slots: Layout,
-  circuits: Circuits,
+  proposal: format.Flat<ProposalView>,
   feeders_if_approved: List<FeederView>?,
   changes: Changes?,
 }
@@ -39,9 +74,7 @@ fn view(state: State, id: Str) -> DraftView {
   // A master decides on what this shows.
   claim if succeeds {
     state.drafts.row(id) is some(draft)
-      and result.feeder_amps == draft.schedule.feeder_amps
-      and result.slots == draft.schedule.slots
-      and result.circuits == draft.schedule.circuits
+      and result.proposal.value.shows(draft.proposal)
       and match state.feeders_if_approved(draft) {
         none => result.feeders_if_approved is none
         some(all) => result.feeders_if_approved is some(shown) and feeders.are_views_of(shown, all)
@@ -54,7 +87,7 @@ fn view(state: State, id: Str) -> DraftView {
       none => result.feeders_if_approved is none
       some(shown) => result.feeders_if_approved is not none
         and state.panels.row(draft.panel_id) is some(panel)
-        and shown.are_between(panel.schedule, draft.schedule)
+        and shown.are_between(panel.schedule, draft.proposal.applied_to(panel.schedule))
     }
   }
 
@@ -88,11 +121,11 @@ fn view(state: State, id: Str) -> DraftView {
       at: made.at,
       reason: made.reason,
     }),
-    feeder_amps: draft.schedule.feeder_amps,
-    slots: draft.schedule.slots,
-    circuits: draft.schedule.circuits,
+    proposal: format.Flat(proposal_view(draft.proposal)),
     feeders_if_approved: if_approved.map(all => all.map(feeders.view)),
-    changes: if_approved.map(_ => Changes.between(panel.schedule, draft.schedule)),
+    changes: if_approved.map(
+      _ => Changes.between(panel.schedule, draft.proposal.applied_to(panel.schedule))
+    ),
   }
 }
 

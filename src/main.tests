@@ -353,10 +353,10 @@ fn resize_feeder(panel: Str, based_on: Int, amps: Int) -> Text {
 test "a feeder's new capacity needs approval, and has to carry the panels downstream" {
   with_server(() => {
     main_panel = add_panel("MDP", "100")
-    heater = add_draft(add_panel("LP-1", "200", main_panel), 0, [circuit([1], 150)])
+    waiting = add_draft(add_panel("LP-1", "200", main_panel), 0, [circuit([1], 150)])
     larger = resize_feeder(main_panel, 0, 200)
-    expect approve(heater).text_at("error") == "overloaded"
-    expect approve(larger).status() == 200 and approve(heater).status() == 200
+    expect approve(waiting).text_at("error") == "overloaded"
+    expect approve(larger).status() == 200 and approve(waiting).status() == 200
     expect approve(resize_feeder(main_panel, 1, 149)).text_at("error") == "overloaded"
     expect approve(resize_feeder(main_panel, 1, 150)).status() == 200
   })
@@ -743,6 +743,51 @@ test "a panel that was stored with an invisible character keeps its name, and wo
   })
 }
 
+// ## Amendments
+
+const heater = Circuit { label: "Heater", slots: [1, 3], amps: 32, continuous: true }
+const lights = Circuit { label: "Lights", slots: [2], amps: 10, continuous: false }
+const pump = Circuit { label: "Pump", slots: [4], amps: 15, continuous: false }
+
+// Expects a JSON list of just these circuits, in this order.
+fn expect_circuits(reply: Reply, path: Str, circuits: [Circuit]) {
+  expect reply.json_at(path) == json.encode(copy circuits)
+}
+
+fn expect_circuit_changes(draft_id: Str, removed: [Circuit], added: [Circuit]) {
+  shown = signed_in("mia").get("/drafts/{draft_id}")
+  expect shown.json_at("changes.feeder_amps") == "null" and shown.json_at("changes.slots") == "[]"
+  expect_circuits(shown, "changes.circuits.removed", removed)
+  expect_circuits(shown, "changes.circuits.added", added)
+}
+
+fn expect_in_force(panel: Str, revision: Int, circuits: [Circuit]) {
+  shown = signed_in("bo").get("/panels/{panel}")
+  expect shown.int_at("revision") == revision
+  expect_circuits(shown, "circuits", circuits)
+}
+
+// A build with no amendments wrote these, and the zeros that padded state.1 were cut off. MDP feeds
+// LP1, which has the heater and the lights. Its pending draft keeps those, and adds the pump.
+const data_before_amendments: [(Str, [u8])] = embed "data_before_amendments/"
+
+test "drafts from before amendments are read and decided as they were" {
+  scenarios.run(main, settings: crew_settings + ["DATA=."], files: data_before_amendments, () => {
+    mia = signed_in("mia")
+    listed = mia.get("/drafts")
+    (panel, older) = (listed.text_at("drafts.2.panel_id"), listed.text_at("drafts.2.id"))
+    in_force = mia.get("/drafts/{listed.text_at("drafts.1.id")}")
+    expect in_force.text_at("author") == "ann" and in_force.text_at("decision.by") == "mia"
+    expect_circuits(in_force, "circuits", [heater, lights])
+
+    expect_circuit_changes(older, [], [pump])
+    expect approve(older).status() == 200
+    kill()
+    start([])
+    expect_in_force(panel, 2, [heater, lights, pump])
+  })
+}
+
 // ## Races, failures and access
 
 // Three subpanels of a 100 A panel, each with a draft of 40 A on phase A. Only two can be approved.
@@ -813,15 +858,15 @@ fn approve_with_key(id: Str) -> Reply {
 test "a refused write runs again under its key, and a saved one gets its first reply" {
   with_server(() => {
     main_panel = add_panel("MDP", "100")
-    heater = add_draft(add_panel("LP-1", "200", main_panel), 0, [circuit([1], 150)])
-    expect approve_with_key(heater).text_at("error") == "overloaded"
+    waiting = add_draft(add_panel("LP-1", "200", main_panel), 0, [circuit([1], 150)])
+    expect approve_with_key(waiting).text_at("error") == "overloaded"
     expect approve(resize_feeder(main_panel, 0, 400)).status() == 200
-    saved = approve_with_key(heater)
+    saved = approve_with_key(waiting)
     expect saved.status() == 200
 
     kill()
     start([])
-    repeated = approve_with_key(heater)
+    repeated = approve_with_key(waiting)
     expect repeated.status() == 200 and repeated.body == saved.body
     expect load_on_a(main_panel) == "150.0000"
   })

@@ -72,7 +72,7 @@ spec fn State.is_approvable(self, draft_id: Text) -> Bool {
   @drafts.row(draft_id) is some(draft)
     and @is_up_to_date(draft)
     and @panels.row(draft.panel_id) is some(panel)
-    and not @would_overload(draft.panel_id, panel, draft.schedule)
+    and not @would_overload(draft.panel_id, panel, draft.proposal.applied_to(panel.schedule))
 }
 
 // Nothing but the loads can stand in this draft's way.

@@ -181,7 +181,7 @@ fn follows_approval(before: State, after: State, panel_id: Str, was: Panel, now:
     and after.drafts.get(draft_id)?.decision?.outcome == :approved
     and draft.panel_id == panel_id
     and draft.based_on == was.revision
-    and now.schedule == draft.schedule
+    and now.schedule == draft.proposal.applied_to(was.schedule)
     and now.revision == was.revision + 1
 }
 

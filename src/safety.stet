@@ -49,7 +49,9 @@ spec fn State.loads_add_up(self) -> Bool {
 
 spec fn State.drafts_are_well_placed(self) -> Bool {
   every id: Text {
-    if @drafts.row(id) is some(draft) { placement.is_well_placed(draft.schedule) }
+    if @drafts.row(id) is some(draft) and draft.proposal is :whole(schedule) {
+      placement.is_well_placed(schedule)
+    }
   }
 }
 
@@ -87,7 +89,7 @@ spec fn State.drafts_keep_phases(self) -> Bool {
   every id: Text {
     if @drafts.row(id) is some(draft) {
       @panels.row(draft.panel_id) is some(panel)
-        and have_same_phases(panel.schedule, draft.schedule)
+        and if draft.proposal is :whole(schedule) { have_same_phases(panel.schedule, schedule) }
     }
   }
 }
@@ -128,7 +130,7 @@ spec fn State.circuits_were_approved(self) -> Bool {
         some(draft_id) => @drafts.row(draft_id) is some(draft)
           and draft.decision?.outcome == :approved
           and draft.panel_id == id
-          and draft.schedule == panel.schedule
+          and if draft.proposal is :whole(schedule) { schedule == panel.schedule }
       }
     }
   }

@@ -11,6 +11,7 @@ import ./allowance { DailyLimit }
 import ./load { Load }
 import ./names { SentName }
 import ./placement
+import ./proposal { Proposal }
 import ./schedule { Capacity, Name, Phase, Schedule }
 
 const max_depth = 50
@@ -51,9 +52,28 @@ pub type Reason = Text
 
 pub data Decision { outcome: Outcome, by: Text, at: Moment, reason: Reason? = none }
 
-// A whole schedule, proposed in place of the panel's revision `based_on`. It can't be edited, so
-// what a master approves is what they read. An edit is a new draft.
+// A proposal that was written on the panel's revision `based_on`. It can't be edited, so what a
+// master approves is what they read. An edit is a new draft.
 pub data Draft {
+  panel_id: Text,
+  based_on: Size,
+  proposal: Proposal,
+  author: Text,
+  written_at: Moment,
+  decision: Decision? = none,
+}
+
+pub Draft is store.Row {
+  version = 2
+
+  fn upgrade(take old: DraftV1) -> Draft {
+    DraftV1 { panel_id, based_on, schedule, author, written_at, decision } = take old
+    Draft { panel_id, based_on, proposal: :whole(schedule), author, written_at, decision }
+  }
+}
+
+// A draft as it was stored when every one was a whole schedule.
+data DraftV1 {
   panel_id: Text,
   based_on: Size,
   schedule: Schedule,
@@ -61,6 +81,8 @@ pub data Draft {
   written_at: Moment,
   decision: Decision? = none,
 }
+
+pub DraftV1 is store.Row
 
 pub fn Draft.status(self) -> Status { @decision?.outcome else :pending }
 
@@ -211,8 +233,13 @@ pub fn State.add_draft(
     == ((old self).accepts_draft(panel_id, based_on, schedule) and (old self).has_allowance(tx))
   claim if succeeds {
     @drafts.differs_only_at(old @drafts, id)
-      and @drafts.row(id)
-        == Draft { panel_id, based_on, schedule, author: tx.user_id, written_at: tx.now }
+      and @drafts.row(id) == Draft {
+        panel_id,
+        based_on,
+        proposal: :whole(schedule),
+        author: tx.user_id,
+        written_at: tx.now,
+      }
   }
 
   panel = error.found(@panels.get(panel_id))
@@ -223,7 +250,8 @@ pub fn State.add_draft(
 
   if placement.find_misplaced(schedule) is some(misplaced) { fail misplaced.refusal("circuits") }
   @check_allowance(tx)
-  @drafts.insert(id, Draft { panel_id, based_on, schedule, author: tx.user_id, written_at: tx.now })
+  proposal = Proposal.whole(schedule)
+  @drafts.insert(id, Draft { panel_id, based_on, proposal, author: tx.user_id, written_at: tx.now })
 }
 
 fn check_is_current(panel: Panel, based_on: Size) {
@@ -295,7 +323,7 @@ pub fn State.feeders_if_approved(self, draft: Draft) -> List<Feeder>? {
 
   if not @is_current(draft) { return none }
   panel = @panels.get(draft.panel_id) else panic("a panel is never deleted")
-  @feeders_with(draft.panel_id, panel, draft.schedule)
+  @feeders_with(draft.panel_id, panel, draft.proposal.applied_to(panel.schedule))
 }
 
 pub data Overloaded { feeders: List<Feeder> }
@@ -315,7 +343,7 @@ pub fn State.approve(edit self, tx: Tx, id: Str) {
       and (old self).drafts_keep_phases()
       and (old @drafts).row(id) is some(draft)
       and (old @panels).row(draft.panel_id) is some(was) {
-    draft.schedule.phases() == was.schedule.phases()
+    @panels.row(draft.panel_id) is some(now) and now.schedule.phases() == was.schedule.phases()
   }
 
   // What the master was shown is what happens, if nothing has changed in between.
@@ -335,7 +363,7 @@ pub fn State.approve(edit self, tx: Tx, id: Str) {
   check_is_current(panel, draft.based_on)
   revised = Panel {
     ..panel,
-    schedule: draft.schedule,
+    schedule: draft.proposal.applied_to(panel.schedule),
     revision: panel.revision + 1,
     approved_draft: id,
   }

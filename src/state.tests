@@ -50,7 +50,7 @@ fn State.mark(edit self, id: Str, outcome: Outcome, by: Str) {
 fn State.put_in_force(edit self, panel_id: Str, draft_id: Str) {
   draft = @drafts.get(draft_id) else panic("the sample has no such draft")
   @edit_panel(panel_id, panel => {
-    panel.schedule = draft.schedule
+    panel.schedule = draft.proposal.applied_to(panel.schedule)
     panel.revision += 1
     panel.approved_draft = draft_id
   })
@@ -101,7 +101,7 @@ test "a panel can't have a phase that the one upstream lacks" {
 
 test "not even an approval takes a phase from a panel" {
   var job = sample_job()
-  job.edit_draft("waiting", draft => draft.schedule = two_columns([], [:a, :b]))
+  job.edit_draft("waiting", draft => draft.proposal = :whole(two_columns([], [:a, :b])))
   expect broken_in(job, "mia", state => state.approve(tx_for("mia"), "waiting")) == phase_rule
 }
 
@@ -110,7 +110,7 @@ test "drafts and decisions stand" {
   expect broken_by("ann", state => state.drafts.remove("waiting")) == rule
   expect broken_by(
     "ann",
-    state => state.edit_draft("waiting", draft => draft.schedule.circuits = []),
+    state => state.edit_draft("waiting", draft => draft.proposal = :whole(two_columns([]))),
   ) == rule
   expect broken_by("mia", state => state.mark("done", :returned, "mia")) == rule
   expect broken_by(
@@ -213,7 +213,7 @@ test "a draft is written on the revision that's in force" {
   draft = Draft {
     panel_id,
     based_on,
-    schedule: two_columns([]),
+    proposal: :whole(two_columns([])),
     author: "ann",
     written_at: Moment.epoch(),
   }

@@ -1,0 +1,2 @@
+
+2295001689 4654 11 2 2143
