@@ -60,7 +60,7 @@ call mia /drafts/$draft/approve -X POST
 | `GET /panels` | Crew | Lists the panels that aren't retired |
 | `GET /panels/:id` | Crew | The approved schedule, its `revision`, and the load on each of its `feeders` |
 | `POST /panels/:id/retire` | Master | Retires a panel that has no circuits and feeds no other |
-| `POST /panels/:id/drafts` | Crew | Proposes the panel's whole schedule. Send `based_on` (its revision) and `circuits`, and `feeder_amps` or `slots` to change those too |
+| `POST /panels/:id/drafts` | Crew | Proposes a change. Send `based_on` (the panel's revision). For a whole schedule, send `circuits`, and `feeder_amps` or `slots` to change those too. For an amendment, send `remove`, `add` or both |
 | `GET /drafts` | Crew | Lists drafts, oldest first, with `is_up_to_date` true for those that would show `changes`. Filter by `?panel=` and `?status=` (`pending`, `approved`, `returned` or `withdrawn`) |
 | `GET /drafts/:id` | Crew | The draft and the decision on it. While it's pending and up to date, it has `feeders_if_approved` and `changes` |
 | `POST /drafts/:id/approve` | Master | Puts the draft in force, as the panel's next revision |
@@ -79,6 +79,12 @@ that feeds a subpanel with 0 amps, since the subpanel's own circuits already cou
 
 A draft is never edited: to change one, or an approved schedule, write another. Slots are adjacent
 if they're in one column and in consecutive rows. A list takes `?limit=`, and its `next` as `?from=`.
+
+An amendment changes a few circuits, and leaves the rest of the panel as it is when it's approved.
+`remove` lists slot numbers, and takes out the whole breaker in each. `add` lists circuits, which go
+last, and may use the freed slots. Each list has up to 200, and they can't both be empty. It's shown
+with `add` as sent, and `remove` as the whole circuits that were there, lowest slot first, in place of
+`feeder_amps`, `slots` and `circuits`.
 
 `feeders_if_approved` goes by the draft's own feeder and slots, so read `changes` too. It compares
 them with the panel's schedule in force. `feeder_amps` is null if they're equal. `slots` has each slot
@@ -102,7 +108,7 @@ A refusal has an `error` code, a `message`, and the `field` at fault if there is
 
 | Status | `error` |
 |-|-|
-| 422, for a breaker | `no_such_slot`, `slot_taken`, `not_adjacent`, `same_phase` |
+| 422, for a breaker | `no_such_slot`, `slot_empty`, `slot_taken`, `not_adjacent`, `same_phase` |
 | 422, for a panel | `no_such_panel`, `no_such_phase`, `phases_changed`, `too_deep` |
 | 409 | `overloaded`, `out_of_date`, `already_decided`, `name_taken`, `in_use`, `retired` |
 | 429, for a panel or a draft that's otherwise right | `daily_limit` |

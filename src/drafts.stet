@@ -8,7 +8,7 @@ import ./changes { Changes }
 import ./feeders { FeederView }
 import ./panels { PageSize }
 import ./proposal { Proposal }
-import ./schedule { Capacity, Circuits, Layout, Schedule }
+import ./schedule { Capacity, Circuits, Layout, Schedule, SlotNumbers }
 import ./state { database, Draft, Overloaded, Reason, State, Status }
 
 pub fn add_routes(edit router: http.Router<Text>) {
@@ -129,29 +129,71 @@ fn view(state: State, id: Str) -> DraftView {
   }
 }
 
-// The feeder and the slots stay as they are, unless they're given.
-data NewDraft is Json { based_on: Size, circuits: Circuits, feeder_amps: Capacity?, slots: Layout? }
+// A whole schedule has `circuits`, and its feeder and slots stay as they are unless they're given.
+// An amendment has `remove`, `add` or both.
+data NewDraft is Json {
+  based_on: Size,
+  circuits: Circuits?,
+  feeder_amps: Capacity?,
+  slots: Layout?,
+  remove: SlotNumbers?,
+  add: Circuits?,
+}
 
 fn create(caller: SignedIn<Text>, request: Request, id: Str, new: NewDraft) -> Response {
+  if new.remove is none and new.add is none {
+    create_whole(caller, request, id, new)
+  } else {
+    create_amendment(caller, request, id, new)
+  }
+}
+
+fn create_whole(caller: SignedIn<Text>, request: Request, id: Str, new: NewDraft) -> Response {
   claim before State.add_draft(job, _, _, panel_id, based_on, given) {
     panel_id == id
       and based_on == new.based_on
-      and given.circuits == new.circuits
+      and new.circuits == given.circuits
       and job.panels.row(id) is some(panel)
       and given.feeder_amps == (new.feeder_amps else panel.schedule.feeder_amps)
       and given.slots == (new.slots else panel.schedule.slots)
   }
 
+  circuits = error.check_field("circuits", new.circuits, "is needed")
   database.write(request, caller, (state, tx) => {
     current = error.found(state.panels.get(id)).schedule
     schedule = Schedule {
       feeder_amps: new.feeder_amps else current.feeder_amps,
       slots: new.slots else current.slots,
-      circuits: new.circuits,
+      circuits,
     }
 
     draft_id = tx.new_id()
     state.add_draft(tx, draft_id, id, new.based_on, schedule)
+    Created(view(state, draft_id)).respond()
+  })
+}
+
+fn create_amendment(caller: SignedIn<Text>, request: Request, id: Str, new: NewDraft) -> Response {
+  claim before State.add_amendment(_, _, _, panel_id, based_on, to_remove, to_add) {
+    panel_id == id
+      and based_on == new.based_on
+      and to_remove == (new.remove else [])
+      and to_add == (new.add else [])
+  }
+
+  if new.circuits is not none or new.feeder_amps is not none or new.slots is not none {
+    fail error.bad_request("remove and add can't be sent with circuits, feeder_amps or slots")
+  }
+
+  remove: SlotNumbers = new.remove else []
+  add: Circuits = new.add else []
+  if remove.is_empty() and add.is_empty() {
+    fail error.bad_request("an amendment has to remove or add something")
+  }
+
+  database.write(request, caller, (state, tx) => {
+    draft_id = tx.new_id()
+    state.add_amendment(tx, draft_id, id, new.based_on, remove, add)
     Created(view(state, draft_id)).respond()
   })
 }

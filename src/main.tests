@@ -11,8 +11,8 @@ import ./model { Layout, Person, Verdict }
 import ./samples { circuit, two_columns }
 import ./schedule { Circuit, Slot }
 import ./scenes {
-  add_draft, add_panel, approve, crew_settings, draft_json, is_up_to_date, move_to_midnight,
-  panel_json, post_new_slots, signed_in, slots_json,
+  add_draft, add_panel, amend, amendment_json, approve, crew_settings, draft_json, is_up_to_date,
+  move_to_midnight, panel_json, post_new_slots, signed_in, slots_json,
 }
 
 with scenarios
@@ -767,6 +767,126 @@ fn expect_in_force(panel: Str, revision: Int, circuits: [Circuit]) {
   expect_circuits(shown, "circuits", circuits)
 }
 
+// Adds MDP, which has a 125 A feeder and 35 A on phase A, and LP1 below it. LP1 has a 100 A feeder,
+// and is at revision 1 with the heater and the lights. This takes four of Ann's entries.
+fn add_lp1() -> Text {
+  (ann, slots) = (signed_in("ann"), slots_json("AB", 8))
+  main_panel = ann.post("/panels", panel_json("MDP", "125", slots)).text_at("id")
+  panel = ann.post("/panels", panel_json("LP1", "100", slots, main_panel)).text_at("id")
+  expect approve(add_draft(main_panel, 0, [circuit([1], 35)])).status() == 200
+  expect approve(add_draft(panel, 0, [heater, lights])).status() == 200
+  panel
+}
+
+test "an amendment shows the whole breaker that it removes, before and after it's approved" {
+  with_server(() => {
+    (mia, panel, larger) = (signed_in("mia"), add_lp1(), Circuit { ..heater, amps: 40 })
+    remove: List<Int> = each([3], [1, 3])
+    id = amend("ann", panel, 1, remove, [larger])
+    expect_circuit_changes(id, [heater], [larger])
+
+    for shown in [mia.get("/drafts/{id}"), approve(id), mia.get("/drafts/{id}")] {
+      expect_circuits(shown, "remove", [heater])
+      expect_circuits(shown, "add", [larger])
+      members = json.parse(shown.body)
+      for name in ["circuits", "slots", "feeder_amps"] { expect members.member(name) is :missing }
+    }
+
+    expect_in_force(panel, 2, [lights, larger])
+    expect loads_above(panel)[0] == `{"A":60.0000,"B":50.0000,"C":0.0000}`
+    expect not is_up_to_date(id)
+  })
+}
+
+test "an amendment always shows both of its lists, and a whole schedule neither" {
+  with_server(() => {
+    (mia, panel) = (signed_in("mia"), add_lp1())
+    expect mia.get("/drafts/{amend("ann", panel, 1, add: [pump])}").json_at("remove") == "[]"
+    removal = mia.get("/drafts/{amend("ann", panel, 1, [2, 3])}")
+    expect removal.json_at("add") == "[]"
+    expect_circuits(removal, "remove", [heater, lights])
+
+    whole = mia.get("/drafts/{add_draft(panel, 1, [])}")
+    expect not whole.contains(`"remove"`) and not whole.contains(`"add"`)
+  })
+}
+
+test "an amendment that's wrong is refused for that, even at the limit, and stores nothing" {
+  with_daily_limit(each(4, 5), () => {
+    (ann, path) = (signed_in("ann"), "/panels/{add_lp1()}/drafts")
+    refused = [
+      (amendment_json(1, [2, 4], []), "slot_empty", "remove[1]"),
+      (amendment_json(1, [9], []), "no_such_slot", "remove[0]"),
+      (amendment_json(1, [], [circuit([2])]), "slot_taken", "add[0].slots"),
+      (amendment_json(1, [], [circuit([7]), circuit([4, 5])]), "not_adjacent", "add[1].slots"),
+    ]
+
+    for (body, code, field) in refused {
+      reply = ann.post(path, body)
+      expect reply.status() == 422 and reply.text_at("error") == code
+      expect reply.text_at("field") == field
+    }
+
+    for based_on in [0, 2] {
+      reply = ann.post(path, amendment_json(based_on, [], [pump]))
+      expect reply.status() == 409 and reply.text_at("error") == "out_of_date"
+    }
+
+    expect ann.post("/panels/nowhere/drafts", amendment_json(1, [], [pump])).status() == 404
+    expect ann.get("/drafts").int_at("drafts.size") == 2
+  })
+}
+
+test "a draft is of one kind or the other, and an amendment isn't empty or too long" {
+  with_server(() => {
+    (ann, path) = (signed_in("ann"), "/panels/{add_lp1()}/drafts")
+    good = amendment_json(1, [], [pump])
+    bodies = [
+      `{"based_on":1}`,
+      `{"based_on":1,"remove":[]}`,
+      `{"based_on":1,"remove":[],"add":[]}`,
+      `{"based_on":1,"remove":[],"circuits":[]}`,
+      good.replace(`"add"`, `"feeder_amps":100,"add"`),
+      good.replace(`"add"`, `"circuits":[],"add"`),
+      good.replace(`"add"`, "\"slots\":{slots_json("AB", 8)},\"add\""),
+      amendment_json(1, [0], []),
+      amendment_json(1, List.filled(201, 2), []),
+      amendment_json(1, [], List.filled(201, pump)),
+    ]
+
+    for body in bodies {
+      reply = ann.post(path, body)
+      expect reply.status() == 400 and reply.text_at("error") == "bad_request"
+    }
+
+    expect ann.post(path, bodies[0]).text_at("message") == "circuits: is needed"
+    expect ann.get("/drafts").int_at("drafts.size") == 2
+    expect ann.post(path, amendment_json(1, List.filled(200, 2), [])).status() == 201
+    expect ann.post(path, good.replace(`"add"`, `"circuits":null,"remove":[],"add"`)).status()
+      == 201
+  })
+}
+
+test "an amendment counts toward the daily limit" {
+  with_daily_limit(5, () => {
+    (ann, panel) = (signed_in("ann"), add_lp1())
+    _ = amend("ann", panel, 1, [2])
+    expect is_over_limit(ann.post("/panels/{panel}/drafts", amendment_json(1, [], [pump])))
+    expect ann.get("/drafts").int_at("drafts.size") == 3
+  })
+}
+
+test "a whole schedule shows what it leaves out, and any amendment puts it out of date" {
+  with_server(() => {
+    panel = add_lp1()
+    whole = add_draft(panel, 1, [pump, Circuit { ..heater, slots: [3, 1] }])
+    expect_circuit_changes(whole, [lights], [pump])
+    expect approve(amend("bo", panel, 1, add: [circuit([7], 5)])).status() == 200
+    refused = approve(whole)
+    expect refused.status() == 409 and refused.text_at("error") == "out_of_date"
+  })
+}
+
 // A build with no amendments wrote these, and the zeros that padded state.1 were cut off. MDP feeds
 // LP1, which has the heater and the lights. Its pending draft keeps those, and adds the pump.
 const data_before_amendments: [(Str, [u8])] = embed "data_before_amendments/"
@@ -913,6 +1033,7 @@ fn set_up_job(name: Str) -> Customer {
   _ = mia.post("/drafts/{add_draft(subpanel, 0, [circuit([1], 20, true)])}/return", too_crowded)
   _ = ann.post("/drafts/{add_draft(subpanel, 0, [circuit([2], 20)])}/withdraw", "")
   _ = add_draft(subpanel, 0, [circuit([1], 16, true)])
+  _ = ann.post("/panels/{main_panel}/drafts", amendment_json(1, [3], [circuit([1], 12)]))
   _ = add_panel("{name} spare", "25", subpanel)
   Customer {
     people: [mia, ann],

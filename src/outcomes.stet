@@ -57,6 +57,19 @@ spec fn State.accepts_draft(self, panel_id: Text, based_on: Int, schedule: Sched
     and placement.is_well_placed(schedule)
 }
 
+spec fn State.accepts_amendment(
+  self,
+  panel_id: Text,
+  based_on: Int,
+  remove: [Int],
+  add: [Circuit],
+) -> Bool {
+  @panels.row(panel_id) is some(panel)
+    and not panel.is_retired
+    and panel.revision == based_on
+    and amendment.is_possible(panel.schedule, remove, add)
+}
+
 spec fn State.is_pending(self, draft_id: Text) -> Bool {
   @drafts.row(draft_id) is some(draft) and draft.decision is none
 }

@@ -50,6 +50,27 @@ pub fn add_draft(panel_id: Str, based_on: Int, circuits: [Circuit]) -> Text {
   signed_in("ann").post("/panels/{panel_id}/drafts", draft_json(based_on, circuits)).text_at("id")
 }
 
+// A list that's empty is left out.
+pub fn amendment_json(based_on: Int, remove: [Int], add: [Circuit]) -> Text {
+  var body = "\{\"based_on\":{based_on}"
+  if not remove.is_empty() { body += ",\"remove\":{json.encode(copy remove)}" }
+  if not add.is_empty() { body += ",\"add\":{json.encode(copy add)}" }
+  body + "}"
+}
+
+// Has someone write an amendment, and returns its id.
+pub fn amend(
+  name: Str,
+  panel_id: Str,
+  based_on: Int,
+  remove: [Int] = [],
+  add: [Circuit] = [],
+) -> Text {
+  reply = signed_in(name).post("/panels/{panel_id}/drafts", amendment_json(based_on, remove, add))
+  expect reply.status() == 201
+  reply.text_at("id")
+}
+
 pub fn approve(draft_id: Str) -> Reply { signed_in("mia").post("/drafts/{draft_id}/approve", "") }
 
 // What the list of drafts says of this one. Reading the draft has to agree.

@@ -8,11 +8,12 @@ import server/saved_state { Tx }
 import server/store
 import ./access
 import ./allowance { DailyLimit }
+import ./amendment { Amendment }
 import ./load { Load }
 import ./names { SentName }
 import ./placement
 import ./proposal { Proposal }
-import ./schedule { Capacity, Name, Phase, Schedule }
+import ./schedule { Capacity, Circuit, Circuits, Name, Phase, Schedule, SlotNumbers }
 
 const max_depth = 50
 
@@ -251,6 +252,41 @@ pub fn State.add_draft(
   if placement.find_misplaced(schedule) is some(misplaced) { fail misplaced.refusal("circuits") }
   @check_allowance(tx)
   proposal = Proposal.whole(schedule)
+  @drafts.insert(id, Draft { panel_id, based_on, proposal, author: tx.user_id, written_at: tx.now })
+}
+
+// `remove` has the numbers of the slots to clear.
+pub fn State.add_amendment(
+  edit self,
+  tx: Tx,
+  id: Str,
+  panel_id: Str,
+  based_on: Size,
+  remove: SlotNumbers,
+  add: Circuits,
+) {
+  claim succeeds
+    == ((old self).accepts_amendment(panel_id, based_on, remove, add)
+      and (old self).has_allowance(tx))
+  claim if succeeds {
+    @drafts.differs_only_at(old @drafts, id)
+      and @drafts.row(id) is some(draft)
+      and draft == Draft {
+        panel_id,
+        based_on,
+        proposal: draft.proposal,
+        author: tx.user_id,
+        written_at: tx.now,
+      }
+      and draft.proposal is :amendment(stored)
+      and @panels.row(panel_id) is some(panel)
+      and stored.is_as_asked(panel.schedule, remove, add)
+  }
+
+  panel = error.found(@panels.get(panel_id))
+  check_is_current(panel, based_on)
+  proposal = Proposal.amendment(Amendment.of(panel.schedule, remove, add))
+  @check_allowance(tx)
   @drafts.insert(id, Draft { panel_id, based_on, proposal, author: tx.user_id, written_at: tx.now })
 }
 
