@@ -86,6 +86,11 @@ last, and may use the freed slots. Each list has up to 200, and they can't both 
 with `add` as sent, and `remove` as the whole circuits that were there, lowest slot first, in place of
 `feeder_amps`, `slots` and `circuits`.
 
+Any approval on its panel puts a whole schedule out of date. An amendment goes out of date only when
+an approval changes a slot of a circuit that it removes or adds: the circuit in that slot, its place,
+its phase, or whether it exists. It stays so even if that's reversed, and the refusal names the lowest
+such slot.
+
 `feeders_if_approved` goes by the draft's own feeder and slots, so read `changes` too. It compares
 them with the panel's schedule in force. `feeder_amps` is null if they're equal. `slots` has each slot
 that's added, removed, moved or put on another phase, lowest first, with null where there's no such slot.

@@ -2,8 +2,10 @@
 import error
 import ./placement
 import ./schedule {
-  are_lowest_first, Circuit, Circuits, has_same, lowest_first, Schedule, SlotNumbers,
+  Ordinal, are_lowest_first, Circuit, Circuits, has_same, lowest_first, Schedule, SlotNumbers,
+  slots_of,
 }
+import ./slot_history { SlotHistory }
 
 // `remove` has whole circuits, as they stood when the amendment was written.
 pub data Amendment { remove: Circuits, add: Circuits }
@@ -47,6 +49,31 @@ pub fn Amendment.of(schedule: Schedule, remove: SlotNumbers, add: Circuits) -> A
   }
 
   Amendment { remove: lowest_first(going), add }
+}
+
+// An amendment's slots are all those of the circuits that it removes or adds.
+pub spec fn Amendment.has_slot(self, number: Int) -> Bool {
+  (any circuit in @remove { circuit.slots.has(number) })
+    or any circuit in @add { circuit.slots.has(number) }
+}
+
+pub spec fn Amendment.is_untouched(self, history: SlotHistory, since: Int) -> Bool {
+  every number: Int {
+    if @has_slot(number) { history.last_change(number) <= since }
+  }
+}
+
+// Returns the lowest of its slots that has changed after revision `since`.
+pub fn Amendment.lowest_changed(self, history: SlotHistory, since: Size) -> Ordinal? {
+  claim (result is none) == @is_untouched(history, since)
+  claim if result is some(lowest) {
+    every number: Int {
+      is_changed = @has_slot(number) and history.last_change(number) > since
+      if number <= lowest { is_changed == (number == lowest) }
+    }
+  }
+
+  (slots_of(@remove) + slots_of(@add)).filter(number => history.last_change(number) > since).min()
 }
 
 spec fn Amendment.staying(self, schedule: Schedule) -> [Circuit] {

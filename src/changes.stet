@@ -2,7 +2,7 @@
 // loads that a master is shown go by those, and a circuit that was left out is easily missed.
 import json { Json }
 import ./schedule {
-  are_lowest_first, Capacity, Circuit, has_same, lowest_first, Ordinal, Phase, Schedule,
+  are_lowest_first, Capacity, Circuit, has_same, lowest_first, Ordinal, Phase, Schedule, slots_of,
 }
 
 pub data FeederChange { from: Capacity, to: Capacity }
@@ -87,6 +87,27 @@ pub fn Changes.between(was: Schedule, now: Schedule) -> Changes {
 
   circuits = CircuitChanges { removed: only_in(was, now), added: only_in(now, was) }
   Changes { feeder_amps, slots, circuits }
+}
+
+// The slot comes, goes, moves or changes phase, or doesn't have the same circuit in both.
+pub spec fn changes_slot(was: Schedule, now: Schedule, number: Int) -> Bool {
+  was.slot(number) != now.slot(number)
+    or has_other_circuit(was, now, number)
+    or has_other_circuit(now, was, number)
+}
+
+spec fn has_other_circuit(one: Schedule, other: Schedule, number: Int) -> Bool {
+  any circuit in one.circuits {
+    circuit.slots.has(number) and not has_same(other.circuits, circuit)
+  }
+}
+
+// The numbers of the slots that change in any way, in no order.
+pub fn slots_changed(was: Schedule, now: Schedule) -> List<Ordinal> {
+  claim every number: Int { result.has(number) == changes_slot(was, now, number) }
+
+  Changes { slots, circuits, .. } = Changes.between(was, now)
+  slots.map(change => change.number) + slots_of(circuits.removed) + slots_of(circuits.added)
 }
 
 fn only_in(one: Schedule, other: Schedule) -> List<Circuit> {

@@ -748,6 +748,7 @@ test "a panel that was stored with an invisible character keeps its name, and wo
 const heater = Circuit { label: "Heater", slots: [1, 3], amps: 32, continuous: true }
 const lights = Circuit { label: "Lights", slots: [2], amps: 10, continuous: false }
 const pump = Circuit { label: "Pump", slots: [4], amps: 15, continuous: false }
+const fan = Circuit { label: "Fan", slots: [6], amps: 5, continuous: false }
 
 // Expects a JSON list of just these circuits, in this order.
 fn expect_circuits(reply: Reply, path: Str, circuits: [Circuit]) {
@@ -887,6 +888,144 @@ test "a whole schedule shows what it leaves out, and any amendment puts it out o
   })
 }
 
+test "amendments in different slots are both approved, and each counts the other's load" {
+  with_server(() => {
+    (mia, panel, steady_fan) =
+      (signed_in("mia"), add_lp1(), Circuit { ..fan, amps: 8, continuous: true })
+    (anns, bos) = (amend("ann", panel, 1, add: [pump]), amend("bo", panel, 1, add: [steady_fan]))
+    expect approve(anns).status() == 200
+    expect is_up_to_date(bos)
+    expect_circuit_changes(bos, [], [steady_fan])
+    loads: List<Text> = [
+      `{"A":60.0000,"B":55.0000,"C":0.0000}`,
+      `{"A":95.0000,"B":55.0000,"C":0.0000}`,
+    ]
+    shown = mia.get("/drafts/{bos}")
+    expect List.filled_by(2, i => shown.json_at("feeders_if_approved.{i}.load_amps")) == loads
+
+    expect approve(bos).int_at("based_on") == 1
+    expect_in_force(panel, 3, [heater, lights, pump, steady_fan])
+    expect mia.get("/panels/{panel}").text_at("approved_draft") == bos
+    expect loads_above(panel) == loads
+  })
+}
+
+fn expect_out_of_date(draft_id: Str, slot: Int) {
+  refused = approve(draft_id)
+  expect refused.status() == 409 and refused.text_at("error") == "out_of_date"
+  expect refused.text_at("message") == "slot {slot} has changed since the draft was written"
+  expect signed_in("mia").get("/drafts/{draft_id}").text_at("status") == "pending"
+  expect not is_up_to_date(draft_id)
+}
+
+test "an amendment is out of date for good once one of its slots changes" {
+  with_server(() => {
+    panel = add_lp1()
+    dryer = amend("ann", panel, 1, add: [circuit([4, 6], 10)])
+    expect approve(amend("bo", panel, 1, add: [fan])).status() == 200
+    expect_out_of_date(dryer, 6)
+    expect approve(amend("bo", panel, 2, [6])).status() == 200
+    expect_out_of_date(dryer, 6)
+
+    kill()
+    start([])
+    expect_out_of_date(dryer, 6)
+    expect approve(amend("bo", panel, 3, add: [pump])).status() == 200
+    expect_out_of_date(dryer, 4)
+    expect signed_in("ann").post("/drafts/{dryer}/withdraw", "").status() == 200
+  })
+}
+
+test "a whole schedule puts out of date just the amendments whose slots it changes" {
+  with_server(() => {
+    (panel, clock) = (add_lp1(), Circuit { label: "Clock", slots: [5], amps: 5, continuous: false })
+    (no_lights, bell) =
+      (amend("ann", panel, 1, [2]), amend("ann", panel, 1, add: [circuit([8], 5)]))
+    (with_clock, no_heater) = (amend("bo", panel, 1, add: [clock]), amend("bo", panel, 1, [1]))
+
+    var slots = two_columns([], [:a, :b, :a, :b]).slots
+    slots[7] = Slot { ..slots[7], phase: :a }
+    (same_heater, brighter) = (Circuit { ..heater, slots: [3, 1] }, Circuit { ..lights, amps: 12 })
+    body = json.object()
+      .put("based_on", 1)
+      .put("feeder_amps", 90)
+      .put("slots", slots)
+      .put("circuits", [same_heater, brighter])
+    whole = signed_in("ann").post("/panels/{panel}/drafts", body.finish())
+    expect approve(whole.text_at("id")).status() == 200
+
+    expect_out_of_date(no_lights, 2)
+    expect_out_of_date(bell, 8)
+    expect_circuit_changes(no_heater, [same_heater], [])
+    expect approve(with_clock).status() == 200
+    expect_circuits(approve(no_heater), "remove", [heater])
+    expect_in_force(panel, 4, [brighter, clock])
+    shown = signed_in("bo").get("/panels/{panel}")
+    expect shown.json_at("feeder_amps") == "90.00" and shown.json_at("slots") == json.encode(slots)
+  })
+}
+
+test "a slot that was moved or taken away has changed, even once it's back" {
+  with_server(() => {
+    (panel, usual) = (add_lp1(), slots_json("AB", 8))
+    bell = amend("ann", panel, 1, add: [circuit([8], 5)])
+    other = each(slots_json("AB", 7), usual.replace(`"column":2,"row":4`, `"column":3,"row":4`))
+    for at, slots in [other, usual] {
+      expect approve(post_new_slots(panel, 1 + at, slots, [heater, lights]).text_at("id")).status()
+        == 200
+      expect_out_of_date(bell, 8)
+    }
+  })
+}
+
+test "a removal is out of date if any slot of its breaker changes, and not if it's put back the same" {
+  with_server(() => {
+    panel = add_lp1()
+    (no_heater, same_again) = (amend("ann", panel, 1, [3]), amend("bo", panel, 1, [1], [heater]))
+    expect_circuit_changes(same_again, [], [])
+    expect approve(same_again).status() == 200
+    expect_in_force(panel, 2, [lights, heater])
+    expect is_up_to_date(no_heater)
+
+    // Slots 1 and 5 trade places, and the heater stays in 1 and 3.
+    var slots = two_columns([], [:a, :b, :a, :b]).slots
+    slots[0] = Slot { ..slots[0], row: 3 }
+    slots[4] = Slot { ..slots[4], row: 1 }
+    moved = post_new_slots(panel, 2, json.encode(slots), [heater, lights])
+    expect approve(moved.text_at("id")).status() == 200
+    expect_out_of_date(no_heater, 1)
+  })
+}
+
+test "an amendment that would overload a feeder waits until there's room" {
+  with_server(() => {
+    panel = add_lp1()
+    anns = amend("ann", panel, 1, add: [circuit([5], 25)])
+    bos = amend("bo", panel, 1, add: [circuit([6], 20)])
+    expect approve(anns).status() == 200
+    refused = approve(bos)
+    expect refused.status() == 409 and refused.int_at("overloads.size") == 1
+    expect refused.text_at("message") == "phase A of the 125 A feeder to MDP would carry 130 A"
+    expect is_up_to_date(bos)
+
+    expect approve(amend("ann", panel, 2, [2])).status() == 200
+    expect approve(bos).status() == 200
+    expect loads_above(panel)
+      == [`{"A":85.0000,"B":40.0000,"C":0.0000}`, `{"A":120.0000,"B":40.0000,"C":0.0000}`]
+  })
+}
+
+test "an amendment can't bring a circuit to a retired panel" {
+  with_server(() => {
+    panel = add_panel("MDP", "100")
+    id = amend("ann", panel, 0, add: [pump])
+    expect signed_in("mia").post("/panels/{panel}/retire", "").status() == 200
+    expect approve(id).text_at("error") == "retired" and not is_up_to_date(id)
+    again = signed_in("ann").post("/panels/{panel}/drafts", amendment_json(0, [], [pump]))
+    expect again.text_at("error") == "retired"
+  })
+}
+
 // A build with no amendments wrote these, and the zeros that padded state.1 were cut off. MDP feeds
 // LP1, which has the heater and the lights. Its pending draft keeps those, and adds the pump.
 const data_before_amendments: [(Str, [u8])] = embed "data_before_amendments/"
@@ -901,10 +1040,11 @@ test "drafts from before amendments are read and decided as they were" {
     expect_circuits(in_force, "circuits", [heater, lights])
 
     expect_circuit_changes(older, [], [pump])
-    expect approve(older).status() == 200
+    newer = amend("bo", panel, 1, add: [fan])
+    expect approve(older).status() == 200 and approve(newer).status() == 200
     kill()
     start([])
-    expect_in_force(panel, 2, [heater, lights, pump])
+    expect_in_force(panel, 3, [heater, lights, pump, fan])
   })
 }
 
@@ -953,6 +1093,29 @@ test "of two drafts for one panel that are approved at the same time, one is out
     expect replies[1 - winner].text_at("error") == "out_of_date"
     expect signed_in("bo").get("/panels/{panel}").text_at("approved_draft") == ids[winner]
     expect load_on_a(panel) == "{10 + 10 * winner}.0000"
+  })
+}
+
+test "of amendments that are approved at the same time, only a rival for a slot is out of date" {
+  with_server(() => {
+    panel = add_panel("MDP", "100")
+    added = [circuit([1], 10), circuit([1, 3], 20), circuit([2], 40)]
+    ids = added.map(it => amend("ann", panel, 0, add: [it]))
+    statuses = simulate(only: [], () => tasks.map_index(3, i => approve(ids[i]).status()))
+    winner = if statuses[0] == 200 { 0 } else { 1 }
+    expect statuses[winner] == 200 and statuses[2] == 200
+    expect_out_of_date(ids[1 - winner], 1)
+    expect load_on_a(panel) == "{50 + 10 * winner}.0000"
+  })
+}
+
+test "amendments to one panel at the same time can't overload it between them" {
+  with_server(() => {
+    panel = add_panel("MDP", "100")
+    ids = [1, 2, 7].map(slot => amend("ann", panel, 0, add: [circuit([slot], 40)]))
+    statuses = simulate(only: [], () => tasks.map_index(3, i => approve(ids[i]).status()))
+    expect statuses.sorted() == [200, 200, 409]
+    expect load_on_a(panel) == "80.0000"
   })
 }
 

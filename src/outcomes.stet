@@ -93,7 +93,10 @@ spec fn State.is_up_to_date(self, draft: Draft) -> Bool {
   draft.decision is none
     and @panels.row(draft.panel_id) is some(panel)
     and not panel.is_retired
-    and panel.revision == draft.based_on
+    and match draft.proposal {
+      :whole(_) => panel.revision == draft.based_on
+      :amendment(it) => it.is_untouched(panel.slot_history, draft.based_on)
+    }
 }
 
 spec fn State.would_overload(self, panel_id: Text, panel: Panel, schedule: Schedule) -> Bool {

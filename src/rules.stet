@@ -84,6 +84,7 @@ pub State is saved_state.Stored {
       is_unchanged = panel.schedule == earlier.schedule
         and panel.revision == earlier.revision
         and panel.approved_draft == earlier.approved_draft
+        and panel.slot_history == earlier.slot_history
       is_unchanged or follows_approval(before, after, id, earlier, panel)
     })
 
@@ -171,18 +172,27 @@ fn supplies_phases(upstream: Schedule, schedule: Schedule) -> Bool {
 }
 
 fn is_blank(panel: Panel) -> Bool {
-  panel.schedule.circuits.is_empty() and panel.revision == 0 and panel.approved_draft is none
+  panel.schedule.circuits.is_empty()
+    and panel.revision == 0
+    and panel.approved_draft is none
+    and panel.slot_history == SlotHistory {}
 }
 
 fn follows_approval(before: State, after: State, panel_id: Str, was: Panel, now: Panel) -> Bool {
   draft_id = now.approved_draft else return false
   draft = before.drafts.get(draft_id) else return false
+  is_up_to_date = match draft.proposal {
+    :whole(_) => draft.based_on == was.revision
+    :amendment(it) => it.lowest_changed(was.slot_history, draft.based_on) is none
+  }
+
   draft.decision is none
     and after.drafts.get(draft_id)?.decision?.outcome == :approved
     and draft.panel_id == panel_id
-    and draft.based_on == was.revision
+    and is_up_to_date
     and now.schedule == draft.proposal.applied_to(was.schedule)
     and now.revision == was.revision + 1
+    and now.slot_history == was.slot_history.after(was.schedule, now.schedule, now.revision)
 }
 
 fn State.is_within_capacity(self, id: Str) -> Bool {

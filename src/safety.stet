@@ -144,13 +144,15 @@ spec fn State.approvals_are_counted(self) -> Bool {
   }
 }
 
-// If two drafts that were written on one revision were both approved, the second would have dropped
-// the first one's circuits unseen.
+// If two whole schedules that were written on one revision were both approved, the second would
+// have dropped the first one's circuits unseen.
 spec fn State.no_approvals_clash(self) -> Bool {
   every one_id: Text {
     every other_id: Text {
       if @drafts.row(one_id) is some(one)
           and @drafts.row(other_id) is some(other)
+          and one.proposal is :whole(_)
+          and other.proposal is :whole(_)
           and one.decision?.outcome == :approved
           and other.decision?.outcome == :approved
           and one.panel_id == other.panel_id

@@ -89,6 +89,14 @@ pub fn lowest_first(take circuits: List<Circuit>) -> List<Circuit> {
   circuits.sorted_by(circuit => circuit.slots.min() else panic("a breaker has a slot"))
 }
 
+pub fn slots_of(circuits: [Circuit]) -> List<Ordinal> {
+  claim every number: Int {
+    result.has(number) == any circuit in circuits { circuit.slots.has(number) }
+  }
+
+  circuits.flat_map(circuit => circuit.slots)
+}
+
 pub type Circuits = List<Circuit> where it.size <= max_slots, "must be at most 200 circuits"
 
 pub type SlotNumbers = List<Ordinal> where it.size <= max_slots, "must be at most 200 slot numbers"

@@ -14,6 +14,7 @@ import ./names { SentName }
 import ./placement
 import ./proposal { Proposal }
 import ./schedule { Capacity, Circuit, Circuits, Name, Phase, Schedule, SlotNumbers }
+import ./slot_history { SlotHistory }
 
 const max_depth = 50
 
@@ -28,6 +29,7 @@ pub data Panel {
   revision: Size,
   approved_draft: Text? = none,
   is_retired: Bool = false,
+  slot_history: SlotHistory = SlotHistory {},
 }
 
 // Returns none if the panel is fed straight from the supply.
@@ -290,16 +292,35 @@ pub fn State.add_amendment(
   @drafts.insert(id, Draft { panel_id, based_on, proposal, author: tx.user_id, written_at: tx.now })
 }
 
-fn check_is_current(panel: Panel, based_on: Size) {
+fn check_is_live(panel: Panel) {
   if panel.is_retired {
     fail error.conflict("the panel was retired", code: "retired")
   }
+}
 
+fn check_is_current(panel: Panel, based_on: Size) {
+  check_is_live(panel)
   if based_on != panel.revision {
     fail error.conflict(
       "the draft is based on revision {based_on}, but the panel is at {panel.revision}",
       code: "out_of_date",
     )
+  }
+}
+
+// Any approval puts a whole schedule out of date, but an amendment outlasts those in other slots.
+fn check_is_up_to_date(panel: Panel, draft: Draft) {
+  match draft.proposal {
+    :whole(_) => check_is_current(panel, draft.based_on)
+    :amendment(it) => {
+      check_is_live(panel)
+      if it.lowest_changed(panel.slot_history, draft.based_on) is some(number) {
+        fail error.conflict(
+          "slot {number} has changed since the draft was written",
+          code: "out_of_date",
+        )
+      }
+    }
   }
 }
 
@@ -348,7 +369,7 @@ pub fn State.is_current(self, draft: Draft) -> Bool {
 
   if draft.decision is not none { return false }
   panel = @panels.get(draft.panel_id) else panic("a panel is never deleted")
-  check_is_current(panel, draft.based_on) catch _ { return false }
+  check_is_up_to_date(panel, draft) catch _ { return false }
   true
 }
 
@@ -396,14 +417,10 @@ pub fn State.approve(edit self, tx: Tx, id: Str) {
   access.check_master(tx)
   draft = @pending_draft(id)
   panel = @panels.get(draft.panel_id) else panic("a panel is never deleted")
-  check_is_current(panel, draft.based_on)
-  revised = Panel {
-    ..panel,
-    schedule: draft.proposal.applied_to(panel.schedule),
-    revision: panel.revision + 1,
-    approved_draft: id,
-  }
-
+  check_is_up_to_date(panel, draft)
+  (schedule, revision) = (draft.proposal.applied_to(panel.schedule), panel.revision + 1)
+  slot_history = panel.slot_history.after(panel.schedule, schedule, revision)
+  revised = Panel { ..panel, schedule, revision, approved_draft: id, slot_history }
   @revise(draft.panel_id, panel, revised)
   decision = Decision { outcome: :approved, by: tx.user_id, at: tx.now }
   @drafts.put(id, Draft { ..draft, decision })

@@ -50,8 +50,10 @@ fn State.mark(edit self, id: Str, outcome: Outcome, by: Str) {
 fn State.put_in_force(edit self, panel_id: Str, draft_id: Str) {
   draft = @drafts.get(draft_id) else panic("the sample has no such draft")
   @edit_panel(panel_id, panel => {
-    panel.schedule = draft.proposal.applied_to(panel.schedule)
+    schedule = draft.proposal.applied_to(panel.schedule)
     panel.revision += 1
+    panel.slot_history = panel.slot_history.after(panel.schedule, schedule, panel.revision)
+    panel.schedule = schedule
     panel.approved_draft = draft_id
   })
 }
@@ -170,6 +172,52 @@ test "an out-of-date draft can't be forced through" {
   })
 
   expect forced == "a schedule changes only to a newly approved, up-to-date draft"
+}
+
+// On revision 1 of "sub", "fan" and "bell" each add a circuit in slot 2, and "pump" one in slot 4.
+// "fan" was approved, and then taken out again.
+fn amended_job() -> State {
+  var state = sample_job()
+  state.add_amendment(tx_for("ann"), "fan", "sub", 1, [], [circuit([2], 5)])
+  state.add_amendment(tx_for("ann"), "bell", "sub", 1, [], [circuit([2], 1)])
+  state.add_amendment(tx_for("ann"), "pump", "sub", 1, [], [circuit([4])])
+  state.approve(tx_for("mia"), "fan")
+  state.add_amendment(tx_for("ann"), "no fan", "sub", 2, [2], [])
+  state.approve(tx_for("mia"), "no fan")
+  state
+}
+
+test "an amendment can't be forced through once one of its slots has changed" {
+  (id, rule) =
+    each(("pump", ""), ("bell", "a schedule changes only to a newly approved, up-to-date draft"))
+  forced = broken_in(amended_job(), "mia", state => {
+    state.put_in_force("sub", id)
+    state.mark(id, :approved, "mia")
+  })
+
+  expect forced == rule
+}
+
+test "an amendment's approval changes nothing else, and no slot's change is forgotten" {
+  (job, rule) = (amended_job(), "a schedule changes only to a newly approved, up-to-date draft")
+  expect broken_in(
+    job,
+    "mia",
+    state => state.edit_panel("sub", panel => panel.slot_history = SlotHistory {}),
+  ) == rule
+
+  slip = each(0..4)
+  slipped_in = broken_in(job, "mia", state => {
+    state.approve(tx_for("mia"), "pump")
+    state.edit_panel("sub", panel => match slip {
+      0 => panel.schedule.feeder_amps = 400
+      1 => panel.schedule.circuits = panel.schedule.circuits.reversed()
+      2 => panel.slot_history.revisions[4] = 0
+      else => panel.slot_history.revisions[6] = 4
+    })
+  })
+
+  expect slipped_in == rule
 }
 
 test "a panel names only the draft that was last approved for it" {
