@@ -1,10 +1,12 @@
 // Takes the same actions on the running server and on the model, and expects the same of both.
 import json
 import server/scenarios { Reply, kill, start }
-import ./model { Breaker, Draft, Entries, Job, Layout, Panel, Person, Plan, Verdict, phase_letters }
+import ./model {
+  Amendment, Breaker, Draft, Entries, Job, Layout, Panel, Person, Plan, Verdict, phase_letters,
+}
 import ./samples { circuit }
 import ./schedule { Amps, Circuit, Ordinal }
-import ./scenes { approve, move_to_midnight, panel_json, signed_in, slots_json }
+import ./scenes { amendment_json, approve, move_to_midnight, panel_json, signed_in, slots_json }
 
 // Picks one of the panels, or of the waiting drafts.
 pub type Choice = Int where 0 <= it < 100
@@ -28,8 +30,15 @@ pub data Edit {
   breakers: NewBreakers?,
 }
 
+// `used` picks one of the slots that have a breaker, if any has.
+pub type Removal = used(Choice) | slot(FirstSlot)
+pub type Removals = List<Removal> where it.size <= 3
+
+pub data Amend { by: Person, panel: Choice, remove: Removals, add: NewBreakers }
+
 pub type Action =
   | write(Edit)
+  | amend(Amend)
   | approve(Choice)
   | add(NewPanel)
   | retire(Choice)
@@ -43,17 +52,20 @@ data Waiting { id: Text, author: Person, draft: Draft }
 // A draft as the lists should show it.
 data Written { draft: Draft, author: Person, at: Text, status: Text = "pending" }
 
+// What came up in a run: the verdicts, how many amendments were approved on a later revision than
+// their own, and how many were refused for a slot that had changed.
+pub data Reached { verdicts: List<Verdict> = [], approved_late: Int = 0, spoiled: Int = 0 }
+
 type Comparison {
   entries: Entries,
   job: Job = Job {},
   panel_ids: List<Text> = [],
   waiting: List<Waiting> = [],
   written: Map<Text, Written> = Map(),
-  verdicts: List<Verdict> = [],
+  reached: Reached = Reached {},
 }
 
-// Returns the verdicts that came up, so that a test can tell what its actions reached.
-pub fn run(first_panels: [NewPanel], actions: [Action], daily_limit: Int) -> List<Verdict> {
+pub fn run(first_panels: [NewPanel], actions: [Action], daily_limit: Int) -> Reached {
   var both = Comparison { entries: Entries { limit: daily_limit } }
   for panel in first_panels { both.add(panel) }
   for action in actions { both.act(action) }
@@ -62,7 +74,7 @@ pub fn run(first_panels: [NewPanel], actions: [Action], daily_limit: Int) -> Lis
   both.expect_same_panels()
   both.expect_panel_list()
   both.expect_draft_lists()
-  both.verdicts
+  both.reached
 }
 
 fn Comparison.act(edit self, action: Action) {
@@ -70,6 +82,7 @@ fn Comparison.act(edit self, action: Action) {
     :add(panel) => @add(panel)
     :retire(choice) => @retire(choice % @panel_ids.size)
     :write(change) => @write(change)
+    :amend(change) => @amend(change)
     :approve(choice) => if not @waiting.is_empty() { @approve(choice % @waiting.size) }
     :send_back(choice) => @give_up(choice, "return", "returned")
     :withdraw(choice) => @give_up(choice, "withdraw", "withdrawn")
@@ -88,10 +101,22 @@ fn layout_json(layout: Layout) -> Text {
   slots_json(layout.row_phases, layout.columns * layout.row_phases.size, layout.columns)
 }
 
-fn circuits_json(breakers: [Breaker]) -> Text {
-  json.encode(breakers.map(it => {
-    circuit(it.slots.map(n => Ordinal(n)), Amps(it.amps), it.is_continuous)
-  }))
+fn circuits_of(breakers: [Breaker]) -> List<Circuit> {
+  breakers.map(it => circuit(it.slots.map(n => Ordinal(n)), Amps(it.amps), it.is_continuous))
+}
+
+fn circuits_json(breakers: [Breaker]) -> Text { json.encode(circuits_of(breakers)) }
+
+// A breaker with an odd load has its slots given from the bottom up.
+fn breakers_for(layout: Layout, breakers: [NewBreaker]) -> List<Breaker> {
+  breakers.map(it => {
+    slots = List.filled_by(it.poles, i => it.first + layout.columns * i)
+    Breaker {
+      slots: if it.load % 2 == 1 { slots.reversed() } else { slots },
+      amps: 10 * it.load,
+      is_continuous: it.is_continuous,
+    }
+  })
 }
 
 fn Comparison.add(edit self, new: NewPanel) {
@@ -114,34 +139,50 @@ fn Comparison.retire(edit self, panel: Int) {
 
 fn Comparison.write(edit self, change: Edit) {
   panel = change.panel % @panel_ids.size
-  var draft = Draft { panel, based_on: @job.panels[panel].revision, plan: @job.panels[panel].plan }
-  var body = "\{\"based_on\":{draft.based_on}"
+  based_on = @job.panels[panel].revision()
+  var plan = @job.panels[panel].plan, body = "\{\"based_on\":{based_on}"
   if change.capacity is some(scale) {
-    draft.plan.capacity = 20 + 20 * scale
-    body += ",\"feeder_amps\":{draft.plan.capacity}"
+    plan.capacity = 20 + 20 * scale
+    body += ",\"feeder_amps\":{plan.capacity}"
   }
 
   if change.layout is some(layout) {
-    draft.plan.layout = layout
+    plan.layout = layout
     body += ",\"slots\":{layout_json(layout)}"
   }
 
-  if change.breakers is some(breakers) {
-    step = draft.plan.layout.columns
-    draft.plan.breakers = breakers.map(it => Breaker {
-      slots: List.filled_by(it.poles, i => it.first + step * i),
-      amps: 10 * it.load,
-      is_continuous: it.is_continuous,
-    })
-  }
+  if change.breakers is some(breakers) { plan.breakers = breakers_for(plan.layout, breakers) }
+  body += ",\"circuits\":{circuits_json(plan.breakers)}}"
+  draft = Draft { panel, based_on, proposal: :whole(plan) }
+  @send(change.by, body, draft, @job.judge_new_draft(draft))
+}
 
-  body += ",\"circuits\":{circuits_json(draft.plan.breakers)}}"
-  reply = signed_in(change.by.name).post("/panels/{@panel_ids[panel]}/drafts", body)
-  verdict = @entries.admit(change.by, @job.judge_new_draft(draft))
-  if @agree(reply, verdict, 201) {
-    expect_plan(reply, draft.plan)
+fn Comparison.amend(edit self, change: Amend) {
+  panel = change.panel % @panel_ids.size
+  (plan, based_on) = (@job.panels[panel].plan, @job.panels[panel].revision())
+  used = plan.breakers.flat_map(breaker => breaker.slots)
+  slots = change.remove.flat_map(removal => match removal {
+    :used(choice) => if used.is_empty() { List<Int>() } else { [used[choice % used.size]] }
+    :slot(number) => [Int(number)]
+  })
+
+  add = breakers_for(plan.layout, change.add)
+  if slots.is_empty() and add.is_empty() { return }
+  amendment = Amendment { remove: plan.breakers_in(slots), add }
+  draft = Draft { panel, based_on, proposal: :amendment(amendment) }
+  var verdict = @job.judge_removals(panel, slots)
+  if verdict is :accepted { verdict = @job.judge_new_draft(draft) }
+  @send(change.by, amendment_json(based_on, slots, circuits_of(add)), draft, verdict)
+}
+
+// `verdict` is the model's, but for the daily limit.
+fn Comparison.send(edit self, author: Person, body: Str, draft: Draft, verdict: Verdict) {
+  reply = signed_in(author.name).post("/panels/{@panel_ids[draft.panel]}/drafts", body)
+  admitted = @entries.admit(author, verdict)
+  if @agree(reply, admitted, 201) {
+    expect_proposal(reply, draft)
     @expect_changes(reply, draft)
-    (id, author) = (reply.text_at("id"), change.by)
+    id = reply.text_at("id")
     @written[id] = Written { draft, author, at: reply.text_at("written_at") }
     @waiting.push(Waiting { id, author, draft })
   }
@@ -152,7 +193,7 @@ fn Comparison.approve(edit self, at: Int) {
   Waiting { id, draft, .. } = copy @waiting[at]
   (verdict, proposed) = (@job.judge_approval(draft), @job.after(draft))
   shown = signed_in("mia").get("/drafts/{id}")
-  expect_plan(shown, draft.plan)
+  expect_proposal(shown, draft)
   if verdict is :accepted | :overloaded {
     @expect_feeders(shown, "feeders_if_approved", proposed, draft.panel)
     @expect_changes(shown, draft)
@@ -161,8 +202,14 @@ fn Comparison.approve(edit self, at: Int) {
   }
 
   reply = approve(id)
+  if verdict is :out_of_date and @job.spoiled_slot(draft) is some(slot) {
+    expect reply.text_at("message") == "slot {slot} has changed since the draft was written"
+    @reached.spoiled += 1
+  }
+
   if @agree(reply, verdict, 200) {
     expect_no_preview(reply)
+    if draft.based_on < @job.panels[draft.panel].revision() { @reached.approved_late += 1 }
     @job = proposed
     @set_status(id, "approved")
   }
@@ -196,10 +243,10 @@ const placement_codes: List<Text> = ["no_such_slot", "slot_taken", "not_adjacent
 
 // Expects the reply to give the model's verdict, and returns whether that's to accept.
 fn Comparison.agree(edit self, reply: Reply, verdict: Verdict, success: Int) -> Bool {
-  @verdicts.push(verdict)
+  @reached.verdicts.push(verdict)
   expect reply.status() == match verdict {
     :accepted => success
-    :no_such_phase | :phases_changed | :misplaced => 422
+    :no_such_phase | :phases_changed | :no_such_slot | :slot_empty | :misplaced => 422
     :retired | :in_use | :out_of_date | :overloaded => 409
     :daily_limit => 429
   }
@@ -219,8 +266,18 @@ fn expect_plan(reply: Reply, plan: Plan) {
   expect reply.json_at("circuits") == circuits_json(plan.breakers)
 }
 
+fn expect_proposal(reply: Reply, draft: Draft) {
+  match draft.proposal {
+    :whole(plan) => expect_plan(reply, plan)
+    :amendment(it) => {
+      expect reply.json_at("remove") == circuits_json(it.remove)
+      expect reply.json_at("add") == circuits_json(it.add)
+    }
+  }
+}
+
 fn Comparison.expect_changes(self, reply: Reply, draft: Draft) {
-  (was, now) = (@job.panels[draft.panel].plan, draft.plan)
+  (was, now) = (@job.panels[draft.panel].plan, @job.plan_after(draft))
   feeder = if was.capacity == now.capacity {
     "null"
   } else {
@@ -253,7 +310,7 @@ fn Comparison.expect_same_panels(self) {
     expect_plan(shown, panel.plan)
     expect shown.text_at("name") == "P{number}"
     expect shown.json_at("fed_from") == @upstream_json(number)
-    expect shown.int_at("revision") == panel.revision
+    expect shown.int_at("revision") == panel.revision()
     expect shown.json_at("is_retired") == "{panel.is_retired}"
     @expect_feeders(shown, "feeders", @job, number)
   }

@@ -6,7 +6,7 @@ import server/request_search
 import server/scenarios {
   Reply, anonymous, checkpoint, kill, move_clock, power_loss, set_disk_fault, start, wait,
 }
-import ./compare { Action, Choice, Edit, NewBreaker, NewPanel, Scale }
+import ./compare { Action, Amend, Choice, Edit, NewBreaker, NewPanel, Reached, Removal, Scale }
 import ./model { Layout, Person, Verdict }
 import ./samples { circuit, two_columns }
 import ./schedule { Circuit, Slot }
@@ -1260,23 +1260,40 @@ fn random_edit(edit rng: random.Rng) -> Edit {
   if rng.below(3) == 0 { change.layout = random_layout(edit rng) }
   if change.layout is not none and rng.below(2) == 0 { return change }
 
-  change.breakers = List.filled_by(rng.below(4), _ => NewBreaker {
+  change.breakers = List.filled_by(rng.below(4), _ => random_breaker(edit rng))
+  change
+}
+
+fn random_breaker(edit rng: random.Rng) -> NewBreaker {
+  NewBreaker {
     first: 1 + rng.below(9),
     poles: 1 + rng.below(3),
     load: rng.below(7),
     is_continuous: rng.below(2) == 0,
-  })
+  }
+}
 
-  change
+fn random_removal(edit rng: random.Rng) -> Removal {
+  if rng.below(6) == 0 { :slot(1 + rng.below(12)) } else { :used(rng.below(100)) }
+}
+
+fn random_amendment(edit rng: random.Rng) -> Amend {
+  Amend {
+    by: random_person(edit rng),
+    panel: rng.below(100),
+    remove: List.filled_by(rng.below(3), _ => random_removal(edit rng)),
+    add: List.filled_by(rng.below(3), _ => random_breaker(edit rng)),
+  }
 }
 
 fn random_action(edit rng: random.Rng) -> Action {
-  match rng.below(40) {
+  match rng.below(64) {
     0 | 1 => :add(random_panel(edit rng))
     2 => :retire(rng.below(100))
     3 => :send_back(rng.below(100))
     4 => :withdraw(rng.below(100))
-    5..=17 => :approve(rng.below(100))
+    5..=25 => :approve(rng.below(100))
+    26..=41 => :amend(random_amendment(edit rng))
     else => :write(random_edit(edit rng))
   }
 }
@@ -1284,11 +1301,11 @@ fn random_action(edit rng: random.Rng) -> Action {
 // Generated lists are mostly too short to fill a feeder and then free it.
 test "the server agrees with the model over long, busy jobs, which reach every verdict" {
   set_time_limit(5m)
-  var verdicts = List<Verdict>()
+  var runs = List<Reached>()
   for seed in 1..=5 {
     var rng = random.new(u64(seed))
     panels = List.filled_by(5, _ => random_panel(edit rng))
-    actions = List.filled_by(400, step => {
+    actions = List.filled_by(600, step => {
       match step % 100 {
         49 => Action.midnight
         99 => Action.crash
@@ -1297,8 +1314,11 @@ test "the server agrees with the model over long, busy jobs, which reach every v
     })
 
     limit = if seed == 5 { 8 } else { 1_000 }
-    with_daily_limit(limit, () => verdicts.append(compare.run(panels, actions, limit)))
+    with_daily_limit(limit, () => runs.push(compare.run(panels, actions, limit)))
   }
 
+  verdicts = runs.flat_map(run => run.verdicts)
   expect Verdict.all.filter(verdict => not verdicts.has(verdict)) == []
+  expect runs.sum(run => run.approved_late) >= 10
+  expect runs.sum(run => run.spoiled) >= 10
 }

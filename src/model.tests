@@ -63,9 +63,30 @@ fn Plan.is_well_placed(self) -> Bool {
   @breakers.all(breaker => @seats(breaker)) and Set.of(used).size == used.size
 }
 
-// A panel is known by its position in the job.
-pub data Panel { upstream: Int?, plan: Plan, revision: Int = 0, is_retired: Bool = false }
-pub data Draft { panel: Int, based_on: Int, plan: Plan }
+fn Plan.breaker_in(self, slot: Int) -> Breaker? {
+  @breakers.first_where(breaker => breaker.slots.has(slot)).map(breaker => breaker.in_order())
+}
+
+fn Plan.differs_at(self, other: Plan, slot: Int) -> Bool {
+  @layout.seat_of(slot) != other.layout.seat_of(slot) or @breaker_in(slot) != other.breaker_in(slot)
+}
+
+// The breakers that have any of these slots, lowest slot first.
+pub fn Plan.breakers_in(self, slots: [Int]) -> List<Breaker> {
+  @breakers
+    .filter(breaker => slots.any(slot => breaker.slots.has(slot)))
+    .sorted_by(breaker => breaker.slots.sorted())
+}
+
+pub data Amendment { remove: List<Breaker>, add: List<Breaker> }
+pub type Proposal = whole(Plan) | amendment(Amendment)
+
+// A panel is known by its position in the job. `past` has its plan at each earlier revision.
+pub data Panel { upstream: Int?, plan: Plan, past: List<Plan> = [], is_retired: Bool = false }
+
+pub fn Panel.revision(self) -> Int { @past.size }
+
+pub data Draft { panel: Int, based_on: Int, proposal: Proposal }
 pub data Job { panels: List<Panel> = [] }
 
 pub type Person = ann | bo | mia
@@ -80,6 +101,8 @@ pub type Verdict =
   | no_such_phase
   | in_use
   | phases_changed
+  | no_such_slot
+  | slot_empty
   | misplaced
   | out_of_date
   | overloaded
@@ -144,22 +167,64 @@ pub fn Job.retire(edit self, panel: Int) -> Verdict {
   :accepted
 }
 
+pub fn Job.judge_removals(self, panel: Int, slots: [Int]) -> Verdict {
+  if @panels[panel].is_retired { return :retired }
+  for slot in slots {
+    if @panels[panel].plan.layout.seat_of(slot) is none { return :no_such_slot }
+    if @panels[panel].plan.breaker_in(slot) is none { return :slot_empty }
+  }
+
+  :accepted
+}
+
+pub fn Job.plan_after(self, draft: Draft) -> Plan {
+  match draft.proposal {
+    :whole(plan) => plan
+    :amendment(it) => {
+      var plan = @panels[draft.panel].plan
+      freed = it.remove.flat_map(breaker => breaker.slots)
+      plan.breakers.retain(breaker => not freed.has(breaker.slots[0]))
+      plan.breakers.extend(it.add)
+      plan
+    }
+  }
+}
+
 pub fn Job.judge_new_draft(self, draft: Draft) -> Verdict {
   if @panels[draft.panel].is_retired { return :retired }
-  (was, now) = (@panels[draft.panel].plan.layout, draft.plan.layout)
+  plan = @plan_after(draft)
+  (was, now) = (@panels[draft.panel].plan.layout, plan.layout)
   if not was.is_within(now) or not now.is_within(was) { return :phases_changed }
-  if draft.plan.is_well_placed() { :accepted } else { :misplaced }
+  if plan.is_well_placed() { :accepted } else { :misplaced }
 }
 
 pub fn Job.after(self, draft: Draft) -> Job {
   var job = copy self
-  job.panels[draft.panel].plan = draft.plan
-  job.panels[draft.panel].revision += 1
+  job.panels[draft.panel].past.push(@panels[draft.panel].plan)
+  job.panels[draft.panel].plan = @plan_after(draft)
   job
+}
+
+// The lowest of an amendment's slots that any approval has changed since it was written.
+pub fn Job.spoiled_slot(self, draft: Draft) -> Int? {
+  :amendment(it) = draft.proposal else return none
+  plans = @panels[draft.panel].past + [@panels[draft.panel].plan]
+  for slot in (it.remove + it.add).flat_map(breaker => breaker.slots).sorted() {
+    for revision in draft.based_on..plans.size - 1 {
+      if plans[revision].differs_at(plans[revision + 1], slot) { return slot }
+    }
+  }
+
+  none
 }
 
 pub fn Job.judge_approval(self, draft: Draft) -> Verdict {
   if @panels[draft.panel].is_retired { return :retired }
-  if @panels[draft.panel].revision != draft.based_on { return :out_of_date }
+  is_out_of_date = match draft.proposal {
+    :whole(_) => @panels[draft.panel].revision() != draft.based_on
+    :amendment(_) => @spoiled_slot(draft) is not none
+  }
+
+  if is_out_of_date { return :out_of_date }
   if @after(draft).overloads() > 0 { :overloaded } else { :accepted }
 }
