@@ -18,8 +18,9 @@ Each person, master or not, may add 1,000 panels and drafts, counted together, i
 survives a restart. Refusals and repeats don't count, and withdrawing, returning or retiring gives
 nothing back. Reading, approving, returning, withdrawing and retiring are never limited.
 
-Every panel and draft is also held in memory, for good: up to about 90 KB each. When that fills three
-quarters of `STET_MEMORY` (the machine's memory), writes start to get 507. Restart it with more.
+Every panel and draft is also held in memory, for good: up to about 90 KB each, or 170 KB for an
+amendment that replaces 200 circuits. When that fills three quarters of `STET_MEMORY` (the machine's
+memory), writes start to get 507. Restart it with more.
 
 ## An example
 

@@ -12,6 +12,7 @@ const slot_count = 200
 data Slot is Json { number: Int, column: Int, row: Int, phase: Text }
 data Circuit is Json { label: Text, slots: List<Int>, amps: Int, continuous: Bool }
 data NewDraft is Json { based_on: Int, circuits: List<Circuit>, slots: List<Slot>? = none }
+data NewAmendment is Json { based_on: Int, remove: List<Int>, add: List<Circuit> }
 data Saved is Json { id: Text }
 
 data NewPanel { name: Text, fed_from: Text?, feeder_amps: Int, slots: List<Slot> }
@@ -42,12 +43,14 @@ fn start() -> exec.Child {
 }
 
 // Every circuit is continuous, so 8 A on each of 100 slots a phase counts as 1,000 A.
-fn full_draft(based_on: Int, amps: Int) -> Text {
-  circuits = List.filled_by(slot_count, i => {
+fn full_circuits(amps: Int) -> List<Circuit> {
+  List.filled_by(slot_count, i => {
     Circuit { label: "💡".repeat(80), slots: [i + 1], amps, continuous: true }
   })
+}
 
-  json.encode(NewDraft { based_on, circuits })
+fn full_draft(based_on: Int, amps: Int) -> Text {
+  json.encode(NewDraft { based_on, circuits: full_circuits(amps) })
 }
 
 fn full_layout(first: Int) -> List<Slot> {
@@ -63,6 +66,32 @@ fn add_full_panel(api: web.Client, level: Int, fed_from: Text?) -> Text {
   draft = api.post_json<Saved>("/panels/{id}/drafts", full_draft(0, 8)).id
   _ = api.post_json<Saved>("/drafts/{draft}/approve", "\{}")
   id
+}
+
+// Fills a page of the list with amendments that each replace every circuit, and approves one.
+fn expect_largest_amendments(api: web.Client, panel: Str) {
+  remove = List.filled_by(slot_count, i => slot_count - i)
+  body = json.encode(NewAmendment { based_on: 1, remove, add: full_circuits(7) })
+  ids = List.filled_by(200, _ => api.post_json<Saved>("/panels/{panel}/drafts", body).id)
+  changed = api.get_json<json.Tree>("/drafts/{ids[0]}")
+  for list in ["removed", "added"] {
+    if changed.at("changes").at("circuits").at(list).items().count() != slot_count {
+      panic("the circuits weren't all shown")
+    }
+  }
+
+  page: Url = "/drafts?panel={panel}&status=pending&limit=200"
+  if api.get(page).body.contains(`"is_up_to_date":false`) { panic("an amendment is out of date") }
+  _ = api.post_json<Saved>("/drafts/{ids[0]}/approve", "\{}")
+  if api.get(page).body.contains(`"is_up_to_date":true`) {
+    panic("an amendment is still up to date")
+  }
+
+  :response(refusal) = api.send("/drafts/{ids[1]}/approve", web.Request { method: "POST" })
+    else panic("there was no reply")
+  if refusal.status != 409 or not refusal.body.contains("slot 1 has changed") {
+    panic("the rival amendment wasn't refused for its lowest slot")
+  }
 }
 
 // The name nearly fills the largest body, and only its last character is invisible.
@@ -113,6 +142,7 @@ fn main() {
     panic("the changes weren't all shown")
   }
 
+  expect_largest_amendments(api, deepest)
   expect_long_name_refused(api)
   _ = api.get("/panels?limit=200")
   _ = api.get("/drafts?limit=200")
