@@ -90,13 +90,13 @@ pub fn Changes.between(was: Schedule, now: Schedule) -> Changes {
 }
 
 // The slot comes, goes, moves or changes phase, or doesn't have the same circuit in both.
-pub spec fn changes_slot(was: Schedule, now: Schedule, number: Int) -> Bool {
+pub spec fn changes_slot(was: Schedule, now: Schedule, number: Ordinal) -> Bool {
   was.slot(number) != now.slot(number)
     or has_other_circuit(was, now, number)
     or has_other_circuit(now, was, number)
 }
 
-spec fn has_other_circuit(one: Schedule, other: Schedule, number: Int) -> Bool {
+spec fn has_other_circuit(one: Schedule, other: Schedule, number: Ordinal) -> Bool {
   any circuit in one.circuits {
     circuit.slots.has(number) and not has_same(other.circuits, circuit)
   }
@@ -104,7 +104,7 @@ spec fn has_other_circuit(one: Schedule, other: Schedule, number: Int) -> Bool {
 
 // The numbers of the slots that change in any way, in no order.
 pub fn slots_changed(was: Schedule, now: Schedule) -> List<Ordinal> {
-  claim every number: Int { result.has(number) == changes_slot(was, now, number) }
+  claim every number: Ordinal { result.has(number) == changes_slot(was, now, number) }
 
   Changes { slots, circuits, .. } = Changes.between(was, now)
   slots.map(change => change.number) + slots_of(circuits.removed) + slots_of(circuits.added)

@@ -244,8 +244,8 @@ data DraftSummary is Json {
 }
 
 fn summary(state: State, id: Str, draft: Draft) -> DraftSummary {
-  // `view` claims to show `changes` in just the same case.
-  claim result.is_up_to_date == (state.feeders_if_approved(draft) is not none)
+  // That's just when there are `feeders_if_approved`, which `view` shows with `changes`.
+  claim result.is_up_to_date == state.is_up_to_date(draft)
 
   DraftSummary {
     id,

@@ -61,7 +61,7 @@ spec fn State.accepts_amendment(
   self,
   panel_id: Text,
   based_on: Int,
-  remove: [Int],
+  remove: [Ordinal],
   add: [Circuit],
 ) -> Bool {
   @panels.row(panel_id) is some(panel)
@@ -89,7 +89,7 @@ spec fn State.is_approvable(self, draft_id: Text) -> Bool {
 }
 
 // Nothing but the loads can stand in this draft's way.
-spec fn State.is_up_to_date(self, draft: Draft) -> Bool {
+pub spec fn State.is_up_to_date(self, draft: Draft) -> Bool {
   draft.decision is none
     and @panels.row(draft.panel_id) is some(panel)
     and not panel.is_retired
@@ -97,6 +97,18 @@ spec fn State.is_up_to_date(self, draft: Draft) -> Bool {
       :whole(_) => panel.revision == draft.based_on
       :amendment(it) => it.is_untouched(panel.slot_history, draft.based_on)
     }
+}
+
+// `now` is the next revision, which is put down for each slot that it changes, and for no other.
+spec fn has_recorded(was: Panel, now: Panel) -> Bool {
+  now.revision == was.revision + 1 and every number: Ordinal {
+    now.slot_history.last_change(number)
+      == if changes.changes_slot(was.schedule, now.schedule, number) {
+        now.revision
+      } else {
+        was.slot_history.last_change(number)
+      }
+  }
 }
 
 spec fn State.would_overload(self, panel_id: Text, panel: Panel, schedule: Schedule) -> Bool {

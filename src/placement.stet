@@ -1,6 +1,6 @@
 // Where a breaker may sit: in adjacent free slots, on different phases.
 import error
-import ./schedule { Circuit, Poles, Schedule, Slot }
+import ./schedule { Circuit, Ordinal, Poles, Schedule, Slot }
 
 // The values are slot numbers.
 pub type Fault =
@@ -50,6 +50,17 @@ spec fn sits_well(schedule: Schedule, poles: [Int]) -> Bool {
   }
 }
 
+// Whether a breaker sits well depends only on its own slots.
+pub proof fn sits_alike(one: Schedule, other: Schedule, circuits: [Circuit]) {
+  require every circuit in circuits {
+    every number in circuit.slots { one.slot(number) == other.slot(number) }
+  }
+
+  claim every circuit in circuits {
+    sits_well(one, circuit.slots) == sits_well(other, circuit.slots)
+  }
+}
+
 // Returns the first breaker that can't sit where the schedule has it.
 pub fn find_misplaced(schedule: Schedule) -> Misplaced? {
   claim (result is none) == is_well_placed(schedule)
@@ -81,12 +92,12 @@ pub fn find_misplaced_beside(
 }
 
 // Returns why there's no breaker in this slot, or none if there is one.
-pub fn find_vacancy(schedule: Schedule, number: Int) -> Fault? {
+pub fn find_vacancy(schedule: Schedule, number: Ordinal) -> Fault? {
   if schedule.slot(number) is none { return :no_such_slot(number) }
   if is_taken(number, schedule.circuits) { none } else { :slot_empty(number) }
 }
 
-fn is_taken(number: Int, circuits: [Circuit]) -> Bool {
+fn is_taken(number: Ordinal, circuits: [Circuit]) -> Bool {
   circuits.any(circuit => circuit.slots.has(number))
 }
 

@@ -9,7 +9,7 @@ pub proof fn new_job_is_safe() {
 }
 
 spec fn State.is_safe(self) -> Bool {
-  @panels_are_safe() and @loads_add_up() and @drafts_are_well_placed()
+  @panels_are_safe() and @loads_add_up() and @drafts_are_well_placed() and @amendments_fit()
 }
 
 // What a feeder really carries on a phase, in ten-thousandths of an amp: the circuits of every
@@ -51,6 +51,17 @@ spec fn State.drafts_are_well_placed(self) -> Bool {
   every id: Text {
     if @drafts.row(id) is some(draft) and draft.proposal is :whole(schedule) {
       placement.is_well_placed(schedule)
+    }
+  }
+}
+
+// An amendment fits its panel for as long as none of its slots has changed.
+spec fn State.amendments_fit(self) -> Bool {
+  every id: Text {
+    if @drafts.row(id) is some(draft) and draft.proposal is :amendment(it) {
+      @panels.row(draft.panel_id) is some(panel)
+        and draft.based_on <= panel.revision
+        and if it.is_untouched(panel.slot_history, draft.based_on) { it.fits(panel.schedule) }
     }
   }
 }
@@ -118,11 +129,16 @@ spec fn have_same_phases(one: Schedule, other: Schedule) -> Bool {
 }
 
 spec fn State.history_is_sound(self) -> Bool {
-  @circuits_were_approved() and @approvals_are_counted() and @no_approvals_clash()
+  @panels_name_their_drafts()
+    and @circuits_were_approved()
+    and @changes_are_past()
+    and @approvals_are_counted()
+    and @no_approvals_clash()
 }
 
-// No circuit is in force unless it's in the approved draft that its panel names.
-spec fn State.circuits_were_approved(self) -> Bool {
+// A panel has no circuits until it names an approved draft. If that's a whole schedule, it's the
+// one in force.
+spec fn State.panels_name_their_drafts(self) -> Bool {
   every id: Text {
     if @panels.row(id) is some(panel) {
       match panel.approved_draft {
@@ -136,10 +152,41 @@ spec fn State.circuits_were_approved(self) -> Bool {
   }
 }
 
+// No circuit is in force unless a draft that was approved for its panel has it.
+spec fn State.circuits_were_approved(self) -> Bool {
+  every id: Text {
+    if @panels.row(id) is some(panel) {
+      every circuit in panel.schedule.circuits { @was_approved(id, circuit) }
+    }
+  }
+}
+
+spec fn State.was_approved(self, panel_id: Text, circuit: Circuit) -> Bool {
+  any id: Text {
+    @drafts.row(id) is some(draft)
+      and draft.decision?.outcome == :approved
+      and draft.panel_id == panel_id
+      and match draft.proposal {
+        :whole(schedule) => schedule.circuits.has(circuit)
+        :amendment(it) => it.add.has(circuit)
+      }
+  }
+}
+
+spec fn State.changes_are_past(self) -> Bool {
+  every id: Text {
+    if @panels.row(id) is some(panel) {
+      every number: Ordinal { panel.slot_history.last_change(number) <= panel.revision }
+    }
+  }
+}
+
 spec fn State.approvals_are_counted(self) -> Bool {
   every id: Text {
-    if @drafts.row(id) is some(draft) and draft.decision?.outcome == :approved {
-      @panels.row(draft.panel_id) is some(panel) and draft.based_on < panel.revision
+    if @drafts.row(id) is some(draft) {
+      @panels.row(draft.panel_id) is some(panel)
+        and draft.based_on <= panel.revision
+        and if draft.decision?.outcome == :approved { draft.based_on < panel.revision }
     }
   }
 }
@@ -170,6 +217,16 @@ proof fn none_live_below(state: State, id: Text) {
       if other_id != id and state.panels.row(other_id) is some(other) and not other.is_retired {
         every at in 0..other.feeders.size { other.feeders[at] != id }
       }
+    }
+  }
+}
+
+// Deciding a pending draft takes no circuit's approval away.
+proof fn approvals_stand(before: State, after: State, id: Text) {
+  require before.is_pending(id) and after.drafts.differs_only_at(before.drafts, id)
+  claim every panel_id: Text {
+    every circuit: Circuit {
+      if before.was_approved(panel_id, circuit) { after.was_approved(panel_id, circuit) }
     }
   }
 }

@@ -90,7 +90,7 @@ pub fn lowest_first(take circuits: List<Circuit>) -> List<Circuit> {
 }
 
 pub fn slots_of(circuits: [Circuit]) -> List<Ordinal> {
-  claim every number: Int {
+  claim every number: Ordinal {
     result.has(number) == any circuit in circuits { circuit.slots.has(number) }
   }
 

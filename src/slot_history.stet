@@ -1,7 +1,7 @@
 // When each slot of a panel last changed. Comparing schedules couldn't tell that, since a change
 // may have been reversed.
 import ./changes
-import ./schedule { Schedule }
+import ./schedule { Ordinal, Schedule }
 
 // A slot that was removed keeps its entry, so there's at most one for each possible number.
 pub data SlotHistory { revisions: Map<Int, Size> = Map() }
@@ -12,12 +12,21 @@ pub fn SlotHistory.last_change(self, number: Int) -> Size { @revisions.get(numbe
 
 // The history once `revision` has taken the panel from `was` to `now`.
 pub fn SlotHistory.after(self, was: Schedule, now: Schedule, revision: Size) -> SlotHistory {
-  claim every number: Int {
+  claim every number: Ordinal {
     result.last_change(number)
       == if changes.changes_slot(was, now, number) { revision } else { @last_change(number) }
   }
 
   var history = copy self
-  for number in changes.slots_changed(was, now) { history.revisions[number] = revision }
+  changed = changes.slots_changed(was, now)
+  for at, number in changed {
+    invariant every other: Ordinal {
+      history.last_change(other)
+        == if changed[..at].has(other) { revision } else { @last_change(other) }
+    }
+
+    history.revisions[number] = revision
+  }
+
   history
 }

@@ -9,11 +9,12 @@ import server/store
 import ./access
 import ./allowance { DailyLimit }
 import ./amendment { Amendment }
+import ./changes
 import ./load { Load }
 import ./names { SentName }
 import ./placement
 import ./proposal { Proposal }
-import ./schedule { Capacity, Circuit, Circuits, Name, Phase, Schedule, SlotNumbers }
+import ./schedule { Capacity, Circuit, Circuits, Name, Ordinal, Phase, Schedule, SlotNumbers }
 import ./slot_history { SlotHistory }
 
 const max_depth = 50
@@ -285,6 +286,11 @@ pub fn State.add_amendment(
       and stored.is_as_asked(panel.schedule, remove, add)
   }
 
+  // What changed before it was written isn't held against it.
+  claim if succeeds and (old self).history_is_sound() {
+    @drafts.row(id) is some(draft) and @is_up_to_date(draft)
+  }
+
   panel = error.found(@panels.get(panel_id))
   check_is_current(panel, based_on)
   proposal = Proposal.amendment(Amendment.of(panel.schedule, remove, add))
@@ -395,6 +401,19 @@ pub fn State.approve(edit self, tx: Tx, id: Str) {
     @has_decided(old self, id, Decision { outcome: :approved, by: tx.user_id, at: tx.now })
   }
 
+  // An amendment does all that it shows and no more, and spoils others only in the slots that
+  // change.
+  claim if succeeds
+      and (old @drafts).row(id) is some(draft)
+      and (old @panels).row(draft.panel_id) is some(was) {
+    @panels.row(draft.panel_id) is some(now)
+      and draft.proposal.leads_to(was.schedule, now.schedule)
+      and has_recorded(was, now)
+      and if (old self).is_safe() and draft.proposal is :amendment(it) { it.fits(was.schedule) }
+  }
+
+  claim if succeeds and (old self).circuits_were_approved() { @circuits_were_approved() }
+
   // The rule on phases compares them as lists.
   claim if succeeds
       and (old self).drafts_keep_phases()
@@ -414,6 +433,7 @@ pub fn State.approve(edit self, tx: Tx, id: Str) {
       }
   }
 
+  spec before = self
   access.check_master(tx)
   draft = @pending_draft(id)
   panel = @panels.get(draft.panel_id) else panic("a panel is never deleted")
@@ -421,9 +441,14 @@ pub fn State.approve(edit self, tx: Tx, id: Str) {
   (schedule, revision) = (draft.proposal.applied_to(panel.schedule), panel.revision + 1)
   slot_history = panel.slot_history.after(panel.schedule, schedule, revision)
   revised = Panel { ..panel, schedule, revision, approved_draft: id, slot_history }
+  spec panel_id = draft.panel_id
   @revise(draft.panel_id, panel, revised)
   decision = Decision { outcome: :approved, by: tx.user_id, at: tx.now }
   @drafts.put(id, Draft { ..draft, decision })
+  proof approvals_stand(before, self, id)
+  prove every circuit in revised.schedule.circuits {
+    panel.schedule.circuits.has(circuit) or @was_approved(panel_id, circuit)
+  }
 }
 
 // Replaces a panel, and moves the load on each of its feeders to match, unless one would be
@@ -431,6 +456,7 @@ pub fn State.approve(edit self, tx: Tx, id: Str) {
 // written.
 fn State.revise(edit self, id: Str, panel: Panel, revised: Panel) {
   proved require @panels.row(id) == panel and revised.feeders == panel.feeders
+  proved require has_recorded(panel, revised)
   claim identical(@drafts, old @drafts)
   claim if fails { identical(self, old self) }
   claim if (old self).is_safe() {
@@ -474,6 +500,23 @@ fn State.revise(edit self, id: Str, panel: Panel, revised: Panel) {
 
   prove if before.is_safe() { @loads_add_up() }
   prove if before.is_safe() and placement.is_well_placed(revised.schedule) { @panels_are_safe() }
+  prove every draft_id: Text {
+    if before.amendments_fit()
+        and @drafts.row(draft_id) is some(draft)
+        and draft.panel_id == id
+        and draft.proposal is :amendment(it)
+        and it.is_untouched(revised.slot_history, draft.based_on) {
+      it.fits(revised.schedule)
+    }
+  } by {
+    if before.amendments_fit()
+        and @drafts.row(draft_id) is some(draft)
+        and draft.panel_id == id
+        and draft.proposal is :amendment(it)
+        and it.is_untouched(revised.slot_history, draft.based_on) {
+      amendment.still_fits(it, panel.schedule, revised.schedule)
+    }
+  }
 }
 
 pub fn State.return_draft(edit self, tx: Tx, id: Str, reason: Reason) {
