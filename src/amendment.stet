@@ -116,12 +116,6 @@ pub proof fn still_fits(amendment: Amendment, was: Schedule, now: Schedule) {
     same_is_kept(was, now, circuit, circuit.slots[0])
   }
 
-  prove every circuit in amendment.add {
-    every number in circuit.slots {
-      amendment.has_slot(number) and was.slot(number) == now.slot(number)
-    }
-  }
-
   placement.sits_alike(was, now, amendment.add)
   prove every number: Ordinal {
     if amendment.has_slot(number)

@@ -499,7 +499,6 @@ fn State.revise(edit self, id: Str, panel: Panel, revised: Panel) {
   }
 
   prove if before.is_safe() { @loads_add_up() }
-  prove if before.is_safe() and placement.is_well_placed(revised.schedule) { @panels_are_safe() }
   prove every draft_id: Text {
     if before.amendments_fit()
         and @drafts.row(draft_id) is some(draft)
