@@ -134,9 +134,13 @@ and panels go up to 50 deep. NOTES.md has the decisions that the spec left open.
 - A draft is approved or returned only by a caller with the master's role, and withdrawn only by its
   author. It's decided once, and is never rewritten or deleted.
 - A panel's circuits, slots, capacity, `revision` and `approved_draft` change only when a draft is
-  approved. Each approval adds one revision, which has just that draft's schedule.
-- A draft is based on its panel's latest revision when it's written, and when it's approved. No two
-  that were written on the same revision of a panel are both approved.
+  approved. Each approval adds one revision. A whole schedule becomes that revision. An amendment
+  takes out the circuits that it shows, which are all there, puts its own last, and leaves the rest.
+- Every circuit in force is in a draft that was approved for its panel.
+- A draft is based on its panel's latest revision when it's written, and a whole schedule still is when
+  it's approved. No two whole schedules on the same revision of a panel are both approved.
+- An approval is recorded against each slot that it changes, and no other. An amendment isn't approved
+  if one of its slots has such a record from after it was written.
 - Only a caller with the master's role retires a panel. It then never changes, has no circuits, and
   has no live panel below it.
 - Each new panel or draft adds one to its author's count for that UTC day, and nothing else changes
@@ -149,7 +153,8 @@ and panels go up to 50 deep. NOTES.md has the decisions that the spec left open.
 | Change | It's accepted just when | It stores |
 |-|-|-|
 | A new panel | Its name has only allowed characters, no live panel has that name, its author is under today's limit, and `fed_from` is null, or a live panel less than 50 deep that has its phases | The name, capacity and slots that were sent, under the panel that `fed_from` named |
-| A new draft | Its panel is live and at `based_on`, the phases are the same, the breakers are rightly placed, and its author is under today's limit | What was sent, with the panel's own slots and capacity where none were given |
+| A whole schedule | Its panel is live and at `based_on`, the phases are the same, the breakers are rightly placed, and its author is under today's limit | What was sent, with the panel's own slots and capacity where none were given |
+| An amendment | Its panel is live and at `based_on`, each slot in `remove` has a breaker, `add` is rightly placed once those are gone, and its author is under today's limit | `add` as sent, and each of those breakers once, lowest slot first. It starts up to date |
 | An approval | A master asks, the draft is pending and up to date, its panel is live, and no feeder would be overloaded | The decision, with who and when |
 | A return | A master asks, and the draft is pending | The same, with the reason that was sent |
 | A withdrawal | Its author asks, and the draft is pending | The decision, with who and when |
@@ -159,8 +164,9 @@ and panels go up to 50 deep. NOTES.md has the decisions that the spec left open.
 status and decision, and what feeds a panel. A panel's `feeders` show the true loads, under the right
 names. If nothing changes in between, a master's approval succeeds just when none of
 `feeders_if_approved` is marked overloaded, and leaves each of those feeders with the load and the
-capacity that were shown. A draft has `changes` just when it has `feeders_if_approved`. They give every
-difference from its panel's feeder and slots, and nothing else, with each slot once and lowest first.
+capacity that were shown. A draft has `changes` just when it has `feeders_if_approved`, and just then
+its `is_up_to_date` is true. They give every difference that its approval would make to the panel's
+feeder, slots and circuits, and nothing else, with each slot and circuit once, lowest first.
 
 **Where the proofs stop.** They trust the library that stores the rows. They go from a request that
 has been read into values to a reply that's yet to be written as JSON. The table is about the change
@@ -169,11 +175,14 @@ shows the draft or panel that was asked for, is only tested. A full disk, full m
 can still fail a valid request.
 
 **Checked at run time:** sizes and ranges, and that no two slots share a number or a place, as a
-request is read. The rules in src/rules.stet are also checked on every write, besides being proved.
+request is read. So is the limit of 200 circuits, when an amendment is applied. The rules in
+src/rules.stet are also checked on every write, besides being proved.
 
 **Only tested:** which name and role a token gets, that the limit is the one in `DAILY_LIMIT`, reading
-and writing JSON, the lists, which names count as the same, which characters the library allows (for
-every code point), which refusal is given and what it says (including its `overloads`), repeats under an
-`Idempotency-Key`, simultaneous requests, opening older data, and surviving crashes and disk faults. The
-whole server is also compared with a plain model, on generated trees of panels in seven layouts and
-under small daily limits, and each rule on the data is shown to refuse a bad change.
+and writing JSON, which kind of draft a request is taken for, the 400 for one that mixes the kinds or
+amends nothing, the rest of the lists, which names count as the same, which characters the library
+allows (for every code point), which refusal is given and what it says (including its `overloads`),
+repeats under an `Idempotency-Key`, simultaneous requests, opening older data, and surviving crashes and
+disk faults. The whole server is also compared with a plain model, on generated trees of panels in seven
+layouts, with both kinds of draft and under small daily limits, and each rule on the data is shown to
+refuse a bad change.

@@ -3,7 +3,7 @@ import error
 import ./changes
 import ./placement
 import ./schedule {
-  Ordinal, are_lowest_first, Circuit, Circuits, has_same, lowest_first, Schedule, SlotNumbers,
+  are_lowest_first, Circuit, Circuits, has_same, lowest_first, Ordinal, Schedule, SlotNumbers,
   slots_of,
 }
 import ./slot_history { SlotHistory }
@@ -127,12 +127,14 @@ pub proof fn still_fits(amendment: Amendment, was: Schedule, now: Schedule) {
   }
 }
 
+// A circuit with a slot that doesn't change is in both schedules, or in neither.
 proof fn same_is_kept(was: Schedule, now: Schedule, circuit: Circuit, number: Ordinal) {
   claim if circuit.slots.has(number) and not changes.changes_slot(was, now, number) {
     has_same(was.circuits, circuit) == has_same(now.circuits, circuit)
   }
 }
 
+// A slot that the removals would have left free still would be, if it doesn't change.
 proof fn stays_free(amendment: Amendment, was: Schedule, now: Schedule, number: Ordinal) {
   claim if not changes.changes_slot(was, now, number)
       and (every other in amendment.staying(was) { not other.slots.has(number) }) {
