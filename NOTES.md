@@ -1,11 +1,13 @@
 # Notes
 
 ## Open questions about the spec
-None.
+- Should a move that would overload a feeder be refused? The ticket for moves doesn't list that among
+  its refusals, but rule 1 outranks it. So such a move gets 409 `overloaded`, as an approval does. To
+  make room, a master first approves a larger feeder or less load.
 
 ## Rules that must always hold
 1. No phase of any feeder is ever overloaded by what has been approved, whenever the drafts were
-   written and in whatever order they were approved.
+   written, in whatever order they were approved, and wherever their panels were moved.
 2. A continuous load counts at exactly 125 percent on every feeder back to the supply, and no more,
    however many panels it passes through.
 3. A breaker sits in slots that exist, that are adjacent and on different phases, and that no other
@@ -26,6 +28,8 @@ None.
     use up another's allowance.
 12. A new panel's name has only letters, marks, numbers, punctuation, symbols and the ordinary space,
     and nothing that's default ignorable. A stored panel's name never changes.
+13. Only a master moves a panel, and a move changes no schedule and no draft.
+14. Every panel's feeders lead back to the supply, without a loop or a gap.
 
 ## Other rules
 - A load that exactly equals a feeder's capacity isn't an overload. Nothing is rounded.
@@ -42,11 +46,17 @@ None.
 - A master may approve their own draft.
 - One server is for one crew, and everyone who's signed in sees everything.
 - A new panel needs no approval. Its slots, its capacity and what feeds it are taken as entered.
-  Changing the slots or the capacity takes an approval.
+  Changing the slots or the capacity takes an approval, and changing what feeds it takes a master.
 - A phase letter means one leg throughout the job, with no transformers between panels.
 - A subpanel's feed breaker is entered with 0 amps, just to hold its slots. Any other figure is
   counted as a load of its own.
-- What feeds a panel, and which phases it has, can't be changed. Retire it and enter it again.
+- Which phases a panel has can't be changed. Retire it and enter it again.
+- A move takes along every panel below, even a retired one, which also counts toward the depth of 50.
+  It puts no draft out of date, and has nothing to do with the daily limit.
+- Moving a panel to where it already is changes nothing. It gets 200, or 409 if the panel is retired.
+- A move that's wrong in several ways is refused for the first of these: the panel is retired,
+  `fed_from` is the panel or one below it, a new panel couldn't have that `fed_from`, a panel below
+  would be too deep, and a feeder would be overloaded.
 - Two panels can't have the same name, ignoring case, unless one is retired.
 - A name with a character that isn't allowed is refused for that, even if it's also blank, too long
   or taken.
