@@ -14,17 +14,35 @@ pub State is saved_state.Stored {
     // A new table won't compile until it's listed here.
     State { panels, drafts, loads, tallies, daily_limit } = after
 
-    stay_in_place = panels.all_changes(before.panels, (id, was, now) => match (was, now) {
-      (_, none) => false
-      (none, some(added)) => before.leads_to_supply(id, added.feeders)
-      (some(earlier), some(edited)) => edited.feeders == earlier.feeders
+    // A gap can open above a panel that has moved, or below it.
+    are_connected = panels.all_changes(before.panels, (id, was, now) => {
+      panel = now else return false
+      if was is some(earlier) and earlier.feeders == panel.feeders { return true }
+      below = panels.all_with_key(it => it.below, id).keys()
+      after.leads_to_supply(id) and below.all(below_id => after.leads_to_supply(below_id))
     })
 
-    tx.guard_rule("a panel's feeders lead back to the supply, and never change", stay_in_place)
+    tx.guard_rule("a panel's feeders lead back to the supply", are_connected)
+
+    rightly_moved = panels.all_changes(before.panels, (_, was, now) => {
+      (some(earlier), some(panel)) = (was, now) else return true
+      if panel.feeders == earlier.feeders { return true }
+      tx.role >= access.master_role
+        and panel == Panel { ..earlier, feeders: panel.feeders }
+        and drafts.all_changes(before.drafts, (_, _, _) => false)
+    })
+
+    kept_rightly_moved =
+      tx.keeps_rule("only a master moves a panel, and that changes nothing else", rightly_moved)
+    proved require kept_rightly_moved
 
     have_phases = panels.all_changes(before.panels, (_, was, now) => {
       panel = now else return true
-      if was is some(earlier) { return panel.schedule.phases() == earlier.schedule.phases() }
+      if was is some(earlier) {
+        if panel.schedule.phases() != earlier.schedule.phases() { return false }
+        if panel.fed_from() == earlier.fed_from() { return true }
+      }
+
       upstream = panels.get(panel.fed_from() else return true) else return false
       supplies_phases(upstream.schedule, panel.schedule)
     })
@@ -104,13 +122,19 @@ pub State is saved_state.Stored {
       tx.keeps_rule("an approved draft becomes its panel's next revision", take_effect)
     proved require kept_take_effect
 
+    // Its feeders still follow those of the panel that feeds it.
     rightly_retired = panels.all_changes(before.panels, (_, was, now) => {
-      if was?.is_retired == true { return now == was }
+      if was is some(earlier) and earlier.is_retired {
+        return now is some(panel)
+          and panel.fed_from() == earlier.fed_from()
+          and panel == Panel { ..earlier, feeders: panel.feeders }
+      }
+
       now?.is_retired != true or tx.role >= access.master_role
     })
 
     kept_rightly_retired =
-      tx.keeps_rule("only a master retires a panel, and then it never changes", rightly_retired)
+      tx.keeps_rule("only a master retires a panel, and then it stays as it is", rightly_retired)
     proved require kept_rightly_retired
 
     retired_are_unused = panels.all_changes(before.panels, (id, _, now) => {
@@ -148,7 +172,7 @@ pub State is saved_state.Stored {
 
     if not tx.skips_proof {
       proved require if before.is_safe() { after.is_safe() }
-      proved require if before.is_safe() { stay_in_place and within_capacity }
+      proved require if before.is_safe() { are_connected and within_capacity }
       proved require if before.is_well_connected() { after.is_well_connected() }
       proved require if before.is_well_connected() { have_phases and retired_are_unused }
       proved require if before.history_is_sound() { after.history_is_sound() }
@@ -158,7 +182,9 @@ pub State is saved_state.Stored {
 
 fn State.entry_count(self) -> Int { @panels.size() + @drafts.size() }
 
-fn State.leads_to_supply(self, id: Str, feeders: [Text]) -> Bool {
+// Each panel upstream has a shorter list, so if this is true of every panel, there's no loop.
+fn State.leads_to_supply(self, id: Str) -> Bool {
+  feeders = @panels.get(id)?.feeders else return false
   if feeders.is_empty() or feeders[0] != id { return false }
   feeders.size == 1
     or (@panels.get(feeders[1]) is some(upstream) and upstream.feeders == feeders[1..])

@@ -36,10 +36,16 @@ pub data Panel {
 // Returns none if the panel is fed straight from the supply.
 pub fn Panel.fed_from(self) -> Text? { @feeders.get(1) }
 
-pub data PanelIndexes { name: store.Index<Text>, fed_from: store.Index<Text> }
+// `name` and `fed_from` find only live panels. `below` is `fed_from` with the retired ones too.
+pub data PanelIndexes {
+  name: store.Index<Text>,
+  fed_from: store.Index<Text>,
+  below: store.Index<Text>,
+}
 
 pub PanelIndexes is store.Indexes<Text, Panel> {
   fn add_keys(edit self, _id: Text, panel: Panel) {
+    if panel.fed_from() is some(upstream_id) { @below.add(upstream_id) }
     if panel.is_retired { return }
     @name.add_unique(unicode.name_key(panel.name))
     if panel.fed_from() is some(upstream_id) { @fed_from.add(upstream_id) }

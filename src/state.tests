@@ -58,11 +58,11 @@ fn State.put_in_force(edit self, panel_id: Str, draft_id: Str) {
   })
 }
 
-test "a panel stays where it is" {
-  rule = "a panel's feeders lead back to the supply, and never change"
+const connection_rule = "a panel's feeders lead back to the supply"
+
+test "a panel is never deleted, and a new one has all its feeders" {
+  rule = connection_rule
   expect broken_by("mia", state => state.panels.remove("sub")) == rule
-  expect broken_by("mia", state => state.edit_panel("sub", panel => panel.feeders = ["sub"]))
-    == rule
 
   shortcut = Panel { name: "LP-2", feeders: ["new", "sub"], schedule: two_columns([]), revision: 0 }
   expect broken_by("ann", state => state.panels.insert("new", shortcut)) == rule
@@ -72,6 +72,53 @@ test "a panel stays where it is" {
     "ann",
     state => state.add_panel(tx_for("ann"), "new", "LP-2", "sub", two_columns([])),
   ) == ""
+}
+
+// Gives these feeders to the panel that's first among them.
+fn State.rewire(edit self, feeders: List<Text>) {
+  @edit_panel(feeders[0], panel => panel.feeders = feeders)
+}
+
+test "only a master moves a panel, and that changes no schedule and no draft" {
+  rule = "only a master moves a panel, and that changes nothing else"
+  expect broken_by("mia", state => state.rewire(["sub"])) == ""
+  expect broken_by("ann", state => state.rewire(["sub"])) == rule
+
+  slip = each(0..4)
+  slipped_in = broken_by("mia", state => {
+    match slip {
+      0 => state.approve(tx_for("mia"), "waiting")
+      1 => state.return_draft(tx_for("mia"), "waiting", "It has moved.")
+      2 => state.add_draft(tx_for("mia"), "new", "main", 0, two_columns([]))
+      else => state.edit_panel("sub", panel => panel.revision += 1)
+    }
+
+    state.rewire(["sub"])
+  })
+
+  expect slipped_in == rule
+}
+
+test "a move leaves no panel behind, not even a retired one, and makes no loop" {
+  var job = job_with_spares()
+  job.add_panel(tx_for("ann"), "top", "Top", none, two_columns([]))
+  (left_behind, rule) =
+    each(("", ""), ("main", connection_rule), ("sub", connection_rule), ("old", connection_rule))
+  moved = broken_in(job, "mia", state => {
+    if left_behind != "main" { state.rewire(["main", "top"]) }
+    for id in ["sub", "spare", "old"] {
+      if id != left_behind { state.rewire([id, "main", "top"]) }
+    }
+  })
+
+  expect moved == rule
+
+  looped = broken_by("mia", state => {
+    state.rewire(["main", "sub", "main"])
+    state.rewire(["sub", "main", "sub", "main"])
+  })
+
+  expect looped == connection_rule
 }
 
 test "a panel gets no invisible character in its name, but may keep one" {
@@ -99,6 +146,9 @@ test "a panel can't have a phase that the one upstream lacks" {
   var job = State {}
   job.add_panel(tx_for("ann"), "house", "House", none, two_columns([], [:a, :b]))
   expect broken_in(job, "ann", state => state.panels.insert("garage", garage)) == rule
+
+  job.add_panel(tx_for("ann"), "garage", "Garage", none, garage.schedule)
+  expect broken_in(job, "mia", state => state.rewire(garage.feeders)) == rule
 }
 
 test "not even an approval takes a phase from a panel" {
@@ -303,10 +353,11 @@ fn State.set_retired(edit self, id: Str, is_retired: Bool) {
 }
 
 test "only a master retires a panel, and that's final" {
-  (job, rule) = (job_with_spares(), "only a master retires a panel, and then it never changes")
+  (job, rule) = (job_with_spares(), "only a master retires a panel, and then it stays as it is")
   expect broken_in(job, "mia", state => state.set_retired("spare", true)) == ""
   expect broken_in(job, "ann", state => state.set_retired("spare", true)) == rule
   expect broken_in(job, "mia", state => state.set_retired("old", false)) == rule
+  expect broken_in(job, "mia", state => state.rewire(["old"])) == rule
 
   added_retired = broken_in(job, "ann", state => {
     state.add_panel(tx_for("ann"), "new", "LP-2", none, two_columns([]))
@@ -336,6 +387,7 @@ test "nothing draws on a retired panel" {
   }
 
   expect broken_in(job, "ann", state => state.panels.insert("new", orphan)) == rule
+  expect broken_in(job, "mia", state => state.rewire(["spare", "old", "main"])) == rule
 }
 
 test "no feeder is overloaded" {
