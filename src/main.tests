@@ -12,7 +12,7 @@ import ./samples { circuit, two_columns }
 import ./schedule { Circuit, Slot }
 import ./scenes {
   add_draft, add_panel, amend, amendment_json, approve, crew_settings, draft_json, is_up_to_date,
-  move_to_midnight, panel_json, post_new_slots, signed_in, slots_json,
+  move, move_to_midnight, panel_json, post_new_slots, signed_in, slots_json,
 }
 
 with scenarios
@@ -1048,6 +1048,171 @@ test "drafts from before amendments are read and decided as they were" {
   })
 }
 
+// ## Moves
+
+data Site { temp: Text, mdp: Text, dp1: Text, lp1: Text }
+
+// Has Ann add a panel of eight slots on phases A and B.
+fn add_split_panel(name: Str, amps: Str, fed_from: Str? = none) -> Text {
+  body = panel_json(name, amps, slots_json("AB", 8), fed_from)
+  signed_in("ann").post("/panels", body).text_at("id")
+}
+
+// TEMP feeds DP1, which has 10 A on phase A, and feeds LP1, which has the heater. MDP has 50 A on
+// phase A, and feeds nothing. This takes seven of Ann's entries.
+fn add_site() -> Site {
+  (temp, mdp) = (add_split_panel("TEMP", "100"), add_split_panel("MDP", "400"))
+  dp1 = add_split_panel("DP1", "100", temp)
+  lp1 = add_split_panel("LP1", "60", dp1)
+  for (panel, only) in [(mdp, circuit([1], 50)), (dp1, lights), (lp1, heater)] {
+    expect approve(add_draft(panel, 0, [only])).status() == 200
+  }
+
+  Site { temp, mdp, dp1, lp1 }
+}
+
+fn get_panel(id: Str) -> Reply { signed_in("bo").get("/panels/{id}") }
+
+fn Site.bodies(self) -> List<Text> {
+  [@temp, @mdp, @dp1, @lp1].map(id => get_panel(id).body).map(body => Text(body))
+}
+
+// Expects just these feeders, each with its name and its amps on phases A and B.
+fn expect_feeders(reply: Reply, feeders: [(Str, Int, Int)], field: Str = "feeders") {
+  expect reply.int_at("{field}.size") == feeders.size
+  for i, (name, a, b) in feeders {
+    expect reply.text_at("{field}.{i}.panel_name") == name
+    expect reply.json_at("{field}.{i}.load_amps") == "\{\"A\":{a}.0000,\"B\":{b}.0000,\"C\":0.0000}"
+  }
+}
+
+fn expect_refused(reply: Reply, status: Int, code: Str) {
+  expect reply.status() == status and reply.text_at("error") == code
+}
+
+fn expect_switch_to_mdp(site: Site) {
+  Site { temp, mdp, dp1, lp1 } = site
+  (was, moved) = (get_panel(dp1), move(dp1, mdp))
+  expect moved.status() == 200 and moved.text_at("fed_from") == mdp
+  expect moved.int_at("revision") == 1
+  for field in ["id", "approved_draft", "feeder_amps", "slots", "circuits"] {
+    expect moved.json_at(field) == was.json_at(field)
+  }
+
+  for _ in 0..2 {
+    expect get_panel(dp1).body == moved.body and get_panel(lp1).text_at("fed_from") == dp1
+    expect signed_in("bo").get("/panels").text_at("panels.2.fed_from") == mdp
+    expect_feeders(get_panel(lp1), [("LP1", 40, 40), ("DP1", 50, 40), ("MDP", 100, 40)])
+    expect_feeders(get_panel(temp), [("TEMP", 0, 0)])
+    kill()
+    start([])
+  }
+
+  expect signed_in("mia").post("/panels/{temp}/retire", "").status() == 200
+}
+
+test "a panel moves with those below it, and their load goes to the new feeders" {
+  with_server(() => expect_switch_to_mdp(add_site()))
+}
+
+test "a feeder that still serves a moved panel carries what it did, and a second move is no change" {
+  with_server(() => {
+    Site { temp, dp1, lp1, .. } = add_site()
+    expect move(lp1, temp).status() == 200
+    expect_feeders(get_panel(dp1), [("DP1", 10, 0), ("TEMP", 50, 40)])
+
+    moved = move(lp1, none)
+    expect moved.json_at("fed_from") == "null"
+    expect_feeders(moved, [("LP1", 40, 40)])
+    again = move(lp1, none)
+    expect again.status() == 200 and again.body == moved.body
+    expect_feeders(get_panel(temp), [("TEMP", 10, 0)])
+  })
+}
+
+test "a move puts no draft out of date, and each then goes by the new feeders" {
+  with_server(() => {
+    Site { temp, mdp, dp1, lp1 } = add_site()
+    (anns, bos) = (add_draft(lp1, 1, [heater, pump]), amend("bo", dp1, 1, add: [circuit([5], 5)]))
+    expect move(dp1, mdp).status() == 200
+    expect is_up_to_date(anns) and is_up_to_date(bos)
+    expect_feeders(
+      signed_in("mia").get("/drafts/{anns}"),
+      [("LP1", 40, 55), ("DP1", 50, 55), ("MDP", 100, 55)],
+      "feeders_if_approved",
+    )
+
+    expect approve(anns).status() == 200 and approve(bos).status() == 200
+    expect_feeders(get_panel(mdp), [("MDP", 105, 55)])
+    expect_feeders(get_panel(temp), [("TEMP", 0, 0)])
+  })
+}
+
+test "a move that's refused changes nothing" {
+  with_server(() => {
+    site = add_site()
+    one_leg = signed_in("ann").post("/panels", panel_json("One leg", "400", slots_json("AC")))
+    was = site.bodies()
+    expect move(site.dp1, site.mdp, by: "ann").status() == 403
+    expect_refused(move(site.dp1, site.dp1), 422, "feeds_itself")
+    expect_refused(move(site.dp1, site.lp1), 422, "feeds_itself")
+    expect_refused(move(site.dp1, "nowhere"), 422, "no_such_panel")
+    expect_refused(move(site.dp1, one_leg.text_at("id")), 422, "no_such_phase")
+    expect_refused(move("nowhere", site.mdp), 404, "not_found")
+    unsaid = signed_in("mia").post("/panels/{site.dp1}/move", `{}`)
+    expect unsaid.status() == 400 and unsaid.text_at("field") == "fed_from"
+    expect site.bodies() == was
+  })
+}
+
+test "a retired panel can't be moved or moved to, but goes with the panel that fed it" {
+  with_server(() => {
+    Site { mdp, dp1, .. } = add_site()
+    retired = add_split_panel("OLD", "60", dp1)
+    expect signed_in("mia").post("/panels/{retired}/retire", "").status() == 200
+    for refused in [move(retired, mdp), move(mdp, retired), move(retired, dp1)] {
+      expect_refused(refused, 409, "retired")
+    }
+
+    expect_refused(move(dp1, retired), 422, "feeds_itself")
+    expect move(dp1, mdp).status() == 200
+    shown = get_panel(retired)
+    expect shown.json_at("is_retired") == "true" and shown.text_at("fed_from") == dp1
+    expect_feeders(shown, [("OLD", 0, 0), ("DP1", 50, 40), ("MDP", 100, 40)])
+  })
+}
+
+test "no panel that goes with a move ends up more than 50 deep, not even a retired one" {
+  with_server(() => {
+    site = add_site()
+    var chain = List<Text>()
+    for depth in 1..=49 { chain.push(add_split_panel("P{depth}", "400", chain.last())) }
+    was = site.bodies()
+    expect_refused(move(site.dp1, chain[48]), 422, "too_deep")
+    expect site.bodies() == was
+    expect move(site.dp1, chain[47]).status() == 200
+    expect get_panel(site.lp1).int_at("feeders.size") == 50
+    expect_refused(move(site.mdp, site.lp1), 422, "too_deep")
+    expect_refused(move(site.dp1, site.lp1), 422, "feeds_itself")
+
+    retired = add_split_panel("OLD", "60", site.temp)
+    expect signed_in("mia").post("/panels/{retired}/retire", "").status() == 200
+    expect_refused(move(site.temp, chain[48]), 422, "too_deep")
+  })
+}
+
+test "a move doesn't count toward the daily limit, and isn't held up by it" {
+  with_daily_limit(7, () => {
+    Site { temp, mdp, dp1, .. } = add_site()
+    for i in 0..6 { expect post_panel("mia", "Spare {i}").status() == 201 }
+    expect move(dp1, mdp).status() == 200
+    expect post_panel("mia", "Last").status() == 201 and is_over_limit(post_panel("mia", "Extra"))
+    expect move(dp1, temp).status() == 200
+    expect_feeders(get_panel(temp), [("TEMP", 50, 40)])
+    expect_feeders(get_panel(mdp), [("MDP", 50, 0)])
+  })
+}
+
 // ## Races, failures and access
 
 // Three subpanels of a 100 A panel, each with a draft of 40 A on phase A. Only two can be approved.
@@ -1197,10 +1362,12 @@ fn set_up_job(name: Str) -> Customer {
   _ = ann.post("/drafts/{add_draft(subpanel, 0, [circuit([2], 20)])}/withdraw", "")
   _ = add_draft(subpanel, 0, [circuit([1], 16, true)])
   _ = ann.post("/panels/{main_panel}/drafts", amendment_json(1, [3], [circuit([1], 12)]))
-  _ = add_panel("{name} spare", "25", subpanel)
+  _ = move(add_panel("{name} spare", "25", main_panel), subpanel)
   Customer {
     people: [mia, ann],
-    refused: [(ann, "POST /drafts/:id/approve /drafts/:id/return /panels/:id/retire")],
+    refused: [
+      (ann, "POST /drafts/:id/approve /drafts/:id/return /panels/:id/move /panels/:id/retire"),
+    ],
   }
 }
 

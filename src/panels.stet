@@ -12,6 +12,7 @@ pub fn add_routes(edit router: http.Router<Text>) {
   router.write("POST /panels", create)
   router.read("GET /panels", list)
   router.read("GET /panels/:id", show)
+  router.write("POST /panels/:id/move", move)
   router.write("POST /panels/:id/retire", retire)
 }
 
@@ -63,6 +64,10 @@ fn view(state: State, id: Str) -> PanelView {
 
 // `fed_from` has to be sent, with null for the supply. If leaving it out meant the supply, a slip
 // would keep a subpanel's load off the feeders that really carry it.
+fn required_upstream(fed_from: Text??) -> Text? {
+  error.check_field("fed_from", fed_from, "must be a panel's id, or null for the supply")
+}
+
 data NewPanel is Json { name: SentName, fed_from: Text??, feeder_amps: Capacity, slots: Layout }
 
 fn create(caller: SignedIn<Text>, request: Request, new: NewPanel) -> Response {
@@ -73,13 +78,22 @@ fn create(caller: SignedIn<Text>, request: Request, new: NewPanel) -> Response {
       and given.slots == new.slots
   }
 
-  fed_from =
-    error.check_field("fed_from", new.fed_from, "must be a panel's id, or null for the supply")
+  fed_from = required_upstream(new.fed_from)
   database.write(request, caller, (state, tx) => {
     schedule = Schedule { feeder_amps: new.feeder_amps, slots: new.slots, circuits: [] }
     id = tx.new_id()
     state.add_panel(tx, id, new.name, fed_from, schedule)
     Created(view(state, id)).respond()
+  })
+}
+
+data Move is Json { fed_from: Text?? }
+
+fn move(caller: Staff<Text>, request: Request, id: Str, body: Move) -> Response {
+  fed_from = required_upstream(body.fed_from)
+  database.write(request, caller, (state, tx) => {
+    state.move_panel(tx, id, fed_from)
+    http.json_of(200, view(state, id))
   })
 }
 

@@ -25,14 +25,22 @@ pub fn slots_json(phases: Str = "ABC", count: Int = 12, columns: Int = 2) -> Tex
   "[{slots.join(",")}]"
 }
 
+fn fed_from_json(fed_from: Str?) -> Text {
+  if fed_from is some(id) { json.quote(id) } else { "null" }
+}
+
 pub fn panel_json(name: Str, amps: Str, slots: Str = slots_json(), fed_from: Str? = none) -> Text {
-  upstream = if fed_from is some(id) { json.quote(id) } else { "null" }
+  upstream = fed_from_json(fed_from)
   "\{\"name\":{json.quote(name)},\"fed_from\":{upstream},\"feeder_amps\":{amps},\"slots\":{slots}}"
 }
 
 // Adds a three-phase panel of 12 slots, and returns its id.
 pub fn add_panel(name: Str, amps: Str, fed_from: Str? = none) -> Text {
   signed_in("ann").post("/panels", panel_json(name, amps, fed_from: fed_from)).text_at("id")
+}
+
+pub fn move(panel_id: Str, fed_from: Str?, by: Str = "mia") -> Reply {
+  signed_in(by).post("/panels/{panel_id}/move", "\{\"fed_from\":{fed_from_json(fed_from)}}")
 }
 
 pub fn draft_json(based_on: Int, circuits: [Circuit]) -> Text {

@@ -1,5 +1,5 @@
 // The stored data, and the changes that can be made to it.
-part outcomes, rules, safety
+part moves, outcomes, rules, safety
 
 import error
 import json { Json }
@@ -170,14 +170,7 @@ pub fn State.add_panel(
 
   if names.first_invisible(name) is some(char) { fail names.refusal(char) }
 
-  var feeders: List<Text> = [id]
-  if fed_from is some(upstream_id) {
-    upstream = @panels.get(upstream_id)
-      else fail error.new(422, "fed_from isn't the id of a panel", code: "no_such_panel")
-    check_can_feed(upstream, schedule)
-    feeders.extend(upstream.feeders)
-  }
-
+  feeders = @feeders_under(fed_from, id, schedule)
   @check_name_is_free(name)
   @check_allowance(tx)
   @panels.insert(id, Panel { name: Name(name), feeders, schedule, revision: 0 })
@@ -191,6 +184,23 @@ fn State.check_name_is_free(self, name: Str) {
   }
 }
 
+// The feeders that a panel would have under `fed_from`. Fails if that couldn't feed it.
+fn State.feeders_under(self, fed_from: Text?, id: Str, schedule: Schedule) -> List<Text> {
+  var feeders: List<Text> = [id]
+  if fed_from is some(upstream_id) {
+    upstream = @panels.get(upstream_id)
+      else fail error.new(422, "fed_from isn't the id of a panel", code: "no_such_panel")
+    check_can_feed(upstream, schedule)
+    feeders.extend(upstream.feeders)
+  }
+
+  feeders
+}
+
+fn too_deep() -> error.Error {
+  error.new(422, "panels can be at most {max_depth} deep", code: "too_deep")
+}
+
 fn check_can_feed(upstream: Panel, schedule: Schedule) {
   claim succeeds == can_feed(upstream, schedule)
 
@@ -198,9 +208,7 @@ fn check_can_feed(upstream: Panel, schedule: Schedule) {
     fail error.conflict("the panel upstream was retired", code: "retired")
   }
 
-  if upstream.feeders.size >= max_depth {
-    fail error.new(422, "panels can be at most {max_depth} deep", code: "too_deep")
-  }
+  if upstream.feeders.size >= max_depth { fail too_deep() }
 
   // A load on a phase that isn't there would go uncounted on the one that really carries it.
   available = upstream.schedule.phases()
@@ -211,7 +219,7 @@ fn check_can_feed(upstream: Panel, schedule: Schedule) {
   }
 }
 
-// Frees the panel's name, as when it was entered under the wrong feeder. Its drafts are kept.
+// Frees the panel's name, as when it was entered with the wrong phases. Its drafts are kept.
 pub fn State.retire_panel(edit self, tx: Tx, id: Str) {
   claim succeeds == (tx.role >= access.master_role and (old self).is_retirable(id))
   claim if succeeds {
