@@ -1213,6 +1213,46 @@ test "a move doesn't count toward the daily limit, and isn't held up by it" {
   })
 }
 
+test "a move that would overload a feeder is refused as an approval is, until there's room" {
+  with_server(() => {
+    site = add_site()
+    small = add_split_panel("Small", "45", site.mdp)
+    expect approve(add_draft(site.mdp, 1, [circuit([3], 360.01)])).status() == 200
+    was = site.bodies()
+    refused = move(site.dp1, small)
+    expect_refused(refused, 409, "overloaded")
+    expect refused.int_at("overloads.size") == 2
+    expect refused.text_at("message")
+      == "phase A of the 45 A feeder to Small would carry 50 A; "
+        + "phase B of the 400 A feeder to MDP would carry 400.01 A"
+    expect site.bodies() == was
+
+    expect approve(resize_feeder(small, 0, 50)).status() == 200
+    expect approve(add_draft(site.mdp, 2, [circuit([3], 360)])).status() == 200
+    expect_feeders(move(site.dp1, small), [("DP1", 50, 40), ("Small", 50, 40), ("MDP", 50, 400)])
+  })
+}
+
+test "a panel can move around below a feeder that's full" {
+  with_server(() => {
+    Site { temp, dp1, lp1, .. } = add_site()
+    expect approve(resize_feeder(temp, 0, 50)).status() == 200
+    expect move(lp1, add_split_panel("DP2", "40", temp)).status() == 200
+    expect_feeders(move(lp1, dp1), [("LP1", 40, 40), ("DP1", 50, 40), ("TEMP", 50, 40)])
+  })
+}
+
+test "a draft that fit before a move is refused if the new feeders have no room for it" {
+  with_server(() => {
+    Site { temp, dp1, lp1, .. } = add_site()
+    waiting = amend("ann", lp1, 1, add: [pump])
+    expect move(dp1, add_split_panel("Small", "50")).status() == 200
+    expect approve(waiting).text_at("message")
+      == "phase B of the 50 A feeder to Small would carry 55 A"
+    expect move(dp1, temp).status() == 200 and approve(waiting).status() == 200
+  })
+}
+
 // ## Races, failures and access
 
 // Three subpanels of a 100 A panel, each with a draft of 40 A on phase A. Only two can be approved.

@@ -46,12 +46,13 @@ fn State.reroute(edit self, branch: [Text], feeders: [Text]) {
 }
 
 // Takes all that a panel's feeder carries off the feeders that it leaves, and puts it on those that
-// it joins. One that's in both lists carries what it did.
+// it joins, unless one of those would be overloaded. One that's in both lists carries what it did.
 fn State.move_load(edit self, id: Str, was: [Text], now: [Text]) {
   carried = @feeder(id).load
   left = was.filter(other => not now.has(other)).map(other => @feeder_with(other, carried, Load {}))
   joined =
     now.filter(other => not was.has(other)).map(other => @feeder_with(other, Load {}, carried))
+  check_have_room(joined)
   for feeder in left + joined { @loads.put(feeder.panel_id, feeder.load) }
 }
 

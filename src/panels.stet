@@ -6,7 +6,7 @@ import server/verbs { Verbs }
 import ./feeders { FeederView }
 import ./names { SentName }
 import ./schedule { Capacity, Circuits, Layout, Schedule }
-import ./state { database, State }
+import ./state { database, Overloaded, State }
 
 pub fn add_routes(edit router: http.Router<Text>) {
   router.write("POST /panels", create)
@@ -92,7 +92,10 @@ data Move is Json { fed_from: Text?? }
 fn move(caller: Staff<Text>, request: Request, id: Str, body: Move) -> Response {
   fed_from = required_upstream(body.fed_from)
   database.write(request, caller, (state, tx) => {
-    state.move_panel(tx, id, fed_from)
+    state.move_panel(tx, id, fed_from) catch Overloaded(refusal) {
+      return feeders.explain_overloads(refusal.feeders)
+    }
+
     http.json_of(200, view(state, id))
   })
 }

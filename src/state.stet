@@ -405,6 +405,11 @@ pub fn State.feeders_if_approved(self, draft: Draft) -> List<Feeder>? {
 
 pub data Overloaded { feeders: List<Feeder> }
 
+fn check_have_room(feeders: [Feeder]) {
+  overloaded = feeders.filter(feeder => not feeder.load.fits(feeder.capacity))
+  if not overloaded.is_empty() { fail Overloaded { feeders: overloaded } }
+}
+
 pub fn State.approve(edit self, tx: Tx, id: Str) {
   // safety.stet says that no overload gets through. This says that nothing else is held up.
   claim if (old self).is_safe() {
@@ -484,8 +489,7 @@ fn State.revise(edit self, id: Str, panel: Panel, revised: Panel) {
   claim if (old self).is_safe() and placement.is_well_placed(revised.schedule) { @is_safe() }
 
   feeders = @feeders_with(id, panel, revised.schedule)
-  overloaded = feeders.filter(feeder => not feeder.load.fits(feeder.capacity))
-  if not overloaded.is_empty() { fail Overloaded { feeders: overloaded } }
+  check_have_room(feeders)
 
   spec before = self
   for at, feeder in feeders {
