@@ -1253,6 +1253,24 @@ test "a draft that fit before a move is refused if the new feeders have no room 
   })
 }
 
+// A build with no moves wrote these, and the zeros that padded state.1 were cut off. They have the
+// panels of `add_site`, and a retired one below DP1, with this id.
+const data_before_moves: [(Str, [u8])] = embed "data_before_moves/"
+const retired_before_moves = "066463830b2ec0b740fa76e5c16a100c"
+
+test "panels from before moves can be moved, and take a retired one along" {
+  scenarios.run(main, settings: crew_settings + ["DATA=."], files: data_before_moves, () => {
+    listed = signed_in("mia").get("/panels")
+    ids = List.filled_by(4, i => listed.text_at("panels.{i}.id"))
+    expect_switch_to_mdp(Site { temp: ids[0], mdp: ids[1], dp1: ids[2], lp1: ids[3] })
+    expect_feeders(get_panel(retired_before_moves), [
+      ("OLD", 0, 0),
+      ("DP1", 50, 40),
+      ("MDP", 100, 40),
+    ])
+  })
+}
+
 // ## Races, failures and access
 
 // Three subpanels of a 100 A panel, each with a draft of 40 A on phase A. Only two can be approved.
@@ -1336,6 +1354,68 @@ test "a panel that's retired as it gains a circuit and a subpanel gets both, or 
 
     is_retired = signed_in("bo").get("/panels/{panel}").json_at("is_retired") == "true"
     expect statuses == if is_retired { [200, 409, 409] } else { [409, 200, 201] }
+  })
+}
+
+test "of two panels that are moved below each other at the same time, one feeds itself" {
+  with_server(() => {
+    ids = [add_panel("East", "100"), add_panel("West", "100")]
+    replies = simulate(only: [], () => tasks.map_index(2, i => move(ids[i], ids[1 - i])))
+    winner = if replies[0].status() == 200 { 0 } else { 1 }
+    expect_refused(replies[1 - winner], 422, "feeds_itself")
+    expect get_panel(ids[winner]).int_at("feeders.size") == 2
+    expect get_panel(ids[1 - winner]).json_at("fed_from") == "null"
+  })
+}
+
+test "moves and an approval at the same time can't overload a feeder between them" {
+  with_server(() => {
+    main_panel = add_panel("MDP", "100")
+    waiting = add_draft(main_panel, 0, [circuit([1], 40)])
+    ids = [add_panel("East", "100"), add_panel("West", "100")]
+    for id in ids {
+      expect approve(add_draft(id, 0, [circuit([1], 40)])).status() == 200
+    }
+
+    statuses = simulate(only: [], () => tasks.map_index(3, i => {
+      if i < 2 { move(ids[i], main_panel).status() } else { approve(waiting).status() }
+    }))
+
+    expect statuses.sorted() == [200, 200, 409]
+    expect load_on_a(main_panel) == "80.0000"
+  })
+}
+
+test "a load and a panel that are added during a move go with it" {
+  with_server(() => {
+    Site { temp, mdp, dp1, lp1 } = add_site()
+    waiting = amend("ann", lp1, 1, add: [pump])
+    replies = simulate(only: [], () => tasks.map_index(3, i => match i {
+      0 => move(dp1, mdp)
+      1 => approve(waiting)
+      else => signed_in("ann").post("/panels", panel_json("LP2", "60", slots_json("AB"), lp1))
+    }))
+
+    expect_feeders(get_panel(temp), [("TEMP", 0, 0)])
+    expect_feeders(get_panel(replies[2].text_at("id")), [
+      ("LP2", 0, 0),
+      ("LP1", 40, 55),
+      ("DP1", 50, 55),
+      ("MDP", 100, 55),
+    ])
+  })
+}
+
+test "whatever fails, a move is saved whole or not at all, and an acknowledged one is kept" {
+  set_time_limit(120s)
+  with_server(() => {
+    site = add_site()
+    was = site.bodies()
+    reply = simulate(() => move(site.dp1, site.mdp))
+    now = site.bodies()
+    expect move(site.dp1, site.mdp).status() == 200
+    expect now == site.bodies() or (now == was and reply.end is not :status(200))
+    expect_feeders(get_panel(site.lp1), [("LP1", 40, 40), ("DP1", 50, 40), ("MDP", 100, 40)])
   })
 }
 

@@ -1,0 +1,2 @@
+
+1016521230 6735 17 2 2367
