@@ -6,7 +6,9 @@ import ./model {
 }
 import ./samples { circuit }
 import ./schedule { Amps, Circuit, Ordinal }
-import ./scenes { amendment_json, approve, move_to_midnight, panel_json, signed_in, slots_json }
+import ./scenes {
+  amendment_json, approve, move, move_to_midnight, panel_json, signed_in, slots_json,
+}
 
 // Picks one of the panels, or of the waiting drafts.
 pub type Choice = Int where 0 <= it < 100
@@ -36,11 +38,14 @@ pub type Removals = List<Removal> where it.size <= 3
 
 pub data Amend { by: Person, panel: Choice, remove: Removals, add: NewBreakers }
 
+pub data Move { panel: Choice, upstream: Choice? }
+
 pub type Action =
   | write(Edit)
   | amend(Amend)
   | approve(Choice)
   | add(NewPanel)
+  | move(Move)
   | retire(Choice)
   | send_back(Choice)
   | withdraw(Choice)
@@ -53,8 +58,14 @@ data Waiting { id: Text, author: Person, draft: Draft }
 data Written { draft: Draft, author: Person, at: Text, status: Text = "pending" }
 
 // What came up in a run: the verdicts, how many amendments were approved on a later revision than
-// their own, and how many were refused for a slot that had changed.
-pub data Reached { verdicts: List<Verdict> = [], approved_late: Int = 0, spoiled: Int = 0 }
+// their own, and how many were refused for a slot that had changed. `moves` has the verdicts on
+// moves alone.
+pub data Reached {
+  verdicts: List<Verdict> = [],
+  approved_late: Int = 0,
+  spoiled: Int = 0,
+  moves: List<Verdict> = [],
+}
 
 type Comparison {
   entries: Entries,
@@ -80,6 +91,7 @@ pub fn run(first_panels: [NewPanel], actions: [Action], daily_limit: Int) -> Rea
 fn Comparison.act(edit self, action: Action) {
   match action {
     :add(panel) => @add(panel)
+    :move(change) => @move(change)
     :retire(choice) => @retire(choice % @panel_ids.size)
     :write(change) => @write(change)
     :amend(change) => @amend(change)
@@ -130,6 +142,24 @@ fn Comparison.add(edit self, new: NewPanel) {
     @job.panels.push(Panel { upstream, plan })
     @panel_ids.push(reply.text_at("id"))
   }
+}
+
+fn Comparison.move(edit self, change: Move) {
+  (panel, upstream) =
+    (change.panel % @panel_ids.size, change.upstream.map(n => n % @panel_ids.size))
+  fed_from: Text? = if upstream is some(number) { @panel_ids[number] } else { none }
+  (reply, verdict) = (move(@panel_ids[panel], fed_from), @job.judge_move(panel, upstream))
+  @reached.moves.push(verdict)
+  if @agree(reply, verdict, 200) {
+    @job = @job.after_move(panel, upstream)
+    expect reply.body == signed_in("bo").get("/panels/{@panel_ids[panel]}").body
+  }
+
+  if verdict is :overloaded {
+    @expect_overloads(reply, @job.after_move(panel, upstream), panel)
+  }
+
+  @expect_same_panels()
 }
 
 fn Comparison.retire(edit self, panel: Int) {
@@ -247,6 +277,7 @@ fn Comparison.agree(edit self, reply: Reply, verdict: Verdict, success: Int) -> 
   expect reply.status() == match verdict {
     :accepted => success
     :no_such_phase | :phases_changed | :no_such_slot | :slot_empty | :misplaced => 422
+    :feeds_itself => 422
     :retired | :in_use | :out_of_date | :overloaded => 409
     :daily_limit => 429
   }

@@ -6,7 +6,9 @@ import server/request_search
 import server/scenarios {
   Reply, anonymous, checkpoint, kill, move_clock, power_loss, set_disk_fault, start, wait,
 }
-import ./compare { Action, Amend, Choice, Edit, NewBreaker, NewPanel, Reached, Removal, Scale }
+import ./compare {
+  Action, Amend, Choice, Edit, Move, NewBreaker, NewPanel, Reached, Removal, Scale,
+}
 import ./model { Layout, Person, Verdict }
 import ./samples { circuit, two_columns }
 import ./schedule { Circuit, Slot }
@@ -1573,14 +1575,20 @@ fn random_amendment(edit rng: random.Rng) -> Amend {
   }
 }
 
+fn random_move(edit rng: random.Rng) -> Move {
+  upstream: Choice? = if rng.below(8) == 0 { none } else { Choice(rng.below(100)) }
+  Move { panel: rng.below(100), upstream }
+}
+
 fn random_action(edit rng: random.Rng) -> Action {
-  match rng.below(64) {
+  match rng.below(70) {
     0 | 1 => :add(random_panel(edit rng))
     2 => :retire(rng.below(100))
     3 => :send_back(rng.below(100))
     4 => :withdraw(rng.below(100))
     5..=25 => :approve(rng.below(100))
     26..=41 => :amend(random_amendment(edit rng))
+    42..=47 => :move(random_move(edit rng))
     else => :write(random_edit(edit rng))
   }
 }
@@ -1608,4 +1616,9 @@ test "the server agrees with the model over long, busy jobs, which reach every v
   expect Verdict.all.filter(verdict => not verdicts.has(verdict)) == []
   expect runs.sum(run => run.approved_late) >= 10
   expect runs.sum(run => run.spoiled) >= 10
+
+  moves = runs.flat_map(run => run.moves)
+  for verdict in [Verdict.accepted, :retired, :feeds_itself, :no_such_phase, :overloaded] {
+    expect moves.count(other => other == verdict) >= 5
+  }
 }

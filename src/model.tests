@@ -99,6 +99,7 @@ pub type Verdict =
   | accepted
   | retired
   | no_such_phase
+  | feeds_itself
   | in_use
   | phases_changed
   | no_such_slot
@@ -158,6 +159,21 @@ pub fn Job.judge_new_panel(self, upstream: Int?, plan: Plan) -> Verdict {
   }
 
   :accepted
+}
+
+pub fn Job.after_move(self, panel: Int, upstream: Int?) -> Job {
+  var job = copy self
+  job.panels[panel].upstream = upstream
+  job
+}
+
+// These jobs are too small for a panel to be too deep.
+pub fn Job.judge_move(self, panel: Int, upstream: Int?) -> Verdict {
+  if @panels[panel].is_retired { return :retired }
+  if upstream is some(number) and @path_to_supply(number).has(panel) { return :feeds_itself }
+  verdict = @judge_new_panel(upstream, @panels[panel].plan)
+  if verdict is not :accepted { return verdict }
+  if @after_move(panel, upstream).overloads() > 0 { :overloaded } else { :accepted }
 }
 
 pub fn Job.retire(edit self, panel: Int) -> Verdict {
