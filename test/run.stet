@@ -18,6 +18,9 @@ data Saved is Json { id: Text }
 data NewPanel { name: Text, fed_from: Text?, feeder_amps: Int, slots: List<Slot> }
 NewPanel is Json { writes_null = true }
 
+data Move { fed_from: Text? }
+Move is Json { writes_null = true }
+
 fn launch(electricians: Setting, daily_limit: Setting = "1000000") -> exec.Child {
   program = settings.program("PROGRAM") else panic("PROGRAM isn't set")
   options = exec.Start {
@@ -94,6 +97,33 @@ fn expect_largest_amendments(api: web.Client, panel: Str) {
   }
 }
 
+fn move(api: web.Client, panel: Str, fed_from: Text?) -> web.Response {
+  request = web.Request { method: "POST", body: :json(json.encode(Move { fed_from })) }
+  :response(reply) = api.send("/panels/{panel}/move", request) else panic("there was no reply")
+  reply
+}
+
+// Takes the 49 lower panels off the chain, and puts them back, which fills its top feeder exactly.
+fn expect_deepest_moves(api: web.Client, deepest: Str) {
+  was = api.get("/panels/{deepest}").body
+  shown = json.parse(was)
+  top = shown.at("feeders").item(depth - 1).at("panel_id").text()
+  second = shown.at("feeders").item(depth - 2).at("panel_id").text()
+  panel = NewPanel { name: "Small", fed_from: none, feeder_amps: 100, slots: full_layout(1) }
+  small = api.post_json<Saved>("/panels", json.encode(panel)).id
+  if not move(api, top, small).body.contains("too_deep") { panic("a panel went 51 deep") }
+  if not move(api, second, small).body.contains("49000 A") { panic("a move overloaded a feeder") }
+
+  if move(api, second, none).status != 200
+      or api.get_json<json.Tree>("/panels/{deepest}").at("feeders").items().count() != depth - 1 {
+    panic("the chain wasn't moved")
+  }
+
+  if move(api, second, top).status != 200 or api.get("/panels/{deepest}").body != was {
+    panic("the chain wasn't put back as it was")
+  }
+}
+
 // The name nearly fills the largest body, and only its last character is invisible.
 fn expect_long_name_refused(api: web.Client) {
   name = "{"é".repeat(250_000)}\u{200b}"
@@ -118,6 +148,7 @@ fn main() {
   api = web.Client { site: web.site(url), auth: web.bearer_from_secret(copy master_token, url) }
   var server = start(), deepest = add_full_panel(api, 0, none)
   for level in 1..depth { deepest = add_full_panel(api, level, deepest) }
+  expect_deepest_moves(api, deepest)
 
   _ = exec.stop(server, :kill, 0s)
   server = start()
