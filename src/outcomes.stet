@@ -37,6 +37,80 @@ spec fn State.hangs_from(self, id: Text, panel: Panel, fed_from: Text?) -> Bool 
   }
 }
 
+spec fn State.accepts_move(self, id: Text, fed_from: Text?) -> Bool {
+  @panels.row(id) is some(panel) and not panel.is_retired and match fed_from {
+    none => true
+    some(upstream_id) => @panels.row(upstream_id) is some(upstream)
+      and not upstream.feeders.has(id)
+      and can_feed(upstream, panel.schedule)
+      and not @would_go_too_deep(id, panel, upstream)
+      and not @move_would_overload(id, panel, upstream)
+  }
+}
+
+// Every panel that goes with it, live or retired, gets deeper by as much as it does.
+spec fn State.would_go_too_deep(self, id: Text, panel: Panel, upstream: Panel) -> Bool {
+  any other_id: Text {
+    @panels.row(other_id) is some(other)
+      and other.feeders.has(id)
+      and other.feeders.size + (upstream.feeders.size + 1 - panel.feeders.size) > 50
+  }
+}
+
+// A feeder that already serves the panel carries no more than it did.
+spec fn State.move_would_overload(self, id: Text, panel: Panel, upstream: Panel) -> Bool {
+  any feeder_id in upstream.feeders {
+    not panel.feeders.has(feeder_id)
+      and @panels.row(feeder_id) is some(served)
+      and any phase: Phase {
+        @true_load(feeder_id, phase) + @true_load(id, phase)
+          > served.schedule.feeder_amps.units * 100
+      }
+  }
+}
+
+// Nothing has changed but the panels' feeders, and what those carry.
+spec fn State.has_only_rewired(self, before: State) -> Bool {
+  identical(self, State { ..before, panels: @panels, loads: @loads })
+    and @panels.has_same_origin(before.panels)
+    and @panels.contents().size() == before.panels.contents().size()
+    and every id: Text {
+      match before.panels.row(id) {
+        none => @panels.row(id) is none
+        some(was) =>
+          @panels.row(id) is some(now) and identical(now, Panel { ..was, feeders: now.feeders })
+      }
+    }
+}
+
+// Whether this feeder carries that panel's load.
+spec fn State.serves(self, feeder_id: Text, panel_id: Text) -> Bool {
+  @panels.row(panel_id) is some(panel) and panel.feeders.has(feeder_id)
+}
+
+// The panel that's first in `feeders` now has those, and so does every panel below it, after its
+// own way up to that one. Nothing else about any panel has changed.
+spec fn State.has_rerouted(self, before: State, feeders: [Text]) -> Bool {
+  feeders.size > 0 and every id: Text {
+    match before.panels.row(id) {
+      none => @panels.row(id) is none
+      some(was) => @panels.row(id) is some(now) and is_rerouted(was, now, feeders)
+    }
+  }
+}
+
+spec fn is_rerouted(was: Panel, now: Panel, feeders: [Text]) -> Bool {
+  identical(now, Panel { ..was, feeders: now.feeders }) and match was.feeders.find(feeders[0]) {
+    none => now.feeders == was.feeders
+    some(at) => now.feeders == was.feeders[..at] + feeders
+  }
+}
+
+// How much more a feeder carries, once a load has gone from the feeders `was` to the feeders `now`.
+spec fn load_moved(feeder_id: Text, was: [Text], now: [Text], carried: Int) -> Int {
+  (if now.has(feeder_id) { carried } else { 0 }) - (if was.has(feeder_id) { carried } else { 0 })
+}
+
 spec fn State.is_retirable(self, id: Text) -> Bool {
   @panels.row(id) is some(panel)
     and panel.schedule.circuits.is_empty()

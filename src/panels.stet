@@ -90,6 +90,10 @@ fn create(caller: SignedIn<Text>, request: Request, new: NewPanel) -> Response {
 data Move is Json { fed_from: Text?? }
 
 fn move(caller: Staff<Text>, request: Request, id: Str, body: Move) -> Response {
+  claim before State.move_panel(_, _, panel_id, upstream_id) {
+    panel_id == id and body.fed_from == some(upstream_id)
+  }
+
   fed_from = required_upstream(body.fed_from)
   database.write(request, caller, (state, tx) => {
     state.move_panel(tx, id, fed_from) catch Overloaded(refusal) {

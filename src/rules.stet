@@ -125,9 +125,7 @@ pub State is saved_state.Stored {
     // Its feeders still follow those of the panel that feeds it.
     rightly_retired = panels.all_changes(before.panels, (_, was, now) => {
       if was is some(earlier) and earlier.is_retired {
-        return now is some(panel)
-          and panel.fed_from() == earlier.fed_from()
-          and panel == Panel { ..earlier, feeders: panel.feeders }
+        return now is some(panel) and panel == Panel { ..earlier, feeders: panel.feeders }
       }
 
       now?.is_retired != true or tx.role >= access.master_role
@@ -136,6 +134,13 @@ pub State is saved_state.Stored {
     kept_rightly_retired =
       tx.keeps_rule("only a master retires a panel, and then it stays as it is", rightly_retired)
     proved require kept_rightly_retired
+
+    retired_stay_put = panels.all_changes(before.panels, (_, was, now) => {
+      (some(earlier), some(panel)) = (was, now) else return true
+      not earlier.is_retired or panel.fed_from() == earlier.fed_from()
+    })
+
+    tx.guard_rule("a retired panel moves only with the one that feeds it", retired_stay_put)
 
     retired_are_unused = panels.all_changes(before.panels, (id, _, now) => {
       panel = now else return true
@@ -171,9 +176,11 @@ pub State is saved_state.Stored {
     proved require kept_limit_stands
 
     if not tx.skips_proof {
-      proved require if before.is_safe() { after.is_safe() }
-      proved require if before.is_safe() { are_connected and within_capacity }
+      // A move finds the panels that go with it by their connections.
+      proved require if before.is_safe() and before.is_well_connected() { after.is_safe() }
+      proved require if before.is_safe() and before.is_well_connected() { within_capacity }
       proved require if before.is_well_connected() { after.is_well_connected() }
+      proved require if before.is_well_connected() { are_connected and retired_stay_put }
       proved require if before.is_well_connected() { have_phases and retired_are_unused }
       proved require if before.history_is_sound() { after.history_is_sound() }
     }

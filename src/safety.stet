@@ -68,6 +68,7 @@ spec fn State.amendments_fit(self) -> Bool {
 
 spec fn State.is_well_connected(self) -> Bool {
   @feeders_are_chains()
+    and @none_are_too_deep()
     and @phases_are_supplied()
     and @drafts_keep_phases()
     and @retired_are_unused()
@@ -82,6 +83,12 @@ spec fn State.feeders_are_chains(self) -> Bool {
         @panels.row(feeder_id) is some(served) and served.feeders == panel.feeders[at..]
       }
     }
+  }
+}
+
+spec fn State.none_are_too_deep(self) -> Bool {
+  every id: Text {
+    if @panels.row(id) is some(panel) { panel.feeders.size <= 50 }
   }
 }
 

@@ -1,5 +1,5 @@
 // The stored data, and the changes that can be made to it.
-part moves, outcomes, rules, safety
+part move_proofs, moves, outcomes, rules, safety
 
 import error
 import json { Json }

@@ -357,7 +357,8 @@ test "only a master retires a panel, and that's final" {
   expect broken_in(job, "mia", state => state.set_retired("spare", true)) == ""
   expect broken_in(job, "ann", state => state.set_retired("spare", true)) == rule
   expect broken_in(job, "mia", state => state.set_retired("old", false)) == rule
-  expect broken_in(job, "mia", state => state.rewire(["old"])) == rule
+  expect broken_in(job, "mia", state => state.rewire(["old"]))
+    == "a retired panel moves only with the one that feeds it"
 
   added_retired = broken_in(job, "ann", state => {
     state.add_panel(tx_for("ann"), "new", "LP-2", none, two_columns([]))
