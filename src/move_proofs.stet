@@ -17,7 +17,6 @@ proof fn served_from_below(state: State, id: Text) {
   } by {
     if state.panels.row(other_id) is some(other) and other.feeders.find(id) is some(at) and at > 0 {
       prove state.serves(other.feeders[at - 1], other_id)
-      prove state.panels.row(other.feeders[at - 1]) is some(below) and below.feeders.get(1) == id
     }
   }
 }
@@ -112,7 +111,6 @@ proof fn connections_follow(before: State, after: State, id: Text, feeders: [Tex
 
   chains_follow(before, after, id, feeders)
   prove after.phases_are_supplied()
-  prove after.retired_are_unused()
 }
 
 // ## The load
