@@ -51,8 +51,7 @@
 - A subpanel's feed breaker is entered with 0 amps, just to hold its slots. Any other figure is
   counted as a load of its own.
 - Which phases a panel has can't be changed. Retire it and enter it again.
-- A move takes along every panel below, even a retired one, which also counts toward the depth of 50.
-  It puts no draft out of date, and has nothing to do with the daily limit.
+- A retired panel that would end up more than 50 deep holds up a move, as a live one does.
 - Moving a panel to where it already is changes nothing. It gets 200, or 409 if the panel is retired.
 - A move that's wrong in several ways is refused for the first of these: the panel is retired,
   `fed_from` is the panel or one below it, a new panel couldn't have that `fed_from`, a panel below

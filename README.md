@@ -16,7 +16,7 @@ tokens of 16 bytes or more. To add or remove someone, change the list and restar
 Each person, master or not, may add 1,000 panels and drafts, counted together, in one UTC day. Set
 `DAILY_LIMIT` to change that, to a whole number from 1 to 1,000,000. The count goes by name, and
 survives a restart. Refusals and repeats don't count, and withdrawing, returning or retiring gives
-nothing back. Reading, approving, returning, withdrawing and retiring are never limited.
+nothing back. Reading, approving, returning, withdrawing, moving and retiring are never limited.
 
 Every panel and draft is also held in memory, for good: up to about 90 KB each, or 170 KB for an
 amendment that replaces 200 circuits. When that fills three quarters of `STET_MEMORY` (the machine's
@@ -60,6 +60,7 @@ call mia /drafts/$draft/approve -X POST
 | `POST /panels` | Crew | Adds an empty panel, at revision 0. Send `name`, `fed_from` (a panel's id, or null for the supply), `feeder_amps` and `slots` |
 | `GET /panels` | Crew | Lists the panels that aren't retired |
 | `GET /panels/:id` | Crew | The approved schedule, its `revision`, and the load on each of its `feeders` |
+| `POST /panels/:id/move` | Master | Moves a panel, and those below it, to another feeder. Send `fed_from` (a panel's id, or null for the supply) |
 | `POST /panels/:id/retire` | Master | Retires a panel that has no circuits and feeds no other |
 | `POST /panels/:id/drafts` | Crew | Proposes a change. Send `based_on` (the panel's revision). For a whole schedule, send `circuits`, and `feeder_amps` or `slots` to change those too. For an amendment, send `remove`, `add` or both |
 | `GET /drafts` | Crew | Lists drafts, oldest first, with `is_up_to_date` true for those that would show `changes`. Filter by `?panel=` and `?status=` (`pending`, `approved`, `returned` or `withdrawn`) |
@@ -77,6 +78,17 @@ that are already stored keep their names.
 
 Give each supply leg the same letter in every panel, whatever is stamped on its bus. Enter a breaker
 that feeds a subpanel with 0 amps, since the subpanel's own circuits already count upstream.
+
+A move needs no draft. Every panel below goes with it, even a retired one, and their load leaves the
+feeders that no longer serve them for those that now do. It changes no schedule and puts no draft out
+of date, so an old feed breaker stays until a draft removes it. `fed_from` is refused as it is for a
+new panel. A move is also refused if the panel is `retired`, if `fed_from` is the panel or one below it
+(`feeds_itself`), if any panel would be `too_deep`, or if a feeder would be `overloaded`, with the
+`overloads` that an approval gives.
+
+A move is saved as one change, which rewrites each panel that goes with it, and other writes wait for
+it. So the store's own limits apply: about 900 of the largest panels fill its 64 MiB (413 `too_large`),
+and about 10,000 of 42 circuits use up its second of CPU (422 `over_cpu`). Nothing is saved then.
 
 A draft is never edited: to change one, or an approved schedule, write another. Slots are adjacent
 if they're in one column and in consecutive rows. A list takes `?limit=`, and its `next` as `?from=`.
@@ -115,7 +127,7 @@ A refusal has an `error` code, a `message`, and the `field` at fault if there is
 | Status | `error` |
 |-|-|
 | 422, for a breaker | `no_such_slot`, `slot_empty`, `slot_taken`, `not_adjacent`, `same_phase` |
-| 422, for a panel | `no_such_panel`, `no_such_phase`, `phases_changed`, `too_deep` |
+| 422, for a panel | `no_such_panel`, `no_such_phase`, `phases_changed`, `too_deep`, `feeds_itself` |
 | 409 | `overloaded`, `out_of_date`, `already_decided`, `name_taken`, `in_use`, `retired` |
 | 429, for a panel or a draft that's otherwise right | `daily_limit` |
 
@@ -127,7 +139,10 @@ and panels go up to 50 deep. NOTES.md has the decisions that the spec left open.
 **Proved of the stored data, for every route,** starting from an empty store:
 - No phase of any feeder is overloaded. Its load is the sum of the approved circuits in its own panel
   and every panel downstream, each counted once, at 125 percent if it's continuous.
-- A panel's feeders are its own and then all those of the panel that feeds it, and never change.
+- A panel's feeders are its own and then all those of the panel that feeds it, back to the
+  supply, with no loop or gap. There are at most 50.
+- Only a caller with the master's role changes a panel's feeders. Nothing else about that panel changes
+  with them, and no draft does.
 - A panel has no phase that any panel upstream lacks, and its phases never change.
 - In every stored schedule, each breaker is in adjacent slots on different phases, which no other
   breaker has.
@@ -141,8 +156,8 @@ and panels go up to 50 deep. NOTES.md has the decisions that the spec left open.
   it's approved. No two whole schedules on the same revision of a panel are both approved.
 - An approval is recorded against each slot that it changes, and no other. An amendment isn't approved
   if one of its slots has such a record from after it was written.
-- Only a caller with the master's role retires a panel. It then never changes, has no circuits, and
-  has no live panel below it.
+- Only a caller with the master's role retires a panel. It then has no circuits and no live panel below
+  it, and never changes, except that its feeders follow those of the panel that feeds it.
 - Each new panel or draft adds one to its author's count for that UTC day, and nothing else changes
   a count. No entry takes a count past the limit, and nobody on the crew can change the limit.
 - A new panel's name has only characters that the Unicode library calls printable and not default
@@ -158,6 +173,7 @@ and panels go up to 50 deep. NOTES.md has the decisions that the spec left open.
 | An approval | A master asks, the draft is pending and up to date, its panel is live, and no feeder would be overloaded | The decision, with who and when |
 | A return | A master asks, and the draft is pending | The same, with the reason that was sent |
 | A withdrawal | Its author asks, and the draft is pending | The decision, with who and when |
+| A move | A master asks, the panel is live, and `fed_from` is null, or a live panel that isn't it or below it, has its phases, leaves no panel over 50 deep, and has room for its load on each feeder that it would join | The panel under `fed_from`, and each one below it still under its own. No other panel changes, nor any schedule, draft or daily count. If it's refused, or is already there, nothing changes |
 | Retiring | A master asks, and the panel has no circuits and feeds no live one | The panel as it was, retired |
 
 **Proved of what the crew reads:** a draft and a panel are shown as they're stored, including a draft's
@@ -184,5 +200,5 @@ amends nothing, the rest of the lists, which names count as the same, which char
 allows (for every code point), which refusal is given and what it says (including its `overloads`),
 repeats under an `Idempotency-Key`, simultaneous requests, opening older data, and surviving crashes and
 disk faults. The whole server is also compared with a plain model, on generated trees of panels in seven
-layouts, with both kinds of draft and under small daily limits, and each rule on the data is shown to
-refuse a bad change.
+layouts, with moves and both kinds of draft, and under small daily limits. Each rule on the data is
+shown to refuse a bad change.
