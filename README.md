@@ -141,8 +141,8 @@ and panels go up to 50 deep. NOTES.md has the decisions that the spec left open.
   and every panel downstream, each counted once, at 125 percent if it's continuous.
 - A panel's feeders are its own and then all those of the panel that feeds it, back to the
   supply, with no loop or gap. There are at most 50.
-- Only a caller with the master's role changes a panel's feeders. Nothing else about that panel changes
-  with them, and no draft does.
+- Only a caller with the master's role moves a panel. A move changes nothing else about that panel or
+  those below it, and no draft.
 - A panel has no phase that any panel upstream lacks, and its phases never change.
 - In every stored schedule, each breaker is in adjacent slots on different phases, which no other
   breaker has.
@@ -154,16 +154,17 @@ and panels go up to 50 deep. NOTES.md has the decisions that the spec left open.
 - Every circuit in force is in a draft that was approved for its panel.
 - A draft is based on its panel's latest revision when it's written, and a whole schedule still is when
   it's approved. No two whole schedules on the same revision of a panel are both approved.
-- An approval is recorded against each slot that it changes, and no other. An amendment isn't approved
-  if one of its slots has such a record from after it was written.
-- Only a caller with the master's role retires a panel. It then has no circuits and no live panel below
-  it, and never changes, except that its feeders follow those of the panel that feeds it.
+- An amendment isn't approved if an approval has changed one of its slots since it was written, even if
+  that was changed back. Changes to other slots don't put it out of date.
+- Only a caller with the master's role retires a panel. It then has no circuits, and every panel below
+  it is retired too. It never changes again, except to move along with the panel that feeds it.
 - Each new panel or draft adds one to its author's count for that UTC day, and nothing else changes
   a count. No entry takes a count past the limit, and nobody on the crew can change the limit.
 - A new panel's name has only characters that the Unicode library calls printable and not default
   ignorable. A panel's name never changes.
 
-**Proved of each change,** so that refusing everything wouldn't pass:
+**Proved of each change,** so that refusing everything wouldn't pass. A live panel is one that isn't
+retired.
 
 | Change | It's accepted just when | It stores |
 |-|-|-|
@@ -173,22 +174,25 @@ and panels go up to 50 deep. NOTES.md has the decisions that the spec left open.
 | An approval | A master asks, the draft is pending and up to date, its panel is live, and no feeder would be overloaded | The decision, with who and when |
 | A return | A master asks, and the draft is pending | The same, with the reason that was sent |
 | A withdrawal | Its author asks, and the draft is pending | The decision, with who and when |
-| A move | A master asks, the panel is live, and `fed_from` is null, or a live panel that isn't it or below it, has its phases, leaves no panel over 50 deep, and has room for its load on each feeder that it would join | The panel under `fed_from`, and each one below it still under its own. No other panel changes, nor any schedule, draft or daily count. If it's refused, or is already there, nothing changes |
+| A move | A master asks, the panel is live, and `fed_from` is null, or a live panel that has its phases and isn't it or below it. Also, no panel would be over 50 deep, and no feeder overloaded | The panel under `fed_from`, and each one below it still under its own. No other panel changes, nor any schedule, draft or daily count. If it's refused, or is already there, nothing changes |
 | Retiring | A master asks, and the panel has no circuits and feeds no live one | The panel as it was, retired |
 
-**Proved of what the crew reads:** a draft and a panel are shown as they're stored, including a draft's
-status and decision, and what feeds a panel. A panel's `feeders` show the true loads, under the right
-names. If nothing changes in between, a master's approval succeeds just when none of
-`feeders_if_approved` is marked overloaded, and leaves each of those feeders with the load and the
-capacity that were shown. A draft has `changes` just when it has `feeders_if_approved`, and just then
-its `is_up_to_date` is true. They give every difference that its approval would make to the panel's
-feeder, slots and circuits, and nothing else, with each slot and circuit once, lowest first.
+**Proved of what the crew reads:**
+- A single draft or panel is shown as it's stored, including a draft's status and decision, and what
+  feeds a panel.
+- A panel's `feeders` show the true loads, under the right names.
+- If nothing changes in between, a master's approval succeeds just when none of `feeders_if_approved`
+  is marked overloaded. It leaves each of those feeders with the load and the capacity that were shown.
+- A draft has `changes` and `feeders_if_approved` just when the list of drafts says `is_up_to_date`.
+  Nothing else in `GET /drafts` or `GET /panels` is proved.
+- `changes` gives every difference that the approval would make to the panel's feeder, slots and
+  circuits, apart from their order, and nothing else. Each slot and circuit comes once, lowest first.
 
-**Where the proofs stop.** They trust the library that stores the rows. They go from a request that
-has been read into values to a reply that's yet to be written as JSON. The table is about the change
-itself, when it runs to its end. That a route makes its change, refuses nothing more, and acts on and
-shows the draft or panel that was asked for, is only tested. A full disk, full memory or a time limit
-can still fail a valid request.
+**Where the proofs stop.** They trust the library that stores the rows, and the figures that the crew
+entered. They go from a request that has been read into values to a reply that's yet to be written as
+JSON. The table is about the change itself, when it runs to its end. It's only tested that a route makes
+its change, refuses nothing more, and acts on and shows the draft or panel that was asked for. A valid
+request can still fail for lack of disk, memory or time, and so can a move of too many panels at once.
 
 **Checked at run time:** sizes and ranges, and that no two slots share a number or a place, as a
 request is read. So is the limit of 200 circuits, when an amendment is applied. The rules in
@@ -196,9 +200,9 @@ src/rules.stet are also checked on every write, besides being proved.
 
 **Only tested:** which name and role a token gets, that the limit is the one in `DAILY_LIMIT`, reading
 and writing JSON, which kind of draft a request is taken for, the 400 for one that mixes the kinds or
-amends nothing, the rest of the lists, which names count as the same, which characters the library
-allows (for every code point), which refusal is given and what it says (including its `overloads`),
-repeats under an `Idempotency-Key`, simultaneous requests, opening older data, and surviving crashes and
-disk faults. The whole server is also compared with a plain model, on generated trees of panels in seven
-layouts, with moves and both kinds of draft, and under small daily limits. Each rule on the data is
-shown to refuse a bad change.
+amends nothing, the lists of panels and drafts, which names count as the same, which characters the
+library allows (for every code point), which refusal is given and what it says (including its
+`overloads`), repeats under an `Idempotency-Key`, simultaneous requests, opening older data, and
+surviving crashes and disk faults. The whole server is also compared with a plain model, on generated
+trees of panels in seven layouts, with moves and both kinds of draft, and under small daily limits. Each
+rule on the data is shown to refuse a bad change.
