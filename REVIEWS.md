@@ -41,3 +41,48 @@ Each was seen. None breaks the spec or the ticket, and most are already in READM
    hinted at it. After a clean stop, the same cut is refused.
 8. **Names can look alike.** "МDP" with a Cyrillic М, and "MDP" with U+2800 after it, are both accepted
    beside "MDP". A master who picks by name could move a panel to the wrong one.
+
+## 2027-01-06, at 4b15158, where the review above didn't look
+
+**No bug found.**
+
+### What was tried, on the built server
+- Upgrades. Three earlier versions were built (cd67399, b443924 and d2ba03a), and 20 random jobs went
+  up and down through them, after clean stops and after kills. Each panel and draft read as before,
+  and the loads added up. The two oldest refuse newer data, and leave it whole. A key and a daily count
+  also outlasted an upgrade, and 600 large old drafts outlasted a kill at ten points in the start.
+- Paging past 11,998 retired panels, and through the pending drafts while deciding them, with a kill
+  after each page. Also cursors from another list, and filters that were empty, doubled or huge.
+- One key shared by two people, by two drafts, and by eight requests at once. Also retries after a
+  hang-up, a repeat by a master who had been demoted, and a repeat of a move that had changed nothing.
+- Every breaker of one to three slots, in both kinds of draft, in a layout with gaps, odd numbers and
+  a phase twice in a row (3,768 requests). Also other methods and disguised paths for an approval.
+- The data replaced, overwritten, removed and renamed while in use, or reached through a link, and a
+  disk that refused to grow a file. Fifteen kills while large moves made the store rewrite its files
+  lost no acknowledged draft, and nor did a copy of the folder taken in each round.
+- 220 of the largest amendments, 50 deep, read by 100 callers at once, and a refusal with 150
+  `overloads`. With memory full of those, reading, deciding and restarting still worked.
+
+### More gaps, for the owner to decide
+Each was seen. None breaks the spec or the ticket. README.md touches on 12, 14 and 15.
+
+9. **An approval ignores its body.** Mia sends `{"approved": false, "reason": "wrong breaker"}` to
+   `/approve`, and gets 200, with the draft in force. Nothing says to send that, but a route that
+   takes a body refuses a member that it doesn't know. A `reason` sent to `/withdraw` is dropped too.
+10. **A missing data folder starts an empty job.** Rename the folder and restart, and the server comes
+    up with no panels, and refuses nothing. `DATA` is relative by default, so starting it from another
+    folder would do the same.
+11. **`/healthz` says 200 while nothing can be saved.** With `state.1` replaced by a copy of itself
+    while in use, writes got 503 and the health check still passed. A restart lost nothing.
+12. **Full memory doesn't always give 507.** With `STET_MEMORY=256M`, the largest amendments mostly got
+    503 with `Retry-After: 1`, 150 times running, so a client that obeys it keeps trying. Sent under
+    keys, only 638 fit, against 1,115 without. So one person can get there within a day's limit.
+13. **A list doesn't refuse a wrong cursor or filter.** `?from=` with a draft's id, or a `next` that was
+    cut short, gives the first page again, so a client that pages that way never ends. `?panel_id=`,
+    as the member is named in a draft, lists every panel's drafts. `?panel=` with a panel's name in
+    place of its id gives an empty list, which reads as "nothing is waiting".
+14. **Text can be blank to the eye, or misleading** (see 8). A panel can be named just U+2800, and
+    "LP 1" is accepted again with two spaces. A label or a return's reason can be just U+200E, and a
+    label can hold U+202E, which makes "01" show as "10" to the master.
+15. **A short token can be guessed.** `MASTERS=mia:1` starts, and 5,000 wrong tokens in 0.7 s weren't
+    slowed down. README.md asks for 16 bytes, but the server doesn't insist.
