@@ -11,7 +11,7 @@ import ./compare {
 }
 import ./model { Layout, Person, Verdict }
 import ./samples { circuit, two_columns }
-import ./schedule { Circuit, Slot }
+import ./schedule { Circuit, Name, Ordinal, Slot }
 import ./scenes {
   add_draft, add_panel, amend, amendment_json, approve, crew_settings, draft_json, is_up_to_date,
   move, move_to_midnight, panel_json, post_new_slots, signed_in, slots_json,
@@ -1270,6 +1270,50 @@ test "panels from before moves can be moved, and take a retired one along" {
       ("DP1", 50, 40),
       ("MDP", 100, 40),
     ])
+  })
+}
+
+// ## Bodies
+
+// TEMP feeds DP1, which feeds LP1, and MDP feeds nothing. All are empty, and there are no drafts.
+fn add_empty_site() -> Site {
+  (temp, mdp) = (add_split_panel("TEMP", "100"), add_split_panel("MDP", "100"))
+  dp1 = add_split_panel("DP1", "100", temp)
+  Site { temp, mdp, dp1, lp1: add_split_panel("LP1", "100", dp1) }
+}
+
+fn labeled(label: Name, slot: Ordinal) -> Circuit { Circuit { ..circuit([slot]), label } }
+
+test "a body that says no doesn't approve a draft" {
+  with_server(() => {
+    (mia, lp1) = (signed_in("mia"), add_empty_site().lp1)
+    path = "/drafts/{add_draft(lp1, 0, [labeled("Pump", 1)])}"
+    expect_refused(mia.post("{path}/approve", `{"approved": false}`), 400, "unknown_name")
+    for body in ["false", `{`] {
+      expect_refused(mia.post("{path}/approve", body), 400, "bad_request")
+    }
+
+    expect signed_in("ann").post("{path}/approve", `{"approved": false}`).status() == 403
+    expect mia.get(path).text_at("status") == "pending" and get_panel(lp1).int_at("revision") == 0
+
+    expect mia.post("{path}/approve", `{}`).status() == 200
+    expect get_panel(lp1).int_at("revision") == 1
+    expect approve(amend("ann", lp1, 1, add: [labeled("Fan", 2)])).status() == 200
+  })
+}
+
+test "a body with a reason withdraws nothing, and one for a dry run retires nothing" {
+  with_server(() => {
+    (ann, mia, lp1) = (signed_in("ann"), signed_in("mia"), add_empty_site().lp1)
+    path = "/drafts/{add_draft(lp1, 0, [labeled("Pump", 1)])}"
+    expect_refused(ann.post("{path}/withdraw", `{"reason": "wrong panel"}`), 400, "unknown_name")
+    expect ann.get(path).text_at("status") == "pending"
+    expect ann.post("{path}/withdraw", "").text_at("status") == "withdrawn"
+
+    expect_refused(mia.post("/panels/{lp1}/retire", `{"dry_run": true}`), 400, "unknown_name")
+    expect get_panel(lp1).json_at("is_retired") == "false"
+    expect mia.post("/panels/{lp1}/retire", `{}`).json_at("is_retired") == "true"
+    expect ann.get("/drafts?panel={lp1}").text_at("drafts.0.status") == "withdrawn"
   })
 }
 
