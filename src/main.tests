@@ -1317,6 +1317,44 @@ test "a body with a reason withdraws nothing, and one for a dry run retires noth
   })
 }
 
+// The path and the body of a request to each route that writes. Mia could make any one of them.
+fn every_write(site: Site) -> List<(Text, Text)> {
+  draft = post_draft("mia", site.lp1).text_at("id")
+  [
+    ("/panels", panel_json("LP2", "100")),
+    ("/panels/{site.lp1}/move", `{"fed_from":null}`),
+    ("/panels/{site.lp1}/retire", `{}`),
+    ("/panels/{site.lp1}/drafts", draft_json(0, [])),
+    ("/drafts/{draft}/approve", `{}`),
+    ("/drafts/{draft}/return", too_crowded),
+    ("/drafts/{draft}/withdraw", `{}`),
+  ]
+}
+
+const not_objects: List<Text> = ["null", "false", "0", `""`, `"no"`, "[]", `[{}]`]
+
+test "every write refuses a body that it doesn't understand, and changes nothing" (name: Text) {
+  with_server(() => {
+    (mia, site) = (signed_in("mia"), add_empty_site())
+    writes = every_write(site)
+    (shown, listed) = (site.bodies(), mia.get("/drafts").body)
+    for (path, good) in writes {
+      for value in not_objects {
+        member = "{json.quote("x{name}")}:{value}{if good == `{}` { "" } else { "," }}"
+        expect_refused(mia.post(path, "\{{member}{good[1..]}"), 400, "unknown_name")
+      }
+
+      for body in not_objects + [" ", "no", good[..good.size - 1], good + good] {
+        expect_refused(mia.post(path, body), 400, "bad_request")
+      }
+
+      expect_refused(mia.post(path, "approved=false", :form), 400, "bad_request")
+    }
+
+    expect site.bodies() == shown and mia.get("/drafts").body == listed
+  })
+}
+
 // ## Races, failures and access
 
 // Three subpanels of a 100 A panel, each with a draft of 40 A on phase A. Only two can be approved.
