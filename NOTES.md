@@ -30,6 +30,7 @@
     and nothing that's default ignorable. A stored panel's name never changes.
 13. Only a master moves a panel, and a move changes no schedule and no draft.
 14. Every panel's feeders lead back to the supply, without a loop or a gap.
+15. An approval, withdrawal or retirement whose body is refused changes nothing.
 
 ## Other rules
 - A load that exactly equals a feeder's capacity isn't an overload. Nothing is rounded.
@@ -44,6 +45,7 @@
 - In a new draft, a member that's null counts as not sent. An empty list counts as sent.
 - An amendment that's wrong in both `remove` and `add` is refused for `remove`.
 - A master may approve their own draft.
+- A body of just spaces or line breaks isn't empty, so it gets 400.
 - One server is for one crew, and everyone who's signed in sees everything.
 - A new panel needs no approval. Its slots, its capacity and what feeds it are taken as entered.
   Changing the slots or the capacity takes an approval, and changing what feeds it takes a master.

@@ -70,6 +70,9 @@ call mia /drafts/$draft/approve -X POST
 | `POST /drafts/:id/withdraw` | Its author | Takes it back |
 | `GET /healthz` | Anyone | Says that the server is up |
 
+`/approve`, `/withdraw` and `/retire` take no body, an empty one, or `{}`. A member gets 400
+`unknown_name`, as an unknown one does on every write, and any other body gets 400 `bad_request`.
+
 A new panel's name may have only letters, marks, numbers, punctuation, symbols and the ordinary space,
 and nothing that Unicode calls default ignorable. Otherwise the reply is 400 `bad_request`, with the
 first such character's code, as in "U+200B". Lookalikes, such as a Cyrillic М for a Latin M, or

@@ -256,8 +256,8 @@ fn Comparison.approve(edit self, at: Int) {
 fn Comparison.give_up(edit self, choice: Choice, route: Str, status: Str) {
   if @waiting.is_empty() { return }
   Waiting { id, author, .. } = @waiting.remove(choice % @waiting.size)
-  name = if route == "withdraw" { author.name } else { "mia" }
-  reply = signed_in(name).post("/drafts/{id}/{route}", `{"reason":"No."}`)
+  (name, body) = if route == "withdraw" { (author.name, "") } else { ("mia", `{"reason":"No."}`) }
+  reply = signed_in(name).post("/drafts/{id}/{route}", body)
   expect reply.text_at("status") == status
   expect_no_preview(reply)
   expect approve(id).text_at("error") == "already_decided"

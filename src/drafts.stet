@@ -4,6 +4,7 @@ import format
 import json { Json }
 import server/http { Created, Reply, Request, Response, SignedIn, Staff }
 import server/verbs { Verbs }
+import ./bodies { NoBody }
 import ./changes { Changes }
 import ./feeders { FeederView }
 import ./panels { PageSize }
@@ -198,7 +199,7 @@ fn create_amendment(caller: SignedIn<Text>, request: Request, id: Str, new: NewD
   })
 }
 
-fn approve(caller: Staff<Text>, request: Request, id: Str) -> Response {
+fn approve(caller: Staff<Text>, request: Request, id: Str, _body: NoBody) -> Response {
   database.write(request, caller, (state, tx) => {
     state.approve(tx, id) catch Overloaded(refusal) {
       return feeders.explain_overloads(refusal.feeders)
@@ -221,7 +222,7 @@ fn send_back(caller: Staff<Text>, request: Request, id: Str, body: Return) -> Re
   })
 }
 
-fn withdraw(caller: SignedIn<Text>, request: Request, id: Str) -> Response {
+fn withdraw(caller: SignedIn<Text>, request: Request, id: Str, _body: NoBody) -> Response {
   database.write(request, caller, (state, tx) => {
     state.withdraw_draft(tx, id)
     http.json_of(200, view(state, id))

@@ -301,8 +301,8 @@ test "only a master's approval puts a schedule in force, and an edit needs anoth
 test "a draft that was returned or withdrawn can't be approved" {
   with_server(() => {
     id = add_draft(add_panel("MDP", "200"), 0, [])
-    (name, action) = each(("mia", "return"), ("ann", "withdraw"))
-    expect signed_in(name).post("/drafts/{id}/{action}", too_crowded).status() == 200
+    (name, action, body) = each(("mia", "return", too_crowded), ("ann", "withdraw", ""))
+    expect signed_in(name).post("/drafts/{id}/{action}", body).status() == 200
     expect approve(id).text_at("error") == "already_decided"
   })
 }

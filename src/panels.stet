@@ -3,6 +3,7 @@ import error
 import json { Json }
 import server/http { Created, Reply, Request, Response, SignedIn, Staff }
 import server/verbs { Verbs }
+import ./bodies { NoBody }
 import ./feeders { FeederView }
 import ./names { SentName }
 import ./schedule { Capacity, Circuits, Layout, Schedule }
@@ -104,7 +105,7 @@ fn move(caller: Staff<Text>, request: Request, id: Str, body: Move) -> Response 
   })
 }
 
-fn retire(caller: Staff<Text>, request: Request, id: Str) -> Response {
+fn retire(caller: Staff<Text>, request: Request, id: Str, _body: NoBody) -> Response {
   database.write(request, caller, (state, tx) => {
     state.retire_panel(tx, id)
     http.json_of(200, view(state, id))
