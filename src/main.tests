@@ -4,7 +4,8 @@ import tasks
 import server/access_test { Customer }
 import server/request_search
 import server/scenarios {
-  Reply, anonymous, checkpoint, kill, move_clock, power_loss, set_disk_fault, start, wait,
+  Reply, anonymous, checkpoint, kill, move_clock, power_loss, read_file_bytes, set_disk_fault,
+  start, wait,
 }
 import ./compare {
   Action, Amend, Choice, Edit, Move, NewBreaker, NewPanel, Reached, Removal, Scale,
@@ -1353,6 +1354,32 @@ test "every write refuses a body that it doesn't understand, and changes nothing
 
     expect site.bodies() == shown and mia.get("/drafts").body == listed
   })
+}
+
+// ## Tokens
+
+// Starts the server with this one of the crew's settings replaced. If it refuses, it has to name
+// the setting, show none of these tokens, and leave no data.
+fn expect_start(setting: Str, value: Str, tokens: [Text], starts: Bool) {
+  scenarios.run(main, autostart: false, settings: crew_settings, () => {
+    since = checkpoint()
+    start(["{setting}={value}"])
+    expect (read_file_bytes("data/state.0") is not none) == starts
+    if starts {
+      expect since.exit_codes() == [] and anonymous().get("/healthz").status() == 200
+    } else {
+      expect since.exit_codes() == [2] and since.was_logged("error: {setting}")
+      expect not tokens.any(token => since.was_logged(token))
+    }
+  })
+}
+
+test "the server won't start with a token under 16 bytes" {
+  (short, long) = ("0123456789abcde", "0123456789abcdef")
+  expect_start("MASTERS", "mia:{short}", [short], starts: false)
+  expect_start("MASTERS", "\{\"{short}\": \"mia\"}", [short], starts: false)
+  expect_start("MASTERS", "mia:{long}", [long], starts: true)
+  expect_start("ELECTRICIANS", "ann:ann-{long},bob:4711", [long, "4711"], starts: false)
 }
 
 // ## Races, failures and access
