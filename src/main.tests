@@ -1382,6 +1382,51 @@ test "the server won't start with a token under 16 bytes" {
   expect_start("ELECTRICIANS", "ann:ann-{long},bob:4711", [long, "4711"], starts: false)
 }
 
+// What a token repeats, and how JSON could write that.
+table Filler | text: Literal | in_json: Literal {
+  letter     | "q"           | "q"
+  escape     | "q"           | `\u0071`
+  colon      | ":"           | ":"
+  space      | "q q"         | "q q"
+  accent     | "é"           | "é"
+  emoji      | "💡"          | `\ud83d\udca1`
+}
+
+type TokenSize = Int where 4 <= it <= 24
+type NameSize = Int where 0 <= it <= 24
+data Member { name_size: NameSize, token_size: TokenSize, filler: Filler }
+type Members = List<Member> where 1 <= it.size <= 3
+
+test "a crew in either form starts just when each token has 16 bytes" (
+  members: Members,
+  is_json: Bool,
+  are_masters: Bool,
+) {
+  var tokens = List<Text>(), entries = List<Text>()
+  for i, member in members {
+    Member { name_size, token_size, filler } = member
+    count = (token_size - 2) / filler.text.size
+    (name, ending) =
+      ("{"n".repeat(name_size)}{i}", "#{i}".pad_end(token_size - count * filler.text.size, '#'))
+    token = filler.text.repeat(count) + ending
+    tokens.push(token)
+    entries.push(
+      if is_json {
+        "\"{filler.in_json.repeat(count)}{ending}\" : \"{name}\""
+      } else {
+        "{name}:{token}"
+      }
+    )
+  }
+
+  expect_start(
+    if are_masters { "MASTERS" } else { "ELECTRICIANS" },
+    if is_json { " \{ {entries.join(", ")} }" } else { entries.join(",") },
+    tokens,
+    starts: members.all(member => member.token_size >= 16),
+  )
+}
+
 // ## Races, failures and access
 
 // Three subpanels of a 100 A panel, each with a draft of 40 A on phase A. Only two can be approved.
