@@ -31,6 +31,8 @@
 13. Only a master moves a panel, and a move changes no schedule and no draft.
 14. Every panel's feeders lead back to the supply, without a loop or a gap.
 15. An approval, withdrawal or retirement whose body is refused changes nothing.
+16. Nobody signs in with a token under 16 bytes. The server refuses to start with one, before it
+    opens its data, and its message shows no token.
 
 ## Other rules
 - A load that exactly equals a feeder's capacity isn't an overload. Nothing is rounded.

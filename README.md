@@ -9,9 +9,10 @@ feeder back to the supply would be overloaded, with continuous loads counted at 
     stet build
     MASTERS=mia:mia-0123456789abcdef ELECTRICIANS=ann:ann-0123456789abcdef tmp/main
 
-`MASTERS` and `ELECTRICIANS` are the crew, as `name:token` pairs with commas between them. Use random
-tokens of 16 bytes or more. To add or remove someone, change the list and restart. It listens on
-`HOST` and `PORT` (127.0.0.1:8080), and keeps its data in the folder `DATA` (data).
+`MASTERS` and `ELECTRICIANS` are the crew, as `name:token` pairs with commas between them, or as a
+JSON object from tokens to names. Use random tokens. The server won't start if one is under 16 bytes.
+To add or remove someone, change the list and restart. It listens on `HOST` and `PORT`
+(127.0.0.1:8080), and keeps its data in the folder `DATA` (data).
 
 Each person, master or not, may add 1,000 panels and drafts, counted together, in one UTC day. Set
 `DAILY_LIMIT` to change that, to a whole number from 1 to 1,000,000. The count goes by name, and

@@ -1,5 +1,6 @@
 // Who is on the crew, and who is a master. Everyone who's signed in may read everything.
 import error
+import json
 import settings
 import server/auth
 import server/config
@@ -9,13 +10,14 @@ import server/saved_state { Tx }
 const electrician_role = 0
 pub const master_role = 1
 
+const min_token_bytes = 16
+
 pub type Crew { masters: config.Tokens, electricians: config.Tokens }
 
-// Each setting is a list of name:token pairs.
 pub fn Crew.from_settings() -> Crew {
-  masters = config.tokens_from_env("MASTERS")
+  masters = read_tokens("MASTERS")
   electricians = if settings.has("ELECTRICIANS") {
-    config.tokens_from_env("ELECTRICIANS")
+    read_tokens("ELECTRICIANS")
   } else {
     config.empty_tokens()
   }
@@ -26,6 +28,27 @@ pub fn Crew.from_settings() -> Crew {
   }
 
   Crew { masters, electricians }
+}
+
+// The library only warns of a short token, and keeps just the hashes, so this measures them in the
+// setting itself.
+fn read_tokens(setting: Literal) -> config.Tokens {
+  tokens = config.tokens_from_env(setting)
+  written = settings.secret(setting) else panic("the library refuses a setting that isn't set")
+  if token_sizes(written.expose()).any(size => size < min_token_bytes) {
+    fail settings.invalid(setting, "can't have a token under {min_token_bytes} bytes")
+  }
+
+  tokens
+}
+
+// A setting that the library accepts is a JSON object from tokens to names, or name:token pairs.
+fn token_sizes(written: Str) -> List<Int> {
+  if written.trim().starts_with(`{`) {
+    return json.decode<Map<Text, Text>>(written).map((token, _) => token.size)
+  }
+
+  written.split(',').map(pair => pair.cut(':').1?.size else panic("each pair has a colon"))
 }
 
 pub fn Crew.sign_in(self, request: http.SignInRequest) -> auth.SignIn<Text> {
