@@ -1427,6 +1427,50 @@ test "a crew in either form starts just when each token has 16 bytes" (
   )
 }
 
+// ## Labels and reasons
+
+fn expect_invisible(reply: Reply, field: Str, code: Str) {
+  expect_refused(reply, 400, "bad_request")
+  expect reply.text_at("field") == field
+  expect reply.text_at("message") == "{field}: can't have the character {code}"
+}
+
+fn send_back(draft_id: Str, reason: Str) -> Reply {
+  signed_in("mia").post("/drafts/{draft_id}/return", json.object().put("reason", reason).finish())
+}
+
+test "hidden text in a label is refused, and isn't stored or counted" {
+  with_daily_limit(5, () => {
+    (ann, path) = (signed_in("ann"), "/panels/{add_empty_site().lp1}/drafts")
+    reversed = draft_json(0, [labeled("Pump", 1), labeled("Room \u{202e}01", 2)])
+    expect_invisible(ann.post(path, reversed), "circuits[1].label", "U+202E")
+    for (label, code) in [("\u{200e}", "U+200E"), ("a\nb", "U+000A"), ("a\u{0}b", "U+0000")] {
+      refused = ann.post(path, amendment_json(0, [], [labeled(label, 1)]))
+      expect_invisible(refused, "add[0].label", code)
+    }
+
+    expect ann.get("/drafts").int_at("drafts.size") == 0
+    accepted = ann.post(path, amendment_json(0, [], [labeled("Küche – ½ hp", 1)]))
+    expect accepted.status() == 201 and accepted.text_at("add.0.label") == "Küche – ½ hp"
+
+    // Ann is now at her limit.
+    expect_invisible(ann.post(path, reversed), "circuits[1].label", "U+202E")
+  })
+}
+
+test "hidden text alone is no reason, but a reason may have several lines" {
+  with_server(() => {
+    id = add_draft(add_empty_site().lp1, 0, [])
+    refused = send_back(id, " \u{200e}")
+    expect_refused(refused, 400, "bad_request")
+    expect refused.text_at("field") == "reason"
+    expect signed_in("ann").get("/drafts/{id}").text_at("status") == "pending"
+
+    expect send_back(id, "Wrong slot.\nUse 4.").status() == 200
+    expect signed_in("ann").get("/drafts/{id}").text_at("decision.reason") == "Wrong slot.\nUse 4."
+  })
+}
+
 // ## Races, failures and access
 
 // Three subpanels of a 100 A panel, each with a draft of 40 A on phase A. Only two can be approved.
