@@ -2,7 +2,7 @@
 // and panels that were stored earlier may have others.
 import error { Sentence }
 import unicode
-import ./schedule { Name }
+import ./schedule { Circuit, Name }
 
 // A name with an invisible character is read even if it's blank or too long, so that its refusal
 // can say which character. The sender can't see it.
@@ -18,6 +18,16 @@ pub fn first_invisible(name: Str) -> Char? {
   claim (result is none) == every char in name.chars { is_allowed(char) }
 
   name.char_list().first_where(char => not is_allowed(char))
+}
+
+pub fn have_visible_labels(circuits: [Circuit]) -> Bool {
+  circuits.all(circuit => first_invisible(circuit.label) is none)
+}
+
+pub fn shows_something(text: Str) -> Bool {
+  claim result == any char in text.chars { char != ' ' and is_allowed(char) }
+
+  text.char_list().any(char => char != ' ' and is_allowed(char))
 }
 
 pub fn refusal(char: Char) -> error.Error {

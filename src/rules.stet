@@ -69,6 +69,26 @@ pub State is saved_state.Stored {
       tx.keeps_rule("a draft is decided once, and is never rewritten", drafts_stand)
     proved require kept_drafts_stand
 
+    // An amendment's `remove` isn't sent. It shows circuits that are stored, with their own labels.
+    labels_are_visible = drafts.all_changes(before.drafts, (_, was, now) => {
+      (none, some(added)) = (was, now) else return true
+      match added.proposal {
+        :whole(schedule) => names.have_visible_labels(schedule.circuits)
+        :amendment(it) => names.have_visible_labels(it.add)
+      }
+    })
+
+    kept_labels_are_visible =
+      tx.keeps_rule("each label that's sent in a new draft is visible", labels_are_visible)
+    proved require kept_labels_are_visible
+
+    reasons_show = drafts.all_changes(before.drafts, (_, _, now) => {
+      names.shows_something(now?.decision?.reason else return true)
+    })
+
+    kept_reasons_show = tx.keeps_rule("a new reason shows something", reasons_show)
+    proved require kept_reasons_show
+
     start_current = drafts.all_changes(before.drafts, (_, was, now) => {
       draft = now else return true
       was is not none or panels.get(draft.panel_id)?.revision == draft.based_on

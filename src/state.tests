@@ -132,6 +132,32 @@ test "a panel gets no invisible character in its name, but may keep one" {
   expect broken_in(job, "mia", state => state.retire_panel(tx_for("mia"), "twin")) == ""
 }
 
+test "a new draft brings no invisible label, but may remove one" {
+  hidden: Circuits = [Circuit { ..circuit([2]), label: "Fan\u{200b}" }]
+  rule = "each label that's sent in a new draft is visible"
+  (proposal, broken) = each(
+    (Proposal.whole(two_columns(hidden)), rule),
+    (Proposal.amendment(Amendment { remove: [], add: hidden }), rule),
+    (Proposal.amendment(Amendment { remove: hidden, add: [] }), ""),
+  )
+
+  draft = Draft {
+    panel_id: "sub",
+    based_on: 1,
+    proposal,
+    author: "ann",
+    written_at: Moment.epoch(),
+  }
+
+  expect broken_by("ann", state => state.drafts.insert("new", draft)) == broken
+}
+
+test "a draft isn't returned with a reason that shows nothing" {
+  decision = Decision { outcome: :returned, by: "mia", at: Moment.epoch(), reason: " \u{200e}" }
+  expect broken_by("mia", state => state.edit_draft("waiting", draft => draft.decision = decision))
+    == "a new reason shows something"
+}
+
 const phase_rule = "a panel's phases are within those upstream, and never change"
 
 test "a panel can't have a phase that the one upstream lacks" {
