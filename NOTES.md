@@ -33,6 +33,8 @@
 15. An approval, withdrawal or retirement whose body is refused changes nothing.
 16. Nobody signs in with a token under 16 bytes. The server refuses to start with one, before it
     opens its data, and its message shows no token.
+17. No label that's sent in a new draft is stored with a character that a new panel's name can't have.
+    A new reason has at least one character that such a name can have, other than the space.
 
 ## Other rules
 - A load that exactly equals a feeder's capacity isn't an overload. Nothing is rounded.
@@ -61,8 +63,8 @@
   `fed_from` is the panel or one below it, a new panel couldn't have that `fed_from`, a panel below
   would be too deep, and a feeder would be overloaded.
 - Two panels can't have the same name, ignoring case, unless one is retired.
-- A name with a character that isn't allowed is refused for that, even if it's also blank, too long
-  or taken.
+- A name or a label with a character that isn't allowed is refused for that, even if it's also blank,
+  too long or taken. A draft is refused for its first such label, before its panel is looked at.
 - A new `DAILY_LIMIT` applies at once, to what has already been counted that day.
 - The day is that of the machine's clock. Setting it back doesn't give a day's entries again.
 - Entries from before the server had a daily limit aren't counted.

@@ -80,6 +80,11 @@ first such character's code, as in "U+200B". Lookalikes, such as a Cyrillic М f
 U+2800 (the blank Braille pattern) for a space, are allowed and still make different names. Panels
 that are already stored keep their names.
 
+Every label that's sent in a new draft follows the same rule, and is the `field` of its refusal. A
+return's `reason` needs at least one of those characters other than the space, and the rest of it is
+free. Stored labels and reasons stay as they are, and a pending draft that has such a label can still be
+approved. An amendment can leave that circuit or remove it, but a new whole schedule has to relabel it.
+
 Give each supply leg the same letter in every panel, whatever is stamped on its bus. Enter a breaker
 that feeds a subpanel with 0 amps, since the subpanel's own circuits already count upstream.
 

@@ -7,6 +7,7 @@ import server/verbs { Verbs }
 import ./bodies { NoBody }
 import ./changes { Changes }
 import ./feeders { FeederView }
+import ./names { SentCircuits }
 import ./panels { PageSize }
 import ./proposal { Proposal }
 import ./schedule { Capacity, Circuits, Layout, Schedule, SlotNumbers }
@@ -134,11 +135,11 @@ fn view(state: State, id: Str) -> DraftView {
 // An amendment has `remove`, `add` or both.
 data NewDraft is Json {
   based_on: Size,
-  circuits: Circuits?,
+  circuits: SentCircuits?,
   feeder_amps: Capacity?,
   slots: Layout?,
   remove: SlotNumbers?,
-  add: Circuits?,
+  add: SentCircuits?,
 }
 
 fn create(caller: SignedIn<Text>, request: Request, id: Str, new: NewDraft) -> Response {
@@ -153,14 +154,16 @@ fn create_whole(caller: SignedIn<Text>, request: Request, id: Str, new: NewDraft
   claim before State.add_draft(job, _, _, panel_id, based_on, given) {
     panel_id == id
       and based_on == new.based_on
-      and new.circuits == given.circuits
+      and new.circuits is some(asked)
+      and names.are_as_sent(given.circuits, asked)
       and job.panels.row(id) is some(panel)
       and given.feeder_amps == (new.feeder_amps else panel.schedule.feeder_amps)
       and given.slots == (new.slots else panel.schedule.slots)
   }
 
-  circuits = error.check_field("circuits", new.circuits, "is needed")
+  sent = error.check_field("circuits", new.circuits, "is needed")
   database.write(request, caller, (state, tx) => {
+    circuits = names.accept_circuits(sent, "circuits")
     current = error.found(state.panels.get(id)).schedule
     schedule = Schedule {
       feeder_amps: new.feeder_amps else current.feeder_amps,
@@ -179,7 +182,7 @@ fn create_amendment(caller: SignedIn<Text>, request: Request, id: Str, new: NewD
     panel_id == id
       and based_on == new.based_on
       and to_remove == (new.remove else [])
-      and to_add == (new.add else [])
+      and names.are_as_sent(to_add, new.add else [])
   }
 
   if new.circuits is not none or new.feeder_amps is not none or new.slots is not none {
@@ -187,14 +190,14 @@ fn create_amendment(caller: SignedIn<Text>, request: Request, id: Str, new: NewD
   }
 
   remove: SlotNumbers = new.remove else []
-  add: Circuits = new.add else []
+  add: SentCircuits = new.add else []
   if remove.is_empty() and add.is_empty() {
     fail error.bad_request("an amendment has to remove or add something")
   }
 
   database.write(request, caller, (state, tx) => {
     draft_id = tx.new_id()
-    state.add_amendment(tx, draft_id, id, new.based_on, remove, add)
+    state.add_amendment(tx, draft_id, id, new.based_on, remove, names.accept_circuits(add, "add"))
     Created(view(state, draft_id)).respond()
   })
 }

@@ -718,14 +718,11 @@ test "a name may have any visible characters, even ones that look like others" {
   })
 }
 
-test "labels and reasons may have invisible characters" {
+test "a reason may have invisible characters beside visible ones" {
   with_server(() => {
     text = "Lights\u{200b}\n\u{a0}"
-    id = add_draft(add_panel("MDP", "100"), 0, [Circuit { ..circuit([1]), label: text }])
-    returned =
-      signed_in("mia").post("/drafts/{id}/return", json.object().put("reason", text).finish())
-    expect returned.text_at("circuits.0.label") == text
-      and returned.text_at("decision.reason") == text
+    id = add_draft(add_panel("MDP", "100"), 0, [])
+    expect send_back(id, text).text_at("decision.reason") == text
   })
 }
 
@@ -1468,6 +1465,53 @@ test "hidden text alone is no reason, but a reason may have several lines" {
 
     expect send_back(id, "Wrong slot.\nUse 4.").status() == 200
     expect signed_in("ann").get("/drafts/{id}").text_at("decision.reason") == "Wrong slot.\nUse 4."
+  })
+}
+
+test "a label of either kind of draft is judged as a panel's name is, even if it's blank or long" {
+  with_server(() => {
+    (ann, path) = (signed_in("ann"), "/panels/{add_panel("MDP", "100")}/drafts")
+    kinds = [
+      ("circuits[0].label", draft_json(0, [circuit([1])])),
+      ("add[0].label", amendment_json(0, [], [circuit([1])])),
+    ]
+
+    full = "厨".repeat(80)
+    for label in [full, "{full}x", "{full}\u{2060}", "", " ", "\n", " \t", "a\u{a0}b", "\u{2800}"] {
+      named = post_panel("ann", label)
+      for (field, body) in kinds {
+        reply = ann.post(path, body.replace(`"Lights"`, json.quote(label)))
+        expect reply.status() == named.status()
+        if reply.status() == 201 { continue }
+        expect reply.text_at("field") == field
+        expect reply.text_at("message") == named.text_at("message").replace("name", field)
+      }
+    }
+  })
+}
+
+// A build with no rule on labels or reasons wrote these, on the site of `add_empty_site`. LP1 has
+// a circuit labeled just U+200E in slot 1, a pending amendment that adds another in slot 2, and a
+// draft that was returned with that as its reason. DP1 was then moved to MDP.
+const data_with_hidden_text: [(Str, [u8])] = embed "data_with_hidden_text/"
+
+test "stored labels and reasons stay as they are, but a whole schedule can't repeat such a label" {
+  scenarios.run(main, settings: crew_settings + ["DATA=."], files: data_with_hidden_text, () => {
+    (ann, mark) = (signed_in("ann"), "\u{200e}")
+    (listed, first, second) = (ann.get("/drafts"), labeled(mark, 1), labeled(mark, 2))
+    (lp1, pending) = (listed.text_at("drafts.1.panel_id"), listed.text_at("drafts.1.id"))
+    expect_in_force(lp1, 1, [first])
+    expect_circuits(ann.get("/drafts/{pending}"), "add", [second])
+    expect ann.get("/drafts/{listed.text_at("drafts.2.id")}").text_at("decision.reason") == mark
+    expect approve(pending).status() == 200
+
+    repeated = ann.post("/panels/{lp1}/drafts", draft_json(2, [first, second]))
+    expect_invisible(repeated, "circuits[0].label", "U+200E")
+    swap = amend("ann", lp1, 2, [1], [labeled("Pump", 1)])
+    expect_circuits(ann.get("/drafts/{swap}"), "remove", [first])
+    expect approve(swap).status() == 200
+    expect_in_force(lp1, 3, [second, labeled("Pump", 1)])
+    expect_feeders(get_panel(lp1), [("LP1", 20, 0), ("DP1", 20, 0), ("MDP", 20, 0)])
   })
 }
 

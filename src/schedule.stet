@@ -1,7 +1,7 @@
 // A panel's slots, the circuits in them, and the feeder that powers it.
 import json { Json }
 
-const max_slots = 200
+pub const max_slots = 200
 
 pub type Name = Text
   where not it.is_blank() and it.char_count() <= 80, "must have 1 to 80 characters"

@@ -168,7 +168,7 @@ pub fn State.add_panel(
 
   claim if (old self).is_safe() and schedule.circuits.is_empty() { @is_safe() }
 
-  if names.first_invisible(name) is some(char) { fail names.refusal(char) }
+  if names.first_invisible(name) is some(char) { fail names.refusal(char, "name") }
 
   feeders = @feeders_under(fed_from, id, schedule)
   @check_name_is_free(name)
@@ -537,12 +537,19 @@ fn State.revise(edit self, id: Str, panel: Panel, revised: Panel) {
 }
 
 pub fn State.return_draft(edit self, tx: Tx, id: Str, reason: Reason) {
-  claim succeeds == (tx.role >= access.master_role and (old self).is_pending(id))
+  claim succeeds
+    == (tx.role >= access.master_role
+      and (old self).is_pending(id)
+      and names.shows_something(reason))
   claim if succeeds {
     @has_decided(old self, id, Decision { outcome: :returned, by: tx.user_id, at: tx.now, reason })
   }
 
   access.check_master(tx)
+  if not names.shows_something(reason) {
+    fail error.with_field(error.bad_request("must have a visible character"), "reason")
+  }
+
   draft = @pending_draft(id)
   decision = Decision { outcome: :returned, by: tx.user_id, at: tx.now, reason }
   @drafts.put(id, Draft { ..draft, decision })

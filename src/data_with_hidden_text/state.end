@@ -1,0 +1,2 @@
+
+862624155 5608 14 2 2361
