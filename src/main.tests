@@ -1515,6 +1515,61 @@ test "stored labels and reasons stay as they are, but a whole schedule can't rep
   })
 }
 
+// ## Lists
+
+// Has Ann write a draft each for MDP, DP1 and LP1.
+fn Site.add_drafts(self) -> List<Text> { [@mdp, @dp1, @lp1].map(id => add_draft(id, 0, [])) }
+
+fn expect_bad_query(path: Str, status: Int, code: Str, field: Str) {
+  reply = signed_in("ann").get(path)
+  expect_refused(reply, status, code)
+  expect reply.text_at("field") == field
+}
+
+test "a list refuses a filter that it doesn't know, or a panel that isn't one" {
+  with_server(() => {
+    site = add_empty_site()
+    _ = site.add_drafts()
+    expect_bad_query("/drafts?panel=LP1", 422, "no_such_panel", "panel")
+    expect_bad_query("/drafts?panel_id={site.lp1}", 400, "unknown_name", "panel_id")
+    expect_bad_query("/drafts?stauts=approved", 400, "unknown_name", "stauts")
+    expect_bad_query("/panels?name=LP1", 400, "unknown_name", "name")
+    expect_bad_query("/panels?status=", 400, "unknown_name", "status")
+    for query in ["panel=&status=&from=", "", "&%6cimit=3&"] {
+      expect signed_in("ann").get("/drafts?{query}").int_at("drafts.size") == 3
+    }
+  })
+}
+
+test "a list doesn't start over for a cursor that it can't continue from" {
+  with_server(() => {
+    _ = add_empty_site().add_drafts()
+    (path, other_path) = each(("/drafts", "/panels"), ("/panels", "/drafts"))
+    own = signed_in("ann").get("{path}?limit=1").text_at("next")
+    other = signed_in("ann").get("{other_path}?limit=1").text_at("next")
+    for from in [other, "zzz", own[..own.size - 3]] {
+      expect_bad_query("{path}?from={from}", 400, "bad_request", "from")
+    }
+  })
+}
+
+test "a list continues after a restart, from a draft that's decided or a panel that's retired" {
+  with_server(() => {
+    (mia, site) = (signed_in("mia"), add_empty_site())
+    (ids, queue) = (site.add_drafts(), "/drafts?status=pending&limit=1")
+    (waiting, live) = (mia.get(queue), mia.get("/panels?limit=2"))
+    expect waiting.text_at("drafts.0.id") == ids[0] and live.text_at("panels.1.id") == site.mdp
+    expect send_back(ids[0], "No.").status() == 200
+    expect mia.post("/panels/{site.mdp}/retire", "").status() == 200
+
+    start([])
+    expect mia.get("{queue}&from={waiting.text_at("next")}").text_at("drafts.0.id") == ids[1]
+    rest = mia.get("/panels?limit=2&from={live.text_at("next")}")
+    expect rest.text_at("panels.0.id") == site.dp1 and rest.text_at("panels.1.id") == site.lp1
+    expect rest.json_at("next") == "null"
+  })
+}
+
 // ## Races, failures and access
 
 // Three subpanels of a 100 A panel, each with a draft of 40 A on phase A. Only two can be approved.
