@@ -1570,6 +1570,43 @@ test "a list continues after a restart, from a draft that's decided or a panel t
   })
 }
 
+// Each list, under each kind of filter. They all have a second page.
+fn every_list() -> List<Text> {
+  site = add_empty_site()
+  _ = site.add_drafts() + site.add_drafts()
+  var paths: List<Text> = ["/panels?limit=1"]
+  for panel in [site.dp1, site.lp1, ""] {
+    for status in ["", "pending"] { paths.push("/drafts?limit=1&panel={panel}&status={status}") }
+  }
+
+  paths
+}
+
+test "every list continues from its own cursor, and refuses what it can't use" (noise: Text) {
+  with_server(() => {
+    (ann, paths, junk) = (signed_in("ann"), every_list(), "x{noise}".percent_encode())
+    cursors = paths.map(path => ann.get(path).text_at("next"))
+    for i, path in paths {
+      own = cursors[i]
+      second = ann.get("{path}&from={own}")
+      expect second.status() == 200 and second.body != ann.get(path).body
+
+      cut = 1 + noise.size % (own.size - 1)
+      var wrong: List<Text> = [junk, "{own}{junk}", own[..cut], own[..own.size - cut], own[cut..]]
+      wrong.extend(cursors[..i] + cursors[i + 1..])
+      for from in wrong {
+        expect_bad_query("{path}&from={from}", 400, "bad_request", "from")
+      }
+
+      for value in ["", "=", "=1"] {
+        expect_refused(ann.get("{path}&{junk}{value}"), 400, "unknown_name")
+      }
+    }
+
+    expect_bad_query("/drafts?panel={junk}", 422, "no_such_panel", "panel")
+  })
+}
+
 // ## Races, failures and access
 
 // Three subpanels of a 100 A panel, each with a draft of 40 A on phase A. Only two can be approved.
