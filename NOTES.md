@@ -50,6 +50,9 @@
 - An amendment that's wrong in both `remove` and `add` is refused for `remove`.
 - A master may approve their own draft.
 - A body of just spaces or line breaks isn't empty, so it gets 400.
+- A `next` from the list of drafts gets 400 under another `panel` or `status`. Its `limit` may change.
+- A list refuses an unknown parameter even if it's empty, and names the first as the `field`. The other
+  routes ignore their queries.
 - One server is for one crew, and everyone who's signed in sees everything.
 - A new panel needs no approval. Its slots, its capacity and what feeds it are taken as entered.
   Changing the slots or the capacity takes an approval, and changing what feeds it takes a master.

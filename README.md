@@ -100,7 +100,13 @@ it. So the store's own limits apply: about 900 of the largest panels fill its 64
 and about 10,000 of 42 circuits use up its second of CPU (422 `over_cpu`). Nothing is saved then.
 
 A draft is never edited: to change one, or an approved schedule, write another. Slots are adjacent
-if they're in one column and in consecutive rows. A list takes `?limit=`, and its `next` as `?from=`.
+if they're in one column and in consecutive rows.
+
+A list takes `?limit=`, and its `next` as `?from=`, with the same filters. A `next` still works after a
+restart, and after its draft is decided or its panel retired. A `from` that the list can't continue from
+gets 400 `bad_request`, and an unknown parameter gets 400 `unknown_name`. `?panel=` takes the id of a
+panel, even a retired one, or else gets 422 `no_such_panel`. An empty `panel`, `status` or `from` counts
+as not sent.
 
 An amendment changes a few circuits, and leaves the rest of the panel as it is when it's approved.
 `remove` lists slot numbers, and takes out the whole breaker in each. `add` lists circuits, which go

@@ -7,8 +7,8 @@ import server/verbs { Verbs }
 import ./bodies { NoBody }
 import ./changes { Changes }
 import ./feeders { FeederView }
+import ./lists { PageSize }
 import ./names { SentCircuits }
-import ./panels { PageSize }
 import ./proposal { Proposal }
 import ./schedule { Capacity, Circuits, Layout, Schedule, SlotNumbers }
 import ./state { database, Draft, Overloaded, Reason, State, Status }
@@ -265,10 +265,21 @@ data DraftList { drafts: List<DraftSummary>, next: Text? }
 DraftList is Json { writes_null = true }
 
 fn list(_: SignedIn<Text>, request: Request, wanted: Wanted) -> DraftList {
+  lists.check_parameters(request, ["panel", "status", "from", "limit"])
   database.read(request, state => {
+    if wanted.panel is some(id) and not state.panels.has(id) {
+      fail error.with_field(
+        error.new(422, "isn't the id of a panel", code: "no_such_panel"),
+        "panel",
+      )
+    }
+
     listing: (Text, Text) = (wanted.panel else "", wanted.status?.name else "")
-    rows = state.drafts.all_with_key(it => it.listing, listing)
-    page = rows.page(wanted.from, wanted.limit, (id, draft) => summary(state, id, draft))
-    DraftList { drafts: page.items, next: page.next }
+    name = "drafts.{listing.0}.{listing.1}"
+    last_id = lists.last_id(name, wanted.from, id => state.drafts.has(id))
+    rows = state.drafts.all_with_key(it => it.listing, listing).after(last_id)
+    page = rows.page("", wanted.limit, (id, draft) => summary(state, id, draft))
+    next = page.next.map(_ => lists.cursor(name, page.items[page.items.size - 1].id))
+    DraftList { drafts: page.items, next }
   })
 }

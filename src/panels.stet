@@ -5,6 +5,7 @@ import server/http { Created, Reply, Request, Response, SignedIn, Staff }
 import server/verbs { Verbs }
 import ./bodies { NoBody }
 import ./feeders { FeederView }
+import ./lists { PageSize }
 import ./names { SentName }
 import ./schedule { Capacity, Circuits, Layout, Schedule }
 import ./state { database, Overloaded, State }
@@ -116,7 +117,6 @@ fn show(_: SignedIn<Text>, request: Request, id: Str) -> PanelView {
   database.read(request, state => view(state, id))
 }
 
-pub type PageSize = Int where 1 <= it <= 200
 data Wanted is http.Query { from: Text = "", limit: PageSize = 50 }
 
 data PanelSummary { id: Text, name: Text, fed_from: Text? }
@@ -126,12 +126,15 @@ data PanelList { panels: List<PanelSummary>, next: Text? }
 PanelList is Json { writes_null = true }
 
 fn list(_: SignedIn<Text>, request: Request, wanted: Wanted) -> PanelList {
+  lists.check_parameters(request, ["from", "limit"])
   database.read(request, state => {
-    page = state.panels.all().page(wanted.from, wanted.limit, (id, panel) => {
+    last_id = lists.last_id("panels", wanted.from, id => state.panels.has(id))
+    page = state.panels.all().after(last_id).page("", wanted.limit, (id, panel) => {
       if panel.is_retired { return none }
       PanelSummary { id, name: panel.name, fed_from: panel.fed_from() }
     })
 
-    PanelList { panels: page.items, next: page.next }
+    next = page.next.map(_ => lists.cursor("panels", page.items[page.items.size - 1].id))
+    PanelList { panels: page.items, next }
   })
 }
