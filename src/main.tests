@@ -14,8 +14,8 @@ import ./model { Layout, Person, Verdict }
 import ./samples { circuit, two_columns }
 import ./schedule { Circuit, Name, Ordinal, Slot }
 import ./scenes {
-  add_draft, add_panel, amend, amendment_json, approve, crew_settings, draft_json, is_up_to_date,
-  move, move_to_midnight, panel_json, post_new_slots, signed_in, slots_json,
+  add_draft, add_panel, amend, amendment_json, approve, crew_settings, draft_json, fed_from_json,
+  is_up_to_date, move, move_to_midnight, panel_json, post_new_slots, signed_in, slots_json,
 }
 
 with scenarios
@@ -1604,6 +1604,38 @@ test "every list continues from its own cursor, and refuses what it can't use" (
     }
 
     expect_bad_query("/drafts?panel={junk}", 422, "no_such_panel", "panel")
+  })
+}
+
+// ## The last move
+
+// Expects the reply, and the panel when it's read, to show a move that was made just now.
+fn expect_just_moved(reply: Reply, from: Str?, by: Str) {
+  expect reply.json_at("last_move.from") == fed_from_json(from)
+  expect reply.text_at("last_move.by") == by and reply.is_time_near("last_move.at", 0s)
+  expect get_panel(reply.text_at("id")).body == reply.body
+}
+
+test "a panel's last move says what fed it, who moved it and when, until it's moved again" {
+  with_server(() => {
+    start(["MASTERS=mia:mia-0123456789abcdef,max:max-0123456789abcdef"])
+    Site { temp, mdp, dp1, lp1 } = add_empty_site()
+    for id in [temp, mdp, dp1, lp1] { expect get_panel(id).json_at("last_move") == "null" }
+
+    wait(1h)
+    moved = move(dp1, mdp)
+    expect_just_moved(moved, temp, "mia")
+    expect get_panel(lp1).json_at("last_move") == "null"
+
+    wait(1h)
+    expect move(dp1, mdp, "max").body == moved.body and move(dp1, lp1, "max").status() == 422
+    expect approve(add_draft(dp1, 0, [circuit([1])])).status() == 200
+    power_loss()
+    start([])
+    expect get_panel(dp1).json_at("last_move") == moved.json_at("last_move")
+
+    expect_just_moved(move(dp1, none, "max"), mdp, "max")
+    expect_just_moved(move(dp1, temp), none, "mia")
   })
 }
 

@@ -25,7 +25,7 @@ pub fn slots_json(phases: Str = "ABC", count: Int = 12, columns: Int = 2) -> Tex
   "[{slots.join(",")}]"
 }
 
-fn fed_from_json(fed_from: Str?) -> Text {
+pub fn fed_from_json(fed_from: Str?) -> Text {
   if fed_from is some(id) { json.quote(id) } else { "null" }
 }
 
