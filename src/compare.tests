@@ -344,11 +344,19 @@ fn Comparison.expect_same_panels(self) {
     expect shown.int_at("revision") == panel.revision()
     expect shown.json_at("is_retired") == "{panel.is_retired}"
     @expect_feeders(shown, "feeders", @job, number)
+    if panel.past_upstreams.last() is some(from) {
+      expect shown.json_at("last_move.from") == @id_json(from)
+      expect shown.text_at("last_move.by") == "mia"
+    } else {
+      expect shown.json_at("last_move") == "null"
+    }
   }
 }
 
-fn Comparison.upstream_json(self, panel: Int) -> Text {
-  if @job.panels[panel].upstream is some(number) { json.quote(@panel_ids[number]) } else { "null" }
+fn Comparison.upstream_json(self, panel: Int) -> Text { @id_json(@job.panels[panel].upstream) }
+
+fn Comparison.id_json(self, panel: Int?) -> Text {
+  if panel is some(number) { json.quote(@panel_ids[number]) } else { "null" }
 }
 
 // Reads a list to its end, in small pages, and returns each item's JSON.

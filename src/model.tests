@@ -81,8 +81,15 @@ pub fn Plan.breakers_in(self, slots: [Int]) -> List<Breaker> {
 pub data Amendment { remove: List<Breaker>, add: List<Breaker> }
 pub type Proposal = whole(Plan) | amendment(Amendment)
 
-// A panel is known by its position in the job. `past` has its plan at each earlier revision.
-pub data Panel { upstream: Int?, plan: Plan, past: List<Plan> = [], is_retired: Bool = false }
+// A panel is known by its position in the job. `past` has its plan at each earlier revision, and
+// `past_upstreams` has what fed it before each of its moves.
+pub data Panel {
+  upstream: Int?,
+  plan: Plan,
+  past: List<Plan> = [],
+  past_upstreams: List<Int?> = [],
+  is_retired: Bool = false,
+}
 
 pub fn Panel.revision(self) -> Int { @past.size }
 
@@ -163,6 +170,8 @@ pub fn Job.judge_new_panel(self, upstream: Int?, plan: Plan) -> Verdict {
 
 pub fn Job.after_move(self, panel: Int, upstream: Int?) -> Job {
   var job = copy self
+  was = @panels[panel].upstream
+  if upstream != was { job.panels[panel].past_upstreams.push(was) }
   job.panels[panel].upstream = upstream
   job
 }

@@ -8,7 +8,7 @@ import ./feeders { FeederView }
 import ./lists { PageSize }
 import ./names { SentName }
 import ./schedule { Capacity, Circuits, Layout, Schedule }
-import ./state { database, Overloaded, State }
+import ./state { database, LastMove, Overloaded, State }
 
 pub fn add_routes(edit router: http.Router<Text>) {
   router.write("POST /panels", create)
@@ -22,6 +22,7 @@ data PanelView {
   id: Text,
   name: Text,
   fed_from: Text?,
+  last_move: LastMove?,
   is_retired: Bool,
   revision: Int,
   approved_draft: Text?,
@@ -39,6 +40,7 @@ fn view(state: State, id: Str) -> PanelView {
       and result.id == id
       and result.name == panel.name
       and result.fed_from == panel.feeders.get(1)
+      and result.last_move == panel.last_move
       and result.is_retired == panel.is_retired
       and result.approved_draft == panel.approved_draft
       and result.feeder_amps == panel.schedule.feeder_amps
@@ -54,6 +56,7 @@ fn view(state: State, id: Str) -> PanelView {
     id,
     name: panel.name,
     fed_from: panel.fed_from(),
+    last_move: panel.last_move,
     is_retired: panel.is_retired,
     revision: panel.revision,
     approved_draft: panel.approved_draft,

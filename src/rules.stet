@@ -28,7 +28,7 @@ pub State is saved_state.Stored {
       (some(earlier), some(panel)) = (was, now) else return true
       if panel.feeders == earlier.feeders { return true }
       tx.role >= access.master_role
-        and panel == Panel { ..earlier, feeders: panel.feeders }
+        and panel == Panel { ..earlier, feeders: panel.feeders, last_move: panel.last_move }
         and drafts.all_changes(before.drafts, (_, _, _) => false)
     })
 
@@ -172,6 +172,17 @@ pub State is saved_state.Stored {
     })
 
     tx.guard_rule("a retired panel has no circuits, and feeds no live one", retired_are_unused)
+
+    moves_are_recorded = panels.all_changes(before.panels, (_, was, now) => {
+      panel = now else return true
+      earlier = was else return panel.last_move is none
+      if panel.fed_from() == earlier.fed_from() { return panel.last_move == earlier.last_move }
+      panel.last_move == LastMove { from: earlier.fed_from(), by: tx.user_id, at: tx.now }
+    })
+
+    kept_moves_are_recorded =
+      tx.keeps_rule("a panel records its own latest move, and no other", moves_are_recorded)
+    proved require kept_moves_are_recorded
 
     // A feeder can be overloaded by more load, or by less capacity.
     within_capacity = loads.all_changes(before.loads, (id, _, _) => after.is_within_capacity(id))

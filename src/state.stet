@@ -19,6 +19,10 @@ import ./slot_history { SlotHistory }
 
 const max_depth = 50
 
+// `from` is what fed the panel just before, or none for the supply.
+pub data LastMove { from: Text?, by: Text, at: Moment }
+pub LastMove is Json { writes_null = true }
+
 // A feeder goes by the id of the panel that it powers. `feeders` is every one that carries this
 // panel's load: its own first, and then each one upstream, back to the supply.
 //
@@ -31,6 +35,7 @@ pub data Panel {
   approved_draft: Text? = none,
   is_retired: Bool = false,
   slot_history: SlotHistory = SlotHistory {},
+  last_move: LastMove? = none,
 }
 
 // Returns none if the panel is fed straight from the supply.

@@ -74,9 +74,48 @@ test "a panel is never deleted, and a new one has all its feeders" {
   ) == ""
 }
 
-// Gives these feeders to the panel that's first among them.
+// Gives these feeders to the panel that's first among them. If that moves it, it's put down to Mia.
 fn State.rewire(edit self, feeders: List<Text>) {
-  @edit_panel(feeders[0], panel => panel.feeders = feeders)
+  @edit_panel(feeders[0], panel => {
+    if panel.fed_from() != feeders.get(1) {
+      panel.last_move = LastMove { from: panel.fed_from(), by: "mia", at: Moment.epoch() }
+    }
+
+    panel.feeders = feeders
+  })
+}
+
+test "a move's record is true, and nothing else makes or removes one" {
+  rule = "a panel records its own latest move, and no other"
+  right = LastMove { from: "main", by: "mia", at: Moment.epoch() }
+  wrong: LastMove? = each(
+    none,
+    some(LastMove { ..right, from: none }),
+    some(LastMove { ..right, by: "ann" }),
+    some(LastMove { ..right, at: right.at + 1s }),
+  )
+
+  misrecorded = broken_by("mia", state => {
+    state.rewire(["sub"])
+    state.edit_panel("sub", panel => panel.last_move = wrong)
+  })
+
+  expect misrecorded == rule
+
+  var job = sample_job()
+  job.rewire(["sub"])
+  expect broken_in(job, "mia", state => state.edit_panel("sub", panel => panel.last_move = wrong))
+    == rule
+
+  fresh = Panel {
+    name: "LP-2",
+    feeders: ["new"],
+    schedule: two_columns([]),
+    revision: 0,
+    last_move: right,
+  }
+
+  expect broken_by("mia", state => state.panels.insert("new", fresh)) == rule
 }
 
 test "only a master moves a panel, and that changes no schedule and no draft" {
@@ -383,7 +422,8 @@ test "only a master retires a panel, and that's final" {
   expect broken_in(job, "mia", state => state.set_retired("spare", true)) == ""
   expect broken_in(job, "ann", state => state.set_retired("spare", true)) == rule
   expect broken_in(job, "mia", state => state.set_retired("old", false)) == rule
-  expect broken_in(job, "mia", state => state.rewire(["old"]))
+  expect broken_in(job, "mia", state => state.rewire(["old"])) == rule
+  expect broken_in(job, "mia", state => state.edit_panel("old", panel => panel.feeders = ["old"]))
     == "a retired panel moves only with the one that feeds it"
 
   added_retired = broken_in(job, "ann", state => {
