@@ -1,9 +1,7 @@
 # Notes
 
 ## Open questions about the spec
-- Should a move that would overload a feeder be refused? The ticket for moves doesn't list that among
-  its refusals, but rule 1 outranks it. So such a move gets 409 `overloaded`, as an approval does. To
-  make room, a master first approves a larger feeder or less load.
+None.
 
 ## Rules that must always hold
 1. No phase of any feeder is ever overloaded by what has been approved, whenever the drafts were
@@ -35,6 +33,8 @@
     opens its data, and its message shows no token.
 17. No label that's sent in a new draft is stored with a character that a new panel's name can't have.
     A new reason has at least one character that such a name can have, other than the space.
+18. Whenever a panel's `fed_from` changes, its `last_move` says what it was, who changed it and when.
+    Nothing else changes `last_move`.
 
 ## Other rules
 - A load that exactly equals a feeder's capacity isn't an overload. Nothing is rounded.

@@ -60,7 +60,7 @@ call mia /drafts/$draft/approve -X POST
 |-|-|-|
 | `POST /panels` | Crew | Adds an empty panel, at revision 0. Send `name`, `fed_from` (a panel's id, or null for the supply), `feeder_amps` and `slots` |
 | `GET /panels` | Crew | Lists the panels that aren't retired |
-| `GET /panels/:id` | Crew | The approved schedule, its `revision`, and the load on each of its `feeders` |
+| `GET /panels/:id` | Crew | The approved schedule, its `revision`, the panel's `last_move`, and the load on each of its `feeders` |
 | `POST /panels/:id/move` | Master | Moves a panel, and those below it, to another feeder. Send `fed_from` (a panel's id, or null for the supply) |
 | `POST /panels/:id/retire` | Master | Retires a panel that has no circuits and feeds no other |
 | `POST /panels/:id/drafts` | Crew | Proposes a change. Send `based_on` (the panel's revision). For a whole schedule, send `circuits`, and `feeder_amps` or `slots` to change those too. For an amendment, send `remove`, `add` or both |
@@ -94,6 +94,10 @@ of date, so an old feed breaker stays until a draft removes it. `fed_from` is re
 new panel. A move is also refused if the panel is `retired`, if `fed_from` is the panel or one below it
 (`feeds_itself`), if any panel would be `too_deep`, or if a feeder would be `overloaded`, with the
 `overloads` that an approval gives.
+
+Wherever a single panel is shown, it has `last_move`, with `from` (its `fed_from` just before), `by` and
+`at`. Only the latest move is kept. Only one that changes the panel's own `fed_from` counts, so the panels
+that go along keep theirs. It's null if the panel hasn't been moved since the server began to record that.
 
 A move is saved as one change, which rewrites each panel that goes with it, and other writes wait for
 it. So the store's own limits apply: about 900 of the largest panels fill its 64 MiB (413 `too_large`),

@@ -1639,6 +1639,38 @@ test "a panel's last move says what fed it, who moved it and when, until it's mo
   })
 }
 
+test "a panel that goes along keeps its own last move" {
+  with_server(() => {
+    Site { temp, mdp, lp1, .. } = add_empty_site()
+    own = move(lp1, temp).json_at("last_move")
+    wait(1h)
+    expect_just_moved(move(temp, mdp), none, "mia")
+    expect signed_in("mia").post("/panels/{lp1}/retire", "").json_at("last_move") == own
+  })
+}
+
+test "of two moves of a panel at the same time, the last move is from where the first left it" {
+  with_server(() => {
+    site = add_empty_site()
+    targets = [site.temp, site.mdp]
+    statuses =
+      simulate(only: [], () => tasks.map_index(2, i => move(site.lp1, targets[i]).status()))
+    expect statuses == [200, 200]
+    shown = get_panel(site.lp1)
+    expect [shown.text_at("fed_from"), shown.text_at("last_move.from")].sorted() == targets.sorted()
+  })
+}
+
+test "a panel that was moved before moves were recorded has no last move" {
+  scenarios.run(main, settings: crew_settings + ["DATA=."], files: data_with_hidden_text, () => {
+    listed = signed_in("mia").get("/panels")
+    (mdp, dp1) = (listed.text_at("panels.1.id"), listed.text_at("panels.2.id"))
+    expect get_panel(dp1).text_at("fed_from") == mdp
+      and get_panel(dp1).json_at("last_move") == "null"
+    expect_just_moved(move(dp1, none), mdp, "mia")
+  })
+}
+
 // ## Races, failures and access
 
 // Three subpanels of a 100 A panel, each with a draft of 40 A on phase A. Only two can be approved.

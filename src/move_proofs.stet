@@ -80,6 +80,7 @@ spec fn State.has_rerouted_just(self, before: State, ids: [Text], feeders: [Text
         before.panels.row(id) is some(was)
           and @panels.row(id) is some(now)
           and is_rerouted(was, now, feeders)
+          and now.last_move == was.last_move
       } else {
         identical(@panels.row(id), before.panels.row(id))
       }

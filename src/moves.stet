@@ -13,6 +13,17 @@ pub fn State.move_panel(edit self, tx: Tx, id: Str, fed_from: Text?) {
       and @has_rerouted(old self, moved.feeders)
   }
 
+  // The move is recorded on this panel, and on none of those that go along.
+  claim if succeeds and (old @panels).row(id) is some(was) and was.feeders.get(1) != fed_from {
+    @panels.row(id)?.last_move == LastMove { from: was.feeders.get(1), by: tx.user_id, at: tx.now }
+  }
+
+  claim every other: Text {
+    if other != id {
+      @panels.row(other)?.last_move == (old @panels).row(other)?.last_move
+    }
+  }
+
   // A refusal changes nothing, and nor does a move to where the panel already is.
   claim if fails or (old @panels).row(id)?.feeders.get(1) == fed_from { identical(self, old self) }
   claim @has_only_rewired(old self)
@@ -47,6 +58,8 @@ pub fn State.move_panel(edit self, tx: Tx, id: Str, fed_from: Text?) {
   @check_depths(branch, feeders)
   @move_load(id, panel.feeders, feeders)
   @reroute(branch, feeders)
+  last_move = LastMove { from: panel.fed_from(), by: tx.user_id, at: tx.now }
+  _ = @panels.update(id, moved => moved.last_move = last_move)
   prove if before.is_well_connected() { @has_rerouted(before, feeders) }
   proof if before.is_well_connected() {
     connections_follow(before, self, id, feeders)

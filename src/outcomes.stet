@@ -69,7 +69,7 @@ spec fn State.move_would_overload(self, id: Text, panel: Panel, upstream: Panel)
   }
 }
 
-// Nothing has changed but the panels' feeders, and what those carry.
+// Nothing has changed but the panels' feeders and last moves, and what the feeders carry.
 spec fn State.has_only_rewired(self, before: State) -> Bool {
   identical(self, State { ..before, panels: @panels, loads: @loads })
     and @panels.has_same_origin(before.panels)
@@ -77,10 +77,13 @@ spec fn State.has_only_rewired(self, before: State) -> Bool {
     and every id: Text {
       match before.panels.row(id) {
         none => @panels.row(id) is none
-        some(was) =>
-          @panels.row(id) is some(now) and identical(now, Panel { ..was, feeders: now.feeders })
+        some(was) => @panels.row(id) is some(now) and is_only_rewired(was, now)
       }
     }
+}
+
+spec fn is_only_rewired(was: Panel, now: Panel) -> Bool {
+  identical(now, Panel { ..was, feeders: now.feeders, last_move: now.last_move })
 }
 
 // Whether this feeder carries that panel's load.
@@ -89,7 +92,7 @@ spec fn State.serves(self, feeder_id: Text, panel_id: Text) -> Bool {
 }
 
 // The panel that's first in `feeders` now has those, and so does every panel below it, after its
-// own way up to that one. Nothing else about any panel has changed.
+// own way up to that one. Nothing else about any panel has changed, apart from `last_move`.
 spec fn State.has_rerouted(self, before: State, feeders: [Text]) -> Bool {
   feeders.size > 0 and every id: Text {
     match before.panels.row(id) {
@@ -100,7 +103,7 @@ spec fn State.has_rerouted(self, before: State, feeders: [Text]) -> Bool {
 }
 
 spec fn is_rerouted(was: Panel, now: Panel, feeders: [Text]) -> Bool {
-  identical(now, Panel { ..was, feeders: now.feeders }) and match was.feeders.find(feeders[0]) {
+  is_only_rewired(was, now) and match was.feeders.find(feeders[0]) {
     none => now.feeders == was.feeders
     some(at) => now.feeders == was.feeders[..at] + feeders
   }
