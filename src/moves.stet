@@ -29,6 +29,14 @@ pub fn State.move_panel(edit self, tx: Tx, id: Str, fed_from: Text?) {
   claim @has_only_rewired(old self)
 
   // These are for rules.stet.
+  claim if (old self).is_well_connected() {
+    every other: Text {
+      if other != id and (old @panels).row(other) is some(was) {
+        @panels.row(other) is some(now) and now.feeders.get(1) == was.feeders.get(1)
+      }
+    }
+  }
+
   claim if (old self).is_well_connected() { @is_well_connected() and @retired_feed_none() } by {
     if @is_well_connected() { none_fed_from_retired(self) }
   }
@@ -58,13 +66,17 @@ pub fn State.move_panel(edit self, tx: Tx, id: Str, fed_from: Text?) {
   @check_depths(branch, feeders)
   @move_load(id, panel.feeders, feeders)
   @reroute(branch, feeders)
-  last_move = LastMove { from: panel.fed_from(), by: tx.user_id, at: tx.now }
-  _ = @panels.update(id, moved => moved.last_move = last_move)
+  @record_move(id, LastMove { from: panel.fed_from(), by: tx.user_id, at: tx.now })
   prove if before.is_well_connected() { @has_rerouted(before, feeders) }
   proof if before.is_well_connected() {
     connections_follow(before, self, id, feeders)
     if before.is_safe() { safety_follows(before, self, id, panel.feeders, feeders) }
   }
+}
+
+fn State.record_move(edit self, id: Str, last_move: LastMove) {
+  panel = @panels.get(id) else panic("a panel is never deleted")
+  @panels.put(id, Panel { ..panel, last_move })
 }
 
 // This panel and every one below it, live or retired.

@@ -180,9 +180,7 @@ pub State is saved_state.Stored {
       panel.last_move == LastMove { from: earlier.fed_from(), by: tx.user_id, at: tx.now }
     })
 
-    kept_moves_are_recorded =
-      tx.keeps_rule("a panel records its own latest move, and no other", moves_are_recorded)
-    proved require kept_moves_are_recorded
+    tx.guard_rule("a panel records its own latest move, and no other", moves_are_recorded)
 
     // A feeder can be overloaded by more load, or by less capacity.
     within_capacity = loads.all_changes(before.loads, (id, _, _) => after.is_within_capacity(id))
@@ -213,6 +211,7 @@ pub State is saved_state.Stored {
       proved require if before.is_well_connected() { after.is_well_connected() }
       proved require if before.is_well_connected() { are_connected and retired_stay_put }
       proved require if before.is_well_connected() { have_phases and retired_are_unused }
+      proved require if before.is_well_connected() { moves_are_recorded }
       proved require if before.history_is_sound() { after.history_is_sound() }
     }
   }
