@@ -124,15 +124,36 @@ fn expect_deepest_moves(api: web.Client, deepest: Str) {
   }
 }
 
-// The name nearly fills the largest body, and only its last character is invisible.
-fn expect_long_name_refused(api: web.Client) {
-  name = "{"é".repeat(250_000)}\u{200b}"
-  panel = NewPanel { name, fed_from: none, feeder_amps: 100, slots: full_layout(1) }
-  request = web.Request { method: "POST", body: :json(json.encode(panel)) }
-  :response(refusal) = api.send("/panels", request) else panic("there was no reply")
-  if refusal.status != 400 or not refusal.body.contains("U+200B") {
-    panic("the long name wasn't refused for its invisible character")
+// Expects a refusal with this status, which mentions `word`. With no body, the request is a GET.
+fn expect_refused(api: web.Client, path: Url, body: Text?, status: Int, word: Str) {
+  request = if body is some(text) {
+    web.Request { method: "POST", body: :json(text) }
+  } else {
+    web.Request { method: "GET" }
   }
+
+  :response(refusal) = api.send(path, request) else panic("there was no reply")
+  if refusal.status != status or not refusal.body.contains(word) {
+    panic("a long request didn't get its refusal")
+  }
+}
+
+// Each nearly fills the largest body, and has to be read to its last character.
+fn expect_long_text_refused(api: web.Client, panel: Str, draft: Str) {
+  name = "{"é".repeat(250_000)}\u{200b}"
+  named = NewPanel { name, fed_from: none, feeder_amps: 100, slots: full_layout(1) }
+  expect_refused(api, "/panels", json.encode(named), 400, "U+200B")
+
+  circuit = Circuit { label: name, slots: [1], amps: 1, continuous: false }
+  labeled = NewDraft { based_on: 2, circuits: [circuit] }
+  expect_refused(api, "/panels/{panel}/drafts", json.encode(labeled), 400, "U+200B")
+
+  blank = json.object().put("reason", "\u{200e}".repeat(2_000)).finish()
+  padding = " ".repeat(500_000)
+  expect_refused(api, "/drafts/{draft}/return", padding + blank, 400, "visible")
+  expect_refused(api, "/drafts/{draft}/approve", padding + blank, 400, "unknown_name")
+  expect_refused(api, "/drafts/{draft}/withdraw", padding + blank, 400, "unknown_name")
+  expect_refused(api, "/panels/{panel}/retire", padding + blank, 400, "unknown_name")
 }
 
 fn main() {
@@ -174,7 +195,7 @@ fn main() {
   }
 
   expect_largest_amendments(api, deepest)
-  expect_long_name_refused(api)
+  expect_long_text_refused(api, deepest, draft)
   _ = api.get("/panels?limit=200")
   _ = api.get("/drafts?limit=200")
   if exec.stop(server, :term, 10s) is not :exited(0) { panic("the server didn't stop cleanly") }
