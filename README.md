@@ -160,8 +160,10 @@ and panels go up to 50 deep. NOTES.md has the decisions that the spec left open.
   and every panel downstream, each counted once, at 125 percent if it's continuous.
 - A panel's feeders are its own and then all those of the panel that feeds it, back to the
   supply, with no loop or gap. There are at most 50.
-- Only a caller with the master's role moves a panel. A move changes nothing else about that panel or
-  those below it, and no draft.
+- Only a caller with the master's role moves a panel. Apart from `last_move`, a move changes nothing
+  else about that panel or those below it, and no draft.
+- Whenever a panel's `fed_from` changes, its `last_move` says what it was, who changed it and when. A new
+  panel has none, and nothing else changes it.
 - A panel has no phase that any panel upstream lacks, and its phases never change.
 - In every stored schedule, each breaker is in adjacent slots on different phases, which no other
   breaker has.
@@ -181,6 +183,8 @@ and panels go up to 50 deep. NOTES.md has the decisions that the spec left open.
   a count. No entry takes a count past the limit, and nobody on the crew can change the limit.
 - A new panel's name has only characters that the Unicode library calls printable and not default
   ignorable. A panel's name never changes.
+- Each label in a new whole schedule, or in a new amendment's `add`, has only those characters too. A new
+  reason has at least one of them other than the space.
 
 **Proved of each change,** so that refusing everything wouldn't pass. A live panel is one that isn't
 retired.
@@ -188,17 +192,17 @@ retired.
 | Change | It's accepted just when | It stores |
 |-|-|-|
 | A new panel | Its name has only allowed characters, no live panel has that name, its author is under today's limit, and `fed_from` is null, or a live panel less than 50 deep that has its phases | The name, capacity and slots that were sent, under the panel that `fed_from` named |
-| A whole schedule | Its panel is live and at `based_on`, the phases are the same, the breakers are rightly placed, and its author is under today's limit | What was sent, with the panel's own slots and capacity where none were given |
-| An amendment | Its panel is live and at `based_on`, each slot in `remove` has a breaker, `add` is rightly placed once those are gone, and its author is under today's limit | `add` as sent, and each of those breakers once, lowest slot first. It starts up to date |
+| A whole schedule | Its labels have only allowed characters, its panel is live and at `based_on`, the phases are the same, the breakers are rightly placed, and its author is under today's limit | What was sent, with the panel's own slots and capacity where none were given |
+| An amendment | The labels in `add` have only allowed characters, its panel is live and at `based_on`, each slot in `remove` has a breaker, `add` is rightly placed once those are gone, and its author is under today's limit | `add` as sent, and each of those breakers once, lowest slot first. It starts up to date |
 | An approval | A master asks, the draft is pending and up to date, its panel is live, and no feeder would be overloaded | The decision, with who and when |
-| A return | A master asks, and the draft is pending | The same, with the reason that was sent |
+| A return | A master asks, the draft is pending, and the reason has an allowed character other than the space | The same, with the reason that was sent |
 | A withdrawal | Its author asks, and the draft is pending | The decision, with who and when |
-| A move | A master asks, the panel is live, and `fed_from` is null, or a live panel that has its phases and isn't it or below it. Also, no panel would be over 50 deep, and no feeder overloaded | The panel under `fed_from`, and each one below it still under its own. No other panel changes, nor any schedule, draft or daily count. If it's refused, or is already there, nothing changes |
+| A move | A master asks, the panel is live, and `fed_from` is null, or a live panel that has its phases and isn't it or below it. Also, no panel would be over 50 deep, and no feeder overloaded | The panel under `fed_from`, with its `last_move`, and each one below it still under its own. No other panel changes, nor any schedule, draft or daily count. If it's refused, or is already there, nothing changes |
 | Retiring | A master asks, and the panel has no circuits and feeds no live one | The panel as it was, retired |
 
 **Proved of what the crew reads:**
-- A single draft or panel is shown as it's stored, including a draft's status and decision, and what
-  feeds a panel.
+- A single draft or panel is shown as it's stored, including a draft's status and decision, and a
+  panel's `fed_from` and `last_move`.
 - A panel's `feeders` show the true loads, under the right names.
 - If nothing changes in between, a master's approval succeeds just when none of `feeders_if_approved`
   is marked overloaded. It leaves each of those feeders with the load and the capacity that were shown.
@@ -217,11 +221,12 @@ request can still fail for lack of disk, memory or time, and so can a move of to
 request is read. So is the limit of 200 circuits, when an amendment is applied. The rules in
 src/rules.stet are also checked on every write, besides being proved.
 
-**Only tested:** which name and role a token gets, that the limit is the one in `DAILY_LIMIT`, reading
-and writing JSON, which kind of draft a request is taken for, the 400 for one that mixes the kinds or
-amends nothing, the lists of panels and drafts, which names count as the same, which characters the
-library allows (for every code point), which refusal is given and what it says (including its
-`overloads`), repeats under an `Idempotency-Key`, simultaneous requests, opening older data, and
-surviving crashes and disk faults. The whole server is also compared with a plain model, on generated
-trees of panels in seven layouts, with moves and both kinds of draft, and under small daily limits. Each
-rule on the data is shown to refuse a bad change.
+**Only tested:** which name and role a token gets, that a short token stops the server from starting,
+that the limit is the one in `DAILY_LIMIT`, reading and writing JSON, that a body that's refused
+changes nothing, which kind of draft a request is taken for, the 400 for one that mixes the kinds or
+amends nothing, the lists of panels and drafts with their filters and cursors, which names count as the
+same, which characters the library allows (for every code point), which refusal is given and what it
+says (including its `overloads`), repeats under an `Idempotency-Key`, simultaneous requests, opening
+older data, and surviving crashes and disk faults. The whole server is also compared with a plain
+model, on generated trees of panels in seven layouts, with moves and both kinds of draft, and under
+small daily limits. Each rule on the data is shown to refuse a bad change.
