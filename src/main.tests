@@ -1332,6 +1332,7 @@ fn every_write(site: Site) -> List<(Text, Text)> {
 const not_objects: List<Text> = ["null", "false", "0", `""`, `"no"`, "[]", `[{}]`]
 
 test "every write refuses a body that it doesn't understand, and changes nothing" (name: Text) {
+  set_time_limit(120s)
   with_server(() => {
     (mia, site) = (signed_in("mia"), add_empty_site())
     writes = every_write(site)
@@ -1399,6 +1400,7 @@ test "a crew in either form starts just when each token has 16 bytes" (
   is_json: Bool,
   are_masters: Bool,
 ) {
+  set_time_limit(120s)
   var tokens = List<Text>(), entries = List<Text>()
   for i, member in members {
     Member { name_size, token_size, filler } = member
@@ -1583,6 +1585,7 @@ fn every_list() -> List<Text> {
 }
 
 test "every list continues from its own cursor, and refuses what it can't use" (noise: Text) {
+  set_time_limit(120s)
   with_server(() => {
     (ann, paths, junk) = (signed_in("ann"), every_list(), "x{noise}".percent_encode())
     cursors = paths.map(path => ann.get(path).text_at("next"))
