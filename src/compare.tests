@@ -5,10 +5,11 @@ import ./model {
   Amendment, Breaker, Draft, Entries, Job, Layout, Panel, Person, Plan, Verdict, phase_letters,
 }
 import ./samples { circuit }
-import ./schedule { Amps, Circuit, Ordinal }
-import ./scenes {
-  amendment_json, approve, move, move_to_midnight, panel_json, signed_in, slots_json,
+import ./scenes/helpers/requests {
+  amend, amendment_json, approve, move, panel_json, send_back, slots_json,
 }
+import ./scenes/helpers/server { move_to_midnight, signed_in }
+import ./schedule { Amps, Circuit, Ordinal }
 
 // Picks one of the panels, or of the waiting drafts.
 pub type Choice = Int where 0 <= it < 100

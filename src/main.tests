@@ -12,15 +12,21 @@ import ./compare {
 }
 import ./model { Layout, Person, Verdict }
 import ./samples { circuit, two_columns }
-import ./schedule { Circuit, Name, Ordinal, Slot }
-import ./scenes {
-  add_draft, add_panel, amend, amendment_json, approve, crew_settings, draft_json, fed_from_json,
-  is_up_to_date, move, move_to_midnight, panel_json, post_new_slots, signed_in, slots_json,
+import ./scenes/helpers/expectations {
+  expect_circuit_changes, expect_circuits, expect_feeders, expect_in_force, expect_invisible,
+  expect_just_moved, expect_out_of_date, expect_refused, is_over_limit, is_up_to_date,
 }
+import ./scenes/helpers/jobs { Site, add_empty_site, add_site, fan, heater, labeled, lights, pump }
+import ./scenes/helpers/requests {
+  add_draft, add_panel, add_split_panel, amend, amendment_json, approve, draft_json, get_panel,
+  move, panel_json, post_draft, post_new_slots, post_panel, resize_feeder, send_back, slots_json,
+}
+import ./scenes/helpers/server {
+  crew_settings, move_to_midnight, signed_in, with_daily_limit, with_server,
+}
+import ./schedule { Circuit, Slot }
 
 with scenarios
-
-fn with_server(scene: fn()) { scenarios.run(main, settings: crew_settings, scene) }
 
 test "a panel is stored under a name of its own, and survives a crash" {
   with_server(() => {
@@ -347,12 +353,6 @@ test "approval counts what was approved since the draft was written, and what wa
   })
 }
 
-fn resize_feeder(panel: Str, based_on: Int, amps: Int) -> Text {
-  body =
-    json.object().put("based_on", based_on).put("feeder_amps", amps).put("circuits", List<Int>())
-  signed_in("ann").post("/panels/{panel}/drafts", body.finish()).text_at("id")
-}
-
 test "a feeder's new capacity needs approval, and has to carry the panels downstream" {
   with_server(() => {
     main_panel = add_panel("MDP", "100")
@@ -505,22 +505,6 @@ test "a draft shows each slot that it adds, removes or puts on another phase, lo
 }
 
 // ## The daily limit
-
-fn with_daily_limit(limit: Int, scene: fn()) {
-  scenarios.run(main, settings: crew_settings + ["DAILY_LIMIT={limit}"], scene)
-}
-
-fn post_panel(name: Str, panel_name: Str) -> Reply {
-  signed_in(name).post("/panels", panel_json(panel_name, "100"))
-}
-
-fn post_draft(name: Str, panel: Str) -> Reply {
-  signed_in(name).post("/panels/{panel}/drafts", draft_json(0, []))
-}
-
-fn is_over_limit(reply: Reply) -> Bool {
-  reply.status() == 429 and reply.text_at("error") == "daily_limit"
-}
 
 test "a person's panels and drafts stop at the limit, until midnight UTC" {
   with_daily_limit(3, () => {
@@ -745,29 +729,6 @@ test "a panel that was stored with an invisible character keeps its name, and wo
 
 // ## Amendments
 
-const heater = Circuit { label: "Heater", slots: [1, 3], amps: 32, continuous: true }
-const lights = Circuit { label: "Lights", slots: [2], amps: 10, continuous: false }
-const pump = Circuit { label: "Pump", slots: [4], amps: 15, continuous: false }
-const fan = Circuit { label: "Fan", slots: [6], amps: 5, continuous: false }
-
-// Expects a JSON list of just these circuits, in this order.
-fn expect_circuits(reply: Reply, path: Str, circuits: [Circuit]) {
-  expect reply.json_at(path) == json.encode(copy circuits)
-}
-
-fn expect_circuit_changes(draft_id: Str, removed: [Circuit], added: [Circuit]) {
-  shown = signed_in("mia").get("/drafts/{draft_id}")
-  expect shown.json_at("changes.feeder_amps") == "null" and shown.json_at("changes.slots") == "[]"
-  expect_circuits(shown, "changes.circuits.removed", removed)
-  expect_circuits(shown, "changes.circuits.added", added)
-}
-
-fn expect_in_force(panel: Str, revision: Int, circuits: [Circuit]) {
-  shown = signed_in("bo").get("/panels/{panel}")
-  expect shown.int_at("revision") == revision
-  expect_circuits(shown, "circuits", circuits)
-}
-
 // Adds MDP, which has a 125 A feeder and 35 A on phase A, and LP1 below it. LP1 has a 100 A feeder,
 // and is at revision 1 with the heater and the lights. This takes four of Ann's entries.
 fn add_lp1() -> Text {
@@ -910,14 +871,6 @@ test "amendments in different slots are both approved, and each counts the other
   })
 }
 
-fn expect_out_of_date(draft_id: Str, slot: Int) {
-  refused = approve(draft_id)
-  expect refused.status() == 409 and refused.text_at("error") == "out_of_date"
-  expect refused.text_at("message") == "slot {slot} has changed since the draft was written"
-  expect signed_in("mia").get("/drafts/{draft_id}").text_at("status") == "pending"
-  expect not is_up_to_date(draft_id)
-}
-
 test "an amendment is out of date for good once one of its slots changes" {
   with_server(() => {
     panel = add_lp1()
@@ -1049,46 +1002,6 @@ test "drafts from before amendments are read and decided as they were" {
 }
 
 // ## Moves
-
-data Site { temp: Text, mdp: Text, dp1: Text, lp1: Text }
-
-// Has Ann add a panel of eight slots on phases A and B.
-fn add_split_panel(name: Str, amps: Str, fed_from: Str? = none) -> Text {
-  body = panel_json(name, amps, slots_json("AB", 8), fed_from)
-  signed_in("ann").post("/panels", body).text_at("id")
-}
-
-// TEMP feeds DP1, which has 10 A on phase A, and feeds LP1, which has the heater. MDP has 50 A on
-// phase A, and feeds nothing. This takes seven of Ann's entries.
-fn add_site() -> Site {
-  (temp, mdp) = (add_split_panel("TEMP", "100"), add_split_panel("MDP", "400"))
-  dp1 = add_split_panel("DP1", "100", temp)
-  lp1 = add_split_panel("LP1", "60", dp1)
-  for (panel, only) in [(mdp, circuit([1], 50)), (dp1, lights), (lp1, heater)] {
-    expect approve(add_draft(panel, 0, [only])).status() == 200
-  }
-
-  Site { temp, mdp, dp1, lp1 }
-}
-
-fn get_panel(id: Str) -> Reply { signed_in("bo").get("/panels/{id}") }
-
-fn Site.bodies(self) -> List<Text> {
-  [@temp, @mdp, @dp1, @lp1].map(id => get_panel(id).body).map(body => Text(body))
-}
-
-// Expects just these feeders, each with its name and its amps on phases A and B.
-fn expect_feeders(reply: Reply, feeders: [(Str, Int, Int)], field: Str = "feeders") {
-  expect reply.int_at("{field}.size") == feeders.size
-  for i, (name, a, b) in feeders {
-    expect reply.text_at("{field}.{i}.panel_name") == name
-    expect reply.json_at("{field}.{i}.load_amps") == "\{\"A\":{a}.0000,\"B\":{b}.0000,\"C\":0.0000}"
-  }
-}
-
-fn expect_refused(reply: Reply, status: Int, code: Str) {
-  expect reply.status() == status and reply.text_at("error") == code
-}
 
 fn expect_switch_to_mdp(site: Site) {
   Site { temp, mdp, dp1, lp1 } = site
@@ -1273,15 +1186,6 @@ test "panels from before moves can be moved, and take a retired one along" {
 
 // ## Bodies
 
-// TEMP feeds DP1, which feeds LP1, and MDP feeds nothing. All are empty, and there are no drafts.
-fn add_empty_site() -> Site {
-  (temp, mdp) = (add_split_panel("TEMP", "100"), add_split_panel("MDP", "100"))
-  dp1 = add_split_panel("DP1", "100", temp)
-  Site { temp, mdp, dp1, lp1: add_split_panel("LP1", "100", dp1) }
-}
-
-fn labeled(label: Name, slot: Ordinal) -> Circuit { Circuit { ..circuit([slot]), label } }
-
 test "a body that says no doesn't approve a draft" {
   with_server(() => {
     (mia, lp1) = (signed_in("mia"), add_empty_site().lp1)
@@ -1427,16 +1331,6 @@ test "a crew in either form starts just when each token has 16 bytes" (
 }
 
 // ## Labels and reasons
-
-fn expect_invisible(reply: Reply, field: Str, code: Str) {
-  expect_refused(reply, 400, "bad_request")
-  expect reply.text_at("field") == field
-  expect reply.text_at("message") == "{field}: can't have the character {code}"
-}
-
-fn send_back(draft_id: Str, reason: Str) -> Reply {
-  signed_in("mia").post("/drafts/{draft_id}/return", json.object().put("reason", reason).finish())
-}
 
 test "hidden text in a label is refused, and isn't stored or counted" {
   with_daily_limit(5, () => {
@@ -1611,13 +1505,6 @@ test "every list continues from its own cursor, and refuses what it can't use" (
 }
 
 // ## The last move
-
-// Expects the reply, and the panel when it's read, to show a move that was made just now.
-fn expect_just_moved(reply: Reply, from: Str?, by: Str) {
-  expect reply.json_at("last_move.from") == fed_from_json(from)
-  expect reply.text_at("last_move.by") == by and reply.is_time_near("last_move.at", 0s)
-  expect get_panel(reply.text_at("id")).body == reply.body
-}
 
 test "a panel's last move says what fed it, who moved it and when, until it's moved again" {
   with_server(() => {

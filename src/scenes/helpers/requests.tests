@@ -1,17 +1,10 @@
-// Helpers for the tests that run the real server on a simulated network, disk and clock.
+// The requests that the scenes make.
 import json
-import server/scenarios { Reply, TestClient, as_user, checkpoint, move_clock }
-import ./schedule { Circuit }
+import server/scenarios { Reply }
+import ../../schedule { Circuit }
+import ./server { signed_in }
 
-// Mia is the master. Ann and Bo are electricians.
-pub const crew_settings: List<Text> = [
-  "MASTERS=mia:mia-0123456789abcdef",
-  "ELECTRICIANS=ann:ann-0123456789abcdef,bo:bo-0123456789abcdef",
-]
-
-pub fn signed_in(name: Str) -> TestClient {
-  as_user(name).with_header("authorization", "Bearer {name}-0123456789abcdef")
-}
+// ## Panels
 
 // A layout as JSON, numbered across each row, with a phase to each row. The usual one has odd slots
 // on the left and even ones on the right.
@@ -39,12 +32,35 @@ pub fn add_panel(name: Str, amps: Str, fed_from: Str? = none) -> Text {
   signed_in("ann").post("/panels", panel_json(name, amps, fed_from: fed_from)).text_at("id")
 }
 
+pub fn post_panel(name: Str, panel_name: Str) -> Reply {
+  signed_in(name).post("/panels", panel_json(panel_name, "100"))
+}
+
+// Has Ann add a panel of eight slots on phases A and B.
+pub fn add_split_panel(name: Str, amps: Str, fed_from: Str? = none) -> Text {
+  body = panel_json(name, amps, slots_json("AB", 8), fed_from)
+  signed_in("ann").post("/panels", body).text_at("id")
+}
+
+pub fn get_panel(id: Str) -> Reply { signed_in("bo").get("/panels/{id}") }
+
 pub fn move(panel_id: Str, fed_from: Str?, by: Str = "mia") -> Reply {
   signed_in(by).post("/panels/{panel_id}/move", "\{\"fed_from\":{fed_from_json(fed_from)}}")
 }
 
+// ## Drafts
+
 pub fn draft_json(based_on: Int, circuits: [Circuit]) -> Text {
   "\{\"based_on\":{based_on},\"circuits\":{json.encode(copy circuits)}}"
+}
+
+pub fn post_draft(name: Str, panel: Str) -> Reply {
+  signed_in(name).post("/panels/{panel}/drafts", draft_json(0, []))
+}
+
+// Has Ann write a draft, and returns its id.
+pub fn add_draft(panel_id: Str, based_on: Int, circuits: [Circuit]) -> Text {
+  signed_in("ann").post("/panels/{panel_id}/drafts", draft_json(based_on, circuits)).text_at("id")
 }
 
 // Has Ann send a draft that also changes the panel's slots.
@@ -53,9 +69,10 @@ pub fn post_new_slots(panel_id: Str, based_on: Int, slots: Str, circuits: [Circu
   signed_in("ann").post("/panels/{panel_id}/drafts", body)
 }
 
-// Has Ann write a draft, and returns its id.
-pub fn add_draft(panel_id: Str, based_on: Int, circuits: [Circuit]) -> Text {
-  signed_in("ann").post("/panels/{panel_id}/drafts", draft_json(based_on, circuits)).text_at("id")
+pub fn resize_feeder(panel: Str, based_on: Int, amps: Int) -> Text {
+  body =
+    json.object().put("based_on", based_on).put("feeder_amps", amps).put("circuits", List<Int>())
+  signed_in("ann").post("/panels/{panel}/drafts", body.finish()).text_at("id")
 }
 
 // A list that's empty is left out.
@@ -79,24 +96,10 @@ pub fn amend(
   reply.text_at("id")
 }
 
+// ## Decisions
+
 pub fn approve(draft_id: Str) -> Reply { signed_in("mia").post("/drafts/{draft_id}/approve", "") }
 
-// What the list of drafts says of this one. Reading the draft has to agree.
-pub fn is_up_to_date(draft_id: Str) -> Bool {
-  (listed, shown) = (signed_in("mia").get("/drafts"), signed_in("mia").get("/drafts/{draft_id}"))
-  for i in 0..listed.int_at("drafts.size") {
-    if listed.text_at("drafts.{i}.id") != draft_id { continue }
-    has_changes = shown.contains(`"changes"`)
-    expect listed.json_at("drafts.{i}.is_up_to_date") == "{has_changes}"
-    expect shown.contains("feeders_if_approved") == has_changes
-    return has_changes
-  }
-
-  panic("the draft isn't on the first page")
-}
-
-// Sets the clock to this long after the next midnight UTC.
-pub fn move_to_midnight(offset: Duration = 0s) {
-  now = Moment.from_ms(checkpoint().at)
-  move_clock(now.round_down(24h) + 24h + offset - now)
+pub fn send_back(draft_id: Str, reason: Str) -> Reply {
+  signed_in("mia").post("/drafts/{draft_id}/return", json.object().put("reason", reason).finish())
 }
