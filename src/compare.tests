@@ -136,7 +136,7 @@ fn Comparison.add(edit self, new: NewPanel) {
   upstream = if @panel_ids.is_empty() { none } else { new.upstream.map(n => n % @panel_ids.size) }
   plan = Plan { capacity: 20 + 20 * new.capacity, layout: new.layout }
   fed_from: Text? = if upstream is some(number) { @panel_ids[number] } else { none }
-  body = panel_json("P{@panel_ids.size}", "{plan.capacity}", layout_json(plan.layout), fed_from)
+  body = panel_json("P{@panel_ids.size}", "{plan.capacity}", fed_from, layout_json(plan.layout))
   reply = signed_in(new.by.name).post("/panels", body)
   verdict = @entries.admit(new.by, @job.judge_new_panel(upstream, plan))
   if @agree(reply, verdict, 201) {

@@ -16,10 +16,12 @@ import ./scenes/helpers/expectations {
   expect_circuit_changes, expect_circuits, expect_feeders, expect_in_force, expect_invisible,
   expect_just_moved, expect_out_of_date, expect_refused, is_over_limit, is_up_to_date,
 }
-import ./scenes/helpers/jobs { Site, add_empty_site, add_site, fan, heater, labeled, lights, pump }
+import ./scenes/helpers/jobs {
+  Site, add_loaded_site, add_site, fan, heater, labeled, lights, pump, site_slots,
+}
 import ./scenes/helpers/requests {
-  add_draft, add_panel, add_split_panel, amend, amendment_json, approve, draft_json, get_panel,
-  move, panel_json, post_draft, post_new_slots, post_panel, resize_feeder, send_back, slots_json,
+  add_draft, add_panel, amend, amendment_json, approve, draft_json, get_panel, move, panel_json,
+  post_draft, post_new_slots, post_panel, resize_feeder, send_back, slots_json,
 }
 import ./scenes/helpers/server {
   crew_settings, move_to_midnight, signed_in, with_daily_limit, with_server,
@@ -30,13 +32,12 @@ with scenarios
 
 test "a panel is stored under a name of its own, and survives a crash" {
   with_server(() => {
-    created = signed_in("ann").post("/panels", panel_json("MDP", "200"))
+    created = post_panel("MDP", "200")
     expect created.status() == 201 and created.int_at("slots.size") == 12
 
     kill()
     start([])
-    expect signed_in("mia").post("/panels", panel_json("mdp ", "100")).text_at("error")
-      == "name_taken"
+    expect post_panel("mdp ", "100", by: "mia").text_at("error") == "name_taken"
   })
 }
 
@@ -64,19 +65,18 @@ test "a crew may be all masters, and each decision has its own master's name" {
 
 test "a panel that couldn't exist is refused" {
   with_server(() => {
-    ann = signed_in("ann")
     for amps in ["0", "-1", "100000.01", "20.001", `"twenty"`] {
-      expect ann.post("/panels", panel_json("MDP", amps)).text_at("field") == "feeder_amps"
+      expect post_panel("MDP", amps).text_at("field") == "feeder_amps"
     }
 
     same_number = slots_json().replace(`"number":2,`, `"number":1,`)
     same_place = slots_json().replace(`"row":2,`, `"row":1,`)
     for slots in ["[]", slots_json(count: 201), same_number, same_place] {
-      expect ann.post("/panels", panel_json("MDP", "200", slots)).text_at("field") == "slots"
+      expect post_panel("MDP", "200", slots: slots).text_at("field") == "slots"
     }
 
-    expect ann.post("/panels", panel_json("MDP", "200", slots_json("AN"))).status() == 400
-    expect ann.post("/panels", panel_json(" ", "200")).text_at("field") == "name"
+    expect post_panel("MDP", "200", slots: slots_json("AN")).status() == 400
+    expect post_panel(" ", "200").text_at("field") == "name"
   })
 }
 
@@ -99,13 +99,13 @@ test "a panel has to say what feeds it, and can only have that panel's phases" {
     ann = signed_in("ann")
     unsaid = panel_json("LP-1", "100").replace(`"fed_from":null,`, "")
     expect ann.post("/panels", unsaid).text_at("field") == "fed_from"
-    unknown = panel_json("LP-1", "100", fed_from: "nowhere")
+    unknown = panel_json("LP-1", "100", "nowhere")
     expect ann.post("/panels", unknown).text_at("error") == "no_such_panel"
 
-    house = ann.post("/panels", panel_json("House", "200", slots_json("AB"))).text_at("id")
-    refused = ann.post("/panels", panel_json("Garage", "60", slots_json("BC"), house))
+    house = add_panel("House", "200", slots: slots_json("AB"))
+    refused = post_panel("Garage", "60", house, slots_json("BC"))
     expect refused.text_at("message") == "the panel upstream has no phase C"
-    expect ann.post("/panels", panel_json("Garage", "60", slots_json("B"), house)).status() == 201
+    expect post_panel("Garage", "60", house, slots_json("B")).status() == 201
   })
 }
 
@@ -113,7 +113,7 @@ test "panels go 50 deep, and no further" {
   with_server(() => {
     var deepest = add_panel("P1", "100")
     for depth in 2..=50 { deepest = add_panel("P{depth}", "100", deepest) }
-    refused = signed_in("ann").post("/panels", panel_json("P51", "100", fed_from: deepest))
+    refused = post_panel("P51", "100", deepest)
     expect refused.text_at("error") == "too_deep"
   })
 }
@@ -134,12 +134,11 @@ test "a master can retire a panel once nothing depends on it" {
 
     expect approve(waiting).text_at("error") == "retired"
     expect ann.post("/panels/{subpanel}/drafts", draft_json(2, [])).text_at("error") == "retired"
-    expect ann.post("/panels", panel_json("LP-2", "60", fed_from: subpanel)).text_at("error")
-      == "retired"
+    expect post_panel("LP-2", "60", subpanel).text_at("error") == "retired"
     expect ann.get("/drafts?panel={subpanel}").int_at("drafts.size") == 3
 
     expect mia.post("/panels/{main_panel}/retire", "").status() == 200
-    expect ann.post("/panels", panel_json("LP-1", "100")).status() == 201
+    expect post_panel("LP-1", "100").status() == 201
     expect ann.get("/panels").int_at("panels.size") == 1
   })
 }
@@ -200,8 +199,8 @@ test "a draft's new slots have to have the panel's phases, and suit its breakers
       ("ABC", "AABC", "same_phase"),
     )
 
-    panel = signed_in("ann").post("/panels", panel_json("MDP", "200", slots_json(phases)))
-    refused = post_new_slots(panel.text_at("id"), 0, slots_json(new_phases), [circuit([1, 3])])
+    panel = add_panel("MDP", "200", slots: slots_json(phases))
+    refused = post_new_slots(panel, 0, slots_json(new_phases), [circuit([1, 3])])
     expect refused.text_at("error") == code
   })
 }
@@ -365,12 +364,6 @@ test "a feeder's new capacity needs approval, and has to carry the panels downst
   })
 }
 
-// What each feeder carries, from the panel's own back to the supply.
-fn loads_above(panel: Str) -> List<Text> {
-  shown = signed_in("bo").get("/panels/{panel}")
-  List.filled_by(shown.int_at("feeders.size"), i => shown.json_at("feeders.{i}.load_amps"))
-}
-
 test "new slots move an unchanged circuit's load on every feeder upstream, once they're approved" {
   with_server(() => {
     bo = signed_in("bo")
@@ -382,17 +375,17 @@ test "new slots move an unchanged circuit's load on every feeder upstream, once 
     draft = post_new_slots(lighting, 1, corrected, circuits)
     expect draft.status() == 201 and draft.json_at("slots") == corrected
     expect bo.get("/panels/{lighting}").json_at("slots") == slots_json()
-    expect loads_above(lighting) == List.filled(3, Text(`{"A":40.0000,"B":0.0000,"C":0.0000}`))
+    expect_feeders(get_panel(lighting), [("LP-1", 40, 0), ("DP-1", 40, 0), ("MDP", 40, 0)])
 
     expect approve(draft.text_at("id")).status() == 200
     expect bo.get("/panels/{lighting}").json_at("slots") == corrected
-    expect loads_above(lighting) == List.filled(3, Text(`{"A":0.0000,"B":40.0000,"C":0.0000}`))
+    expect_feeders(get_panel(lighting), [("LP-1", 0, 40), ("DP-1", 0, 40), ("MDP", 0, 40)])
 
     // A draft that gives no slots is held to the new ones, and frees the phase that they gave it.
     expect bo.post("/panels/{lighting}/drafts", draft_json(2, [circuit([7])])).text_at("error")
       == "no_such_slot"
     expect approve(add_draft(lighting, 2, [circuit([5], 10)])).json_at("slots") == corrected
-    expect loads_above(lighting) == List.filled(3, Text(`{"A":10.0000,"B":0.0000,"C":0.0000}`))
+    expect_feeders(get_panel(lighting), [("LP-1", 10, 0), ("DP-1", 10, 0), ("MDP", 10, 0)])
   })
 }
 
@@ -408,7 +401,7 @@ test "new slots can't move a load to a phase that has no room upstream" {
     expect approve(swapped).text_at("message")
       == "phase B of the 100 A feeder to MDP would carry 110 A"
     expect signed_in("bo").get("/panels/{lighting}").json_at("slots") == slots_json()
-    expect loads_above(main_panel) == [`{"A":60.0000,"B":50.0000,"C":0.0000}`]
+    expect_feeders(get_panel(main_panel), [("MDP", 60, 50)])
   })
 }
 
@@ -439,24 +432,21 @@ test "a draft shows what it would do to each feeder, and a panel what they carry
 
 // ## What a draft changes
 
-const heater_circuit = Circuit { label: "Heater", slots: [1], amps: 40, continuous: false }
-
 // Slots 1 and 2 are in row 1 on phase A, and 3 and 4 in row 2 on phase B.
 fn four_slots() -> List<Slot> { two_columns([], [:a, :b]).slots }
 
 // Adds LP1, and takes it to revision 1, with a 60 A feeder and the heater.
 fn add_heater_panel() -> Text {
-  body = panel_json("LP1", "60", json.encode(four_slots()))
-  panel = signed_in("ann").post("/panels", body).text_at("id")
-  expect approve(add_draft(panel, 0, [heater_circuit])).status() == 200
+  panel = add_panel("LP1", "60", slots: json.encode(four_slots()))
+  expect approve(add_draft(panel, 0, [heater])).status() == 200
   panel
 }
 
 test "a draft shows that it changes the feeder, for as long as it could be approved" {
   with_server(() => {
     (mia, panel) = (signed_in("mia"), add_heater_panel())
-    rival = add_draft(panel, 1, [heater_circuit])
-    circuits = [heater_circuit, Circuit { label: "Kiln", slots: [2], amps: 50, continuous: false }]
+    rival = add_draft(panel, 1, [heater])
+    circuits = [heater, Circuit { label: "Kiln", slots: [2], amps: 50, continuous: false }]
     body = json.object().put("based_on", 1).put("feeder_amps", 600).put("circuits", circuits)
     created = signed_in("ann").post("/panels/{panel}/drafts", body.finish())
     id = created.text_at("id")
@@ -478,7 +468,7 @@ test "a draft shows that it changes the feeder, for as long as it could be appro
 test "the same feeder and slots are no change, however they're sent" {
   with_server(() => {
     path = "/panels/{add_heater_panel()}/drafts"
-    unsaid = draft_json(1, [heater_circuit])
+    unsaid = draft_json(1, [heater])
     restated = "\"feeder_amps\":60.00,\"slots\":{json.encode(four_slots().reversed())},\"circuits\""
     for body in [unsaid.replace(`"circuits"`, restated), unsaid] {
       expect signed_in("ann").post(path, body).json_at("changes")
@@ -492,7 +482,7 @@ test "a draft shows each slot that it adds, removes or puts on another phase, lo
     was = four_slots()
     added = Slot { number: 5, column: 1, row: 3, phase: :a }
     slots = json.encode([added, was[2], Slot { ..was[1], phase: :b }, was[0]])
-    draft = post_new_slots(add_heater_panel(), 1, slots, [heater_circuit])
+    draft = post_new_slots(add_heater_panel(), 1, slots, [heater])
     expect draft.json_at("changes.feeder_amps") == "null"
     expect draft.int_at("changes.slots.size") == 3
     expect draft.json_at("changes.slots.0")
@@ -518,7 +508,7 @@ test "a person's panels and drafts stop at the limit, until midnight UTC" {
     repeated = with_key.post(path, draft_json(0, []))
     expect repeated.status() == 201 and repeated.body == second.body
 
-    for refused in [post_draft("ann", panel), post_panel("ann", "LP-1")] {
+    for refused in [post_draft("ann", panel), post_panel("LP-1")] {
       expect is_over_limit(refused)
       expect refused.text_at("message")
         == "the daily limit of 3 for your panels and drafts is used up, and resets at midnight UTC"
@@ -545,7 +535,7 @@ test "a person's panels and drafts stop at the limit, until midnight UTC" {
 test "drafts at the same time can't pass the limit, and a master at the limit still decides" {
   with_daily_limit(3, () => {
     mia = signed_in("mia")
-    panels = List.filled_by(3, i => post_panel("mia", "LP-{i}").text_at("id"))
+    panels = List.filled_by(3, i => post_panel("LP-{i}", by: "mia").text_at("id"))
     expect is_over_limit(post_draft("mia", panels[0]))
 
     replies = simulate(only: [], () => tasks.map_index(10, _ => post_draft("bo", panels[0])))
@@ -555,19 +545,20 @@ test "drafts at the same time can't pass the limit, and a master at the limit st
     expect approve(ids[0]).status() == 200
     expect mia.post("/drafts/{ids[1]}/return", too_crowded).status() == 200
     expect mia.post("/panels/{panels[2]}/retire", "").status() == 200
-    expect is_over_limit(post_panel("mia", "LP-2")) and is_over_limit(post_panel("bo", "LP-2"))
+    expect is_over_limit(post_panel("LP-2", by: "mia"))
+      and is_over_limit(post_panel("LP-2", by: "bo"))
   })
 }
 
 test "at the limit, a request that's wrong in another way gets its usual refusal" {
   with_daily_limit(1, () => {
-    ann = signed_in("ann").with_header("idempotency-key", "only")
-    path = "/panels/{ann.post("/panels", panel_json("MDP", "100")).text_at("id")}/drafts"
-    expect ann.post(path, draft_json(0, [])).text_at("error") == "key_reused"
+    with_key = signed_in("ann").with_header("idempotency-key", "only")
+    path = "/panels/{with_key.post("/panels", panel_json("MDP", "100")).text_at("id")}/drafts"
+    expect with_key.post(path, draft_json(0, [])).text_at("error") == "key_reused"
 
     refused = [
       ("/panels", panel_json("mdp", "100"), "name_taken"),
-      ("/panels", panel_json("LP-1", "100", fed_from: "nowhere"), "no_such_panel"),
+      ("/panels", panel_json("LP-1", "100", "nowhere"), "no_such_panel"),
       ("/panels", panel_json("LP-1", "0"), "bad_request"),
       ("/panels", panel_json("LP\u{200b}", "100"), "bad_request"),
       ("/panels/nowhere/drafts", draft_json(0, []), "not_found"),
@@ -593,9 +584,10 @@ test "the count goes by name, whatever becomes of the token, the role or the lim
     expect signed_in("new").post("/drafts/{id}/approve", "").status() == 200
 
     start(["DAILY_LIMIT=3"])
-    expect post_panel("new", "LP-1").status() == 201 and is_over_limit(post_panel("new", "LP-2"))
+    expect post_panel("LP-1", by: "new").status() == 201
+      and is_over_limit(post_panel("LP-2", by: "new"))
     start(["DAILY_LIMIT="])  // In a scene, this unsets it.
-    expect post_panel("new", "LP-2").status() == 201
+    expect post_panel("LP-2", by: "new").status() == 201
   })
 }
 
@@ -669,7 +661,7 @@ test "a name with an invisible character is refused, with the first one's code" 
     ]
 
     for (name, code) in refused {
-      reply = post_panel("ann", name)
+      reply = post_panel(name)
       expect reply.status() == 400 and reply.text_at("error") == "bad_request"
       expect reply.text_at("field") == "name"
       expect reply.text_at("message") == "name: can't have the character {code}"
@@ -691,13 +683,13 @@ test "a name may have any visible characters, even ones that look like others" {
       "Cafe\u{301} ½ ⚡",
       "厨".repeat(80),
     ] {
-      expect post_panel("ann", name).text_at("name") == name
+      expect post_panel(name).text_at("name") == name
     }
 
-    taken = post_panel("ann", "mdp")
+    taken = post_panel("mdp")
     expect taken.status() == 409 and taken.text_at("error") == "name_taken"
     for name in ["", " ", "x".repeat(81)] {
-      expect post_panel("ann", name).text_at("message") == "name: must have 1 to 80 characters"
+      expect post_panel(name).text_at("message") == "name: must have 1 to 80 characters"
     }
   })
 }
@@ -732,9 +724,8 @@ test "a panel that was stored with an invisible character keeps its name, and wo
 // Adds MDP, which has a 125 A feeder and 35 A on phase A, and LP1 below it. LP1 has a 100 A feeder,
 // and is at revision 1 with the heater and the lights. This takes four of Ann's entries.
 fn add_lp1() -> Text {
-  (ann, slots) = (signed_in("ann"), slots_json("AB", 8))
-  main_panel = ann.post("/panels", panel_json("MDP", "125", slots)).text_at("id")
-  panel = ann.post("/panels", panel_json("LP1", "100", slots, main_panel)).text_at("id")
+  main_panel = add_panel("MDP", "125", none, site_slots)
+  panel = add_panel("LP1", "100", main_panel, site_slots)
   expect approve(add_draft(main_panel, 0, [circuit([1], 35)])).status() == 200
   expect approve(add_draft(panel, 0, [heater, lights])).status() == 200
   panel
@@ -755,7 +746,7 @@ test "an amendment shows the whole breaker that it removes, before and after it'
     }
 
     expect_in_force(panel, 2, [lights, larger])
-    expect loads_above(panel)[0] == `{"A":60.0000,"B":50.0000,"C":0.0000}`
+    expect_feeders(get_panel(panel), [("LP1", 60, 50), ("MDP", 95, 50)])
     expect not is_up_to_date(id)
   })
 }
@@ -810,7 +801,7 @@ test "a draft is of one kind or the other, and an amendment isn't empty or too l
       `{"based_on":1,"remove":[],"circuits":[]}`,
       good.replace(`"add"`, `"feeder_amps":100,"add"`),
       good.replace(`"add"`, `"circuits":[],"add"`),
-      good.replace(`"add"`, "\"slots\":{slots_json("AB", 8)},\"add\""),
+      good.replace(`"add"`, "\"slots\":{site_slots},\"add\""),
       amendment_json(1, [0], []),
       amendment_json(1, List.filled(201, 2), []),
       amendment_json(1, [], List.filled(201, pump)),
@@ -857,17 +848,13 @@ test "amendments in different slots are both approved, and each counts the other
     expect approve(anns).status() == 200
     expect is_up_to_date(bos)
     expect_circuit_changes(bos, [], [steady_fan])
-    loads: List<Text> = [
-      `{"A":60.0000,"B":55.0000,"C":0.0000}`,
-      `{"A":95.0000,"B":55.0000,"C":0.0000}`,
-    ]
-    shown = mia.get("/drafts/{bos}")
-    expect List.filled_by(2, i => shown.json_at("feeders_if_approved.{i}.load_amps")) == loads
+    feeders: [(Str, Int, Int)] = [("LP1", 60, 55), ("MDP", 95, 55)]
+    expect_feeders(mia.get("/drafts/{bos}"), feeders, "feeders_if_approved")
 
     expect approve(bos).int_at("based_on") == 1
     expect_in_force(panel, 3, [heater, lights, pump, steady_fan])
     expect mia.get("/panels/{panel}").text_at("approved_draft") == bos
-    expect loads_above(panel) == loads
+    expect_feeders(get_panel(panel), feeders)
   })
 }
 
@@ -920,7 +907,7 @@ test "a whole schedule puts out of date just the amendments whose slots it chang
 
 test "a slot that was moved or taken away has changed, even once it's back" {
   with_server(() => {
-    (panel, usual) = (add_lp1(), slots_json("AB", 8))
+    (panel, usual) = (add_lp1(), site_slots)
     bell = amend("ann", panel, 1, add: [circuit([8], 5)])
     other = each(slots_json("AB", 7), usual.replace(`"column":2,"row":4`, `"column":3,"row":4`))
     for at, slots in [other, usual] {
@@ -963,8 +950,7 @@ test "an amendment that would overload a feeder waits until there's room" {
 
     expect approve(amend("ann", panel, 2, [2])).status() == 200
     expect approve(bos).status() == 200
-    expect loads_above(panel)
-      == [`{"A":85.0000,"B":40.0000,"C":0.0000}`, `{"A":120.0000,"B":40.0000,"C":0.0000}`]
+    expect_feeders(get_panel(panel), [("LP1", 85, 40), ("MDP", 120, 40)])
   })
 }
 
@@ -1025,12 +1011,12 @@ fn expect_switch_to_mdp(site: Site) {
 }
 
 test "a panel moves with those below it, and their load goes to the new feeders" {
-  with_server(() => expect_switch_to_mdp(add_site()))
+  with_server(() => expect_switch_to_mdp(add_loaded_site()))
 }
 
 test "a feeder that still serves a moved panel carries what it did, and a second move is no change" {
   with_server(() => {
-    Site { temp, dp1, lp1, .. } = add_site()
+    Site { temp, dp1, lp1, .. } = add_loaded_site()
     expect move(lp1, temp).status() == 200
     expect_feeders(get_panel(dp1), [("DP1", 10, 0), ("TEMP", 50, 40)])
 
@@ -1045,7 +1031,7 @@ test "a feeder that still serves a moved panel carries what it did, and a second
 
 test "a move puts no draft out of date, and each then goes by the new feeders" {
   with_server(() => {
-    Site { temp, mdp, dp1, lp1 } = add_site()
+    Site { temp, mdp, dp1, lp1 } = add_loaded_site()
     (anns, bos) = (add_draft(lp1, 1, [heater, pump]), amend("bo", dp1, 1, add: [circuit([5], 5)]))
     expect move(dp1, mdp).status() == 200
     expect is_up_to_date(anns) and is_up_to_date(bos)
@@ -1063,14 +1049,14 @@ test "a move puts no draft out of date, and each then goes by the new feeders" {
 
 test "a move that's refused changes nothing" {
   with_server(() => {
-    site = add_site()
-    one_leg = signed_in("ann").post("/panels", panel_json("One leg", "400", slots_json("AC")))
+    site = add_loaded_site()
+    one_leg = add_panel("One leg", "400", slots: slots_json("AC"))
     was = site.bodies()
     expect move(site.dp1, site.mdp, by: "ann").status() == 403
     expect_refused(move(site.dp1, site.dp1), 422, "feeds_itself")
     expect_refused(move(site.dp1, site.lp1), 422, "feeds_itself")
     expect_refused(move(site.dp1, "nowhere"), 422, "no_such_panel")
-    expect_refused(move(site.dp1, one_leg.text_at("id")), 422, "no_such_phase")
+    expect_refused(move(site.dp1, one_leg), 422, "no_such_phase")
     expect_refused(move("nowhere", site.mdp), 404, "not_found")
     unsaid = signed_in("mia").post("/panels/{site.dp1}/move", `{}`)
     expect unsaid.status() == 400 and unsaid.text_at("field") == "fed_from"
@@ -1080,8 +1066,8 @@ test "a move that's refused changes nothing" {
 
 test "a retired panel can't be moved or moved to, but goes with the panel that fed it" {
   with_server(() => {
-    Site { mdp, dp1, .. } = add_site()
-    retired = add_split_panel("OLD", "60", dp1)
+    Site { mdp, dp1, .. } = add_loaded_site()
+    retired = add_panel("OLD", "60", dp1, site_slots)
     expect signed_in("mia").post("/panels/{retired}/retire", "").status() == 200
     for refused in [move(retired, mdp), move(mdp, retired), move(retired, dp1)] {
       expect_refused(refused, 409, "retired")
@@ -1097,9 +1083,12 @@ test "a retired panel can't be moved or moved to, but goes with the panel that f
 
 test "no panel that goes with a move ends up more than 50 deep, not even a retired one" {
   with_server(() => {
-    site = add_site()
+    site = add_loaded_site()
     var chain = List<Text>()
-    for depth in 1..=49 { chain.push(add_split_panel("P{depth}", "400", chain.last())) }
+    for depth in 1..=49 {
+      chain.push(add_panel("P{depth}", "400", chain.last(), site_slots))
+    }
+
     was = site.bodies()
     expect_refused(move(site.dp1, chain[48]), 422, "too_deep")
     expect site.bodies() == was
@@ -1108,7 +1097,7 @@ test "no panel that goes with a move ends up more than 50 deep, not even a retir
     expect_refused(move(site.mdp, site.lp1), 422, "too_deep")
     expect_refused(move(site.dp1, site.lp1), 422, "feeds_itself")
 
-    retired = add_split_panel("OLD", "60", site.temp)
+    retired = add_panel("OLD", "60", site.temp, site_slots)
     expect signed_in("mia").post("/panels/{retired}/retire", "").status() == 200
     expect_refused(move(site.temp, chain[48]), 422, "too_deep")
   })
@@ -1116,10 +1105,11 @@ test "no panel that goes with a move ends up more than 50 deep, not even a retir
 
 test "a move doesn't count toward the daily limit, and isn't held up by it" {
   with_daily_limit(7, () => {
-    Site { temp, mdp, dp1, .. } = add_site()
-    for i in 0..6 { expect post_panel("mia", "Spare {i}").status() == 201 }
+    Site { temp, mdp, dp1, .. } = add_loaded_site()
+    for i in 0..6 { expect post_panel("Spare {i}", by: "mia").status() == 201 }
     expect move(dp1, mdp).status() == 200
-    expect post_panel("mia", "Last").status() == 201 and is_over_limit(post_panel("mia", "Extra"))
+    expect post_panel("Last", by: "mia").status() == 201
+      and is_over_limit(post_panel("Extra", by: "mia"))
     expect move(dp1, temp).status() == 200
     expect_feeders(get_panel(temp), [("TEMP", 50, 40)])
     expect_feeders(get_panel(mdp), [("MDP", 50, 0)])
@@ -1128,8 +1118,8 @@ test "a move doesn't count toward the daily limit, and isn't held up by it" {
 
 test "a move that would overload a feeder is refused as an approval is, until there's room" {
   with_server(() => {
-    site = add_site()
-    small = add_split_panel("Small", "45", site.mdp)
+    site = add_loaded_site()
+    small = add_panel("Small", "45", site.mdp, site_slots)
     expect approve(add_draft(site.mdp, 1, [circuit([3], 360.01)])).status() == 200
     was = site.bodies()
     refused = move(site.dp1, small)
@@ -1148,18 +1138,18 @@ test "a move that would overload a feeder is refused as an approval is, until th
 
 test "a panel can move around below a feeder that's full" {
   with_server(() => {
-    Site { temp, dp1, lp1, .. } = add_site()
+    Site { temp, dp1, lp1, .. } = add_loaded_site()
     expect approve(resize_feeder(temp, 0, 50)).status() == 200
-    expect move(lp1, add_split_panel("DP2", "40", temp)).status() == 200
+    expect move(lp1, add_panel("DP2", "40", temp, site_slots)).status() == 200
     expect_feeders(move(lp1, dp1), [("LP1", 40, 40), ("DP1", 50, 40), ("TEMP", 50, 40)])
   })
 }
 
 test "a draft that fit before a move is refused if the new feeders have no room for it" {
   with_server(() => {
-    Site { temp, dp1, lp1, .. } = add_site()
+    Site { temp, dp1, lp1, .. } = add_loaded_site()
     waiting = amend("ann", lp1, 1, add: [pump])
-    expect move(dp1, add_split_panel("Small", "50")).status() == 200
+    expect move(dp1, add_panel("Small", "50", slots: site_slots)).status() == 200
     expect approve(waiting).text_at("message")
       == "phase B of the 50 A feeder to Small would carry 55 A"
     expect move(dp1, temp).status() == 200 and approve(waiting).status() == 200
@@ -1167,7 +1157,7 @@ test "a draft that fit before a move is refused if the new feeders have no room 
 }
 
 // A build with no moves wrote these, and the zeros that padded state.1 were cut off. They have the
-// panels of `add_site`, and a retired one below DP1, with this id.
+// panels of `add_loaded_site`, and a retired one below DP1, with this id.
 const data_before_moves: [(Str, [u8])] = embed "data_before_moves/"
 const retired_before_moves = "066463830b2ec0b740fa76e5c16a100c"
 
@@ -1188,7 +1178,7 @@ test "panels from before moves can be moved, and take a retired one along" {
 
 test "a body that says no doesn't approve a draft" {
   with_server(() => {
-    (mia, lp1) = (signed_in("mia"), add_empty_site().lp1)
+    (mia, lp1) = (signed_in("mia"), add_site().lp1)
     path = "/drafts/{add_draft(lp1, 0, [labeled("Pump", 1)])}"
     expect_refused(mia.post("{path}/approve", `{"approved": false}`), 400, "unknown_name")
     for body in ["false", `{`] {
@@ -1206,7 +1196,7 @@ test "a body that says no doesn't approve a draft" {
 
 test "a body with a reason withdraws nothing, and one for a dry run retires nothing" {
   with_server(() => {
-    (ann, mia, lp1) = (signed_in("ann"), signed_in("mia"), add_empty_site().lp1)
+    (ann, mia, lp1) = (signed_in("ann"), signed_in("mia"), add_site().lp1)
     path = "/drafts/{add_draft(lp1, 0, [labeled("Pump", 1)])}"
     expect_refused(ann.post("{path}/withdraw", `{"reason": "wrong panel"}`), 400, "unknown_name")
     expect ann.get(path).text_at("status") == "pending"
@@ -1238,7 +1228,7 @@ const not_objects: List<Text> = ["null", "false", "0", `""`, `"no"`, "[]", `[{}]
 test "every write refuses a body that it doesn't understand, and changes nothing" (name: Text) {
   set_time_limit(120s)
   with_server(() => {
-    (mia, site) = (signed_in("mia"), add_empty_site())
+    (mia, site) = (signed_in("mia"), add_site())
     writes = every_write(site)
     (shown, listed) = (site.bodies(), mia.get("/drafts").body)
     for (path, good) in writes {
@@ -1334,7 +1324,7 @@ test "a crew in either form starts just when each token has 16 bytes" (
 
 test "hidden text in a label is refused, and isn't stored or counted" {
   with_daily_limit(5, () => {
-    (ann, path) = (signed_in("ann"), "/panels/{add_empty_site().lp1}/drafts")
+    (ann, path) = (signed_in("ann"), "/panels/{add_site().lp1}/drafts")
     reversed = draft_json(0, [labeled("Pump", 1), labeled("Room \u{202e}01", 2)])
     expect_invisible(ann.post(path, reversed), "circuits[1].label", "U+202E")
     for (label, code) in [("\u{200e}", "U+200E"), ("a\nb", "U+000A"), ("a\u{0}b", "U+0000")] {
@@ -1353,7 +1343,7 @@ test "hidden text in a label is refused, and isn't stored or counted" {
 
 test "hidden text alone is no reason, but a reason may have several lines" {
   with_server(() => {
-    id = add_draft(add_empty_site().lp1, 0, [])
+    id = add_draft(add_site().lp1, 0, [])
     refused = send_back(id, " \u{200e}")
     expect_refused(refused, 400, "bad_request")
     expect refused.text_at("field") == "reason"
@@ -1374,7 +1364,7 @@ test "a label of either kind of draft is judged as a panel's name is, even if it
 
     full = "厨".repeat(80)
     for label in [full, "{full}x", "{full}\u{2060}", "", " ", "\n", " \t", "a\u{a0}b", "\u{2800}"] {
-      named = post_panel("ann", label)
+      named = post_panel(label)
       for (field, body) in kinds {
         reply = ann.post(path, body.replace(`"Lights"`, json.quote(label)))
         expect reply.status() == named.status()
@@ -1386,7 +1376,7 @@ test "a label of either kind of draft is judged as a panel's name is, even if it
   })
 }
 
-// A build with no rule on labels or reasons wrote these, on the site of `add_empty_site`. LP1 has
+// A build with no rule on labels or reasons wrote these, on the site of `add_site`. LP1 has
 // a circuit labeled just U+200E in slot 1, a pending amendment that adds another in slot 2, and a
 // draft that was returned with that as its reason. DP1 was then moved to MDP.
 const data_with_hidden_text: [(Str, [u8])] = embed "data_with_hidden_text/"
@@ -1424,7 +1414,7 @@ fn expect_bad_query(path: Str, status: Int, code: Str, field: Str) {
 
 test "a list refuses a filter that it doesn't know, or a panel that isn't one" {
   with_server(() => {
-    site = add_empty_site()
+    site = add_site()
     _ = site.add_drafts()
     expect_bad_query("/drafts?panel=LP1", 422, "no_such_panel", "panel")
     expect_bad_query("/drafts?panel_id={site.lp1}", 400, "unknown_name", "panel_id")
@@ -1439,7 +1429,7 @@ test "a list refuses a filter that it doesn't know, or a panel that isn't one" {
 
 test "a list doesn't start over for a cursor that it can't continue from" {
   with_server(() => {
-    _ = add_empty_site().add_drafts()
+    _ = add_site().add_drafts()
     (path, other_path) = each(("/drafts", "/panels"), ("/panels", "/drafts"))
     own = signed_in("ann").get("{path}?limit=1").text_at("next")
     other = signed_in("ann").get("{other_path}?limit=1").text_at("next")
@@ -1451,7 +1441,7 @@ test "a list doesn't start over for a cursor that it can't continue from" {
 
 test "a list continues after a restart, from a draft that's decided or a panel that's retired" {
   with_server(() => {
-    (mia, site) = (signed_in("mia"), add_empty_site())
+    (mia, site) = (signed_in("mia"), add_site())
     (ids, queue) = (site.add_drafts(), "/drafts?status=pending&limit=1")
     (waiting, live) = (mia.get(queue), mia.get("/panels?limit=2"))
     expect waiting.text_at("drafts.0.id") == ids[0] and live.text_at("panels.1.id") == site.mdp
@@ -1468,7 +1458,7 @@ test "a list continues after a restart, from a draft that's decided or a panel t
 
 // Each list, under each kind of filter. They all have a second page.
 fn every_list() -> List<Text> {
-  site = add_empty_site()
+  site = add_site()
   _ = site.add_drafts() + site.add_drafts()
   var paths: List<Text> = ["/panels?limit=1"]
   for panel in [site.dp1, site.lp1, ""] {
@@ -1509,7 +1499,7 @@ test "every list continues from its own cursor, and refuses what it can't use" (
 test "a panel's last move says what fed it, who moved it and when, until it's moved again" {
   with_server(() => {
     start(["MASTERS=mia:mia-0123456789abcdef,max:max-0123456789abcdef"])
-    Site { temp, mdp, dp1, lp1 } = add_empty_site()
+    Site { temp, mdp, dp1, lp1 } = add_site()
     for id in [temp, mdp, dp1, lp1] { expect get_panel(id).json_at("last_move") == "null" }
 
     wait(1h)
@@ -1531,7 +1521,7 @@ test "a panel's last move says what fed it, who moved it and when, until it's mo
 
 test "a panel that goes along keeps its own last move" {
   with_server(() => {
-    Site { temp, mdp, lp1, .. } = add_empty_site()
+    Site { temp, mdp, lp1, .. } = add_site()
     own = move(lp1, temp).json_at("last_move")
     wait(1h)
     expect_just_moved(move(temp, mdp), none, "mia")
@@ -1541,7 +1531,7 @@ test "a panel that goes along keeps its own last move" {
 
 test "of two moves of a panel at the same time, the last move is from where the first left it" {
   with_server(() => {
-    site = add_empty_site()
+    site = add_site()
     targets = [site.temp, site.mdp]
     statuses =
       simulate(only: [], () => tasks.map_index(2, i => move(site.lp1, targets[i]).status()))
@@ -1570,17 +1560,13 @@ fn rival_drafts(main_panel: Str) -> List<Text> {
   ]))
 }
 
-fn load_on_a(panel: Str) -> Text {
-  signed_in("bo").get("/panels/{panel}").json_at("feeders.0.load_amps.A")
-}
-
 test "approvals at the same time can't overload a feeder between them" {
   with_server(() => {
     main_panel = add_panel("MDP", "100")
     ids = rival_drafts(main_panel)
     statuses = simulate(only: [], () => tasks.map_index(3, i => approve(ids[i]).status()))
     expect statuses.sorted() == [200, 200, 409]
-    expect load_on_a(main_panel) == "80.0000"
+    expect_feeders(get_panel(main_panel), [("MDP", 80, 0)])
   })
 }
 
@@ -1593,7 +1579,7 @@ test "when a draft is approved and withdrawn at the same time, just one of those
     }))
 
     expect replies.map(reply => reply.status()).sorted() == [200, 409]
-    expect load_on_a(panel) == if replies[0].status() == 200 { "10.0000" } else { "0.0000" }
+    expect_feeders(get_panel(panel), [("MDP", if replies[0].status() == 200 { 10 } else { 0 }, 0)])
   })
 }
 
@@ -1605,7 +1591,7 @@ test "of two drafts for one panel that are approved at the same time, one is out
     winner = if replies[0].status() == 200 { 0 } else { 1 }
     expect replies[1 - winner].text_at("error") == "out_of_date"
     expect signed_in("bo").get("/panels/{panel}").text_at("approved_draft") == ids[winner]
-    expect load_on_a(panel) == "{10 + 10 * winner}.0000"
+    expect_feeders(get_panel(panel), [("MDP", 10 + 10 * winner, 0)])
   })
 }
 
@@ -1618,7 +1604,7 @@ test "of amendments that are approved at the same time, only a rival for a slot 
     winner = if statuses[0] == 200 { 0 } else { 1 }
     expect statuses[winner] == 200 and statuses[2] == 200
     expect_out_of_date(ids[1 - winner], 1)
-    expect load_on_a(panel) == "{50 + 10 * winner}.0000"
+    expect_feeders(get_panel(panel), [("MDP", 50 + 10 * winner, 20 * winner)])
   })
 }
 
@@ -1628,7 +1614,7 @@ test "amendments to one panel at the same time can't overload it between them" {
     ids = [1, 2, 7].map(slot => amend("ann", panel, 0, add: [circuit([slot], 40)]))
     statuses = simulate(only: [], () => tasks.map_index(3, i => approve(ids[i]).status()))
     expect statuses.sorted() == [200, 200, 409]
-    expect load_on_a(panel) == "80.0000"
+    expect_feeders(get_panel(panel), [("MDP", 80, 0)])
   })
 }
 
@@ -1639,7 +1625,7 @@ test "a panel that's retired as it gains a circuit and a subpanel gets both, or 
     statuses = simulate(only: [], () => tasks.map_index(3, i => match i {
       0 => signed_in("mia").post("/panels/{panel}/retire", "").status()
       1 => approve(id).status()
-      else => signed_in("ann").post("/panels", panel_json("LP-1", "60", fed_from: panel)).status()
+      else => post_panel("LP-1", "60", panel).status()
     }))
 
     is_retired = signed_in("bo").get("/panels/{panel}").json_at("is_retired") == "true"
@@ -1672,18 +1658,18 @@ test "moves and an approval at the same time can't overload a feeder between the
     }))
 
     expect statuses.sorted() == [200, 200, 409]
-    expect load_on_a(main_panel) == "80.0000"
+    expect_feeders(get_panel(main_panel), [("MDP", 80, 0)])
   })
 }
 
 test "a load and a panel that are added during a move go with it" {
   with_server(() => {
-    Site { temp, mdp, dp1, lp1 } = add_site()
+    Site { temp, mdp, dp1, lp1 } = add_loaded_site()
     waiting = amend("ann", lp1, 1, add: [pump])
     replies = simulate(only: [], () => tasks.map_index(3, i => match i {
       0 => move(dp1, mdp)
       1 => approve(waiting)
-      else => signed_in("ann").post("/panels", panel_json("LP2", "60", slots_json("AB"), lp1))
+      else => post_panel("LP2", "60", lp1, slots_json("AB"))
     }))
 
     expect_feeders(get_panel(temp), [("TEMP", 0, 0)])
@@ -1699,7 +1685,7 @@ test "a load and a panel that are added during a move go with it" {
 test "whatever fails, a move is saved whole or not at all, and an acknowledged one is kept" {
   set_time_limit(120s)
   with_server(() => {
-    site = add_site()
+    site = add_loaded_site()
     was = site.bodies()
     reply = simulate(() => move(site.dp1, site.mdp))
     now = site.bodies()
@@ -1726,7 +1712,7 @@ test "a refused write runs again under its key, and a saved one gets its first r
     start([])
     repeated = approve_with_key(waiting)
     expect repeated.status() == 200 and repeated.body == saved.body
-    expect load_on_a(main_panel) == "150.0000"
+    expect_feeders(get_panel(main_panel), [("MDP", 150, 0)])
   })
 }
 
@@ -1757,7 +1743,7 @@ test "whatever fails, an acknowledged approval is kept, and a retry doesn't coun
     }
 
     expect ids.map(id => approve_with_key(id).status()).sorted() == [200, 200, 409]
-    expect load_on_a(main_panel) == "80.0000"
+    expect_feeders(get_panel(main_panel), [("MDP", 80, 0)])
   })
 }
 

@@ -1,7 +1,7 @@
 // The circuits and panels that scenes on several subjects start from.
 import ../../samples { circuit }
 import ../../schedule { Circuit, Name, Ordinal }
-import ./requests { add_draft, add_split_panel, approve, get_panel }
+import ./requests { add_draft, add_panel, approve, get_panel, slots_json }
 
 pub const heater = Circuit { label: "Heater", slots: [1, 3], amps: 32, continuous: true }
 pub const lights = Circuit { label: "Lights", slots: [2], amps: 10, continuous: false }
@@ -10,26 +10,28 @@ pub const fan = Circuit { label: "Fan", slots: [6], amps: 5, continuous: false }
 
 pub fn labeled(label: Name, slot: Ordinal) -> Circuit { Circuit { ..circuit([slot]), label } }
 
+// Slots 1, 2, 5 and 6 are on phase A, and 3, 4, 7 and 8 on phase B.
+pub const site_slots = slots_json("AB", 8)
+
 pub data Site { temp: Text, mdp: Text, dp1: Text, lp1: Text }
 
 // TEMP feeds DP1, which feeds LP1, and MDP feeds nothing. All are empty, and there are no drafts.
-pub fn add_empty_site() -> Site {
-  (temp, mdp) = (add_split_panel("TEMP", "100"), add_split_panel("MDP", "100"))
-  dp1 = add_split_panel("DP1", "100", temp)
-  Site { temp, mdp, dp1, lp1: add_split_panel("LP1", "100", dp1) }
+pub fn add_site(mdp_amps: Str = "100", lp1_amps: Str = "100") -> Site {
+  temp = add_panel("TEMP", "100", none, site_slots)
+  mdp = add_panel("MDP", mdp_amps, none, site_slots)
+  dp1 = add_panel("DP1", "100", temp, site_slots)
+  Site { temp, mdp, dp1, lp1: add_panel("LP1", lp1_amps, dp1, site_slots) }
 }
 
-// TEMP feeds DP1, which has 10 A on phase A, and feeds LP1, which has the heater. MDP has 50 A on
-// phase A, and feeds nothing. This takes seven of Ann's entries.
-pub fn add_site() -> Site {
-  (temp, mdp) = (add_split_panel("TEMP", "100"), add_split_panel("MDP", "400"))
-  dp1 = add_split_panel("DP1", "100", temp)
-  lp1 = add_split_panel("LP1", "60", dp1)
-  for (panel, only) in [(mdp, circuit([1], 50)), (dp1, lights), (lp1, heater)] {
+// The site once MDP has 50 A on phase A, DP1 has the lights and LP1 has the heater. This takes
+// seven of Ann's entries.
+pub fn add_loaded_site() -> Site {
+  site = add_site(mdp_amps: "400", lp1_amps: "60")
+  for (panel, only) in [(site.mdp, circuit([1], 50)), (site.dp1, lights), (site.lp1, heater)] {
     expect approve(add_draft(panel, 0, [only])).status() == 200
   }
 
-  Site { temp, mdp, dp1, lp1 }
+  site
 }
 
 pub fn Site.bodies(self) -> List<Text> {

@@ -1,4 +1,5 @@
-// The requests that the scenes make.
+// The requests that the scenes make. A `post_` helper returns the reply. Its `add_` form is for a
+// request that should succeed, and returns the new id.
 import json
 import server/scenarios { Reply }
 import ../../schedule { Circuit }
@@ -22,24 +23,23 @@ pub fn fed_from_json(fed_from: Str?) -> Text {
   if fed_from is some(id) { json.quote(id) } else { "null" }
 }
 
-pub fn panel_json(name: Str, amps: Str, slots: Str = slots_json(), fed_from: Str? = none) -> Text {
+pub fn panel_json(name: Str, amps: Str, fed_from: Str? = none, slots: Str = slots_json()) -> Text {
   upstream = fed_from_json(fed_from)
   "\{\"name\":{json.quote(name)},\"fed_from\":{upstream},\"feeder_amps\":{amps},\"slots\":{slots}}"
 }
 
-// Adds a three-phase panel of 12 slots, and returns its id.
-pub fn add_panel(name: Str, amps: Str, fed_from: Str? = none) -> Text {
-  signed_in("ann").post("/panels", panel_json(name, amps, fed_from: fed_from)).text_at("id")
+pub fn post_panel(
+  name: Str,
+  amps: Str = "100",
+  fed_from: Str? = none,
+  slots: Str = slots_json(),
+  by: Str = "ann",
+) -> Reply {
+  signed_in(by).post("/panels", panel_json(name, amps, fed_from, slots))
 }
 
-pub fn post_panel(name: Str, panel_name: Str) -> Reply {
-  signed_in(name).post("/panels", panel_json(panel_name, "100"))
-}
-
-// Has Ann add a panel of eight slots on phases A and B.
-pub fn add_split_panel(name: Str, amps: Str, fed_from: Str? = none) -> Text {
-  body = panel_json(name, amps, slots_json("AB", 8), fed_from)
-  signed_in("ann").post("/panels", body).text_at("id")
+pub fn add_panel(name: Str, amps: Str, fed_from: Str? = none, slots: Str = slots_json()) -> Text {
+  post_panel(name, amps, fed_from, slots).text_at("id")
 }
 
 pub fn get_panel(id: Str) -> Reply { signed_in("bo").get("/panels/{id}") }
