@@ -6,7 +6,7 @@ import ./model {
 }
 import ./samples { circuit }
 import ./scenes/helpers/requests {
-  amend, amendment_json, approve, move, panel_json, send_back, slots_json,
+  amendment_json, approve, get_panel, move, post_panel, retire, send_back, slots_json, withdraw,
 }
 import ./scenes/helpers/server { move_to_midnight, signed_in }
 import ./schedule { Amps, Circuit, Ordinal }
@@ -97,8 +97,8 @@ fn Comparison.act(edit self, action: Action) {
     :write(change) => @write(change)
     :amend(change) => @amend(change)
     :approve(choice) => if not @waiting.is_empty() { @approve(choice % @waiting.size) }
-    :send_back(choice) => @give_up(choice, "return", "returned")
-    :withdraw(choice) => @give_up(choice, "withdraw", "withdrawn")
+    :send_back(choice) => @give_up(choice, "returned")
+    :withdraw(choice) => @give_up(choice, "withdrawn")
     :crash => {
       kill()
       start([])
@@ -136,8 +136,8 @@ fn Comparison.add(edit self, new: NewPanel) {
   upstream = if @panel_ids.is_empty() { none } else { new.upstream.map(n => n % @panel_ids.size) }
   plan = Plan { capacity: 20 + 20 * new.capacity, layout: new.layout }
   fed_from: Text? = if upstream is some(number) { @panel_ids[number] } else { none }
-  body = panel_json("P{@panel_ids.size}", "{plan.capacity}", fed_from, layout_json(plan.layout))
-  reply = signed_in(new.by.name).post("/panels", body)
+  slots = layout_json(plan.layout)
+  reply = post_panel("P{@panel_ids.size}", "{plan.capacity}", fed_from, slots, by: new.by.name)
   verdict = @entries.admit(new.by, @job.judge_new_panel(upstream, plan))
   if @agree(reply, verdict, 201) {
     @job.panels.push(Panel { upstream, plan })
@@ -153,7 +153,7 @@ fn Comparison.move(edit self, change: Move) {
   @reached.moves.push(verdict)
   if @agree(reply, verdict, 200) {
     @job = @job.after_move(panel, upstream)
-    expect reply.body == signed_in("bo").get("/panels/{@panel_ids[panel]}").body
+    expect reply.body == get_panel(@panel_ids[panel]).body
   }
 
   if verdict is :overloaded {
@@ -164,7 +164,7 @@ fn Comparison.move(edit self, change: Move) {
 }
 
 fn Comparison.retire(edit self, panel: Int) {
-  reply = signed_in("mia").post("/panels/{@panel_ids[panel]}/retire", "")
+  reply = retire(@panel_ids[panel])
   _ = @agree(reply, @job.retire(panel), 200)
 }
 
@@ -254,11 +254,10 @@ fn Comparison.approve(edit self, at: Int) {
   @expect_same_panels()
 }
 
-fn Comparison.give_up(edit self, choice: Choice, route: Str, status: Str) {
+fn Comparison.give_up(edit self, choice: Choice, status: Str) {
   if @waiting.is_empty() { return }
   Waiting { id, author, .. } = @waiting.remove(choice % @waiting.size)
-  (name, body) = if route == "withdraw" { (author.name, "") } else { ("mia", `{"reason":"No."}`) }
-  reply = signed_in(name).post("/drafts/{id}/{route}", body)
+  reply = if status == "withdrawn" { withdraw(id, by: author.name) } else { send_back(id) }
   expect reply.text_at("status") == status
   expect_no_preview(reply)
   expect approve(id).text_at("error") == "already_decided"
@@ -338,7 +337,7 @@ fn expect_no_preview(reply: Reply) {
 
 fn Comparison.expect_same_panels(self) {
   for number, panel in @job.panels {
-    shown = signed_in("bo").get("/panels/{@panel_ids[number]}")
+    shown = get_panel(@panel_ids[number])
     expect_plan(shown, panel.plan)
     expect shown.text_at("name") == "P{number}"
     expect shown.json_at("fed_from") == @upstream_json(number)

@@ -20,8 +20,8 @@ import ./scenes/helpers/jobs {
   Site, add_loaded_site, add_site, fan, heater, labeled, lights, pump, site_slots,
 }
 import ./scenes/helpers/requests {
-  add_draft, add_panel, amend, amendment_json, approve, draft_json, get_panel, move, panel_json,
-  post_draft, post_new_slots, post_panel, resize_feeder, send_back, slots_json,
+  add_amendment, add_draft, add_panel, amendment_json, approve, draft_json, get_panel, move,
+  panel_json, post_amendment, post_draft, post_panel, retire, send_back, slots_json, withdraw,
 }
 import ./scenes/helpers/server {
   crew_settings, move_to_midnight, signed_in, with_daily_limit, with_server,
@@ -57,7 +57,7 @@ test "a crew may be all masters, and each decision has its own master's name" {
       (mia, body) = (signed_in("mia"), panel_json("MDP", "200"))
       expect signed_in("ann").post("/panels", body).status() == 401
       panel = mia.post("/panels", body).text_at("id")
-      path = "/drafts/{mia.post("/panels/{panel}/drafts", draft_json(0, [])).text_at("id")}"
+      path = "/drafts/{post_draft(panel, 0, [], by: "mia").text_at("id")}"
       expect signed_in("max").post("{path}/approve", "").text_at("decision.by") == "max"
     },
   )
@@ -84,7 +84,7 @@ test "panels are listed in pages, each with the panel that feeds it" {
   with_server(() => {
     (bo, main_panel) = (signed_in("bo"), add_panel("MDP", "200"))
     subpanel = add_panel("LP-1", "100", main_panel)
-    expect bo.get("/panels/{subpanel}").text_at("fed_from") == main_panel
+    expect get_panel(subpanel).text_at("fed_from") == main_panel
     expect bo.get("/panels/nowhere").status() == 404
 
     first = bo.get("/panels?limit=1")
@@ -120,24 +120,22 @@ test "panels go 50 deep, and no further" {
 
 test "a master can retire a panel once nothing depends on it" {
   with_server(() => {
-    (ann, mia, main_panel) = (signed_in("ann"), signed_in("mia"), add_panel("MDP", "200"))
+    (ann, main_panel) = (signed_in("ann"), add_panel("MDP", "200"))
     subpanel = add_panel("LP-1", "100", main_panel)
     expect approve(add_draft(subpanel, 0, [circuit([1])])).status() == 200
-    for id in [main_panel, subpanel] {
-      expect mia.post("/panels/{id}/retire", "").text_at("error") == "in_use"
-    }
+    for id in [main_panel, subpanel] { expect retire(id).text_at("error") == "in_use" }
 
     expect approve(add_draft(subpanel, 1, [])).status() == 200
     waiting = add_draft(subpanel, 2, [circuit([1])])
-    expect ann.post("/panels/{subpanel}/retire", "").status() == 403
-    expect mia.post("/panels/{subpanel}/retire", "").json_at("is_retired") == "true"
+    expect retire(subpanel, by: "ann").status() == 403
+    expect retire(subpanel).json_at("is_retired") == "true"
 
     expect approve(waiting).text_at("error") == "retired"
-    expect ann.post("/panels/{subpanel}/drafts", draft_json(2, [])).text_at("error") == "retired"
+    expect post_draft(subpanel, 2, []).text_at("error") == "retired"
     expect post_panel("LP-2", "60", subpanel).text_at("error") == "retired"
     expect ann.get("/drafts?panel={subpanel}").int_at("drafts.size") == 3
 
-    expect mia.post("/panels/{main_panel}/retire", "").status() == 200
+    expect retire(main_panel).status() == 200
     expect post_panel("LP-1", "100").status() == 201
     expect ann.get("/panels").int_at("panels.size") == 1
   })
@@ -152,10 +150,10 @@ test "a draft is stored with its author, and leaves the panel as it was" {
     draft = bo.get("/drafts/{id}")
     expect draft.text_at("author") == "ann" and draft.text_at("panel_id") == panel
     expect draft.json_at("circuits.0.slots") == "[1,3]" and draft.json_at("feeder_amps") == "200.00"
-    expect bo.get("/panels/{panel}").int_at("circuits.size") == 0
+    expect get_panel(panel).int_at("circuits.size") == 0
     expect bo.get("/drafts/nowhere").status() == 404
-    expect bo.post("/panels/nowhere/drafts", draft_json(0, [])).status() == 404
-    expect bo.post("/panels/{panel}/drafts", draft_json(1, [])).text_at("error") == "out_of_date"
+    expect post_draft("nowhere", 0, [], by: "bo").status() == 404
+    expect post_draft(panel, 1, [], by: "bo").text_at("error") == "out_of_date"
   })
 }
 
@@ -168,7 +166,7 @@ test "a misplaced breaker is refused, with which circuit and why" {
       (circuit([3, 4]), "not_adjacent", "slots 3 and 4 aren't in one unbroken run"),
     )
 
-    refused = ann.post("/panels/{panel}/drafts", draft_json(0, [circuit([1]), poles]))
+    refused = post_draft(panel, 0, [circuit([1]), poles])
     expect refused.status() == 422 and refused.text_at("error") == code
     expect refused.text_at("message") == "circuits[1].slots: {why}"
     expect ann.get("/drafts").int_at("drafts.size") == 0
@@ -200,7 +198,7 @@ test "a draft's new slots have to have the panel's phases, and suit its breakers
     )
 
     panel = add_panel("MDP", "200", slots: slots_json(phases))
-    refused = post_new_slots(panel, 0, slots_json(new_phases), [circuit([1, 3])])
+    refused = post_draft(panel, 0, [circuit([1, 3])], slots_json(new_phases))
     expect refused.text_at("error") == code
   })
 }
@@ -224,30 +222,27 @@ test "a draft is listed as up to date until it's decided or overtaken, or its pa
     (first, too_large) = (add_draft(panel, 0, []), add_draft(panel, 0, [circuit([1], 101)]))
     (mistake, for_spare) = (add_draft(panel, 0, []), add_draft(spare, 0, []))
     ids = [first, too_large, mistake, for_spare]
-    expect signed_in("ann").post("/drafts/{mistake}/withdraw", "").status() == 200
+    expect withdraw(mistake).status() == 200
     expect ids.map(id => is_up_to_date(id)) == [true, true, false, true]
     expect approve(first).status() == 200
     expect ids.map(id => is_up_to_date(id)) == [false, false, false, true]
-    expect signed_in("mia").post("/panels/{spare}/retire", "").status() == 200
+    expect retire(spare).status() == 200
     expect not is_up_to_date(for_spare)
   })
 }
 
 // ## Decisions
 
-const too_crowded = `{"reason":"Leave two spares."}`
-
 test "only a master returns a draft, with a reason, and only once" {
   with_server(() => {
-    (ann, mia) = (signed_in("ann"), signed_in("mia"))
-    path = "/drafts/{add_draft(add_panel("MDP", "200"), 0, [])}"
-    expect ann.post("{path}/return", too_crowded).status() == 403
-    expect mia.post("{path}/return", `{"reason":" "}`).status() == 400
-    expect mia.post("{path}/return", too_crowded).status() == 200
+    id = add_draft(add_panel("MDP", "200"), 0, [])
+    expect send_back(id, by: "ann").status() == 403
+    expect send_back(id, " ").status() == 400
+    expect send_back(id, "Leave two spares.").status() == 200
 
-    again = mia.post("{path}/return", `{"reason":"On second thought."}`)
+    again = send_back(id, "On second thought.")
     expect again.status() == 409 and again.text_at("message") == "the draft was already returned"
-    draft = ann.get(path)
+    draft = signed_in("ann").get("/drafts/{id}")
     expect draft.text_at("status") == "returned" and draft.text_at("decision.by") == "mia"
     expect draft.text_at("decision.reason") == "Leave two spares."
   })
@@ -259,7 +254,7 @@ test "drafts and decisions outlast a power failure, with their revisions and tim
     approved = approve(add_draft(panel, 0, [circuit([1])])).text_at("id")
     (returned, pending) = (add_draft(panel, 1, [circuit([2])]), add_draft(panel, 1, [circuit([3])]))
     wait(2h)
-    reply = mia.post("/drafts/{returned}/return", too_crowded)
+    reply = send_back(returned)
     expect reply.int_at("based_on") == 1
     expect reply.is_time_near("written_at", -2h) and reply.is_time_near("decision.at", 0s)
 
@@ -275,8 +270,8 @@ test "only its author withdraws a draft, and it leaves the master's queue" {
   with_server(() => {
     (mia, panel) = (signed_in("mia"), add_panel("MDP", "200"))
     (mistake, mended) = (add_draft(panel, 0, []), add_draft(panel, 0, [circuit([1])]))
-    expect signed_in(each("bo", "mia")).post("/drafts/{mistake}/withdraw", "").status() == 403
-    expect signed_in("ann").post("/drafts/{mistake}/withdraw", "").text_at("status") == "withdrawn"
+    expect withdraw(mistake, by: each("bo", "mia")).status() == 403
+    expect withdraw(mistake).text_at("status") == "withdrawn"
 
     queue = mia.get("/drafts?status=pending")
     expect queue.int_at("drafts.size") == 1 and queue.text_at("drafts.0.id") == mended
@@ -289,10 +284,10 @@ test "only a master's approval puts a schedule in force, and an edit needs anoth
   with_server(() => {
     (ann, panel) = (signed_in("ann"), add_panel("MDP", "200"))
     first = add_draft(panel, 0, [circuit([1], 16)])
-    expect ann.post("/drafts/{first}/approve", "").status() == 403
+    expect approve(first, by: "ann").status() == 403
     expect approve(first).text_at("decision.by") == "mia"
     expect approve(first).text_at("error") == "already_decided"
-    expect ann.post("/drafts/{first}/withdraw", "").status() == 409
+    expect withdraw(first).status() == 409
 
     edited = add_draft(panel, 1, [circuit([1], 12)])
     expect ann.get("/panels/{panel}").json_at("circuits.0.amps") == "16.00"
@@ -307,8 +302,8 @@ test "only a master's approval puts a schedule in force, and an edit needs anoth
 test "a draft that was returned or withdrawn can't be approved" {
   with_server(() => {
     id = add_draft(add_panel("MDP", "200"), 0, [])
-    (name, action, body) = each(("mia", "return", too_crowded), ("ann", "withdraw", ""))
-    expect signed_in(name).post("/drafts/{id}/{action}", body).status() == 200
+    decided = if each(true, false) { send_back(id) } else { withdraw(id) }
+    expect decided.status() == 200
     expect approve(id).text_at("error") == "already_decided"
   })
 }
@@ -356,34 +351,33 @@ test "a feeder's new capacity needs approval, and has to carry the panels downst
   with_server(() => {
     main_panel = add_panel("MDP", "100")
     waiting = add_draft(add_panel("LP-1", "200", main_panel), 0, [circuit([1], 150)])
-    larger = resize_feeder(main_panel, 0, 200)
+    larger = add_draft(main_panel, 0, [], feeder_amps: "200")
     expect approve(waiting).text_at("error") == "overloaded"
     expect approve(larger).status() == 200 and approve(waiting).status() == 200
-    expect approve(resize_feeder(main_panel, 1, 149)).text_at("error") == "overloaded"
-    expect approve(resize_feeder(main_panel, 1, 150)).status() == 200
+    expect approve(add_draft(main_panel, 1, [], feeder_amps: "149")).text_at("error")
+      == "overloaded"
+    expect approve(add_draft(main_panel, 1, [], feeder_amps: "150")).status() == 200
   })
 }
 
 test "new slots move an unchanged circuit's load on every feeder upstream, once they're approved" {
   with_server(() => {
-    bo = signed_in("bo")
     lighting = add_panel("LP-1", "100", add_panel("DP-1", "100", add_panel("MDP", "100")))
     circuits = [circuit([1], 32, true)]
     expect approve(add_draft(lighting, 0, circuits)).status() == 200
 
     corrected = slots_json("BCA", 6)
-    draft = post_new_slots(lighting, 1, corrected, circuits)
+    draft = post_draft(lighting, 1, circuits, corrected)
     expect draft.status() == 201 and draft.json_at("slots") == corrected
-    expect bo.get("/panels/{lighting}").json_at("slots") == slots_json()
+    expect get_panel(lighting).json_at("slots") == slots_json()
     expect_feeders(get_panel(lighting), [("LP-1", 40, 0), ("DP-1", 40, 0), ("MDP", 40, 0)])
 
     expect approve(draft.text_at("id")).status() == 200
-    expect bo.get("/panels/{lighting}").json_at("slots") == corrected
+    expect get_panel(lighting).json_at("slots") == corrected
     expect_feeders(get_panel(lighting), [("LP-1", 0, 40), ("DP-1", 0, 40), ("MDP", 0, 40)])
 
     // A draft that gives no slots is held to the new ones, and frees the phase that they gave it.
-    expect bo.post("/panels/{lighting}/drafts", draft_json(2, [circuit([7])])).text_at("error")
-      == "no_such_slot"
+    expect post_draft(lighting, 2, [circuit([7])], by: "bo").text_at("error") == "no_such_slot"
     expect approve(add_draft(lighting, 2, [circuit([5], 10)])).json_at("slots") == corrected
     expect_feeders(get_panel(lighting), [("LP-1", 10, 0), ("DP-1", 10, 0), ("MDP", 10, 0)])
   })
@@ -395,12 +389,12 @@ test "new slots can't move a load to a phase that has no room upstream" {
     lighting = add_panel("LP-1", "100", add_panel("DP-1", "100", main_panel))
     circuits = [circuit([1], 60)]
     expect approve(add_draft(lighting, 0, circuits)).status() == 200
-    swapped = post_new_slots(lighting, 1, slots_json("BAC"), circuits).text_at("id")
+    swapped = add_draft(lighting, 1, circuits, slots_json("BAC"))
     expect approve(add_draft(main_panel, 0, [circuit([3], 50)])).status() == 200
 
     expect approve(swapped).text_at("message")
       == "phase B of the 100 A feeder to MDP would carry 110 A"
-    expect signed_in("bo").get("/panels/{lighting}").json_at("slots") == slots_json()
+    expect get_panel(lighting).json_at("slots") == slots_json()
     expect_feeders(get_panel(main_panel), [("MDP", 60, 50)])
   })
 }
@@ -419,7 +413,7 @@ test "a draft shows what it would do to each feeder, and a panel what they carry
     expect draft.json_at("feeders_if_approved.1.load_amps.A") == "55.0000"
     expect draft.json_at("feeders_if_approved.1.is_overloaded") == "true"
 
-    panel = bo.get("/panels/{subpanel}")
+    panel = get_panel(subpanel)
     expect panel.json_at("feeders.0.load_amps.A") == "0.0000"
     expect panel.text_at("feeders.1.panel_name") == "MDP"
     expect panel.json_at("feeders.1.load_amps.A") == "35.0000"
@@ -447,8 +441,7 @@ test "a draft shows that it changes the feeder, for as long as it could be appro
     (mia, panel) = (signed_in("mia"), add_heater_panel())
     rival = add_draft(panel, 1, [heater])
     circuits = [heater, Circuit { label: "Kiln", slots: [2], amps: 50, continuous: false }]
-    body = json.object().put("based_on", 1).put("feeder_amps", 600).put("circuits", circuits)
-    created = signed_in("ann").post("/panels/{panel}/drafts", body.finish())
+    created = post_draft(panel, 1, circuits, feeder_amps: "600")
     id = created.text_at("id")
     expect created.status() == 201
     for shown in [created, mia.get("/drafts/{id}")] {
@@ -467,11 +460,10 @@ test "a draft shows that it changes the feeder, for as long as it could be appro
 
 test "the same feeder and slots are no change, however they're sent" {
   with_server(() => {
-    path = "/panels/{add_heater_panel()}/drafts"
-    unsaid = draft_json(1, [heater])
-    restated = "\"feeder_amps\":60.00,\"slots\":{json.encode(four_slots().reversed())},\"circuits\""
-    for body in [unsaid.replace(`"circuits"`, restated), unsaid] {
-      expect signed_in("ann").post(path, body).json_at("changes")
+    panel = add_heater_panel()
+    restated = post_draft(panel, 1, [heater], json.encode(four_slots().reversed()), "60.00")
+    for draft in [restated, post_draft(panel, 1, [heater])] {
+      expect draft.json_at("changes")
         == `{"feeder_amps":null,"slots":[],"circuits":{"removed":[],"added":[]}}`
     }
   })
@@ -482,7 +474,7 @@ test "a draft shows each slot that it adds, removes or puts on another phase, lo
     was = four_slots()
     added = Slot { number: 5, column: 1, row: 3, phase: :a }
     slots = json.encode([added, was[2], Slot { ..was[1], phase: :b }, was[0]])
-    draft = post_new_slots(add_heater_panel(), 1, slots, [heater])
+    draft = post_draft(add_heater_panel(), 1, [heater], slots)
     expect draft.json_at("changes.feeder_amps") == "null"
     expect draft.int_at("changes.slots.size") == 3
     expect draft.json_at("changes.slots.0")
@@ -508,7 +500,7 @@ test "a person's panels and drafts stop at the limit, until midnight UTC" {
     repeated = with_key.post(path, draft_json(0, []))
     expect repeated.status() == 201 and repeated.body == second.body
 
-    for refused in [post_draft("ann", panel), post_panel("LP-1")] {
+    for refused in [post_draft(panel, 0, []), post_panel("LP-1")] {
       expect is_over_limit(refused)
       expect refused.text_at("message")
         == "the daily limit of 3 for your panels and drafts is used up, and resets at midnight UTC"
@@ -517,34 +509,34 @@ test "a person's panels and drafts stop at the limit, until midnight UTC" {
     expect ann.get("/drafts").int_at("drafts.size") == 2
     expect ann.get("/panels").int_at("panels.size") == 1
     expect ann.post(path, misplaced).text_at("error") == "not_adjacent"
-    expect post_draft("bo", panel).status() == 201
+    expect post_draft(panel, 0, [], by: "bo").status() == 201
 
-    expect ann.post("/drafts/{first}/withdraw", "").status() == 200
-    expect is_over_limit(post_draft("ann", panel))
+    expect withdraw(first).status() == 200
+    expect is_over_limit(post_draft(panel, 0, []))
     kill()
     start([])
-    expect is_over_limit(post_draft("ann", panel))
+    expect is_over_limit(post_draft(panel, 0, []))
 
     move_to_midnight(-1s)
-    expect is_over_limit(post_draft("ann", panel))
+    expect is_over_limit(post_draft(panel, 0, []))
     move_to_midnight()
-    expect List.filled_by(4, _ => post_draft("ann", panel).status()) == [201, 201, 201, 429]
+    expect List.filled_by(4, _ => post_draft(panel, 0, []).status()) == [201, 201, 201, 429]
   })
 }
 
 test "drafts at the same time can't pass the limit, and a master at the limit still decides" {
   with_daily_limit(3, () => {
-    mia = signed_in("mia")
     panels = List.filled_by(3, i => post_panel("LP-{i}", by: "mia").text_at("id"))
-    expect is_over_limit(post_draft("mia", panels[0]))
+    expect is_over_limit(post_draft(panels[0], 0, [], by: "mia"))
 
-    replies = simulate(only: [], () => tasks.map_index(10, _ => post_draft("bo", panels[0])))
+    replies =
+      simulate(only: [], () => tasks.map_index(10, _ => post_draft(panels[0], 0, [], by: "bo")))
     ids = replies.filter(reply => reply.status() == 201).map(reply => reply.text_at("id"))
     expect ids.size == 3 and replies.count(is_over_limit) == 7
 
     expect approve(ids[0]).status() == 200
-    expect mia.post("/drafts/{ids[1]}/return", too_crowded).status() == 200
-    expect mia.post("/panels/{panels[2]}/retire", "").status() == 200
+    expect send_back(ids[1]).status() == 200
+    expect retire(panels[2]).status() == 200
     expect is_over_limit(post_panel("LP-2", by: "mia"))
       and is_over_limit(post_panel("LP-2", by: "bo"))
   })
@@ -577,11 +569,11 @@ test "the count goes by name, whatever becomes of the token, the role or the lim
     panel = add_panel("MDP", "100")
     id = add_draft(panel, 0, [])
     start(["MASTERS=ann:new-0123456789abcdef", "ELECTRICIANS=bo:bo-0123456789abcdef"])
-    expect is_over_limit(post_draft("new", panel))
+    expect is_over_limit(post_draft(panel, 0, [], by: "new"))
 
     start(["DAILY_LIMIT=1"])
-    expect is_over_limit(post_draft("new", panel))
-    expect signed_in("new").post("/drafts/{id}/approve", "").status() == 200
+    expect is_over_limit(post_draft(panel, 0, [], by: "new"))
+    expect approve(id, by: "new").status() == 200
 
     start(["DAILY_LIMIT=3"])
     expect post_panel("LP-1", by: "new").status() == 201
@@ -595,10 +587,10 @@ test "a clock that's set back over midnight gives neither day's entries again" {
   with_daily_limit(1, () => {
     panel = add_panel("MDP", "100")
     move_clock(24h)
-    expect post_draft("ann", panel).status() == 201
+    expect post_draft(panel, 0, []).status() == 201
     for step in [-24h, 24h] {
       move_clock(step)
-      expect is_over_limit(post_draft("ann", panel))
+      expect is_over_limit(post_draft(panel, 0, []))
     }
   })
 }
@@ -621,7 +613,7 @@ test "a server with a limit still starts on a full disk, and can be read" {
     kill()
     set_disk_fault(:full)
     start([])
-    expect signed_in("bo").get("/panels/{panel}").status() == 200
+    expect get_panel(panel).status() == 200
   })
 }
 
@@ -629,8 +621,8 @@ test "the limit is 1,000 unless it's set" {
   set_time_limit(120s)
   with_server(() => {
     panel = add_panel("MDP", "100")
-    for _ in 2..=1_000 { expect post_draft("ann", panel).status() == 201 }
-    expect is_over_limit(post_draft("ann", panel))
+    for _ in 2..=1_000 { expect post_draft(panel, 0, []).status() == 201 }
+    expect is_over_limit(post_draft(panel, 0, []))
   })
 }
 
@@ -714,7 +706,7 @@ test "a panel that was stored with an invisible character keeps its name, and wo
 
     panel = listed.text_at("panels.1.id")
     expect approve(add_draft(panel, 0, [])).status() == 200
-    retired = mia.post("/panels/{panel}/retire", "")
+    retired = retire(panel)
     expect retired.status() == 200 and retired.text_at("name") == name
   })
 }
@@ -735,7 +727,7 @@ test "an amendment shows the whole breaker that it removes, before and after it'
   with_server(() => {
     (mia, panel, larger) = (signed_in("mia"), add_lp1(), Circuit { ..heater, amps: 40 })
     remove: List<Int> = each([3], [1, 3])
-    id = amend("ann", panel, 1, remove, [larger])
+    id = add_amendment(panel, 1, remove, [larger])
     expect_circuit_changes(id, [heater], [larger])
 
     for shown in [mia.get("/drafts/{id}"), approve(id), mia.get("/drafts/{id}")] {
@@ -754,8 +746,8 @@ test "an amendment shows the whole breaker that it removes, before and after it'
 test "an amendment always shows both of its lists, and a whole schedule neither" {
   with_server(() => {
     (mia, panel) = (signed_in("mia"), add_lp1())
-    expect mia.get("/drafts/{amend("ann", panel, 1, add: [pump])}").json_at("remove") == "[]"
-    removal = mia.get("/drafts/{amend("ann", panel, 1, [2, 3])}")
+    expect mia.get("/drafts/{add_amendment(panel, 1, add: [pump])}").json_at("remove") == "[]"
+    removal = mia.get("/drafts/{add_amendment(panel, 1, [2, 3])}")
     expect removal.json_at("add") == "[]"
     expect_circuits(removal, "remove", [heater, lights])
 
@@ -785,7 +777,7 @@ test "an amendment that's wrong is refused for that, even at the limit, and stor
       expect reply.status() == 409 and reply.text_at("error") == "out_of_date"
     }
 
-    expect ann.post("/panels/nowhere/drafts", amendment_json(1, [], [pump])).status() == 404
+    expect post_amendment("nowhere", 1, add: [pump]).status() == 404
     expect ann.get("/drafts").int_at("drafts.size") == 2
   })
 }
@@ -823,8 +815,8 @@ test "a draft is of one kind or the other, and an amendment isn't empty or too l
 test "an amendment counts toward the daily limit" {
   with_daily_limit(5, () => {
     (ann, panel) = (signed_in("ann"), add_lp1())
-    _ = amend("ann", panel, 1, [2])
-    expect is_over_limit(ann.post("/panels/{panel}/drafts", amendment_json(1, [], [pump])))
+    _ = add_amendment(panel, 1, [2])
+    expect is_over_limit(post_amendment(panel, 1, [], [pump]))
     expect ann.get("/drafts").int_at("drafts.size") == 3
   })
 }
@@ -834,7 +826,7 @@ test "a whole schedule shows what it leaves out, and any amendment puts it out o
     panel = add_lp1()
     whole = add_draft(panel, 1, [pump, Circuit { ..heater, slots: [3, 1] }])
     expect_circuit_changes(whole, [lights], [pump])
-    expect approve(amend("bo", panel, 1, add: [circuit([7], 5)])).status() == 200
+    expect approve(add_amendment(panel, 1, add: [circuit([7], 5)], by: "bo")).status() == 200
     refused = approve(whole)
     expect refused.status() == 409 and refused.text_at("error") == "out_of_date"
   })
@@ -844,7 +836,8 @@ test "amendments in different slots are both approved, and each counts the other
   with_server(() => {
     (mia, panel, steady_fan) =
       (signed_in("mia"), add_lp1(), Circuit { ..fan, amps: 8, continuous: true })
-    (anns, bos) = (amend("ann", panel, 1, add: [pump]), amend("bo", panel, 1, add: [steady_fan]))
+    (anns, bos) =
+      (add_amendment(panel, 1, add: [pump]), add_amendment(panel, 1, add: [steady_fan], by: "bo"))
     expect approve(anns).status() == 200
     expect is_up_to_date(bos)
     expect_circuit_changes(bos, [], [steady_fan])
@@ -861,18 +854,18 @@ test "amendments in different slots are both approved, and each counts the other
 test "an amendment is out of date for good once one of its slots changes" {
   with_server(() => {
     panel = add_lp1()
-    dryer = amend("ann", panel, 1, add: [circuit([4, 6], 10)])
-    expect approve(amend("bo", panel, 1, add: [fan])).status() == 200
+    dryer = add_amendment(panel, 1, add: [circuit([4, 6], 10)])
+    expect approve(add_amendment(panel, 1, add: [fan], by: "bo")).status() == 200
     expect_out_of_date(dryer, 6)
-    expect approve(amend("bo", panel, 2, [6])).status() == 200
+    expect approve(add_amendment(panel, 2, [6], by: "bo")).status() == 200
     expect_out_of_date(dryer, 6)
 
     kill()
     start([])
     expect_out_of_date(dryer, 6)
-    expect approve(amend("bo", panel, 3, add: [pump])).status() == 200
+    expect approve(add_amendment(panel, 3, add: [pump], by: "bo")).status() == 200
     expect_out_of_date(dryer, 4)
-    expect signed_in("ann").post("/drafts/{dryer}/withdraw", "").status() == 200
+    expect withdraw(dryer).status() == 200
   })
 }
 
@@ -880,19 +873,15 @@ test "a whole schedule puts out of date just the amendments whose slots it chang
   with_server(() => {
     (panel, clock) = (add_lp1(), Circuit { label: "Clock", slots: [5], amps: 5, continuous: false })
     (no_lights, bell) =
-      (amend("ann", panel, 1, [2]), amend("ann", panel, 1, add: [circuit([8], 5)]))
-    (with_clock, no_heater) = (amend("bo", panel, 1, add: [clock]), amend("bo", panel, 1, [1]))
+      (add_amendment(panel, 1, [2]), add_amendment(panel, 1, add: [circuit([8], 5)]))
+    (with_clock, no_heater) =
+      (add_amendment(panel, 1, add: [clock], by: "bo"), add_amendment(panel, 1, [1], by: "bo"))
 
     var slots = two_columns([], [:a, :b, :a, :b]).slots
     slots[7] = Slot { ..slots[7], phase: :a }
     (same_heater, brighter) = (Circuit { ..heater, slots: [3, 1] }, Circuit { ..lights, amps: 12 })
-    body = json.object()
-      .put("based_on", 1)
-      .put("feeder_amps", 90)
-      .put("slots", slots)
-      .put("circuits", [same_heater, brighter])
-    whole = signed_in("ann").post("/panels/{panel}/drafts", body.finish())
-    expect approve(whole.text_at("id")).status() == 200
+    whole = add_draft(panel, 1, [same_heater, brighter], json.encode(slots), feeder_amps: "90")
+    expect approve(whole).status() == 200
 
     expect_out_of_date(no_lights, 2)
     expect_out_of_date(bell, 8)
@@ -900,7 +889,7 @@ test "a whole schedule puts out of date just the amendments whose slots it chang
     expect approve(with_clock).status() == 200
     expect_circuits(approve(no_heater), "remove", [heater])
     expect_in_force(panel, 4, [brighter, clock])
-    shown = signed_in("bo").get("/panels/{panel}")
+    shown = get_panel(panel)
     expect shown.json_at("feeder_amps") == "90.00" and shown.json_at("slots") == json.encode(slots)
   })
 }
@@ -908,11 +897,10 @@ test "a whole schedule puts out of date just the amendments whose slots it chang
 test "a slot that was moved or taken away has changed, even once it's back" {
   with_server(() => {
     (panel, usual) = (add_lp1(), site_slots)
-    bell = amend("ann", panel, 1, add: [circuit([8], 5)])
+    bell = add_amendment(panel, 1, add: [circuit([8], 5)])
     other = each(slots_json("AB", 7), usual.replace(`"column":2,"row":4`, `"column":3,"row":4`))
     for at, slots in [other, usual] {
-      expect approve(post_new_slots(panel, 1 + at, slots, [heater, lights]).text_at("id")).status()
-        == 200
+      expect approve(add_draft(panel, 1 + at, [heater, lights], slots)).status() == 200
       expect_out_of_date(bell, 8)
     }
   })
@@ -921,7 +909,8 @@ test "a slot that was moved or taken away has changed, even once it's back" {
 test "a removal is out of date if any slot of its breaker changes, and not if it's put back the same" {
   with_server(() => {
     panel = add_lp1()
-    (no_heater, same_again) = (amend("ann", panel, 1, [3]), amend("bo", panel, 1, [1], [heater]))
+    (no_heater, same_again) =
+      (add_amendment(panel, 1, [3]), add_amendment(panel, 1, [1], [heater], by: "bo"))
     expect_circuit_changes(same_again, [], [])
     expect approve(same_again).status() == 200
     expect_in_force(panel, 2, [lights, heater])
@@ -931,8 +920,8 @@ test "a removal is out of date if any slot of its breaker changes, and not if it
     var slots = two_columns([], [:a, :b, :a, :b]).slots
     slots[0] = Slot { ..slots[0], row: 3 }
     slots[4] = Slot { ..slots[4], row: 1 }
-    moved = post_new_slots(panel, 2, json.encode(slots), [heater, lights])
-    expect approve(moved.text_at("id")).status() == 200
+    moved = add_draft(panel, 2, [heater, lights], json.encode(slots))
+    expect approve(moved).status() == 200
     expect_out_of_date(no_heater, 1)
   })
 }
@@ -940,15 +929,15 @@ test "a removal is out of date if any slot of its breaker changes, and not if it
 test "an amendment that would overload a feeder waits until there's room" {
   with_server(() => {
     panel = add_lp1()
-    anns = amend("ann", panel, 1, add: [circuit([5], 25)])
-    bos = amend("bo", panel, 1, add: [circuit([6], 20)])
+    anns = add_amendment(panel, 1, add: [circuit([5], 25)])
+    bos = add_amendment(panel, 1, add: [circuit([6], 20)], by: "bo")
     expect approve(anns).status() == 200
     refused = approve(bos)
     expect refused.status() == 409 and refused.int_at("overloads.size") == 1
     expect refused.text_at("message") == "phase A of the 125 A feeder to MDP would carry 130 A"
     expect is_up_to_date(bos)
 
-    expect approve(amend("ann", panel, 2, [2])).status() == 200
+    expect approve(add_amendment(panel, 2, [2])).status() == 200
     expect approve(bos).status() == 200
     expect_feeders(get_panel(panel), [("LP1", 85, 40), ("MDP", 120, 40)])
   })
@@ -957,10 +946,10 @@ test "an amendment that would overload a feeder waits until there's room" {
 test "an amendment can't bring a circuit to a retired panel" {
   with_server(() => {
     panel = add_panel("MDP", "100")
-    id = amend("ann", panel, 0, add: [pump])
-    expect signed_in("mia").post("/panels/{panel}/retire", "").status() == 200
+    id = add_amendment(panel, 0, add: [pump])
+    expect retire(panel).status() == 200
     expect approve(id).text_at("error") == "retired" and not is_up_to_date(id)
-    again = signed_in("ann").post("/panels/{panel}/drafts", amendment_json(0, [], [pump]))
+    again = post_amendment(panel, 0, [], [pump])
     expect again.text_at("error") == "retired"
   })
 }
@@ -979,7 +968,7 @@ test "drafts from before amendments are read and decided as they were" {
     expect_circuits(in_force, "circuits", [heater, lights])
 
     expect_circuit_changes(older, [], [pump])
-    newer = amend("bo", panel, 1, add: [fan])
+    newer = add_amendment(panel, 1, add: [fan], by: "bo")
     expect approve(older).status() == 200 and approve(newer).status() == 200
     kill()
     start([])
@@ -1007,7 +996,7 @@ fn expect_switch_to_mdp(site: Site) {
     start([])
   }
 
-  expect signed_in("mia").post("/panels/{temp}/retire", "").status() == 200
+  expect retire(temp).status() == 200
 }
 
 test "a panel moves with those below it, and their load goes to the new feeders" {
@@ -1032,7 +1021,8 @@ test "a feeder that still serves a moved panel carries what it did, and a second
 test "a move puts no draft out of date, and each then goes by the new feeders" {
   with_server(() => {
     Site { temp, mdp, dp1, lp1 } = add_loaded_site()
-    (anns, bos) = (add_draft(lp1, 1, [heater, pump]), amend("bo", dp1, 1, add: [circuit([5], 5)]))
+    (anns, bos) =
+      (add_draft(lp1, 1, [heater, pump]), add_amendment(dp1, 1, add: [circuit([5], 5)], by: "bo"))
     expect move(dp1, mdp).status() == 200
     expect is_up_to_date(anns) and is_up_to_date(bos)
     expect_feeders(
@@ -1068,7 +1058,7 @@ test "a retired panel can't be moved or moved to, but goes with the panel that f
   with_server(() => {
     Site { mdp, dp1, .. } = add_loaded_site()
     retired = add_panel("OLD", "60", dp1, site_slots)
-    expect signed_in("mia").post("/panels/{retired}/retire", "").status() == 200
+    expect retire(retired).status() == 200
     for refused in [move(retired, mdp), move(mdp, retired), move(retired, dp1)] {
       expect_refused(refused, 409, "retired")
     }
@@ -1098,7 +1088,7 @@ test "no panel that goes with a move ends up more than 50 deep, not even a retir
     expect_refused(move(site.dp1, site.lp1), 422, "feeds_itself")
 
     retired = add_panel("OLD", "60", site.temp, site_slots)
-    expect signed_in("mia").post("/panels/{retired}/retire", "").status() == 200
+    expect retire(retired).status() == 200
     expect_refused(move(site.temp, chain[48]), 422, "too_deep")
   })
 }
@@ -1130,7 +1120,7 @@ test "a move that would overload a feeder is refused as an approval is, until th
         + "phase B of the 400 A feeder to MDP would carry 400.01 A"
     expect site.bodies() == was
 
-    expect approve(resize_feeder(small, 0, 50)).status() == 200
+    expect approve(add_draft(small, 0, [], feeder_amps: "50")).status() == 200
     expect approve(add_draft(site.mdp, 2, [circuit([3], 360)])).status() == 200
     expect_feeders(move(site.dp1, small), [("DP1", 50, 40), ("Small", 50, 40), ("MDP", 50, 400)])
   })
@@ -1139,7 +1129,7 @@ test "a move that would overload a feeder is refused as an approval is, until th
 test "a panel can move around below a feeder that's full" {
   with_server(() => {
     Site { temp, dp1, lp1, .. } = add_loaded_site()
-    expect approve(resize_feeder(temp, 0, 50)).status() == 200
+    expect approve(add_draft(temp, 0, [], feeder_amps: "50")).status() == 200
     expect move(lp1, add_panel("DP2", "40", temp, site_slots)).status() == 200
     expect_feeders(move(lp1, dp1), [("LP1", 40, 40), ("DP1", 50, 40), ("TEMP", 50, 40)])
   })
@@ -1148,7 +1138,7 @@ test "a panel can move around below a feeder that's full" {
 test "a draft that fit before a move is refused if the new feeders have no room for it" {
   with_server(() => {
     Site { temp, dp1, lp1, .. } = add_loaded_site()
-    waiting = amend("ann", lp1, 1, add: [pump])
+    waiting = add_amendment(lp1, 1, add: [pump])
     expect move(dp1, add_panel("Small", "50", slots: site_slots)).status() == 200
     expect approve(waiting).text_at("message")
       == "phase B of the 50 A feeder to Small would carry 55 A"
@@ -1190,7 +1180,7 @@ test "a body that says no doesn't approve a draft" {
 
     expect mia.post("{path}/approve", `{}`).status() == 200
     expect get_panel(lp1).int_at("revision") == 1
-    expect approve(amend("ann", lp1, 1, add: [labeled("Fan", 2)])).status() == 200
+    expect approve(add_amendment(lp1, 1, add: [labeled("Fan", 2)])).status() == 200
   })
 }
 
@@ -1211,14 +1201,14 @@ test "a body with a reason withdraws nothing, and one for a dry run retires noth
 
 // The path and the body of a request to each route that writes. Mia could make any one of them.
 fn every_write(site: Site) -> List<(Text, Text)> {
-  draft = post_draft("mia", site.lp1).text_at("id")
+  draft = post_draft(site.lp1, 0, [], by: "mia").text_at("id")
   [
     ("/panels", panel_json("LP2", "100")),
     ("/panels/{site.lp1}/move", `{"fed_from":null}`),
     ("/panels/{site.lp1}/retire", `{}`),
     ("/panels/{site.lp1}/drafts", draft_json(0, [])),
     ("/drafts/{draft}/approve", `{}`),
-    ("/drafts/{draft}/return", too_crowded),
+    ("/drafts/{draft}/return", `{"reason":"Leave two spares."}`),
     ("/drafts/{draft}/withdraw", `{}`),
   ]
 }
@@ -1324,20 +1314,20 @@ test "a crew in either form starts just when each token has 16 bytes" (
 
 test "hidden text in a label is refused, and isn't stored or counted" {
   with_daily_limit(5, () => {
-    (ann, path) = (signed_in("ann"), "/panels/{add_site().lp1}/drafts")
-    reversed = draft_json(0, [labeled("Pump", 1), labeled("Room \u{202e}01", 2)])
-    expect_invisible(ann.post(path, reversed), "circuits[1].label", "U+202E")
+    (ann, lp1) = (signed_in("ann"), add_site().lp1)
+    reversed = [labeled("Pump", 1), labeled("Room \u{202e}01", 2)]
+    expect_invisible(post_draft(lp1, 0, reversed), "circuits[1].label", "U+202E")
     for (label, code) in [("\u{200e}", "U+200E"), ("a\nb", "U+000A"), ("a\u{0}b", "U+0000")] {
-      refused = ann.post(path, amendment_json(0, [], [labeled(label, 1)]))
+      refused = post_amendment(lp1, 0, add: [labeled(label, 1)])
       expect_invisible(refused, "add[0].label", code)
     }
 
     expect ann.get("/drafts").int_at("drafts.size") == 0
-    accepted = ann.post(path, amendment_json(0, [], [labeled("Küche – ½ hp", 1)]))
+    accepted = post_amendment(lp1, 0, add: [labeled("Küche – ½ hp", 1)])
     expect accepted.status() == 201 and accepted.text_at("add.0.label") == "Küche – ½ hp"
 
     // Ann is now at her limit.
-    expect_invisible(ann.post(path, reversed), "circuits[1].label", "U+202E")
+    expect_invisible(post_draft(lp1, 0, reversed), "circuits[1].label", "U+202E")
   })
 }
 
@@ -1391,9 +1381,9 @@ test "stored labels and reasons stay as they are, but a whole schedule can't rep
     expect ann.get("/drafts/{listed.text_at("drafts.2.id")}").text_at("decision.reason") == mark
     expect approve(pending).status() == 200
 
-    repeated = ann.post("/panels/{lp1}/drafts", draft_json(2, [first, second]))
+    repeated = post_draft(lp1, 2, [first, second])
     expect_invisible(repeated, "circuits[0].label", "U+200E")
-    swap = amend("ann", lp1, 2, [1], [labeled("Pump", 1)])
+    swap = add_amendment(lp1, 2, [1], [labeled("Pump", 1)])
     expect_circuits(ann.get("/drafts/{swap}"), "remove", [first])
     expect approve(swap).status() == 200
     expect_in_force(lp1, 3, [second, labeled("Pump", 1)])
@@ -1446,7 +1436,7 @@ test "a list continues after a restart, from a draft that's decided or a panel t
     (waiting, live) = (mia.get(queue), mia.get("/panels?limit=2"))
     expect waiting.text_at("drafts.0.id") == ids[0] and live.text_at("panels.1.id") == site.mdp
     expect send_back(ids[0], "No.").status() == 200
-    expect mia.post("/panels/{site.mdp}/retire", "").status() == 200
+    expect retire(site.mdp).status() == 200
 
     start([])
     expect mia.get("{queue}&from={waiting.text_at("next")}").text_at("drafts.0.id") == ids[1]
@@ -1525,7 +1515,7 @@ test "a panel that goes along keeps its own last move" {
     own = move(lp1, temp).json_at("last_move")
     wait(1h)
     expect_just_moved(move(temp, mdp), none, "mia")
-    expect signed_in("mia").post("/panels/{lp1}/retire", "").json_at("last_move") == own
+    expect retire(lp1).json_at("last_move") == own
   })
 }
 
@@ -1575,7 +1565,7 @@ test "when a draft is approved and withdrawn at the same time, just one of those
     panel = add_panel("MDP", "100")
     id = add_draft(panel, 0, [circuit([1], 10)])
     replies = simulate(only: [], () => tasks.map_index(2, i => {
-      if i == 0 { approve(id) } else { signed_in("ann").post("/drafts/{id}/withdraw", "") }
+      if i == 0 { approve(id) } else { withdraw(id) }
     }))
 
     expect replies.map(reply => reply.status()).sorted() == [200, 409]
@@ -1590,7 +1580,7 @@ test "of two drafts for one panel that are approved at the same time, one is out
     replies = simulate(only: [], () => tasks.map_index(2, i => approve(ids[i])))
     winner = if replies[0].status() == 200 { 0 } else { 1 }
     expect replies[1 - winner].text_at("error") == "out_of_date"
-    expect signed_in("bo").get("/panels/{panel}").text_at("approved_draft") == ids[winner]
+    expect get_panel(panel).text_at("approved_draft") == ids[winner]
     expect_feeders(get_panel(panel), [("MDP", 10 + 10 * winner, 0)])
   })
 }
@@ -1599,7 +1589,7 @@ test "of amendments that are approved at the same time, only a rival for a slot 
   with_server(() => {
     panel = add_panel("MDP", "100")
     added = [circuit([1], 10), circuit([1, 3], 20), circuit([2], 40)]
-    ids = added.map(it => amend("ann", panel, 0, add: [it]))
+    ids = added.map(it => add_amendment(panel, 0, add: [it]))
     statuses = simulate(only: [], () => tasks.map_index(3, i => approve(ids[i]).status()))
     winner = if statuses[0] == 200 { 0 } else { 1 }
     expect statuses[winner] == 200 and statuses[2] == 200
@@ -1611,7 +1601,7 @@ test "of amendments that are approved at the same time, only a rival for a slot 
 test "amendments to one panel at the same time can't overload it between them" {
   with_server(() => {
     panel = add_panel("MDP", "100")
-    ids = [1, 2, 7].map(slot => amend("ann", panel, 0, add: [circuit([slot], 40)]))
+    ids = [1, 2, 7].map(slot => add_amendment(panel, 0, add: [circuit([slot], 40)]))
     statuses = simulate(only: [], () => tasks.map_index(3, i => approve(ids[i]).status()))
     expect statuses.sorted() == [200, 200, 409]
     expect_feeders(get_panel(panel), [("MDP", 80, 0)])
@@ -1623,12 +1613,12 @@ test "a panel that's retired as it gains a circuit and a subpanel gets both, or 
     panel = add_panel("MDP", "100")
     id = add_draft(panel, 0, [circuit([1], 10)])
     statuses = simulate(only: [], () => tasks.map_index(3, i => match i {
-      0 => signed_in("mia").post("/panels/{panel}/retire", "").status()
+      0 => retire(panel).status()
       1 => approve(id).status()
       else => post_panel("LP-1", "60", panel).status()
     }))
 
-    is_retired = signed_in("bo").get("/panels/{panel}").json_at("is_retired") == "true"
+    is_retired = get_panel(panel).json_at("is_retired") == "true"
     expect statuses == if is_retired { [200, 409, 409] } else { [409, 200, 201] }
   })
 }
@@ -1665,7 +1655,7 @@ test "moves and an approval at the same time can't overload a feeder between the
 test "a load and a panel that are added during a move go with it" {
   with_server(() => {
     Site { temp, mdp, dp1, lp1 } = add_loaded_site()
-    waiting = amend("ann", lp1, 1, add: [pump])
+    waiting = add_amendment(lp1, 1, add: [pump])
     replies = simulate(only: [], () => tasks.map_index(3, i => match i {
       0 => move(dp1, mdp)
       1 => approve(waiting)
@@ -1704,7 +1694,7 @@ test "a refused write runs again under its key, and a saved one gets its first r
     main_panel = add_panel("MDP", "100")
     waiting = add_draft(add_panel("LP-1", "200", main_panel), 0, [circuit([1], 150)])
     expect approve_with_key(waiting).text_at("error") == "overloaded"
-    expect approve(resize_feeder(main_panel, 0, 400)).status() == 200
+    expect approve(add_draft(main_panel, 0, [], feeder_amps: "400")).status() == 200
     saved = approve_with_key(waiting)
     expect saved.status() == 200
 
@@ -1752,12 +1742,12 @@ fn set_up_job(name: Str) -> Customer {
   (ann, mia) = (signed_in("ann"), signed_in("mia"))
   main_panel = add_panel("{name} MDP", "30")
   subpanel = add_panel("{name} LP", "25", main_panel)
-  _ = mia.post("/panels/{add_panel("{name} old", "25")}/retire", "")
+  _ = retire(add_panel("{name} old", "25"))
   _ = approve(add_draft(main_panel, 0, [circuit([1, 3], 10)]))
-  _ = mia.post("/drafts/{add_draft(subpanel, 0, [circuit([1], 20, true)])}/return", too_crowded)
-  _ = ann.post("/drafts/{add_draft(subpanel, 0, [circuit([2], 20)])}/withdraw", "")
+  _ = send_back(add_draft(subpanel, 0, [circuit([1], 20, true)]))
+  _ = withdraw(add_draft(subpanel, 0, [circuit([2], 20)]))
   _ = add_draft(subpanel, 0, [circuit([1], 16, true)])
-  _ = ann.post("/panels/{main_panel}/drafts", amendment_json(1, [3], [circuit([1], 12)]))
+  _ = post_amendment(main_panel, 1, [3], [circuit([1], 12)])
   _ = move(add_panel("{name} spare", "25", main_panel), subpanel)
   Customer {
     people: [mia, ann],

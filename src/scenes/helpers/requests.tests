@@ -5,6 +5,11 @@ import server/scenarios { Reply }
 import ../../schedule { Circuit }
 import ./server { signed_in }
 
+fn new_id(reply: Reply) -> Text {
+  expect reply.status() == 201
+  reply.text_at("id")
+}
+
 // ## Panels
 
 // A layout as JSON, numbered across each row, with a phase to each row. The usual one has odd slots
@@ -39,7 +44,7 @@ pub fn post_panel(
 }
 
 pub fn add_panel(name: Str, amps: Str, fed_from: Str? = none, slots: Str = slots_json()) -> Text {
-  post_panel(name, amps, fed_from, slots).text_at("id")
+  new_id(post_panel(name, amps, fed_from, slots))
 }
 
 pub fn get_panel(id: Str) -> Reply { signed_in("bo").get("/panels/{id}") }
@@ -48,31 +53,45 @@ pub fn move(panel_id: Str, fed_from: Str?, by: Str = "mia") -> Reply {
   signed_in(by).post("/panels/{panel_id}/move", "\{\"fed_from\":{fed_from_json(fed_from)}}")
 }
 
+pub fn retire(panel_id: Str, by: Str = "mia") -> Reply {
+  signed_in(by).post("/panels/{panel_id}/retire", "")
+}
+
 // ## Drafts
 
-pub fn draft_json(based_on: Int, circuits: [Circuit]) -> Text {
-  "\{\"based_on\":{based_on},\"circuits\":{json.encode(copy circuits)}}"
+// A whole schedule. The slots and the feeder are left out unless they're given.
+pub fn draft_json(
+  based_on: Int,
+  circuits: [Circuit],
+  slots: Str? = none,
+  feeder_amps: Str? = none,
+) -> Text {
+  var body = "\{\"based_on\":{based_on}"
+  if feeder_amps is some(amps) { body += ",\"feeder_amps\":{amps}" }
+  if slots is some(layout) { body += ",\"slots\":{layout}" }
+  body + ",\"circuits\":{json.encode(copy circuits)}}"
 }
 
-pub fn post_draft(name: Str, panel: Str) -> Reply {
-  signed_in(name).post("/panels/{panel}/drafts", draft_json(0, []))
+pub fn post_draft(
+  panel_id: Str,
+  based_on: Int,
+  circuits: [Circuit],
+  slots: Str? = none,
+  feeder_amps: Str? = none,
+  by: Str = "ann",
+) -> Reply {
+  body = draft_json(based_on, circuits, slots, feeder_amps)
+  signed_in(by).post("/panels/{panel_id}/drafts", body)
 }
 
-// Has Ann write a draft, and returns its id.
-pub fn add_draft(panel_id: Str, based_on: Int, circuits: [Circuit]) -> Text {
-  signed_in("ann").post("/panels/{panel_id}/drafts", draft_json(based_on, circuits)).text_at("id")
-}
-
-// Has Ann send a draft that also changes the panel's slots.
-pub fn post_new_slots(panel_id: Str, based_on: Int, slots: Str, circuits: [Circuit]) -> Reply {
-  body = draft_json(based_on, circuits).replace(`"circuits"`, "\"slots\":{slots},\"circuits\"")
-  signed_in("ann").post("/panels/{panel_id}/drafts", body)
-}
-
-pub fn resize_feeder(panel: Str, based_on: Int, amps: Int) -> Text {
-  body =
-    json.object().put("based_on", based_on).put("feeder_amps", amps).put("circuits", List<Int>())
-  signed_in("ann").post("/panels/{panel}/drafts", body.finish()).text_at("id")
+pub fn add_draft(
+  panel_id: Str,
+  based_on: Int,
+  circuits: [Circuit],
+  slots: Str? = none,
+  feeder_amps: Str? = none,
+) -> Text {
+  new_id(post_draft(panel_id, based_on, circuits, slots, feeder_amps))
 }
 
 // A list that's empty is left out.
@@ -83,23 +102,36 @@ pub fn amendment_json(based_on: Int, remove: [Int], add: [Circuit]) -> Text {
   body + "}"
 }
 
-// Has someone write an amendment, and returns its id.
-pub fn amend(
-  name: Str,
+pub fn post_amendment(
   panel_id: Str,
   based_on: Int,
   remove: [Int] = [],
   add: [Circuit] = [],
+  by: Str = "ann",
+) -> Reply {
+  signed_in(by).post("/panels/{panel_id}/drafts", amendment_json(based_on, remove, add))
+}
+
+pub fn add_amendment(
+  panel_id: Str,
+  based_on: Int,
+  remove: [Int] = [],
+  add: [Circuit] = [],
+  by: Str = "ann",
 ) -> Text {
-  reply = signed_in(name).post("/panels/{panel_id}/drafts", amendment_json(based_on, remove, add))
-  expect reply.status() == 201
-  reply.text_at("id")
+  new_id(post_amendment(panel_id, based_on, remove, add, by))
 }
 
 // ## Decisions
 
-pub fn approve(draft_id: Str) -> Reply { signed_in("mia").post("/drafts/{draft_id}/approve", "") }
+pub fn approve(draft_id: Str, by: Str = "mia") -> Reply {
+  signed_in(by).post("/drafts/{draft_id}/approve", "")
+}
 
-pub fn send_back(draft_id: Str, reason: Str) -> Reply {
-  signed_in("mia").post("/drafts/{draft_id}/return", json.object().put("reason", reason).finish())
+pub fn send_back(draft_id: Str, reason: Str = "Leave two spares.", by: Str = "mia") -> Reply {
+  signed_in(by).post("/drafts/{draft_id}/return", json.object().put("reason", reason).finish())
+}
+
+pub fn withdraw(draft_id: Str, by: Str = "ann") -> Reply {
+  signed_in(by).post("/drafts/{draft_id}/withdraw", "")
 }
