@@ -14,7 +14,7 @@ import ./model { Layout, Person, Verdict }
 import ./samples { circuit, two_columns }
 import ./scenes/helpers/expectations {
   expect_circuit_changes, expect_circuits, expect_feeders, expect_in_force, expect_invisible,
-  expect_just_moved, expect_out_of_date, expect_refused, is_over_limit, is_up_to_date,
+  expect_just_moved, expect_out_of_date, expect_over_limit, expect_refused, is_up_to_date,
 }
 import ./scenes/helpers/jobs {
   Site, add_loaded_site, add_site, fan, heater, labeled, lights, pump, site_slots,
@@ -37,7 +37,7 @@ test "a panel is stored under a name of its own, and survives a crash" {
 
     kill()
     start([])
-    expect post_panel("mdp ", "100", by: "mia").text_at("error") == "name_taken"
+    expect_refused(post_panel("mdp ", "100", by: "mia"), 409, "name_taken")
   })
 }
 
@@ -66,17 +66,17 @@ test "a crew may be all masters, and each decision has its own master's name" {
 test "a panel that couldn't exist is refused" {
   with_server(() => {
     for amps in ["0", "-1", "100000.01", "20.001", `"twenty"`] {
-      expect post_panel("MDP", amps).text_at("field") == "feeder_amps"
+      expect_refused(post_panel("MDP", amps), 400, "bad_request", "feeder_amps")
     }
 
     same_number = slots_json().replace(`"number":2,`, `"number":1,`)
     same_place = slots_json().replace(`"row":2,`, `"row":1,`)
     for slots in ["[]", slots_json(count: 201), same_number, same_place] {
-      expect post_panel("MDP", "200", slots: slots).text_at("field") == "slots"
+      expect_refused(post_panel("MDP", "200", slots: slots), 400, "bad_request", "slots")
     }
 
     expect post_panel("MDP", "200", slots: slots_json("AN")).status() == 400
-    expect post_panel(" ", "200").text_at("field") == "name"
+    expect_refused(post_panel(" ", "200"), 400, "bad_request", "name")
   })
 }
 
@@ -98,13 +98,12 @@ test "a panel has to say what feeds it, and can only have that panel's phases" {
   with_server(() => {
     ann = signed_in("ann")
     unsaid = panel_json("LP-1", "100").replace(`"fed_from":null,`, "")
-    expect ann.post("/panels", unsaid).text_at("field") == "fed_from"
-    unknown = panel_json("LP-1", "100", "nowhere")
-    expect ann.post("/panels", unknown).text_at("error") == "no_such_panel"
+    expect_refused(ann.post("/panels", unsaid), 400, "bad_request", "fed_from")
+    expect_refused(post_panel("LP-1", "100", "nowhere"), 422, "no_such_panel")
 
     house = add_panel("House", "200", slots: slots_json("AB"))
     refused = post_panel("Garage", "60", house, slots_json("BC"))
-    expect refused.text_at("message") == "the panel upstream has no phase C"
+    expect_refused(refused, 422, "no_such_phase", message: "the panel upstream has no phase C")
     expect post_panel("Garage", "60", house, slots_json("B")).status() == 201
   })
 }
@@ -113,8 +112,7 @@ test "panels go 50 deep, and no further" {
   with_server(() => {
     var deepest = add_panel("P1", "100")
     for depth in 2..=50 { deepest = add_panel("P{depth}", "100", deepest) }
-    refused = post_panel("P51", "100", deepest)
-    expect refused.text_at("error") == "too_deep"
+    expect_refused(post_panel("P51", "100", deepest), 422, "too_deep")
   })
 }
 
@@ -123,16 +121,16 @@ test "a master can retire a panel once nothing depends on it" {
     (ann, main_panel) = (signed_in("ann"), add_panel("MDP", "200"))
     subpanel = add_panel("LP-1", "100", main_panel)
     expect approve(add_draft(subpanel, 0, [circuit([1])])).status() == 200
-    for id in [main_panel, subpanel] { expect retire(id).text_at("error") == "in_use" }
+    for id in [main_panel, subpanel] { expect_refused(retire(id), 409, "in_use") }
 
     expect approve(add_draft(subpanel, 1, [])).status() == 200
     waiting = add_draft(subpanel, 2, [circuit([1])])
     expect retire(subpanel, by: "ann").status() == 403
     expect retire(subpanel).json_at("is_retired") == "true"
 
-    expect approve(waiting).text_at("error") == "retired"
-    expect post_draft(subpanel, 2, []).text_at("error") == "retired"
-    expect post_panel("LP-2", "60", subpanel).text_at("error") == "retired"
+    expect_refused(approve(waiting), 409, "retired")
+    expect_refused(post_draft(subpanel, 2, []), 409, "retired")
+    expect_refused(post_panel("LP-2", "60", subpanel), 409, "retired")
     expect ann.get("/drafts?panel={subpanel}").int_at("drafts.size") == 3
 
     expect retire(main_panel).status() == 200
@@ -153,7 +151,7 @@ test "a draft is stored with its author, and leaves the panel as it was" {
     expect get_panel(panel).int_at("circuits.size") == 0
     expect bo.get("/drafts/nowhere").status() == 404
     expect post_draft("nowhere", 0, [], by: "bo").status() == 404
-    expect post_draft(panel, 1, [], by: "bo").text_at("error") == "out_of_date"
+    expect_refused(post_draft(panel, 1, [], by: "bo"), 409, "out_of_date")
   })
 }
 
@@ -167,8 +165,7 @@ test "a misplaced breaker is refused, with which circuit and why" {
     )
 
     refused = post_draft(panel, 0, [circuit([1]), poles])
-    expect refused.status() == 422 and refused.text_at("error") == code
-    expect refused.text_at("message") == "circuits[1].slots: {why}"
+    expect_refused(refused, 422, code, message: "circuits[1].slots: {why}")
     expect ann.get("/drafts").int_at("drafts.size") == 0
   })
 }
@@ -184,7 +181,7 @@ test "a circuit has to give a load, and say whether it's continuous" {
     )
 
     refused = signed_in("ann").post(path, draft_json(0, [circuit([1])]).replace(good, bad))
-    expect refused.status() == 400 and refused.text_at("field") == "circuits[0].{field}"
+    expect_refused(refused, 400, "bad_request", "circuits[0].{field}")
   })
 }
 
@@ -199,7 +196,7 @@ test "a draft's new slots have to have the panel's phases, and suit its breakers
 
     panel = add_panel("MDP", "200", slots: slots_json(phases))
     refused = post_draft(panel, 0, [circuit([1, 3])], slots_json(new_phases))
-    expect refused.text_at("error") == code
+    expect_refused(refused, 422, code)
   })
 }
 
@@ -241,7 +238,7 @@ test "only a master returns a draft, with a reason, and only once" {
     expect send_back(id, "Leave two spares.").status() == 200
 
     again = send_back(id, "On second thought.")
-    expect again.status() == 409 and again.text_at("message") == "the draft was already returned"
+    expect_refused(again, 409, "already_decided", message: "the draft was already returned")
     draft = signed_in("ann").get("/drafts/{id}")
     expect draft.text_at("status") == "returned" and draft.text_at("decision.by") == "mia"
     expect draft.text_at("decision.reason") == "Leave two spares."
@@ -286,7 +283,7 @@ test "only a master's approval puts a schedule in force, and an edit needs anoth
     first = add_draft(panel, 0, [circuit([1], 16)])
     expect approve(first, by: "ann").status() == 403
     expect approve(first).text_at("decision.by") == "mia"
-    expect approve(first).text_at("error") == "already_decided"
+    expect_refused(approve(first), 409, "already_decided")
     expect withdraw(first).status() == 409
 
     edited = add_draft(panel, 1, [circuit([1], 12)])
@@ -304,7 +301,7 @@ test "a draft that was returned or withdrawn can't be approved" {
     id = add_draft(add_panel("MDP", "200"), 0, [])
     decided = if each(true, false) { send_back(id) } else { withdraw(id) }
     expect decided.status() == 200
-    expect approve(id).text_at("error") == "already_decided"
+    expect_refused(approve(id), 409, "already_decided")
   })
 }
 
@@ -313,7 +310,7 @@ test "a draft can't undo an approval that came after it was written" {
     panel = add_panel("MDP", "200")
     (one, other) = (add_draft(panel, 0, [circuit([1])]), add_draft(panel, 0, [circuit([2])]))
     expect approve(other).status() == 200
-    expect approve(one).text_at("error") == "out_of_date"
+    expect_refused(approve(one), 409, "out_of_date")
     expect signed_in("ann").get("/panels/{panel}").json_at("circuits.0.slots") == "[2]"
   })
 }
@@ -322,7 +319,7 @@ test "the markup on a continuous load reaches the supply, and doesn't compound" 
   with_server(() => {
     lighting = add_panel("LP-1", "200", add_panel("DP-1", "200", add_panel("MDP", "100")))
     refused = approve(add_draft(lighting, 0, [circuit([1], 80.01, true)]))
-    expect refused.status() == 409
+    expect_refused(refused, 409, "overloaded")
     expect refused.text_at("message") == "phase A of the 100 A feeder to MDP would carry 100.0125 A"
     expect approve(add_draft(lighting, 0, [circuit([1], 80, true)])).status() == 200
   })
@@ -336,7 +333,8 @@ test "approval counts what was approved since the draft was written, and what wa
     expect approve(add_draft(west, 0, [circuit([3, 5], 60)])).status() == 200
 
     refused = approve(waiting)
-    expect refused.text_at("error") == "overloaded" and refused.int_at("overloads.size") == 1
+    expect_refused(refused, 409, "overloaded")
+    expect refused.int_at("overloads.size") == 1
     expect refused.text_at("overloads.0.panel_id") == main_panel
     expect refused.text_at("overloads.0.phase") == "B"
     expect refused.json_at("overloads.0.load_amps") == "120.0000"
@@ -352,10 +350,9 @@ test "a feeder's new capacity needs approval, and has to carry the panels downst
     main_panel = add_panel("MDP", "100")
     waiting = add_draft(add_panel("LP-1", "200", main_panel), 0, [circuit([1], 150)])
     larger = add_draft(main_panel, 0, [], feeder_amps: "200")
-    expect approve(waiting).text_at("error") == "overloaded"
+    expect_refused(approve(waiting), 409, "overloaded")
     expect approve(larger).status() == 200 and approve(waiting).status() == 200
-    expect approve(add_draft(main_panel, 1, [], feeder_amps: "149")).text_at("error")
-      == "overloaded"
+    expect_refused(approve(add_draft(main_panel, 1, [], feeder_amps: "149")), 409, "overloaded")
     expect approve(add_draft(main_panel, 1, [], feeder_amps: "150")).status() == 200
   })
 }
@@ -377,7 +374,7 @@ test "new slots move an unchanged circuit's load on every feeder upstream, once 
     expect_feeders(get_panel(lighting), [("LP-1", 0, 40), ("DP-1", 0, 40), ("MDP", 0, 40)])
 
     // A draft that gives no slots is held to the new ones, and frees the phase that they gave it.
-    expect post_draft(lighting, 2, [circuit([7])], by: "bo").text_at("error") == "no_such_slot"
+    expect_refused(post_draft(lighting, 2, [circuit([7])], by: "bo"), 422, "no_such_slot")
     expect approve(add_draft(lighting, 2, [circuit([5], 10)])).json_at("slots") == corrected
     expect_feeders(get_panel(lighting), [("LP-1", 10, 0), ("DP-1", 10, 0), ("MDP", 10, 0)])
   })
@@ -492,7 +489,7 @@ test "a person's panels and drafts stop at the limit, until midnight UTC" {
   with_daily_limit(3, () => {
     (ann, panel) = (signed_in("ann"), add_panel("MDP", "100"))
     (path, misplaced) = ("/panels/{panel}/drafts", draft_json(0, [circuit([1, 2])]))
-    expect ann.post(path, misplaced).text_at("error") == "not_adjacent"
+    expect_refused(ann.post(path, misplaced), 422, "not_adjacent")
     first = add_draft(panel, 0, [])
     with_key = ann.with_header("idempotency-key", "second")
     second = with_key.post(path, draft_json(0, []))
@@ -501,24 +498,24 @@ test "a person's panels and drafts stop at the limit, until midnight UTC" {
     expect repeated.status() == 201 and repeated.body == second.body
 
     for refused in [post_draft(panel, 0, []), post_panel("LP-1")] {
-      expect is_over_limit(refused)
+      expect_over_limit(refused)
       expect refused.text_at("message")
         == "the daily limit of 3 for your panels and drafts is used up, and resets at midnight UTC"
     }
 
     expect ann.get("/drafts").int_at("drafts.size") == 2
     expect ann.get("/panels").int_at("panels.size") == 1
-    expect ann.post(path, misplaced).text_at("error") == "not_adjacent"
+    expect_refused(ann.post(path, misplaced), 422, "not_adjacent")
     expect post_draft(panel, 0, [], by: "bo").status() == 201
 
     expect withdraw(first).status() == 200
-    expect is_over_limit(post_draft(panel, 0, []))
+    expect_over_limit(post_draft(panel, 0, []))
     kill()
     start([])
-    expect is_over_limit(post_draft(panel, 0, []))
+    expect_over_limit(post_draft(panel, 0, []))
 
     move_to_midnight(-1s)
-    expect is_over_limit(post_draft(panel, 0, []))
+    expect_over_limit(post_draft(panel, 0, []))
     move_to_midnight()
     expect List.filled_by(4, _ => post_draft(panel, 0, []).status()) == [201, 201, 201, 429]
   })
@@ -527,18 +524,19 @@ test "a person's panels and drafts stop at the limit, until midnight UTC" {
 test "drafts at the same time can't pass the limit, and a master at the limit still decides" {
   with_daily_limit(3, () => {
     panels = List.filled_by(3, i => post_panel("LP-{i}", by: "mia").text_at("id"))
-    expect is_over_limit(post_draft(panels[0], 0, [], by: "mia"))
+    expect_over_limit(post_draft(panels[0], 0, [], by: "mia"))
 
     replies =
       simulate(only: [], () => tasks.map_index(10, _ => post_draft(panels[0], 0, [], by: "bo")))
     ids = replies.filter(reply => reply.status() == 201).map(reply => reply.text_at("id"))
-    expect ids.size == 3 and replies.count(is_over_limit) == 7
+    expect ids.size == 3
+    for refused in replies.filter(reply => reply.status() != 201) { expect_over_limit(refused) }
 
     expect approve(ids[0]).status() == 200
     expect send_back(ids[1]).status() == 200
     expect retire(panels[2]).status() == 200
-    expect is_over_limit(post_panel("LP-2", by: "mia"))
-      and is_over_limit(post_panel("LP-2", by: "bo"))
+    expect_over_limit(post_panel("LP-2", by: "mia"))
+    expect_over_limit(post_panel("LP-2", by: "bo"))
   })
 }
 
@@ -546,20 +544,20 @@ test "at the limit, a request that's wrong in another way gets its usual refusal
   with_daily_limit(1, () => {
     with_key = signed_in("ann").with_header("idempotency-key", "only")
     path = "/panels/{with_key.post("/panels", panel_json("MDP", "100")).text_at("id")}/drafts"
-    expect with_key.post(path, draft_json(0, [])).text_at("error") == "key_reused"
+    expect_refused(with_key.post(path, draft_json(0, [])), 409, "key_reused")
 
     refused = [
-      ("/panels", panel_json("mdp", "100"), "name_taken"),
-      ("/panels", panel_json("LP-1", "100", "nowhere"), "no_such_panel"),
-      ("/panels", panel_json("LP-1", "0"), "bad_request"),
-      ("/panels", panel_json("LP\u{200b}", "100"), "bad_request"),
-      ("/panels/nowhere/drafts", draft_json(0, []), "not_found"),
-      (path, draft_json(1, []), "out_of_date"),
-      (path, draft_json(0, []), "daily_limit"),
+      ("/panels", panel_json("mdp", "100"), 409, "name_taken"),
+      ("/panels", panel_json("LP-1", "100", "nowhere"), 422, "no_such_panel"),
+      ("/panels", panel_json("LP-1", "0"), 400, "bad_request"),
+      ("/panels", panel_json("LP\u{200b}", "100"), 400, "bad_request"),
+      ("/panels/nowhere/drafts", draft_json(0, []), 404, "not_found"),
+      (path, draft_json(1, []), 409, "out_of_date"),
+      (path, draft_json(0, []), 429, "daily_limit"),
     ]
 
-    for (to, body, code) in refused {
-      expect signed_in("ann").post(to, body).text_at("error") == code
+    for (to, body, status, code) in refused {
+      expect_refused(signed_in("ann").post(to, body), status, code)
     }
   })
 }
@@ -569,15 +567,15 @@ test "the count goes by name, whatever becomes of the token, the role or the lim
     panel = add_panel("MDP", "100")
     id = add_draft(panel, 0, [])
     start(["MASTERS=ann:new-0123456789abcdef", "ELECTRICIANS=bo:bo-0123456789abcdef"])
-    expect is_over_limit(post_draft(panel, 0, [], by: "new"))
+    expect_over_limit(post_draft(panel, 0, [], by: "new"))
 
     start(["DAILY_LIMIT=1"])
-    expect is_over_limit(post_draft(panel, 0, [], by: "new"))
+    expect_over_limit(post_draft(panel, 0, [], by: "new"))
     expect approve(id, by: "new").status() == 200
 
     start(["DAILY_LIMIT=3"])
     expect post_panel("LP-1", by: "new").status() == 201
-      and is_over_limit(post_panel("LP-2", by: "new"))
+    expect_over_limit(post_panel("LP-2", by: "new"))
     start(["DAILY_LIMIT="])  // In a scene, this unsets it.
     expect post_panel("LP-2", by: "new").status() == 201
   })
@@ -590,7 +588,7 @@ test "a clock that's set back over midnight gives neither day's entries again" {
     expect post_draft(panel, 0, []).status() == 201
     for step in [-24h, 24h] {
       move_clock(step)
-      expect is_over_limit(post_draft(panel, 0, []))
+      expect_over_limit(post_draft(panel, 0, []))
     }
   })
 }
@@ -622,7 +620,7 @@ test "the limit is 1,000 unless it's set" {
   with_server(() => {
     panel = add_panel("MDP", "100")
     for _ in 2..=1_000 { expect post_draft(panel, 0, []).status() == 201 }
-    expect is_over_limit(post_draft(panel, 0, []))
+    expect_over_limit(post_draft(panel, 0, []))
   })
 }
 
@@ -652,12 +650,7 @@ test "a name with an invisible character is refused, with the first one's code" 
       ("{"x".repeat(80)}\u{2060}", "U+2060"),
     ]
 
-    for (name, code) in refused {
-      reply = post_panel(name)
-      expect reply.status() == 400 and reply.text_at("error") == "bad_request"
-      expect reply.text_at("field") == "name"
-      expect reply.text_at("message") == "name: can't have the character {code}"
-    }
+    for (name, code) in refused { expect_invisible(post_panel(name), "name", code) }
 
     expect signed_in("ann").get("/panels").int_at("panels.size") == 1
   })
@@ -678,8 +671,7 @@ test "a name may have any visible characters, even ones that look like others" {
       expect post_panel(name).text_at("name") == name
     }
 
-    taken = post_panel("mdp")
-    expect taken.status() == 409 and taken.text_at("error") == "name_taken"
+    expect_refused(post_panel("mdp"), 409, "name_taken")
     for name in ["", " ", "x".repeat(81)] {
       expect post_panel(name).text_at("message") == "name: must have 1 to 80 characters"
     }
@@ -766,15 +758,10 @@ test "an amendment that's wrong is refused for that, even at the limit, and stor
       (amendment_json(1, [], [circuit([7]), circuit([4, 5])]), "not_adjacent", "add[1].slots"),
     ]
 
-    for (body, code, field) in refused {
-      reply = ann.post(path, body)
-      expect reply.status() == 422 and reply.text_at("error") == code
-      expect reply.text_at("field") == field
-    }
+    for (body, code, field) in refused { expect_refused(ann.post(path, body), 422, code, field) }
 
     for based_on in [0, 2] {
-      reply = ann.post(path, amendment_json(based_on, [], [pump]))
-      expect reply.status() == 409 and reply.text_at("error") == "out_of_date"
+      expect_refused(ann.post(path, amendment_json(based_on, [], [pump])), 409, "out_of_date")
     }
 
     expect post_amendment("nowhere", 1, add: [pump]).status() == 404
@@ -799,10 +786,7 @@ test "a draft is of one kind or the other, and an amendment isn't empty or too l
       amendment_json(1, [], List.filled(201, pump)),
     ]
 
-    for body in bodies {
-      reply = ann.post(path, body)
-      expect reply.status() == 400 and reply.text_at("error") == "bad_request"
-    }
+    for body in bodies { expect_refused(ann.post(path, body), 400, "bad_request") }
 
     expect ann.post(path, bodies[0]).text_at("message") == "circuits: is needed"
     expect ann.get("/drafts").int_at("drafts.size") == 2
@@ -816,7 +800,7 @@ test "an amendment counts toward the daily limit" {
   with_daily_limit(5, () => {
     (ann, panel) = (signed_in("ann"), add_lp1())
     _ = add_amendment(panel, 1, [2])
-    expect is_over_limit(post_amendment(panel, 1, [], [pump]))
+    expect_over_limit(post_amendment(panel, 1, [], [pump]))
     expect ann.get("/drafts").int_at("drafts.size") == 3
   })
 }
@@ -827,8 +811,7 @@ test "a whole schedule shows what it leaves out, and any amendment puts it out o
     whole = add_draft(panel, 1, [pump, Circuit { ..heater, slots: [3, 1] }])
     expect_circuit_changes(whole, [lights], [pump])
     expect approve(add_amendment(panel, 1, add: [circuit([7], 5)], by: "bo")).status() == 200
-    refused = approve(whole)
-    expect refused.status() == 409 and refused.text_at("error") == "out_of_date"
+    expect_refused(approve(whole), 409, "out_of_date")
   })
 }
 
@@ -933,7 +916,8 @@ test "an amendment that would overload a feeder waits until there's room" {
     bos = add_amendment(panel, 1, add: [circuit([6], 20)], by: "bo")
     expect approve(anns).status() == 200
     refused = approve(bos)
-    expect refused.status() == 409 and refused.int_at("overloads.size") == 1
+    expect_refused(refused, 409, "overloaded")
+    expect refused.int_at("overloads.size") == 1
     expect refused.text_at("message") == "phase A of the 125 A feeder to MDP would carry 130 A"
     expect is_up_to_date(bos)
 
@@ -948,9 +932,9 @@ test "an amendment can't bring a circuit to a retired panel" {
     panel = add_panel("MDP", "100")
     id = add_amendment(panel, 0, add: [pump])
     expect retire(panel).status() == 200
-    expect approve(id).text_at("error") == "retired" and not is_up_to_date(id)
-    again = post_amendment(panel, 0, [], [pump])
-    expect again.text_at("error") == "retired"
+    expect_refused(approve(id), 409, "retired")
+    expect not is_up_to_date(id)
+    expect_refused(post_amendment(panel, 0, [], [pump]), 409, "retired")
   })
 }
 
@@ -1049,7 +1033,7 @@ test "a move that's refused changes nothing" {
     expect_refused(move(site.dp1, one_leg), 422, "no_such_phase")
     expect_refused(move("nowhere", site.mdp), 404, "not_found")
     unsaid = signed_in("mia").post("/panels/{site.dp1}/move", `{}`)
-    expect unsaid.status() == 400 and unsaid.text_at("field") == "fed_from"
+    expect_refused(unsaid, 400, "bad_request", "fed_from")
     expect site.bodies() == was
   })
 }
@@ -1099,7 +1083,7 @@ test "a move doesn't count toward the daily limit, and isn't held up by it" {
     for i in 0..6 { expect post_panel("Spare {i}", by: "mia").status() == 201 }
     expect move(dp1, mdp).status() == 200
     expect post_panel("Last", by: "mia").status() == 201
-      and is_over_limit(post_panel("Extra", by: "mia"))
+    expect_over_limit(post_panel("Extra", by: "mia"))
     expect move(dp1, temp).status() == 200
     expect_feeders(get_panel(temp), [("TEMP", 50, 40)])
     expect_feeders(get_panel(mdp), [("MDP", 50, 0)])
@@ -1334,9 +1318,7 @@ test "hidden text in a label is refused, and isn't stored or counted" {
 test "hidden text alone is no reason, but a reason may have several lines" {
   with_server(() => {
     id = add_draft(add_site().lp1, 0, [])
-    refused = send_back(id, " \u{200e}")
-    expect_refused(refused, 400, "bad_request")
-    expect refused.text_at("field") == "reason"
+    expect_refused(send_back(id, " \u{200e}"), 400, "bad_request", "reason")
     expect signed_in("ann").get("/drafts/{id}").text_at("status") == "pending"
 
     expect send_back(id, "Wrong slot.\nUse 4.").status() == 200
@@ -1397,9 +1379,7 @@ test "stored labels and reasons stay as they are, but a whole schedule can't rep
 fn Site.add_drafts(self) -> List<Text> { [@mdp, @dp1, @lp1].map(id => add_draft(id, 0, [])) }
 
 fn expect_bad_query(path: Str, status: Int, code: Str, field: Str) {
-  reply = signed_in("ann").get(path)
-  expect_refused(reply, status, code)
-  expect reply.text_at("field") == field
+  expect_refused(signed_in("ann").get(path), status, code, field)
 }
 
 test "a list refuses a filter that it doesn't know, or a panel that isn't one" {
@@ -1579,7 +1559,7 @@ test "of two drafts for one panel that are approved at the same time, one is out
     ids = [add_draft(panel, 0, [circuit([1], 10)]), add_draft(panel, 0, [circuit([2], 20)])]
     replies = simulate(only: [], () => tasks.map_index(2, i => approve(ids[i])))
     winner = if replies[0].status() == 200 { 0 } else { 1 }
-    expect replies[1 - winner].text_at("error") == "out_of_date"
+    expect_refused(replies[1 - winner], 409, "out_of_date")
     expect get_panel(panel).text_at("approved_draft") == ids[winner]
     expect_feeders(get_panel(panel), [("MDP", 10 + 10 * winner, 0)])
   })
@@ -1693,7 +1673,7 @@ test "a refused write runs again under its key, and a saved one gets its first r
   with_server(() => {
     main_panel = add_panel("MDP", "100")
     waiting = add_draft(add_panel("LP-1", "200", main_panel), 0, [circuit([1], 150)])
-    expect approve_with_key(waiting).text_at("error") == "overloaded"
+    expect_refused(approve_with_key(waiting), 409, "overloaded")
     expect approve(add_draft(main_panel, 0, [], feeder_amps: "400")).status() == 200
     saved = approve_with_key(waiting)
     expect saved.status() == 200
@@ -1711,7 +1691,7 @@ test "a key stands for one request, for a day" {
     ann = signed_in("ann").with_header("idempotency-key", "first-draft")
     path = "/panels/{add_panel("MDP", "100")}/drafts"
     id = ann.post(path, draft_json(0, [])).text_at("id")
-    expect ann.post(path, draft_json(0, [circuit([1])])).text_at("error") == "key_reused"
+    expect_refused(ann.post(path, draft_json(0, [circuit([1])])), 409, "key_reused")
 
     wait(23h)
     expect ann.post(path, draft_json(0, [])).text_at("id") == id

@@ -5,18 +5,23 @@ import ../../schedule { Circuit }
 import ./requests { approve, fed_from_json, get_panel }
 import ./server { signed_in }
 
-pub fn expect_refused(reply: Reply, status: Int, code: Str) {
+// The field and the message are checked only if they're given.
+pub fn expect_refused(
+  reply: Reply,
+  status: Int,
+  code: Str,
+  field: Str? = none,
+  message: Str? = none,
+) {
   expect reply.status() == status and reply.text_at("error") == code
+  if field is some(wanted) { expect reply.text_at("field") == wanted }
+  if message is some(wanted) { expect reply.text_at("message") == wanted }
 }
 
-pub fn is_over_limit(reply: Reply) -> Bool {
-  reply.status() == 429 and reply.text_at("error") == "daily_limit"
-}
+pub fn expect_over_limit(reply: Reply) { expect_refused(reply, 429, "daily_limit") }
 
 pub fn expect_invisible(reply: Reply, field: Str, code: Str) {
-  expect_refused(reply, 400, "bad_request")
-  expect reply.text_at("field") == field
-  expect reply.text_at("message") == "{field}: can't have the character {code}"
+  expect_refused(reply, 400, "bad_request", field, "{field}: can't have the character {code}")
 }
 
 // Expects just these feeders, each with its name and its amps on phases A and B.
@@ -61,9 +66,8 @@ pub fn is_up_to_date(draft_id: Str) -> Bool {
 }
 
 pub fn expect_out_of_date(draft_id: Str, slot: Int) {
-  refused = approve(draft_id)
-  expect refused.status() == 409 and refused.text_at("error") == "out_of_date"
-  expect refused.text_at("message") == "slot {slot} has changed since the draft was written"
+  message = "slot {slot} has changed since the draft was written"
+  expect_refused(approve(draft_id), 409, "out_of_date", message: message)
   expect signed_in("mia").get("/drafts/{draft_id}").text_at("status") == "pending"
   expect not is_up_to_date(draft_id)
 }
