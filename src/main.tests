@@ -14,7 +14,8 @@ import ./model { Layout, Person, Verdict }
 import ./samples { circuit, two_columns }
 import ./scenes/helpers/expectations {
   expect_circuit_changes, expect_circuits, expect_feeders, expect_in_force, expect_invisible,
-  expect_just_moved, expect_out_of_date, expect_over_limit, expect_refused, is_up_to_date,
+  expect_just_moved, expect_out_of_date, expect_over_limit, expect_refused, expect_switch_to_mdp,
+  is_up_to_date,
 }
 import ./scenes/helpers/jobs {
   Site, add_loaded_site, add_site, fan, heater, labeled, lights, pump, site_slots,
@@ -686,23 +687,6 @@ test "a reason may have invisible characters beside visible ones" {
   })
 }
 
-// A build with no daily limit and no rule on names wrote these, as Ann added two panels. Only
-// the zeros that padded state.1 were cut off.
-const old_data: [(Str, [u8])] = embed "old_data/"
-
-test "a panel that was stored with an invisible character keeps its name, and works" {
-  scenarios.run(main, settings: crew_settings + ["DATA=."], files: old_data, () => {
-    (mia, name) = (signed_in("mia"), "MDP\u{200b}")
-    listed = mia.get("/panels")
-    expect listed.text_at("panels.0.name") == "MDP" and listed.text_at("panels.1.name") == name
-
-    panel = listed.text_at("panels.1.id")
-    expect approve(add_draft(panel, 0, [])).status() == 200
-    retired = retire(panel)
-    expect retired.status() == 200 and retired.text_at("name") == name
-  })
-}
-
 // ## Amendments
 
 // Adds MDP, which has a 125 A feeder and 35 A on phase A, and LP1 below it. LP1 has a 100 A feeder,
@@ -938,50 +922,7 @@ test "an amendment can't bring a circuit to a retired panel" {
   })
 }
 
-// A build with no amendments wrote these, and the zeros that padded state.1 were cut off. MDP feeds
-// LP1, which has the heater and the lights. Its pending draft keeps those, and adds the pump.
-const data_before_amendments: [(Str, [u8])] = embed "data_before_amendments/"
-
-test "drafts from before amendments are read and decided as they were" {
-  scenarios.run(main, settings: crew_settings + ["DATA=."], files: data_before_amendments, () => {
-    mia = signed_in("mia")
-    listed = mia.get("/drafts")
-    (panel, older) = (listed.text_at("drafts.2.panel_id"), listed.text_at("drafts.2.id"))
-    in_force = mia.get("/drafts/{listed.text_at("drafts.1.id")}")
-    expect in_force.text_at("author") == "ann" and in_force.text_at("decision.by") == "mia"
-    expect_circuits(in_force, "circuits", [heater, lights])
-
-    expect_circuit_changes(older, [], [pump])
-    newer = add_amendment(panel, 1, add: [fan], by: "bo")
-    expect approve(older).status() == 200 and approve(newer).status() == 200
-    kill()
-    start([])
-    expect_in_force(panel, 3, [heater, lights, pump, fan])
-  })
-}
-
 // ## Moves
-
-fn expect_switch_to_mdp(site: Site) {
-  Site { temp, mdp, dp1, lp1 } = site
-  (was, moved) = (get_panel(dp1), move(dp1, mdp))
-  expect moved.status() == 200 and moved.text_at("fed_from") == mdp
-  expect moved.int_at("revision") == 1
-  for field in ["id", "approved_draft", "feeder_amps", "slots", "circuits"] {
-    expect moved.json_at(field) == was.json_at(field)
-  }
-
-  for _ in 0..2 {
-    expect get_panel(dp1).body == moved.body and get_panel(lp1).text_at("fed_from") == dp1
-    expect signed_in("bo").get("/panels").text_at("panels.2.fed_from") == mdp
-    expect_feeders(get_panel(lp1), [("LP1", 40, 40), ("DP1", 50, 40), ("MDP", 100, 40)])
-    expect_feeders(get_panel(temp), [("TEMP", 0, 0)])
-    kill()
-    start([])
-  }
-
-  expect retire(temp).status() == 200
-}
 
 test "a panel moves with those below it, and their load goes to the new feeders" {
   with_server(() => expect_switch_to_mdp(add_loaded_site()))
@@ -1127,24 +1068,6 @@ test "a draft that fit before a move is refused if the new feeders have no room 
     expect approve(waiting).text_at("message")
       == "phase B of the 50 A feeder to Small would carry 55 A"
     expect move(dp1, temp).status() == 200 and approve(waiting).status() == 200
-  })
-}
-
-// A build with no moves wrote these, and the zeros that padded state.1 were cut off. They have the
-// panels of `add_loaded_site`, and a retired one below DP1, with this id.
-const data_before_moves: [(Str, [u8])] = embed "data_before_moves/"
-const retired_before_moves = "066463830b2ec0b740fa76e5c16a100c"
-
-test "panels from before moves can be moved, and take a retired one along" {
-  scenarios.run(main, settings: crew_settings + ["DATA=."], files: data_before_moves, () => {
-    listed = signed_in("mia").get("/panels")
-    ids = List.filled_by(4, i => listed.text_at("panels.{i}.id"))
-    expect_switch_to_mdp(Site { temp: ids[0], mdp: ids[1], dp1: ids[2], lp1: ids[3] })
-    expect_feeders(get_panel(retired_before_moves), [
-      ("OLD", 0, 0),
-      ("DP1", 50, 40),
-      ("MDP", 100, 40),
-    ])
   })
 }
 
@@ -1348,31 +1271,6 @@ test "a label of either kind of draft is judged as a panel's name is, even if it
   })
 }
 
-// A build with no rule on labels or reasons wrote these, on the site of `add_site`. LP1 has
-// a circuit labeled just U+200E in slot 1, a pending amendment that adds another in slot 2, and a
-// draft that was returned with that as its reason. DP1 was then moved to MDP.
-const data_with_hidden_text: [(Str, [u8])] = embed "data_with_hidden_text/"
-
-test "stored labels and reasons stay as they are, but a whole schedule can't repeat such a label" {
-  scenarios.run(main, settings: crew_settings + ["DATA=."], files: data_with_hidden_text, () => {
-    (ann, mark) = (signed_in("ann"), "\u{200e}")
-    (listed, first, second) = (ann.get("/drafts"), labeled(mark, 1), labeled(mark, 2))
-    (lp1, pending) = (listed.text_at("drafts.1.panel_id"), listed.text_at("drafts.1.id"))
-    expect_in_force(lp1, 1, [first])
-    expect_circuits(ann.get("/drafts/{pending}"), "add", [second])
-    expect ann.get("/drafts/{listed.text_at("drafts.2.id")}").text_at("decision.reason") == mark
-    expect approve(pending).status() == 200
-
-    repeated = post_draft(lp1, 2, [first, second])
-    expect_invisible(repeated, "circuits[0].label", "U+200E")
-    swap = add_amendment(lp1, 2, [1], [labeled("Pump", 1)])
-    expect_circuits(ann.get("/drafts/{swap}"), "remove", [first])
-    expect approve(swap).status() == 200
-    expect_in_force(lp1, 3, [second, labeled("Pump", 1)])
-    expect_feeders(get_panel(lp1), [("LP1", 20, 0), ("DP1", 20, 0), ("MDP", 20, 0)])
-  })
-}
-
 // ## Lists
 
 // Has Ann write a draft each for MDP, DP1 and LP1.
@@ -1508,16 +1406,6 @@ test "of two moves of a panel at the same time, the last move is from where the 
     expect statuses == [200, 200]
     shown = get_panel(site.lp1)
     expect [shown.text_at("fed_from"), shown.text_at("last_move.from")].sorted() == targets.sorted()
-  })
-}
-
-test "a panel that was moved before moves were recorded has no last move" {
-  scenarios.run(main, settings: crew_settings + ["DATA=."], files: data_with_hidden_text, () => {
-    listed = signed_in("mia").get("/panels")
-    (mdp, dp1) = (listed.text_at("panels.1.id"), listed.text_at("panels.2.id"))
-    expect get_panel(dp1).text_at("fed_from") == mdp
-      and get_panel(dp1).json_at("last_move") == "null"
-    expect_just_moved(move(dp1, none), mdp, "mia")
   })
 }
 

@@ -1,8 +1,9 @@
 // What the scenes expect of a reply, a panel or a draft.
 import json
-import server/scenarios { Reply }
+import server/scenarios { Reply, kill, start }
 import ../../schedule { Circuit }
-import ./requests { approve, fed_from_json, get_panel }
+import ./jobs { Site }
+import ./requests { approve, fed_from_json, get_panel, move, retire }
 import ./server { signed_in }
 
 // The field and the message are checked only if they're given.
@@ -77,4 +78,26 @@ pub fn expect_just_moved(reply: Reply, from: Str?, by: Str) {
   expect reply.json_at("last_move.from") == fed_from_json(from)
   expect reply.text_at("last_move.by") == by and reply.is_time_near("last_move.at", 0s)
   expect get_panel(reply.text_at("id")).body == reply.body
+}
+
+// Moves DP1 of the loaded site to MDP, and expects LP1 and all the load to go with it, for good.
+pub fn expect_switch_to_mdp(site: Site) {
+  Site { temp, mdp, dp1, lp1 } = site
+  (was, moved) = (get_panel(dp1), move(dp1, mdp))
+  expect moved.status() == 200 and moved.text_at("fed_from") == mdp
+  expect moved.int_at("revision") == 1
+  for field in ["id", "approved_draft", "feeder_amps", "slots", "circuits"] {
+    expect moved.json_at(field) == was.json_at(field)
+  }
+
+  for _ in 0..2 {
+    expect get_panel(dp1).body == moved.body and get_panel(lp1).text_at("fed_from") == dp1
+    expect signed_in("bo").get("/panels").text_at("panels.2.fed_from") == mdp
+    expect_feeders(get_panel(lp1), [("LP1", 40, 40), ("DP1", 50, 40), ("MDP", 100, 40)])
+    expect_feeders(get_panel(temp), [("TEMP", 0, 0)])
+    kill()
+    start([])
+  }
+
+  expect retire(temp).status() == 200
 }
