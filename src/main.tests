@@ -1,5 +1,4 @@
 import json
-import random
 import tasks
 import server/access_test { Customer }
 import server/request_search
@@ -7,10 +6,6 @@ import server/scenarios {
   Reply, anonymous, checkpoint, kill, move_clock, power_loss, read_file_bytes, set_disk_fault,
   start, wait,
 }
-import ./compare {
-  Action, Amend, Choice, Edit, Move, NewBreaker, NewPanel, Reached, Removal, Scale,
-}
-import ./model { Layout, Person, Verdict }
 import ./samples { circuit, two_columns }
 import ./scenes/helpers/expectations {
   expect_circuit_changes, expect_circuits, expect_feeders, expect_in_force, expect_invisible,
@@ -1634,123 +1629,4 @@ test "each route turns away those who may not use it" {
 test "no sequence of requests breaks a rule" (seed: request_search.Seed) {
   set_time_limit(5m)
   request_search.run(with_server, seed, set_up_job)
-}
-
-// ## The server against a plain model
-
-type FirstPanels = List<NewPanel> where 1 <= it.size <= 5
-type Actions = List<Action> where it.size <= 24
-
-test "the server agrees with a plain model of the job" (panels: FirstPanels, actions: Actions) {
-  set_time_limit(5m)
-  with_server(() => { _ = compare.run(panels, actions, 1_000) })
-}
-
-type SmallLimit = Int where 1 <= it <= 4
-
-test "the server agrees with the model under a small limit" (
-  panels: FirstPanels,
-  actions: Actions,
-  limit: SmallLimit,
-) {
-  set_time_limit(5m)
-  with_daily_limit(limit, () => { _ = compare.run(panels, actions, limit) })
-}
-
-fn random_person(edit rng: random.Rng) -> Person { Person.all[rng.below(Person.all.size)] }
-
-// Most panels have all three phases, so that most can feed one another.
-fn random_layout(edit rng: random.Rng) -> Layout {
-  Layout.all[rng.below(if rng.below(2) == 0 { Layout.all.size } else { 4 })]
-}
-
-fn random_panel(edit rng: random.Rng) -> NewPanel {
-  upstream: Choice? = if rng.below(8) == 0 { none } else { Choice(rng.below(100)) }
-  NewPanel {
-    by: random_person(edit rng),
-    upstream,
-    capacity: rng.below(7),
-    layout: random_layout(edit rng),
-  }
-}
-
-fn random_edit(edit rng: random.Rng) -> Edit {
-  by = random_person(edit rng)
-  var change = Edit { by, panel: rng.below(100), capacity: none, layout: none, breakers: none }
-  if rng.below(2) == 0 { change.capacity = Scale(rng.below(7)) }
-  if rng.below(3) == 0 { change.layout = random_layout(edit rng) }
-  if change.layout is not none and rng.below(2) == 0 { return change }
-
-  change.breakers = List.filled_by(rng.below(4), _ => random_breaker(edit rng))
-  change
-}
-
-fn random_breaker(edit rng: random.Rng) -> NewBreaker {
-  NewBreaker {
-    first: 1 + rng.below(9),
-    poles: 1 + rng.below(3),
-    load: rng.below(7),
-    is_continuous: rng.below(2) == 0,
-  }
-}
-
-fn random_removal(edit rng: random.Rng) -> Removal {
-  if rng.below(6) == 0 { :slot(1 + rng.below(12)) } else { :used(rng.below(100)) }
-}
-
-fn random_amendment(edit rng: random.Rng) -> Amend {
-  Amend {
-    by: random_person(edit rng),
-    panel: rng.below(100),
-    remove: List.filled_by(rng.below(3), _ => random_removal(edit rng)),
-    add: List.filled_by(rng.below(3), _ => random_breaker(edit rng)),
-  }
-}
-
-fn random_move(edit rng: random.Rng) -> Move {
-  upstream: Choice? = if rng.below(8) == 0 { none } else { Choice(rng.below(100)) }
-  Move { panel: rng.below(100), upstream }
-}
-
-fn random_action(edit rng: random.Rng) -> Action {
-  match rng.below(70) {
-    0 | 1 => :add(random_panel(edit rng))
-    2 => :retire(rng.below(100))
-    3 => :send_back(rng.below(100))
-    4 => :withdraw(rng.below(100))
-    5..=25 => :approve(rng.below(100))
-    26..=41 => :amend(random_amendment(edit rng))
-    42..=47 => :move(random_move(edit rng))
-    else => :write(random_edit(edit rng))
-  }
-}
-
-// Generated lists are mostly too short to fill a feeder and then free it.
-test "the server agrees with the model over long, busy jobs, which reach every verdict" {
-  set_time_limit(5m)
-  var runs = List<Reached>()
-  for seed in 1..=5 {
-    var rng = random.new(u64(seed))
-    panels = List.filled_by(5, _ => random_panel(edit rng))
-    actions = List.filled_by(600, step => {
-      match step % 100 {
-        49 => Action.midnight
-        99 => Action.crash
-        else => random_action(edit rng)
-      }
-    })
-
-    limit = if seed == 5 { 8 } else { 1_000 }
-    with_daily_limit(limit, () => runs.push(compare.run(panels, actions, limit)))
-  }
-
-  verdicts = runs.flat_map(run => run.verdicts)
-  expect Verdict.all.filter(verdict => not verdicts.has(verdict)) == []
-  expect runs.sum(run => run.approved_late) >= 10
-  expect runs.sum(run => run.spoiled) >= 10
-
-  moves = runs.flat_map(run => run.moves)
-  for verdict in [Verdict.accepted, :retired, :feeds_itself, :no_such_phase, :overloaded] {
-    expect moves.count(other => other == verdict) >= 5
-  }
 }

@@ -1,15 +1,15 @@
 // Takes the same actions on the running server and on the model, and expects the same of both.
 import json
 import server/scenarios { Reply, kill, start }
+import ../../samples { circuit }
+import ../../schedule { Amps, Circuit, Ordinal }
+import ../helpers/requests {
+  amendment_json, approve, get_panel, move, post_panel, retire, send_back, slots_json, withdraw,
+}
+import ../helpers/server { move_to_midnight, signed_in }
 import ./model {
   Amendment, Breaker, Draft, Entries, Job, Layout, Panel, Person, Plan, Verdict, phase_letters,
 }
-import ./samples { circuit }
-import ./scenes/helpers/requests {
-  amendment_json, approve, get_panel, move, post_panel, retire, send_back, slots_json, withdraw,
-}
-import ./scenes/helpers/server { move_to_midnight, signed_in }
-import ./schedule { Amps, Circuit, Ordinal }
 
 // Picks one of the panels, or of the waiting drafts.
 pub type Choice = Int where 0 <= it < 100
