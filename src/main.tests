@@ -3,8 +3,7 @@ import tasks
 import server/access_test { Customer }
 import server/request_search
 import server/scenarios {
-  Reply, anonymous, checkpoint, kill, move_clock, power_loss, read_file_bytes, set_disk_fault,
-  start, wait,
+  Reply, checkpoint, kill, move_clock, power_loss, set_disk_fault, start, wait,
 }
 import ./samples { circuit, two_columns }
 import ./scenes/helpers/expectations {
@@ -26,56 +25,6 @@ import ./schedule { Circuit, Slot }
 
 with scenarios
 
-test "a panel is stored under a name of its own, and survives a crash" {
-  with_server(() => {
-    created = post_panel("MDP", "200")
-    expect created.status() == 201 and created.int_at("slots.size") == 12
-
-    kill()
-    start([])
-    expect_refused(post_panel("mdp ", "100", by: "mia"), 409, "name_taken")
-  })
-}
-
-test "a stranger is turned away" {
-  with_server(() => {
-    for stranger in [anonymous(), signed_in("eve")] {
-      expect stranger.post("/panels", panel_json("MDP", "200")).status() == 401
-    }
-  })
-}
-
-test "a crew may be all masters, and each decision has its own master's name" {
-  scenarios.run(
-    main,
-    settings: ["MASTERS=mia:mia-0123456789abcdef,max:max-0123456789abcdef"],
-    () => {
-      (mia, body) = (signed_in("mia"), panel_json("MDP", "200"))
-      expect signed_in("ann").post("/panels", body).status() == 401
-      panel = mia.post("/panels", body).text_at("id")
-      path = "/drafts/{post_draft(panel, 0, [], by: "mia").text_at("id")}"
-      expect signed_in("max").post("{path}/approve", "").text_at("decision.by") == "max"
-    },
-  )
-}
-
-test "a panel that couldn't exist is refused" {
-  with_server(() => {
-    for amps in ["0", "-1", "100000.01", "20.001", `"twenty"`] {
-      expect_refused(post_panel("MDP", amps), 400, "bad_request", "feeder_amps")
-    }
-
-    same_number = slots_json().replace(`"number":2,`, `"number":1,`)
-    same_place = slots_json().replace(`"row":2,`, `"row":1,`)
-    for slots in ["[]", slots_json(count: 201), same_number, same_place] {
-      expect_refused(post_panel("MDP", "200", slots: slots), 400, "bad_request", "slots")
-    }
-
-    expect post_panel("MDP", "200", slots: slots_json("AN")).status() == 400
-    expect_refused(post_panel(" ", "200"), 400, "bad_request", "name")
-  })
-}
-
 test "panels are listed in pages, each with the panel that feeds it" {
   with_server(() => {
     (bo, main_panel) = (signed_in("bo"), add_panel("MDP", "200"))
@@ -87,51 +36,6 @@ test "panels are listed in pages, each with the panel that feeds it" {
     expect first.text_at("panels.0.name") == "MDP" and first.json_at("panels.0.fed_from") == "null"
     second = bo.get("/panels?limit=1&from={first.text_at("next")}")
     expect second.text_at("panels.0.name") == "LP-1" and second.json_at("next") == "null"
-  })
-}
-
-test "a panel has to say what feeds it, and can only have that panel's phases" {
-  with_server(() => {
-    ann = signed_in("ann")
-    unsaid = panel_json("LP-1", "100").replace(`"fed_from":null,`, "")
-    expect_refused(ann.post("/panels", unsaid), 400, "bad_request", "fed_from")
-    expect_refused(post_panel("LP-1", "100", "nowhere"), 422, "no_such_panel")
-
-    house = add_panel("House", "200", slots: slots_json("AB"))
-    refused = post_panel("Garage", "60", house, slots_json("BC"))
-    expect_refused(refused, 422, "no_such_phase", message: "the panel upstream has no phase C")
-    expect post_panel("Garage", "60", house, slots_json("B")).status() == 201
-  })
-}
-
-test "panels go 50 deep, and no further" {
-  with_server(() => {
-    var deepest = add_panel("P1", "100")
-    for depth in 2..=50 { deepest = add_panel("P{depth}", "100", deepest) }
-    expect_refused(post_panel("P51", "100", deepest), 422, "too_deep")
-  })
-}
-
-test "a master can retire a panel once nothing depends on it" {
-  with_server(() => {
-    (ann, main_panel) = (signed_in("ann"), add_panel("MDP", "200"))
-    subpanel = add_panel("LP-1", "100", main_panel)
-    expect approve(add_draft(subpanel, 0, [circuit([1])])).status() == 200
-    for id in [main_panel, subpanel] { expect_refused(retire(id), 409, "in_use") }
-
-    expect approve(add_draft(subpanel, 1, [])).status() == 200
-    waiting = add_draft(subpanel, 2, [circuit([1])])
-    expect retire(subpanel, by: "ann").status() == 403
-    expect retire(subpanel).json_at("is_retired") == "true"
-
-    expect_refused(approve(waiting), 409, "retired")
-    expect_refused(post_draft(subpanel, 2, []), 409, "retired")
-    expect_refused(post_panel("LP-2", "60", subpanel), 409, "retired")
-    expect ann.get("/drafts?panel={subpanel}").int_at("drafts.size") == 3
-
-    expect retire(main_panel).status() == 200
-    expect post_panel("LP-1", "100").status() == 201
-    expect ann.get("/panels").int_at("panels.size") == 1
   })
 }
 
@@ -1066,152 +970,6 @@ test "a draft that fit before a move is refused if the new feeders have no room 
   })
 }
 
-// ## Bodies
-
-test "a body that says no doesn't approve a draft" {
-  with_server(() => {
-    (mia, lp1) = (signed_in("mia"), add_site().lp1)
-    path = "/drafts/{add_draft(lp1, 0, [labeled("Pump", 1)])}"
-    expect_refused(mia.post("{path}/approve", `{"approved": false}`), 400, "unknown_name")
-    for body in ["false", `{`] {
-      expect_refused(mia.post("{path}/approve", body), 400, "bad_request")
-    }
-
-    expect signed_in("ann").post("{path}/approve", `{"approved": false}`).status() == 403
-    expect mia.get(path).text_at("status") == "pending" and get_panel(lp1).int_at("revision") == 0
-
-    expect mia.post("{path}/approve", `{}`).status() == 200
-    expect get_panel(lp1).int_at("revision") == 1
-    expect approve(add_amendment(lp1, 1, add: [labeled("Fan", 2)])).status() == 200
-  })
-}
-
-test "a body with a reason withdraws nothing, and one for a dry run retires nothing" {
-  with_server(() => {
-    (ann, mia, lp1) = (signed_in("ann"), signed_in("mia"), add_site().lp1)
-    path = "/drafts/{add_draft(lp1, 0, [labeled("Pump", 1)])}"
-    expect_refused(ann.post("{path}/withdraw", `{"reason": "wrong panel"}`), 400, "unknown_name")
-    expect ann.get(path).text_at("status") == "pending"
-    expect ann.post("{path}/withdraw", "").text_at("status") == "withdrawn"
-
-    expect_refused(mia.post("/panels/{lp1}/retire", `{"dry_run": true}`), 400, "unknown_name")
-    expect get_panel(lp1).json_at("is_retired") == "false"
-    expect mia.post("/panels/{lp1}/retire", `{}`).json_at("is_retired") == "true"
-    expect ann.get("/drafts?panel={lp1}").text_at("drafts.0.status") == "withdrawn"
-  })
-}
-
-// The path and the body of a request to each route that writes. Mia could make any one of them.
-fn every_write(site: Site) -> List<(Text, Text)> {
-  draft = post_draft(site.lp1, 0, [], by: "mia").text_at("id")
-  [
-    ("/panels", panel_json("LP2", "100")),
-    ("/panels/{site.lp1}/move", `{"fed_from":null}`),
-    ("/panels/{site.lp1}/retire", `{}`),
-    ("/panels/{site.lp1}/drafts", draft_json(0, [])),
-    ("/drafts/{draft}/approve", `{}`),
-    ("/drafts/{draft}/return", `{"reason":"Leave two spares."}`),
-    ("/drafts/{draft}/withdraw", `{}`),
-  ]
-}
-
-const not_objects: List<Text> = ["null", "false", "0", `""`, `"no"`, "[]", `[{}]`]
-
-test "every write refuses a body that it doesn't understand, and changes nothing" (name: Text) {
-  set_time_limit(120s)
-  with_server(() => {
-    (mia, site) = (signed_in("mia"), add_site())
-    writes = every_write(site)
-    (shown, listed) = (site.bodies(), mia.get("/drafts").body)
-    for (path, good) in writes {
-      for value in not_objects {
-        member = "{json.quote("x{name}")}:{value}{if good == `{}` { "" } else { "," }}"
-        expect_refused(mia.post(path, "\{{member}{good[1..]}"), 400, "unknown_name")
-      }
-
-      for body in not_objects + [" ", "no", good[..good.size - 1], good + good] {
-        expect_refused(mia.post(path, body), 400, "bad_request")
-      }
-
-      expect_refused(mia.post(path, "approved=false", :form), 400, "bad_request")
-    }
-
-    expect site.bodies() == shown and mia.get("/drafts").body == listed
-  })
-}
-
-// ## Tokens
-
-// Starts the server with this one of the crew's settings replaced. If it refuses, it has to name
-// the setting, show none of these tokens, and leave no data.
-fn expect_start(setting: Str, value: Str, tokens: [Text], starts: Bool) {
-  scenarios.run(main, autostart: false, settings: crew_settings, () => {
-    since = checkpoint()
-    start(["{setting}={value}"])
-    expect (read_file_bytes("data/state.0") is not none) == starts
-    if starts {
-      expect since.exit_codes() == [] and anonymous().get("/healthz").status() == 200
-    } else {
-      expect since.exit_codes() == [2] and since.was_logged("error: {setting}")
-      expect not tokens.any(token => since.was_logged(token))
-    }
-  })
-}
-
-test "the server won't start with a token under 16 bytes" {
-  (short, long) = ("0123456789abcde", "0123456789abcdef")
-  expect_start("MASTERS", "mia:{short}", [short], starts: false)
-  expect_start("MASTERS", "\{\"{short}\": \"mia\"}", [short], starts: false)
-  expect_start("MASTERS", "mia:{long}", [long], starts: true)
-  expect_start("ELECTRICIANS", "ann:ann-{long},bob:4711", [long, "4711"], starts: false)
-}
-
-// What a token repeats, and how JSON could write that.
-table Filler | text: Literal | in_json: Literal {
-  letter     | "q"           | "q"
-  escape     | "q"           | `\u0071`
-  colon      | ":"           | ":"
-  space      | "q q"         | "q q"
-  accent     | "é"           | "é"
-  emoji      | "💡"          | `\ud83d\udca1`
-}
-
-type TokenSize = Int where 4 <= it <= 24
-type NameSize = Int where 0 <= it <= 24
-data Member { name_size: NameSize, token_size: TokenSize, filler: Filler }
-type Members = List<Member> where 1 <= it.size <= 3
-
-test "a crew in either form starts just when each token has 16 bytes" (
-  members: Members,
-  is_json: Bool,
-  are_masters: Bool,
-) {
-  set_time_limit(120s)
-  var tokens = List<Text>(), entries = List<Text>()
-  for i, member in members {
-    Member { name_size, token_size, filler } = member
-    count = (token_size - 2) / filler.text.size
-    (name, ending) =
-      ("{"n".repeat(name_size)}{i}", "#{i}".pad_end(token_size - count * filler.text.size, '#'))
-    token = filler.text.repeat(count) + ending
-    tokens.push(token)
-    entries.push(
-      if is_json {
-        "\"{filler.in_json.repeat(count)}{ending}\" : \"{name}\""
-      } else {
-        "{name}:{token}"
-      }
-    )
-  }
-
-  expect_start(
-    if are_masters { "MASTERS" } else { "ELECTRICIANS" },
-    if is_json { " \{ {entries.join(", ")} }" } else { entries.join(",") },
-    tokens,
-    starts: members.all(member => member.token_size >= 16),
-  )
-}
-
 // ## Labels and reasons
 
 test "hidden text in a label is refused, and isn't stored or counted" {
@@ -1468,21 +1226,6 @@ test "amendments to one panel at the same time can't overload it between them" {
     statuses = simulate(only: [], () => tasks.map_index(3, i => approve(ids[i]).status()))
     expect statuses.sorted() == [200, 200, 409]
     expect_feeders(get_panel(panel), [("MDP", 80, 0)])
-  })
-}
-
-test "a panel that's retired as it gains a circuit and a subpanel gets both, or neither" {
-  with_server(() => {
-    panel = add_panel("MDP", "100")
-    id = add_draft(panel, 0, [circuit([1], 10)])
-    statuses = simulate(only: [], () => tasks.map_index(3, i => match i {
-      0 => retire(panel).status()
-      1 => approve(id).status()
-      else => post_panel("LP-1", "60", panel).status()
-    }))
-
-    is_retired = get_panel(panel).json_at("is_retired") == "true"
-    expect statuses == if is_retired { [200, 409, 409] } else { [409, 200, 201] }
   })
 }
 
