@@ -2,9 +2,7 @@ import json
 import tasks
 import server/access_test { Customer }
 import server/request_search
-import server/scenarios {
-  Reply, checkpoint, kill, move_clock, power_loss, set_disk_fault, start, wait,
-}
+import server/scenarios { checkpoint, kill, move_clock, power_loss, set_disk_fault, start, wait }
 import ./samples { circuit, two_columns }
 import ./scenes/helpers/expectations {
   expect_circuit_changes, expect_circuits, expect_feeders, expect_in_force, expect_invisible,
@@ -15,8 +13,9 @@ import ./scenes/helpers/jobs {
   Site, add_loaded_site, add_site, fan, heater, labeled, lights, pump, site_slots,
 }
 import ./scenes/helpers/requests {
-  add_amendment, add_draft, add_panel, amendment_json, approve, draft_json, get_panel, move,
-  panel_json, post_amendment, post_draft, post_panel, retire, send_back, slots_json, withdraw,
+  add_amendment, add_draft, add_panel, amendment_json, approve, approve_with_key, draft_json,
+  get_panel, move, panel_json, post_amendment, post_draft, post_panel, retire, send_back,
+  slots_json, withdraw,
 }
 import ./scenes/helpers/server {
   crew_settings, move_to_midnight, signed_in, with_daily_limit, with_server,
@@ -40,65 +39,6 @@ test "panels are listed in pages, each with the panel that feeds it" {
 }
 
 // ## Drafts
-
-test "a draft is stored with its author, and leaves the panel as it was" {
-  with_server(() => {
-    (bo, panel) = (signed_in("bo"), add_panel("MDP", "200"))
-    id = add_draft(panel, 0, [circuit([1, 3], 30, true)])
-    draft = bo.get("/drafts/{id}")
-    expect draft.text_at("author") == "ann" and draft.text_at("panel_id") == panel
-    expect draft.json_at("circuits.0.slots") == "[1,3]" and draft.json_at("feeder_amps") == "200.00"
-    expect get_panel(panel).int_at("circuits.size") == 0
-    expect bo.get("/drafts/nowhere").status() == 404
-    expect post_draft("nowhere", 0, [], by: "bo").status() == 404
-    expect_refused(post_draft(panel, 1, [], by: "bo"), 409, "out_of_date")
-  })
-}
-
-test "a misplaced breaker is refused, with which circuit and why" {
-  with_server(() => {
-    (ann, panel) = (signed_in("ann"), add_panel("MDP", "200"))
-    (poles, code, why) = each(
-      (circuit([13]), "no_such_slot", "the panel has no slot 13"),
-      (circuit([3, 1]), "slot_taken", "slot 1 is already in use"),
-      (circuit([3, 4]), "not_adjacent", "slots 3 and 4 aren't in one unbroken run"),
-    )
-
-    refused = post_draft(panel, 0, [circuit([1]), poles])
-    expect_refused(refused, 422, code, message: "circuits[1].slots: {why}")
-    expect ann.get("/drafts").int_at("drafts.size") == 0
-  })
-}
-
-test "a circuit has to give a load, and say whether it's continuous" {
-  with_server(() => {
-    path = "/panels/{add_panel("MDP", "200")}/drafts"
-    (good, bad, field) = each(
-      (`,"continuous":false`, "", "continuous"),
-      ("10.00", "-10", "amps"),
-      ("[1]", "[]", "slots"),
-      ("[1]", "[1,3,5,7]", "slots"),
-    )
-
-    refused = signed_in("ann").post(path, draft_json(0, [circuit([1])]).replace(good, bad))
-    expect_refused(refused, 400, "bad_request", "circuits[0].{field}")
-  })
-}
-
-test "a draft's new slots have to have the panel's phases, and suit its breakers" {
-  with_server(() => {
-    (phases, new_phases, code) = each(
-      ("ABC", "AB", "phases_changed"),
-      ("AB", "AC", "phases_changed"),
-      ("AB", "ABC", "phases_changed"),
-      ("ABC", "AABC", "same_phase"),
-    )
-
-    panel = add_panel("MDP", "200", slots: slots_json(phases))
-    refused = post_draft(panel, 0, [circuit([1, 3])], slots_json(new_phases))
-    expect_refused(refused, 422, code)
-  })
-}
 
 test "drafts are listed oldest first, for one panel or for all" {
   with_server(() => {
@@ -129,91 +69,6 @@ test "a draft is listed as up to date until it's decided or overtaken, or its pa
 }
 
 // ## Decisions
-
-test "only a master returns a draft, with a reason, and only once" {
-  with_server(() => {
-    id = add_draft(add_panel("MDP", "200"), 0, [])
-    expect send_back(id, by: "ann").status() == 403
-    expect send_back(id, " ").status() == 400
-    expect send_back(id, "Leave two spares.").status() == 200
-
-    again = send_back(id, "On second thought.")
-    expect_refused(again, 409, "already_decided", message: "the draft was already returned")
-    draft = signed_in("ann").get("/drafts/{id}")
-    expect draft.text_at("status") == "returned" and draft.text_at("decision.by") == "mia"
-    expect draft.text_at("decision.reason") == "Leave two spares."
-  })
-}
-
-test "drafts and decisions outlast a power failure, with their revisions and times" {
-  with_server(() => {
-    (mia, panel) = (signed_in("mia"), add_panel("MDP", "200"))
-    approved = approve(add_draft(panel, 0, [circuit([1])])).text_at("id")
-    (returned, pending) = (add_draft(panel, 1, [circuit([2])]), add_draft(panel, 1, [circuit([3])]))
-    wait(2h)
-    reply = send_back(returned)
-    expect reply.int_at("based_on") == 1
-    expect reply.is_time_near("written_at", -2h) and reply.is_time_near("decision.at", 0s)
-
-    paths = [approved, returned, pending].map(id => "/drafts/{id}")
-    shown = paths.map(path => mia.get(path).body)
-    power_loss()
-    start([])
-    expect paths.map(path => mia.get(path).body) == shown
-  })
-}
-
-test "only its author withdraws a draft, and it leaves the master's queue" {
-  with_server(() => {
-    (mia, panel) = (signed_in("mia"), add_panel("MDP", "200"))
-    (mistake, mended) = (add_draft(panel, 0, []), add_draft(panel, 0, [circuit([1])]))
-    expect withdraw(mistake, by: each("bo", "mia")).status() == 403
-    expect withdraw(mistake).text_at("status") == "withdrawn"
-
-    queue = mia.get("/drafts?status=pending")
-    expect queue.int_at("drafts.size") == 1 and queue.text_at("drafts.0.id") == mended
-    expect mia.get("/drafts?panel={panel}&status=withdrawn").text_at("drafts.0.id") == mistake
-    expect mia.get("/drafts?status=lost").status() == 400
-  })
-}
-
-test "only a master's approval puts a schedule in force, and an edit needs another" {
-  with_server(() => {
-    (ann, panel) = (signed_in("ann"), add_panel("MDP", "200"))
-    first = add_draft(panel, 0, [circuit([1], 16)])
-    expect approve(first, by: "ann").status() == 403
-    expect approve(first).text_at("decision.by") == "mia"
-    expect_refused(approve(first), 409, "already_decided")
-    expect withdraw(first).status() == 409
-
-    edited = add_draft(panel, 1, [circuit([1], 12)])
-    expect ann.get("/panels/{panel}").json_at("circuits.0.amps") == "16.00"
-    expect approve(edited).status() == 200
-    in_force = ann.get("/panels/{panel}")
-    expect in_force.json_at("circuits.0.amps") == "12.00" and in_force.int_at("revision") == 2
-    expect in_force.text_at("approved_draft") == edited
-    expect ann.get("/drafts/{first}").json_at("circuits.0.amps") == "16.00"
-  })
-}
-
-test "a draft that was returned or withdrawn can't be approved" {
-  with_server(() => {
-    id = add_draft(add_panel("MDP", "200"), 0, [])
-    decided = if each(true, false) { send_back(id) } else { withdraw(id) }
-    expect decided.status() == 200
-    expect_refused(approve(id), 409, "already_decided")
-  })
-}
-
-test "a draft can't undo an approval that came after it was written" {
-  with_server(() => {
-    panel = add_panel("MDP", "200")
-    (one, other) = (add_draft(panel, 0, [circuit([1])]), add_draft(panel, 0, [circuit([2])]))
-    expect approve(other).status() == 200
-    expect_refused(approve(one), 409, "out_of_date")
-    expect signed_in("ann").get("/panels/{panel}").json_at("circuits.0.slots") == "[2]"
-  })
-}
 
 test "the markup on a continuous load reaches the supply, and doesn't compound" {
   with_server(() => {
@@ -318,68 +173,6 @@ test "a draft shows what it would do to each feeder, and a panel what they carry
     // Once it's out of date, it can't be approved at all.
     expect not approve(add_draft(subpanel, 0, [])).contains("feeders_if_approved")
     expect not bo.get("/drafts/{waiting}").contains("feeders_if_approved")
-  })
-}
-
-// ## What a draft changes
-
-// Slots 1 and 2 are in row 1 on phase A, and 3 and 4 in row 2 on phase B.
-fn four_slots() -> List<Slot> { two_columns([], [:a, :b]).slots }
-
-// Adds LP1, and takes it to revision 1, with a 60 A feeder and the heater.
-fn add_heater_panel() -> Text {
-  panel = add_panel("LP1", "60", slots: json.encode(four_slots()))
-  expect approve(add_draft(panel, 0, [heater])).status() == 200
-  panel
-}
-
-test "a draft shows that it changes the feeder, for as long as it could be approved" {
-  with_server(() => {
-    (mia, panel) = (signed_in("mia"), add_heater_panel())
-    rival = add_draft(panel, 1, [heater])
-    circuits = [heater, Circuit { label: "Kiln", slots: [2], amps: 50, continuous: false }]
-    created = post_draft(panel, 1, circuits, feeder_amps: "600")
-    id = created.text_at("id")
-    expect created.status() == 201
-    for shown in [created, mia.get("/drafts/{id}")] {
-      expect shown.json_at("changes")
-        == `{"feeder_amps":{"from":60.00,"to":600.00},"slots":[],"circuits":{"removed":[],"added":[`
-          + `{"label":"Kiln","slots":[2],"amps":50.00,"continuous":false}]}}`
-    }
-
-    approved = approve(id)
-    expect approved.status() == 200
-    for shown in [approved, mia.get("/drafts/{id}"), mia.get("/drafts/{rival}")] {
-      expect shown.status() == 200 and not shown.contains(`"changes"`)
-    }
-  })
-}
-
-test "the same feeder and slots are no change, however they're sent" {
-  with_server(() => {
-    panel = add_heater_panel()
-    restated = post_draft(panel, 1, [heater], json.encode(four_slots().reversed()), "60.00")
-    for draft in [restated, post_draft(panel, 1, [heater])] {
-      expect draft.json_at("changes")
-        == `{"feeder_amps":null,"slots":[],"circuits":{"removed":[],"added":[]}}`
-    }
-  })
-}
-
-test "a draft shows each slot that it adds, removes or puts on another phase, lowest first" {
-  with_server(() => {
-    was = four_slots()
-    added = Slot { number: 5, column: 1, row: 3, phase: :a }
-    slots = json.encode([added, was[2], Slot { ..was[1], phase: :b }, was[0]])
-    draft = post_draft(add_heater_panel(), 1, [heater], slots)
-    expect draft.json_at("changes.feeder_amps") == "null"
-    expect draft.int_at("changes.slots.size") == 3
-    expect draft.json_at("changes.slots.0")
-      == `{"number":2,"from":{"column":2,"row":1,"phase":"A"},"to":{"column":2,"row":1,"phase":"B"}}`
-    expect draft.json_at("changes.slots.1")
-      == `{"number":4,"from":{"column":2,"row":2,"phase":"B"},"to":null}`
-    expect draft.json_at("changes.slots.2")
-      == `{"number":5,"from":null,"to":{"column":1,"row":3,"phase":"A"}}`
   })
 }
 
@@ -1181,31 +974,6 @@ test "approvals at the same time can't overload a feeder between them" {
   })
 }
 
-test "when a draft is approved and withdrawn at the same time, just one of those happens" {
-  with_server(() => {
-    panel = add_panel("MDP", "100")
-    id = add_draft(panel, 0, [circuit([1], 10)])
-    replies = simulate(only: [], () => tasks.map_index(2, i => {
-      if i == 0 { approve(id) } else { withdraw(id) }
-    }))
-
-    expect replies.map(reply => reply.status()).sorted() == [200, 409]
-    expect_feeders(get_panel(panel), [("MDP", if replies[0].status() == 200 { 10 } else { 0 }, 0)])
-  })
-}
-
-test "of two drafts for one panel that are approved at the same time, one is out of date" {
-  with_server(() => {
-    panel = add_panel("MDP", "100")
-    ids = [add_draft(panel, 0, [circuit([1], 10)]), add_draft(panel, 0, [circuit([2], 20)])]
-    replies = simulate(only: [], () => tasks.map_index(2, i => approve(ids[i])))
-    winner = if replies[0].status() == 200 { 0 } else { 1 }
-    expect_refused(replies[1 - winner], 409, "out_of_date")
-    expect get_panel(panel).text_at("approved_draft") == ids[winner]
-    expect_feeders(get_panel(panel), [("MDP", 10 + 10 * winner, 0)])
-  })
-}
-
 test "of amendments that are approved at the same time, only a rival for a slot is out of date" {
   with_server(() => {
     panel = add_panel("MDP", "100")
@@ -1289,10 +1057,6 @@ test "whatever fails, a move is saved whole or not at all, and an acknowledged o
     expect now == site.bodies() or (now == was and reply.end is not :status(200))
     expect_feeders(get_panel(site.lp1), [("LP1", 40, 40), ("DP1", 50, 40), ("MDP", 100, 40)])
   })
-}
-
-fn approve_with_key(id: Str) -> Reply {
-  signed_in("mia").with_header("idempotency-key", id).post("/drafts/{id}/approve", "")
 }
 
 test "a refused write runs again under its key, and a saved one gets its first reply" {

@@ -128,6 +128,11 @@ pub fn approve(draft_id: Str, by: Str = "mia") -> Reply {
   signed_in(by).post("/drafts/{draft_id}/approve", "")
 }
 
+// The draft's id is the key, so a second call is a retry.
+pub fn approve_with_key(id: Str) -> Reply {
+  signed_in("mia").with_header("idempotency-key", id).post("/drafts/{id}/approve", "")
+}
+
 pub fn send_back(draft_id: Str, reason: Str = "Leave two spares.", by: Str = "mia") -> Reply {
   signed_in(by).post("/drafts/{draft_id}/return", json.object().put("reason", reason).finish())
 }
