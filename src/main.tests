@@ -2,24 +2,20 @@ import json
 import tasks
 import server/access_test { Customer }
 import server/request_search
-import server/scenarios { checkpoint, kill, move_clock, power_loss, set_disk_fault, start, wait }
+import server/scenarios { kill, power_loss, start, wait }
 import ./samples { circuit, two_columns }
 import ./scenes/helpers/expectations {
   expect_circuit_changes, expect_circuits, expect_feeders, expect_in_force, expect_invisible,
-  expect_just_moved, expect_out_of_date, expect_over_limit, expect_refused, expect_switch_to_mdp,
-  is_up_to_date,
+  expect_just_moved, expect_out_of_date, expect_refused, expect_switch_to_mdp, is_up_to_date,
 }
 import ./scenes/helpers/jobs {
-  Site, add_loaded_site, add_site, fan, heater, labeled, lights, pump, site_slots,
+  Site, add_loaded_site, add_lp1, add_site, fan, heater, labeled, lights, pump, site_slots,
 }
 import ./scenes/helpers/requests {
-  add_amendment, add_draft, add_panel, amendment_json, approve, approve_with_key, draft_json,
-  get_panel, move, panel_json, post_amendment, post_draft, post_panel, retire, send_back,
-  slots_json, withdraw,
+  add_amendment, add_draft, add_panel, amendment_json, approve, draft_json, get_panel, move,
+  post_amendment, post_draft, post_panel, retire, send_back, slots_json, withdraw,
 }
-import ./scenes/helpers/server {
-  crew_settings, move_to_midnight, signed_in, with_daily_limit, with_server,
-}
+import ./scenes/helpers/server { signed_in, with_daily_limit, with_server }
 import ./schedule { Circuit, Slot }
 
 with scenarios
@@ -68,264 +64,6 @@ test "a draft is listed as up to date until it's decided or overtaken, or its pa
   })
 }
 
-// ## Decisions
-
-test "the markup on a continuous load reaches the supply, and doesn't compound" {
-  with_server(() => {
-    lighting = add_panel("LP-1", "200", add_panel("DP-1", "200", add_panel("MDP", "100")))
-    refused = approve(add_draft(lighting, 0, [circuit([1], 80.01, true)]))
-    expect_refused(refused, 409, "overloaded")
-    expect refused.text_at("message") == "phase A of the 100 A feeder to MDP would carry 100.0125 A"
-    expect approve(add_draft(lighting, 0, [circuit([1], 80, true)])).status() == 200
-  })
-}
-
-test "approval counts what was approved since the draft was written, and what was freed" {
-  with_server(() => {
-    main_panel = add_panel("MDP", "100")
-    (east, west) = (add_panel("East", "100", main_panel), add_panel("West", "100", main_panel))
-    waiting = add_draft(east, 0, [circuit([1, 3], 60)])
-    expect approve(add_draft(west, 0, [circuit([3, 5], 60)])).status() == 200
-
-    refused = approve(waiting)
-    expect_refused(refused, 409, "overloaded")
-    expect refused.int_at("overloads.size") == 1
-    expect refused.text_at("overloads.0.panel_id") == main_panel
-    expect refused.text_at("overloads.0.phase") == "B"
-    expect refused.json_at("overloads.0.load_amps") == "120.0000"
-    expect refused.json_at("overloads.0.feeder_amps") == "100.00"
-
-    expect approve(add_draft(west, 1, [circuit([3, 5], 40)])).status() == 200
-    expect approve(waiting).status() == 200
-  })
-}
-
-test "a feeder's new capacity needs approval, and has to carry the panels downstream" {
-  with_server(() => {
-    main_panel = add_panel("MDP", "100")
-    waiting = add_draft(add_panel("LP-1", "200", main_panel), 0, [circuit([1], 150)])
-    larger = add_draft(main_panel, 0, [], feeder_amps: "200")
-    expect_refused(approve(waiting), 409, "overloaded")
-    expect approve(larger).status() == 200 and approve(waiting).status() == 200
-    expect_refused(approve(add_draft(main_panel, 1, [], feeder_amps: "149")), 409, "overloaded")
-    expect approve(add_draft(main_panel, 1, [], feeder_amps: "150")).status() == 200
-  })
-}
-
-test "new slots move an unchanged circuit's load on every feeder upstream, once they're approved" {
-  with_server(() => {
-    lighting = add_panel("LP-1", "100", add_panel("DP-1", "100", add_panel("MDP", "100")))
-    circuits = [circuit([1], 32, true)]
-    expect approve(add_draft(lighting, 0, circuits)).status() == 200
-
-    corrected = slots_json("BCA", 6)
-    draft = post_draft(lighting, 1, circuits, corrected)
-    expect draft.status() == 201 and draft.json_at("slots") == corrected
-    expect get_panel(lighting).json_at("slots") == slots_json()
-    expect_feeders(get_panel(lighting), [("LP-1", 40, 0), ("DP-1", 40, 0), ("MDP", 40, 0)])
-
-    expect approve(draft.text_at("id")).status() == 200
-    expect get_panel(lighting).json_at("slots") == corrected
-    expect_feeders(get_panel(lighting), [("LP-1", 0, 40), ("DP-1", 0, 40), ("MDP", 0, 40)])
-
-    // A draft that gives no slots is held to the new ones, and frees the phase that they gave it.
-    expect_refused(post_draft(lighting, 2, [circuit([7])], by: "bo"), 422, "no_such_slot")
-    expect approve(add_draft(lighting, 2, [circuit([5], 10)])).json_at("slots") == corrected
-    expect_feeders(get_panel(lighting), [("LP-1", 10, 0), ("DP-1", 10, 0), ("MDP", 10, 0)])
-  })
-}
-
-test "new slots can't move a load to a phase that has no room upstream" {
-  with_server(() => {
-    main_panel = add_panel("MDP", "100")
-    lighting = add_panel("LP-1", "100", add_panel("DP-1", "100", main_panel))
-    circuits = [circuit([1], 60)]
-    expect approve(add_draft(lighting, 0, circuits)).status() == 200
-    swapped = add_draft(lighting, 1, circuits, slots_json("BAC"))
-    expect approve(add_draft(main_panel, 0, [circuit([3], 50)])).status() == 200
-
-    expect approve(swapped).text_at("message")
-      == "phase B of the 100 A feeder to MDP would carry 110 A"
-    expect get_panel(lighting).json_at("slots") == slots_json()
-    expect_feeders(get_panel(main_panel), [("MDP", 60, 50)])
-  })
-}
-
-test "a draft shows what it would do to each feeder, and a panel what they carry now" {
-  with_server(() => {
-    (bo, main_panel) = (signed_in("bo"), add_panel("MDP", "50"))
-    subpanel = add_panel("LP-1", "100", main_panel)
-    waiting = add_draft(subpanel, 0, [circuit([1, 3], 16, true)])
-    expect bo.get("/drafts/{waiting}").json_at("feeders_if_approved.1.is_overloaded") == "false"
-    expect approve(add_draft(main_panel, 0, [circuit([1], 35)])).status() == 200
-
-    draft = bo.get("/drafts/{waiting}")
-    expect draft.json_at("feeders_if_approved.0.load_amps")
-      == `{"A":20.0000,"B":20.0000,"C":0.0000}`
-    expect draft.json_at("feeders_if_approved.1.load_amps.A") == "55.0000"
-    expect draft.json_at("feeders_if_approved.1.is_overloaded") == "true"
-
-    panel = get_panel(subpanel)
-    expect panel.json_at("feeders.0.load_amps.A") == "0.0000"
-    expect panel.text_at("feeders.1.panel_name") == "MDP"
-    expect panel.json_at("feeders.1.load_amps.A") == "35.0000"
-
-    // Once it's out of date, it can't be approved at all.
-    expect not approve(add_draft(subpanel, 0, [])).contains("feeders_if_approved")
-    expect not bo.get("/drafts/{waiting}").contains("feeders_if_approved")
-  })
-}
-
-// ## The daily limit
-
-test "a person's panels and drafts stop at the limit, until midnight UTC" {
-  with_daily_limit(3, () => {
-    (ann, panel) = (signed_in("ann"), add_panel("MDP", "100"))
-    (path, misplaced) = ("/panels/{panel}/drafts", draft_json(0, [circuit([1, 2])]))
-    expect_refused(ann.post(path, misplaced), 422, "not_adjacent")
-    first = add_draft(panel, 0, [])
-    with_key = ann.with_header("idempotency-key", "second")
-    second = with_key.post(path, draft_json(0, []))
-    expect second.status() == 201
-    repeated = with_key.post(path, draft_json(0, []))
-    expect repeated.status() == 201 and repeated.body == second.body
-
-    for refused in [post_draft(panel, 0, []), post_panel("LP-1")] {
-      expect_over_limit(refused)
-      expect refused.text_at("message")
-        == "the daily limit of 3 for your panels and drafts is used up, and resets at midnight UTC"
-    }
-
-    expect ann.get("/drafts").int_at("drafts.size") == 2
-    expect ann.get("/panels").int_at("panels.size") == 1
-    expect_refused(ann.post(path, misplaced), 422, "not_adjacent")
-    expect post_draft(panel, 0, [], by: "bo").status() == 201
-
-    expect withdraw(first).status() == 200
-    expect_over_limit(post_draft(panel, 0, []))
-    kill()
-    start([])
-    expect_over_limit(post_draft(panel, 0, []))
-
-    move_to_midnight(-1s)
-    expect_over_limit(post_draft(panel, 0, []))
-    move_to_midnight()
-    expect List.filled_by(4, _ => post_draft(panel, 0, []).status()) == [201, 201, 201, 429]
-  })
-}
-
-test "drafts at the same time can't pass the limit, and a master at the limit still decides" {
-  with_daily_limit(3, () => {
-    panels = List.filled_by(3, i => post_panel("LP-{i}", by: "mia").text_at("id"))
-    expect_over_limit(post_draft(panels[0], 0, [], by: "mia"))
-
-    replies =
-      simulate(only: [], () => tasks.map_index(10, _ => post_draft(panels[0], 0, [], by: "bo")))
-    ids = replies.filter(reply => reply.status() == 201).map(reply => reply.text_at("id"))
-    expect ids.size == 3
-    for refused in replies.filter(reply => reply.status() != 201) { expect_over_limit(refused) }
-
-    expect approve(ids[0]).status() == 200
-    expect send_back(ids[1]).status() == 200
-    expect retire(panels[2]).status() == 200
-    expect_over_limit(post_panel("LP-2", by: "mia"))
-    expect_over_limit(post_panel("LP-2", by: "bo"))
-  })
-}
-
-test "at the limit, a request that's wrong in another way gets its usual refusal" {
-  with_daily_limit(1, () => {
-    with_key = signed_in("ann").with_header("idempotency-key", "only")
-    path = "/panels/{with_key.post("/panels", panel_json("MDP", "100")).text_at("id")}/drafts"
-    expect_refused(with_key.post(path, draft_json(0, [])), 409, "key_reused")
-
-    refused = [
-      ("/panels", panel_json("mdp", "100"), 409, "name_taken"),
-      ("/panels", panel_json("LP-1", "100", "nowhere"), 422, "no_such_panel"),
-      ("/panels", panel_json("LP-1", "0"), 400, "bad_request"),
-      ("/panels", panel_json("LP\u{200b}", "100"), 400, "bad_request"),
-      ("/panels/nowhere/drafts", draft_json(0, []), 404, "not_found"),
-      (path, draft_json(1, []), 409, "out_of_date"),
-      (path, draft_json(0, []), 429, "daily_limit"),
-    ]
-
-    for (to, body, status, code) in refused {
-      expect_refused(signed_in("ann").post(to, body), status, code)
-    }
-  })
-}
-
-test "the count goes by name, whatever becomes of the token, the role or the limit" {
-  with_daily_limit(2, () => {
-    panel = add_panel("MDP", "100")
-    id = add_draft(panel, 0, [])
-    start(["MASTERS=ann:new-0123456789abcdef", "ELECTRICIANS=bo:bo-0123456789abcdef"])
-    expect_over_limit(post_draft(panel, 0, [], by: "new"))
-
-    start(["DAILY_LIMIT=1"])
-    expect_over_limit(post_draft(panel, 0, [], by: "new"))
-    expect approve(id, by: "new").status() == 200
-
-    start(["DAILY_LIMIT=3"])
-    expect post_panel("LP-1", by: "new").status() == 201
-    expect_over_limit(post_panel("LP-2", by: "new"))
-    start(["DAILY_LIMIT="])  // In a scene, this unsets it.
-    expect post_panel("LP-2", by: "new").status() == 201
-  })
-}
-
-test "a clock that's set back over midnight gives neither day's entries again" {
-  with_daily_limit(1, () => {
-    panel = add_panel("MDP", "100")
-    move_clock(24h)
-    expect post_draft(panel, 0, []).status() == 201
-    for step in [-24h, 24h] {
-      move_clock(step)
-      expect_over_limit(post_draft(panel, 0, []))
-    }
-  })
-}
-
-test "whatever fails, a draft that's retried under its key is counted once" {
-  set_time_limit(120s)
-  with_daily_limit(2, () => {
-    path = "/panels/{add_panel("MDP", "100")}/drafts"
-    bo = signed_in("bo").with_header("idempotency-key", "retried")
-    _ = simulate(() => bo.post(path, draft_json(0, [])))
-    expect bo.post(path, draft_json(0, [])).status() == 201
-    expect List.filled_by(2, _ => signed_in("bo").post(path, draft_json(0, [])).status())
-      == [201, 429]
-  })
-}
-
-test "a server with a limit still starts on a full disk, and can be read" {
-  with_daily_limit(3, () => {
-    panel = add_panel("MDP", "100")
-    kill()
-    set_disk_fault(:full)
-    start([])
-    expect get_panel(panel).status() == 200
-  })
-}
-
-test "the limit is 1,000 unless it's set" {
-  set_time_limit(120s)
-  with_server(() => {
-    panel = add_panel("MDP", "100")
-    for _ in 2..=1_000 { expect post_draft(panel, 0, []).status() == 201 }
-    expect_over_limit(post_draft(panel, 0, []))
-  })
-}
-
-test "the server won't start with a limit that isn't a whole number from 1 to 1,000,000" {
-  setting = "DAILY_LIMIT={each("0", "1000001", "lots", "-1", "2.5")}"
-  scenarios.run(main, autostart: false, settings: crew_settings + [setting], () => {
-    since = checkpoint()
-    start([])
-    expect since.exit_codes() == [2] and since.was_logged("DAILY_LIMIT")
-  })
-}
-
 // ## Names
 
 test "a name with an invisible character is refused, with the first one's code" {
@@ -344,7 +82,6 @@ test "a name with an invisible character is refused, with the first one's code" 
     ]
 
     for (name, code) in refused { expect_invisible(post_panel(name), "name", code) }
-
     expect signed_in("ann").get("/panels").int_at("panels.size") == 1
   })
 }
@@ -380,16 +117,6 @@ test "a reason may have invisible characters beside visible ones" {
 }
 
 // ## Amendments
-
-// Adds MDP, which has a 125 A feeder and 35 A on phase A, and LP1 below it. LP1 has a 100 A feeder,
-// and is at revision 1 with the heater and the lights. This takes four of Ann's entries.
-fn add_lp1() -> Text {
-  main_panel = add_panel("MDP", "125", none, site_slots)
-  panel = add_panel("LP1", "100", main_panel, site_slots)
-  expect approve(add_draft(main_panel, 0, [circuit([1], 35)])).status() == 200
-  expect approve(add_draft(panel, 0, [heater, lights])).status() == 200
-  panel
-}
 
 test "an amendment shows the whole breaker that it removes, before and after it's approved" {
   with_server(() => {
@@ -472,15 +199,6 @@ test "a draft is of one kind or the other, and an amendment isn't empty or too l
   })
 }
 
-test "an amendment counts toward the daily limit" {
-  with_daily_limit(5, () => {
-    (ann, panel) = (signed_in("ann"), add_lp1())
-    _ = add_amendment(panel, 1, [2])
-    expect_over_limit(post_amendment(panel, 1, [], [pump]))
-    expect ann.get("/drafts").int_at("drafts.size") == 3
-  })
-}
-
 test "a whole schedule shows what it leaves out, and any amendment puts it out of date" {
   with_server(() => {
     panel = add_lp1()
@@ -555,10 +273,11 @@ test "a whole schedule puts out of date just the amendments whose slots it chang
 
 test "a slot that was moved or taken away has changed, even once it's back" {
   with_server(() => {
-    (panel, usual) = (add_lp1(), site_slots)
+    panel = add_lp1()
     bell = add_amendment(panel, 1, add: [circuit([8], 5)])
-    other = each(slots_json("AB", 7), usual.replace(`"column":2,"row":4`, `"column":3,"row":4`))
-    for at, slots in [other, usual] {
+    other =
+      each(slots_json("AB", 7), site_slots.replace(`"column":2,"row":4`, `"column":3,"row":4`))
+    for at, slots in [other, site_slots] {
       expect approve(add_draft(panel, 1 + at, [heater, lights], slots)).status() == 200
       expect_out_of_date(bell, 8)
     }
@@ -707,19 +426,6 @@ test "no panel that goes with a move ends up more than 50 deep, not even a retir
     retired = add_panel("OLD", "60", site.temp, site_slots)
     expect retire(retired).status() == 200
     expect_refused(move(site.temp, chain[48]), 422, "too_deep")
-  })
-}
-
-test "a move doesn't count toward the daily limit, and isn't held up by it" {
-  with_daily_limit(7, () => {
-    Site { temp, mdp, dp1, .. } = add_loaded_site()
-    for i in 0..6 { expect post_panel("Spare {i}", by: "mia").status() == 201 }
-    expect move(dp1, mdp).status() == 200
-    expect post_panel("Last", by: "mia").status() == 201
-    expect_over_limit(post_panel("Extra", by: "mia"))
-    expect move(dp1, temp).status() == 200
-    expect_feeders(get_panel(temp), [("TEMP", 50, 40)])
-    expect_feeders(get_panel(mdp), [("MDP", 50, 0)])
   })
 }
 
@@ -957,23 +663,6 @@ test "of two moves of a panel at the same time, the last move is from where the 
 
 // ## Races, failures and access
 
-// Three subpanels of a 100 A panel, each with a draft of 40 A on phase A. Only two can be approved.
-fn rival_drafts(main_panel: Str) -> List<Text> {
-  List.filled_by(3, i => add_draft(add_panel("LP-{i}", "100", main_panel), 0, [
-    circuit([1], 32, true),
-  ]))
-}
-
-test "approvals at the same time can't overload a feeder between them" {
-  with_server(() => {
-    main_panel = add_panel("MDP", "100")
-    ids = rival_drafts(main_panel)
-    statuses = simulate(only: [], () => tasks.map_index(3, i => approve(ids[i]).status()))
-    expect statuses.sorted() == [200, 200, 409]
-    expect_feeders(get_panel(main_panel), [("MDP", 80, 0)])
-  })
-}
-
 test "of amendments that are approved at the same time, only a rival for a slot is out of date" {
   with_server(() => {
     panel = add_panel("MDP", "100")
@@ -1056,54 +745,6 @@ test "whatever fails, a move is saved whole or not at all, and an acknowledged o
     expect move(site.dp1, site.mdp).status() == 200
     expect now == site.bodies() or (now == was and reply.end is not :status(200))
     expect_feeders(get_panel(site.lp1), [("LP1", 40, 40), ("DP1", 50, 40), ("MDP", 100, 40)])
-  })
-}
-
-test "a refused write runs again under its key, and a saved one gets its first reply" {
-  with_server(() => {
-    main_panel = add_panel("MDP", "100")
-    waiting = add_draft(add_panel("LP-1", "200", main_panel), 0, [circuit([1], 150)])
-    expect_refused(approve_with_key(waiting), 409, "overloaded")
-    expect approve(add_draft(main_panel, 0, [], feeder_amps: "400")).status() == 200
-    saved = approve_with_key(waiting)
-    expect saved.status() == 200
-
-    kill()
-    start([])
-    repeated = approve_with_key(waiting)
-    expect repeated.status() == 200 and repeated.body == saved.body
-    expect_feeders(get_panel(main_panel), [("MDP", 150, 0)])
-  })
-}
-
-test "a key stands for one request, for a day" {
-  with_server(() => {
-    ann = signed_in("ann").with_header("idempotency-key", "first-draft")
-    path = "/panels/{add_panel("MDP", "100")}/drafts"
-    id = ann.post(path, draft_json(0, [])).text_at("id")
-    expect_refused(ann.post(path, draft_json(0, [circuit([1])])), 409, "key_reused")
-
-    wait(23h)
-    expect ann.post(path, draft_json(0, [])).text_at("id") == id
-    wait(2h)
-    expect ann.post(path, draft_json(0, [])).text_at("id") != id
-  })
-}
-
-test "whatever fails, an acknowledged approval is kept, and a retry doesn't count it twice" {
-  set_time_limit(120s)
-  with_server(() => {
-    main_panel = add_panel("MDP", "100")
-    ids = rival_drafts(main_panel)
-    replies = simulate(() => tasks.map_index(3, i => approve_with_key(ids[i])))
-    for i, reply in replies {
-      if reply.end is :status(200) {
-        expect signed_in("bo").get("/drafts/{ids[i]}").text_at("status") == "approved"
-      }
-    }
-
-    expect ids.map(id => approve_with_key(id).status()).sorted() == [200, 200, 409]
-    expect_feeders(get_panel(main_panel), [("MDP", 80, 0)])
   })
 }
 

@@ -13,6 +13,16 @@ pub fn labeled(label: Name, slot: Ordinal) -> Circuit { Circuit { ..circuit([slo
 // Slots 1, 2, 5 and 6 are on phase A, and 3, 4, 7 and 8 on phase B.
 pub const site_slots = slots_json("AB", 8)
 
+// Adds MDP, which has a 125 A feeder and 35 A on phase A, and LP1 below it. LP1 has a 100 A feeder,
+// and is at revision 1 with the heater and the lights. This takes four of Ann's entries.
+pub fn add_lp1() -> Text {
+  main_panel = add_panel("MDP", "125", none, site_slots)
+  panel = add_panel("LP1", "100", main_panel, site_slots)
+  expect approve(add_draft(main_panel, 0, [circuit([1], 35)])).status() == 200
+  expect approve(add_draft(panel, 0, [heater, lights])).status() == 200
+  panel
+}
+
 pub data Site { temp: Text, mdp: Text, dp1: Text, lp1: Text }
 
 // TEMP feeds DP1, which feeds LP1, and MDP feeds nothing. All are empty, and there are no drafts.
