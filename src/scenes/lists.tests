@@ -8,6 +8,10 @@ import ./helpers/server { signed_in, with_server }
 
 with scenarios
 
+fn expect_bad_query(path: Str, status: Int, code: Str, field: Str) {
+  expect_refused(signed_in("ann").get(path), status, code, field)
+}
+
 test "panels are listed in pages, each with the panel that feeds it" {
   with_server(() => {
     (bo, main_panel) = (signed_in("bo"), add_panel("MDP", "200"))
@@ -35,6 +39,27 @@ test "drafts are listed oldest first, for one panel or for all" {
   })
 }
 
+test "a page has 50 rows, unless it's given a limit from 1 to 200" {
+  with_server(() => {
+    (ann, lp1) = (signed_in("ann"), add_site().lp1)
+    panels = List.filled_by(47, i => add_panel("P{i}", "100"))
+    drafts = List.filled_by(51, _ => add_draft(lp1, 0, []))
+    for (list, last_id) in [("panels", panels[46]), ("drafts", drafts[50])] {
+      first = ann.get("/{list}")
+      expect first.int_at("{list}.size") == 50
+      rest = ann.get("/{list}?limit=200&from={first.text_at("next")}")
+      expect rest.int_at("{list}.size") == 1 and rest.text_at("{list}.0.id") == last_id
+      expect rest.json_at("next") == "null"
+
+      whole = ann.get("/{list}?limit=51")
+      expect whole.int_at("{list}.size") == 51 and whole.json_at("next") == "null"
+      for limit in [0, 201] {
+        expect_bad_query("/{list}?limit={limit}", 400, "bad_request", "limit")
+      }
+    }
+  })
+}
+
 test "a draft is listed as up to date until it's decided or overtaken, or its panel is retired" {
   with_server(() => {
     (panel, spare) = (add_panel("MDP", "100"), add_panel("Spare", "100"))
@@ -54,10 +79,6 @@ test "a draft is listed as up to date until it's decided or overtaken, or its pa
 
 // Has Ann write a draft each for MDP, DP1 and LP1.
 fn Site.add_drafts(self) -> List<Text> { [@mdp, @dp1, @lp1].map(id => add_draft(id, 0, [])) }
-
-fn expect_bad_query(path: Str, status: Int, code: Str, field: Str) {
-  expect_refused(signed_in("ann").get(path), status, code, field)
-}
 
 test "a list refuses a filter that it doesn't know, or a panel that isn't one" {
   with_server(() => {

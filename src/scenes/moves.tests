@@ -2,12 +2,15 @@
 import tasks
 import server/scenarios { power_loss, start, wait }
 import ../samples { circuit }
+import ../schedule { Circuit }
 import ./helpers/expectations {
-  expect_feeders, expect_just_moved, expect_refused, expect_switch_to_mdp, is_up_to_date,
+  expect_feeders, expect_in_force, expect_just_moved, expect_refused, expect_switch_to_mdp,
+  is_up_to_date,
 }
-import ./helpers/jobs { Site, add_loaded_site, add_site, heater, pump, site_slots }
+import ./helpers/jobs { Site, add_loaded_site, add_site, heater, labeled, pump, site_slots }
 import ./helpers/requests {
-  add_amendment, add_draft, add_panel, approve, get_panel, move, post_panel, retire, slots_json,
+  add_amendment, add_draft, add_panel, approve, get_panel, move, post_amendment, post_draft,
+  post_panel, retire, slots_json,
 }
 import ./helpers/server { signed_in, with_server }
 
@@ -38,6 +41,23 @@ test "a panel can move around below a feeder that's full" {
     expect approve(add_draft(temp, 0, [], feeder_amps: "50")).status() == 200
     expect move(lp1, add_panel("DP2", "40", temp, site_slots)).status() == 200
     expect_feeders(move(lp1, dp1), [("LP1", 40, 40), ("DP1", 50, 40), ("TEMP", 50, 40)])
+  })
+}
+
+test "a feed breaker adds no load, and stays behind when its subpanel moves" {
+  with_server(() => {
+    Site { temp, mdp, dp1, lp1 } = add_site()
+    feed = Circuit { label: "LP1", slots: [1, 3], amps: 0, continuous: false }
+    own = approve(post_draft(dp1, 0, [feed], by: "mia").text_at("id"))
+    expect own.text_at("author") == "mia" and own.text_at("decision.by") == "mia"
+    expect approve(add_draft(lp1, 0, [heater])).status() == 200
+    expect_feeders(get_panel(temp), [("TEMP", 40, 40)])
+    expect_refused(post_amendment(dp1, 1, add: [labeled("Fan", 3)]), 422, "slot_taken")
+
+    expect move(lp1, mdp).status() == 200
+    expect_feeders(get_panel(temp), [("TEMP", 0, 0)])
+    expect_feeders(get_panel(mdp), [("MDP", 40, 40)])
+    expect_in_force(dp1, 1, [feed])
   })
 }
 
@@ -87,6 +107,19 @@ test "a move that's refused changes nothing" {
     unsaid = signed_in("mia").post("/panels/{site.dp1}/move", `{}`)
     expect_refused(unsaid, 400, "bad_request", "fed_from")
     expect site.bodies() == was
+  })
+}
+
+test "a move is refused for a retired feeder, then for a missing phase, then for an overload" {
+  with_server(() => {
+    Site { dp1, lp1, .. } = add_site()
+    expect approve(add_draft(lp1, 0, [labeled("Pump", 1)])).status() == 200
+    small = add_panel("Small", "5", slots: slots_json("A", 8))
+    expect_refused(move(dp1, small), 422, "no_such_phase")
+
+    (retired, again) = (retire(small), retire(small))
+    expect retired.status() == 200 and again.status() == 200 and again.body == retired.body
+    expect_refused(move(dp1, small), 409, "retired")
   })
 }
 
@@ -153,7 +186,6 @@ test "a move that would overload a feeder is refused as an approval is, until th
 
 test "a panel's last move says what fed it, who moved it and when, until it's moved again" {
   with_server(() => {
-    start(["MASTERS=mia:mia-0123456789abcdef,max:max-0123456789abcdef"])
     Site { temp, mdp, dp1, lp1 } = add_site()
     for id in [temp, mdp, dp1, lp1] { expect get_panel(id).json_at("last_move") == "null" }
 

@@ -2,7 +2,8 @@
 import tasks
 import server/scenarios { kill, start }
 import ../samples { circuit }
-import ./helpers/expectations { expect_refused }
+import ./helpers/expectations { expect_invisible, expect_refused }
+import ./helpers/jobs { add_site }
 import ./helpers/requests {
   add_draft, add_panel, approve, get_panel, panel_json, post_draft, post_panel, retire, slots_json,
 }
@@ -57,6 +58,14 @@ test "panels go 50 deep, and no further" {
     var deepest = add_panel("P1", "100")
     for depth in 2..=50 { deepest = add_panel("P{depth}", "100", deepest) }
     expect_refused(post_panel("P51", "100", deepest), 422, "too_deep")
+  })
+}
+
+test "a panel is refused for a hidden character, then for what feeds it, then for a taken name" {
+  with_server(() => {
+    _ = add_site()
+    expect_refused(post_panel("MDP", fed_from: "nowhere"), 422, "no_such_panel")
+    expect_invisible(post_panel("LP\u{200b}", fed_from: "nowhere"), "name", "U+200B")
   })
 }
 

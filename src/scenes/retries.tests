@@ -2,7 +2,11 @@
 import server/scenarios { kill, start, wait }
 import ../samples { circuit }
 import ./helpers/expectations { expect_feeders, expect_refused }
-import ./helpers/requests { add_draft, add_panel, approve, approve_with_key, draft_json, get_panel }
+import ./helpers/jobs { Site, add_site }
+import ./helpers/requests {
+  add_amendment, add_draft, add_panel, approve, approve_with_key, draft_json, get_panel, move,
+  move_json,
+}
 import ./helpers/server { signed_in, with_server }
 
 with scenarios
@@ -21,6 +25,31 @@ test "a refused write runs again under its key, and a saved one gets its first r
     repeated = approve_with_key(waiting)
     expect repeated.status() == 200 and repeated.body == saved.body
     expect_feeders(get_panel(main_panel), [("MDP", 150, 0)])
+  })
+}
+
+test "a refused move runs again under its key, and its repeat doesn't undo a later move" {
+  with_server(() => {
+    Site { temp, mdp, dp1, lp1 } = add_site()
+    for id in [lp1, mdp] {
+      expect approve(add_draft(id, 0, [circuit([1], 60)])).status() == 200
+    }
+
+    mia = signed_in("mia").with_header("idempotency-key", "switch")
+    (path, body) = ("/panels/{dp1}/move", move_json(mdp))
+    expect_refused(mia.post(path, body), 409, "overloaded")
+    expect get_panel(dp1).json_at("last_move") == "null"
+
+    expect approve(add_amendment(mdp, 1, remove: [1])).status() == 200
+    saved = mia.post(path, body)
+    expect saved.status() == 200 and move(dp1, temp, by: "max").status() == 200
+
+    start([])
+    repeated = mia.post(path, body)
+    expect repeated.status() == 200 and repeated.body == saved.body
+    shown = get_panel(dp1)
+    expect shown.text_at("fed_from") == temp
+    expect shown.text_at("last_move.from") == mdp and shown.text_at("last_move.by") == "max"
   })
 }
 

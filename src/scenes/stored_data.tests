@@ -1,17 +1,45 @@
-// Data that earlier builds wrote still opens and works. Each folder in stored/ is as its build left
-// it, except that the zeros that padded state.1 were cut off.
-import server/scenarios { kill, start }
+// Opening the data folder, including those that earlier builds wrote.
+import io
+import server/scenarios { checkpoint, kill, start }
 import ../main
 import ./helpers/expectations {
   expect_circuit_changes, expect_circuits, expect_feeders, expect_in_force, expect_invisible,
   expect_just_moved, expect_switch_to_mdp,
 }
-import ./helpers/jobs { Site, fan, heater, labeled, lights, pump }
+import ./helpers/jobs { Site, add_site, fan, heater, labeled, lights, pump }
 import ./helpers/requests { add_amendment, add_draft, approve, get_panel, move, post_draft, retire }
-import ./helpers/server { crew_settings, signed_in }
+import ./helpers/server { crew_settings, signed_in, with_server }
 
 with scenarios
 
+// ## A missing folder
+
+test "with DATA_THERE, the server opens the job that's there" {
+  with_server(() => {
+    site = add_site()
+    was = site.bodies()
+    start(["DATA_THERE=1"])
+    expect site.bodies() == was
+  })
+}
+
+test "a missing folder starts an empty job, unless DATA_THERE is set" {
+  // A scene makes the usual folder itself, so this names another.
+  scenarios.run(main.main, autostart: false, settings: crew_settings + ["DATA=job"], () => {
+    since = checkpoint()
+    start(["DATA_THERE=1"])
+    expect since.exit_codes() == [2] and since.was_logged("DATA_THERE")
+    expect not io.exists("job")
+
+    start(["DATA_THERE="])  // In a scene, this unsets it.
+    expect signed_in("ann").get("/panels").int_at("panels.size") == 0
+    expect io.exists("job")
+  })
+}
+
+// ## Data from earlier builds
+
+// Each folder in stored/ is as its build left it, but without the zeros that padded state.1.
 fn with_stored_data(files: [(Str, [u8])], scene: fn()) {
   scenarios.run(main.main, settings: crew_settings + ["DATA=."], files: files, scene)
 }

@@ -99,6 +99,27 @@ test "a label of either kind of draft is judged as a panel's name is, even if it
   })
 }
 
+test "a label is refused before its panel is looked at, but after mixed kinds or a reused key" {
+  with_server(() => {
+    (ann, lp1) = (signed_in("ann"), add_site().lp1)
+    circuits = [labeled("Fan", 9), labeled("Pump\u{200b}", 1)]
+    for (panel, based_on) in [(lp1, 0), (lp1, 5), ("nowhere", 0)] {
+      expect_invisible(post_draft(panel, based_on, circuits), "circuits[1].label", "U+200B")
+      expect_invisible(post_amendment(panel, based_on, add: circuits), "add[1].label", "U+200B")
+    }
+
+    path = "/panels/{lp1}/drafts"
+    mixed = ann.post(path, amendment_json(0, [], circuits).replace(`"add"`, `"circuits":[],"add"`))
+    message = "remove and add can't be sent with circuits, feeder_amps or slots"
+    expect_refused(mixed, 400, "bad_request", message: message)
+    expect json.parse(mixed.body).member("field") is :missing
+
+    with_key = ann.with_header("idempotency-key", "used")
+    expect with_key.post(path, draft_json(0, [])).status() == 201
+    expect_refused(with_key.post(path, draft_json(0, circuits)), 409, "key_reused")
+  })
+}
+
 // ## Reasons
 
 test "hidden text alone is no reason, but a reason may have several lines" {
@@ -117,5 +138,18 @@ test "a reason may have invisible characters beside visible ones" {
     text = "Lights\u{200b}\n\u{a0}"
     id = add_draft(add_panel("MDP", "100"), 0, [])
     expect send_back(id, text).text_at("decision.reason") == text
+  })
+}
+
+test "a reason has up to 2,000 characters, and is judged after the caller but before the draft" {
+  with_server(() => {
+    (id, longest) = (add_draft(add_site().lp1, 0, []), "é".repeat(2_000))
+    expect_refused(send_back(id, "{longest}é"), 400, "bad_request", "reason")
+    returned = send_back(id, longest)
+    expect returned.status() == 200 and returned.text_at("decision.reason") == longest
+
+    expect_refused(send_back(id, "No."), 409, "already_decided")
+    expect_refused(send_back(id, "\u{200e}"), 400, "bad_request", "reason")
+    expect send_back(id, "\u{200e}", by: "ann").status() == 403
   })
 }

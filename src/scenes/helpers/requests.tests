@@ -49,8 +49,10 @@ pub fn add_panel(name: Str, amps: Str, fed_from: Str? = none, slots: Str = slots
 
 pub fn get_panel(id: Str) -> Reply { signed_in("bo").get("/panels/{id}") }
 
+pub fn move_json(fed_from: Str?) -> Text { "\{\"fed_from\":{fed_from_json(fed_from)}}" }
+
 pub fn move(panel_id: Str, fed_from: Str?, by: Str = "mia") -> Reply {
-  signed_in(by).post("/panels/{panel_id}/move", "\{\"fed_from\":{fed_from_json(fed_from)}}")
+  signed_in(by).post("/panels/{panel_id}/move", move_json(fed_from))
 }
 
 pub fn retire(panel_id: Str, by: Str = "mia") -> Reply {

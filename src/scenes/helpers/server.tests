@@ -2,9 +2,9 @@
 import server/scenarios { TestClient, as_user, checkpoint, move_clock }
 import ../../main
 
-// Mia is the master. Ann and Bo are electricians.
+// Mia and Max are masters. Ann and Bo are electricians.
 pub const crew_settings: List<Text> = [
-  "MASTERS=mia:mia-0123456789abcdef",
+  "MASTERS=mia:mia-0123456789abcdef,max:max-0123456789abcdef",
   "ELECTRICIANS=ann:ann-0123456789abcdef,bo:bo-0123456789abcdef",
 ]
 
