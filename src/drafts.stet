@@ -151,7 +151,7 @@ fn create(caller: SignedIn<Text>, request: Request, id: Str, new: NewDraft) -> R
 }
 
 fn create_whole(caller: SignedIn<Text>, request: Request, id: Str, new: NewDraft) -> Response {
-  claim before State.add_draft(job, _, _, panel_id, based_on, given) {
+  claim before State.add_whole_schedule(job, _, _, panel_id, based_on, given) {
     panel_id == id
       and based_on == new.based_on
       and new.circuits is some(asked)
@@ -172,7 +172,7 @@ fn create_whole(caller: SignedIn<Text>, request: Request, id: Str, new: NewDraft
     }
 
     draft_id = tx.new_id()
-    state.add_draft(tx, draft_id, id, new.based_on, schedule)
+    state.add_whole_schedule(tx, draft_id, id, new.based_on, schedule)
     Created(view(state, draft_id)).respond()
   })
 }
@@ -257,7 +257,7 @@ fn summary(state: State, id: Str, draft: Draft) -> DraftSummary {
     author: draft.author,
     written_at: draft.written_at,
     status: draft.status(),
-    is_up_to_date: state.is_current(draft),
+    is_up_to_date: state.is_pending_and_up_to_date(draft),
   }
 }
 

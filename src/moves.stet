@@ -66,7 +66,7 @@ pub fn State.move_panel(edit self, tx: Tx, id: Str, fed_from: Text?) {
   @check_depths(branch, feeders)
   @move_load(id, panel.feeders, feeders)
   @reroute(branch, feeders)
-  @record_move(id, LastMove { from: panel.fed_from(), by: tx.user_id, at: tx.now })
+  @set_last_move(id, LastMove { from: panel.fed_from(), by: tx.user_id, at: tx.now })
   prove if before.is_well_connected() { @has_rerouted(before, feeders) }
   proof if before.is_well_connected() {
     connections_follow(before, self, id, feeders)
@@ -74,7 +74,7 @@ pub fn State.move_panel(edit self, tx: Tx, id: Str, fed_from: Text?) {
   }
 }
 
-fn State.record_move(edit self, id: Str, last_move: LastMove) {
+fn State.set_last_move(edit self, id: Str, last_move: LastMove) {
   panel = @panels.get(id) else panic("a panel is never deleted")
   @panels.put(id, Panel { ..panel, last_move })
 }
@@ -154,9 +154,12 @@ fn State.move_load(edit self, id: Str, was: [Text], now: [Text]) {
 
   spec before = self
   carried = @feeder(id).load
-  left = was.filter(other => not now.has(other)).map(other => @feeder_with(other, carried, Load {}))
-  joined =
-    now.filter(other => not was.has(other)).map(other => @feeder_with(other, Load {}, carried))
+  left = was
+    .filter(other => not now.has(other))
+    .map(other => @feeder_after_load_change(other, carried, Load {}))
+  joined = now
+    .filter(other => not was.has(other))
+    .map(other => @feeder_after_load_change(other, Load {}, carried))
   check_have_room(joined)
   changed = left + joined
   prove every feeder in changed {
@@ -189,10 +192,4 @@ fn State.move_load(edit self, id: Str, was: [Text], now: [Text]) {
 
     @loads.put(feeder.panel_id, feeder.load)
   }
-}
-
-// A feeder as it would be if one share of its load went from `was` to `now`.
-fn State.feeder_with(self, id: Str, was: Load, now: Load) -> Feeder {
-  feeder = @feeder(id)
-  Feeder { ..feeder, load: feeder.load.replacing(was, now) }
 }

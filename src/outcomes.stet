@@ -177,7 +177,7 @@ pub spec fn State.is_up_to_date(self, draft: Draft) -> Bool {
 }
 
 // `now` is the next revision, which is put down for each slot that it changes, and for no other.
-spec fn has_recorded(was: Panel, now: Panel) -> Bool {
+spec fn records_changed_slots(was: Panel, now: Panel) -> Bool {
   now.revision == was.revision + 1 and every number: Ordinal {
     now.slot_history.last_change(number)
       == if changes.changes_slot(was.schedule, now.schedule, number) {

@@ -244,7 +244,7 @@ pub fn State.retire_panel(edit self, tx: Tx, id: Str) {
 }
 
 // Loads aren't checked until approval, since there may be room by then.
-pub fn State.add_draft(
+pub fn State.add_whole_schedule(
   edit self,
   tx: Tx,
   id: Str,
@@ -266,7 +266,8 @@ pub fn State.add_draft(
   }
 
   panel = error.found(@panels.get(panel_id))
-  check_is_current(panel, based_on)
+  check_is_live(panel)
+  check_revision(panel, based_on)
   if schedule.phases() != panel.schedule.phases() {
     fail error.new(422, "new slots have to have the panel's phases", code: "phases_changed")
   }
@@ -311,7 +312,8 @@ pub fn State.add_amendment(
   }
 
   panel = error.found(@panels.get(panel_id))
-  check_is_current(panel, based_on)
+  check_is_live(panel)
+  check_revision(panel, based_on)
   proposal = Proposal.amendment(Amendment.of(panel.schedule, remove, add))
   @check_allowance(tx)
   @drafts.insert(id, Draft { panel_id, based_on, proposal, author: tx.user_id, written_at: tx.now })
@@ -323,8 +325,7 @@ fn check_is_live(panel: Panel) {
   }
 }
 
-fn check_is_current(panel: Panel, based_on: Size) {
-  check_is_live(panel)
+fn check_revision(panel: Panel, based_on: Size) {
   if based_on != panel.revision {
     fail error.conflict(
       "the draft is based on revision {based_on}, but the panel is at {panel.revision}",
@@ -335,16 +336,14 @@ fn check_is_current(panel: Panel, based_on: Size) {
 
 // Any approval puts a whole schedule out of date, but an amendment outlasts those in other slots.
 fn check_is_up_to_date(panel: Panel, draft: Draft) {
+  check_is_live(panel)
   match draft.proposal {
-    :whole(_) => check_is_current(panel, draft.based_on)
-    :amendment(it) => {
-      check_is_live(panel)
-      if it.lowest_changed(panel.slot_history, draft.based_on) is some(number) {
-        fail error.conflict(
-          "slot {number} has changed since the draft was written",
-          code: "out_of_date",
-        )
-      }
+    :whole(_) => check_revision(panel, draft.based_on)
+    :amendment(it) => if it.lowest_changed(panel.slot_history, draft.based_on) is some(number) {
+      fail error.conflict(
+        "slot {number} has changed since the draft was written",
+        code: "out_of_date",
+      )
     }
   }
 }
@@ -364,9 +363,15 @@ fn State.feeder(self, id: Str) -> Feeder {
   Feeder { panel_id: id, panel_name: panel.name, capacity: panel.schedule.feeder_amps, load }
 }
 
+// A feeder as it would be if one share of its load went from `was` to `now`.
+fn State.feeder_after_load_change(self, id: Str, was: Load, now: Load) -> Feeder {
+  feeder = @feeder(id)
+  Feeder { ..feeder, load: feeder.load.replacing(was, now) }
+}
+
 // The feeders from a panel back to the supply, as they would be if `schedule` took the place of the
 // one in force.
-fn State.feeders_with(self, panel_id: Str, panel: Panel, schedule: Schedule) -> List<Feeder> {
+fn State.feeders_if_revised(self, panel_id: Str, panel: Panel, schedule: Schedule) -> List<Feeder> {
   claim result.size == panel.feeders.size
   claim every i, feeder in result {
     feeder.panel_id == panel.feeders[i]
@@ -382,14 +387,14 @@ fn State.feeders_with(self, panel_id: Str, panel: Panel, schedule: Schedule) -> 
 
   (was, now) = (Load.of(panel.schedule), Load.of(schedule))
   panel.feeders.map(id => {
-    feeder = @feeder(id)
+    feeder = @feeder_after_load_change(id, was, now)
     capacity = if id == panel_id { schedule.feeder_amps } else { feeder.capacity }
-    Feeder { ..feeder, capacity, load: feeder.load.replacing(was, now) }
+    Feeder { ..feeder, capacity }
   })
 }
 
 // Whether this draft could be approved now, if its feeders have room.
-pub fn State.is_current(self, draft: Draft) -> Bool {
+pub fn State.is_pending_and_up_to_date(self, draft: Draft) -> Bool {
   claim result == @is_up_to_date(draft)
 
   if draft.decision is not none { return false }
@@ -403,9 +408,9 @@ pub fn State.is_current(self, draft: Draft) -> Bool {
 pub fn State.feeders_if_approved(self, draft: Draft) -> List<Feeder>? {
   claim (result is not none) == @is_up_to_date(draft)
 
-  if not @is_current(draft) { return none }
+  if not @is_pending_and_up_to_date(draft) { return none }
   panel = @panels.get(draft.panel_id) else panic("a panel is never deleted")
-  @feeders_with(draft.panel_id, panel, draft.proposal.applied_to(panel.schedule))
+  @feeders_if_revised(draft.panel_id, panel, draft.proposal.applied_to(panel.schedule))
 }
 
 pub data Overloaded { feeders: List<Feeder> }
@@ -432,7 +437,7 @@ pub fn State.approve(edit self, tx: Tx, id: Str) {
       and (old @panels).row(draft.panel_id) is some(was) {
     @panels.row(draft.panel_id) is some(now)
       and draft.proposal.leads_to(was.schedule, now.schedule)
-      and has_recorded(was, now)
+      and records_changed_slots(was, now)
       and if (old self).is_safe() and draft.proposal is :amendment(it) { it.fits(was.schedule) }
   }
 
@@ -480,7 +485,7 @@ pub fn State.approve(edit self, tx: Tx, id: Str) {
 // written.
 fn State.revise(edit self, id: Str, panel: Panel, revised: Panel) {
   proved require @panels.row(id) == panel and revised.feeders == panel.feeders
-  proved require has_recorded(panel, revised)
+  proved require records_changed_slots(panel, revised)
   claim identical(@drafts, old @drafts)
   claim if fails { identical(self, old self) }
   claim if (old self).is_safe() {
@@ -493,7 +498,7 @@ fn State.revise(edit self, id: Str, panel: Panel, revised: Panel) {
 
   claim if (old self).is_safe() and placement.is_well_placed(revised.schedule) { @is_safe() }
 
-  feeders = @feeders_with(id, panel, revised.schedule)
+  feeders = @feeders_if_revised(id, panel, revised.schedule)
   check_have_room(feeders)
 
   spec before = self

@@ -13,12 +13,12 @@ fn sample_job() -> State {
   var state = State {}
   state.add_panel(tx_for("ann"), "main", "MDP", none, two_columns([]))
   state.add_panel(tx_for("ann"), "sub", "LP-1", "main", two_columns([]))
-  state.add_draft(tx_for("ann"), "stale", "sub", 0, two_columns([]))
-  state.add_draft(tx_for("ann"), "done", "sub", 0, two_columns([circuit([1], 50)]))
-  state.add_draft(tx_for("ann"), "stale twin", "sub", 0, two_columns([circuit([1], 50)]))
+  state.add_whole_schedule(tx_for("ann"), "stale", "sub", 0, two_columns([]))
+  state.add_whole_schedule(tx_for("ann"), "done", "sub", 0, two_columns([circuit([1], 50)]))
+  state.add_whole_schedule(tx_for("ann"), "stale twin", "sub", 0, two_columns([circuit([1], 50)]))
   state.approve(tx_for("mia"), "done")
-  state.add_draft(tx_for("ann"), "no change", "sub", 1, two_columns([circuit([1], 50)]))
-  state.add_draft(tx_for("ann"), "waiting", "sub", 1, two_columns([circuit([1], 60)]))
+  state.add_whole_schedule(tx_for("ann"), "no change", "sub", 1, two_columns([circuit([1], 50)]))
+  state.add_whole_schedule(tx_for("ann"), "waiting", "sub", 1, two_columns([circuit([1], 60)]))
   state
 }
 
@@ -128,7 +128,7 @@ test "only a master moves a panel, and that changes no schedule and no draft" {
     match slip {
       0 => state.approve(tx_for("mia"), "waiting")
       1 => state.return_draft(tx_for("mia"), "waiting", "It has moved.")
-      2 => state.add_draft(tx_for("mia"), "new", "main", 0, two_columns([]))
+      2 => state.add_whole_schedule(tx_for("mia"), "new", "main", 0, two_columns([]))
       else => state.edit_panel("sub", panel => panel.revision += 1)
     }
 
@@ -232,13 +232,13 @@ test "drafts and decisions stand" {
   expect broken_by("mia", state => state.mark("done", :returned, "mia")) == rule
   expect broken_by(
     "bo",
-    state => state.add_draft(tx_for("ann"), "forged", "main", 0, two_columns([])),
+    state => state.add_whole_schedule(tx_for("ann"), "forged", "main", 0, two_columns([])),
   ) == rule
 }
 
 test "a draft can't arrive already decided" {
   decided = broken_by("mia", state => {
-    state.add_draft(tx_for("mia"), "new", "main", 0, two_columns([]))
+    state.add_whole_schedule(tx_for("mia"), "new", "main", 0, two_columns([]))
     state.mark("new", :returned, "mia")
   })
 
@@ -352,7 +352,7 @@ test "a draft goes into force only if it's approved, and only in its own panel" 
   expect broken_by("ann", state => state.put_in_force("sub", "waiting")) == rule
 
   var job = job_with_spares()
-  job.add_draft(tx_for("ann"), "for spare", "spare", 0, two_columns([circuit([1])]))
+  job.add_whole_schedule(tx_for("ann"), "for spare", "spare", 0, two_columns([circuit([1])]))
   in_two_panels = broken_in(job, "mia", state => {
     state.approve(tx_for("mia"), "for spare")
     state.put_in_force("main", "for spare")
@@ -408,7 +408,7 @@ fn job_with_spares() -> State {
   var state = sample_job()
   state.add_panel(tx_for("ann"), "spare", "Spare", "main", two_columns([]))
   state.add_panel(tx_for("ann"), "old", "Old", "main", two_columns([]))
-  state.add_draft(tx_for("ann"), "too late", "old", 0, two_columns([circuit([1])]))
+  state.add_whole_schedule(tx_for("ann"), "too late", "old", 0, two_columns([circuit([1])]))
   state.retire_panel(tx_for("mia"), "old")
   state
 }
@@ -465,7 +465,7 @@ test "no feeder is overloaded" {
 
 test "a feeder can't shrink below what it carries" {
   var job = sample_job()
-  job.add_draft(tx_for("ann"), "smaller", "main", 0, two_columns([], feeder_amps: 49.99))
+  job.add_whole_schedule(tx_for("ann"), "smaller", "main", 0, two_columns([], feeder_amps: 49.99))
   shrunk = broken_in(job, "mia", state => {
     state.put_in_force("main", "smaller")
     state.mark("smaller", :approved, "mia")
