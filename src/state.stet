@@ -1,6 +1,6 @@
 // The stored data, and the changes that can be made to it.
 part state/rows, state/upgrades
-part state/moves
+part state/daily_count, state/panels, state/drafts, state/moves
 part state/rules, state/safety, state/outcomes, state/move_proofs
 
 import error
@@ -18,8 +18,6 @@ import ./placement
 import ./proposal { Proposal }
 import ./schedule { Capacity, Circuit, Circuits, Name, Ordinal, Phase, Schedule, SlotNumbers }
 import ./slot_history { SlotHistory }
-
-const max_depth = 50
 
 pub type State {
   pub readonly panels: store.Table<Text, Panel, store.InMemory, PanelIndexes> = store.Table(),
@@ -40,220 +38,6 @@ pub type State {
 pub State is store.Tables
 
 pub const database = saved_state.Database<State>.new()
-
-pub fn State.set_daily_limit(edit self, limit: DailyLimit) { @daily_limit = limit }
-
-// How many panels and drafts the caller has added today.
-fn State.tally(self, tx: Tx) -> Size { @tallies.get((tx.user_id, allowance.day_of(tx.now))) else 0 }
-
-// Call this after every other check, so that a request that's wrong gets its usual refusal.
-fn State.check_allowance(self, tx: Tx) {
-  claim succeeds == @has_allowance(tx)
-
-  if @tally(tx) >= @daily_limit {
-    fail error.new(
-      429,
-      "the daily limit of {@daily_limit} for your panels and drafts is used up, and resets at midnight UTC",
-      code: "daily_limit",
-    )
-  }
-}
-
-pub fn State.add_panel(
-  edit self,
-  tx: Tx,
-  id: Str,
-  name: SentName,
-  fed_from: Text?,
-  schedule: Schedule,
-) {
-  claim succeeds
-    == ((old self).accepts_panel(name, fed_from, schedule) and (old self).has_allowance(tx))
-  claim if succeeds {
-    @panels.differs_only_at(old @panels, id)
-      and @panels.row(id) is some(added)
-      and added.name == name
-      and added.schedule == schedule
-      and not added.is_retired
-      and (old self).hangs_from(id, added, fed_from)
-  }
-
-  claim if (old self).is_safe() and schedule.circuits.is_empty() { @is_safe() }
-
-  if names.first_invisible(name) is some(char) { fail names.refusal(char, "name") }
-
-  feeders = @feeders_under(fed_from, id, schedule)
-  @check_name_is_free(name)
-  @check_allowance(tx)
-  @panels.insert(id, Panel { name: Name(name), feeders, schedule, revision: 0 })
-}
-
-fn State.check_name_is_free(self, name: Str) {
-  claim fails == @is_name_taken(name)
-
-  if @panels.count_by(it => it.name, unicode.name_key(name)) > 0 {
-    fail error.conflict("another panel has that name", code: "name_taken")
-  }
-}
-
-// The feeders that a panel would have under `fed_from`. Fails if that couldn't feed it.
-fn State.feeders_under(self, fed_from: Text?, id: Str, schedule: Schedule) -> List<Text> {
-  var feeders: List<Text> = [id]
-  if fed_from is some(upstream_id) {
-    upstream = @panels.get(upstream_id)
-      else fail error.new(422, "fed_from isn't the id of a panel", code: "no_such_panel")
-    check_can_feed(upstream, schedule)
-    feeders.extend(upstream.feeders)
-  }
-
-  feeders
-}
-
-fn too_deep() -> error.Error {
-  error.new(422, "panels can be at most {max_depth} deep", code: "too_deep")
-}
-
-fn check_can_feed(upstream: Panel, schedule: Schedule) {
-  claim succeeds == can_feed(upstream, schedule)
-
-  if upstream.is_retired {
-    fail error.conflict("the panel upstream was retired", code: "retired")
-  }
-
-  if upstream.feeders.size >= max_depth { fail too_deep() }
-
-  // A load on a phase that isn't there would go uncounted on the one that really carries it.
-  available = upstream.schedule.phases()
-  for phase in schedule.phases() {
-    if not available.has(phase) {
-      fail error.new(422, "the panel upstream has no phase {phase.letter}", code: "no_such_phase")
-    }
-  }
-}
-
-// Frees the panel's name, as when it was entered with the wrong phases. Its drafts are kept.
-pub fn State.retire_panel(edit self, tx: Tx, id: Str) {
-  claim succeeds == (tx.role >= access.master_role and (old self).is_retirable(id))
-  claim if succeeds {
-    @panels.differs_only_at(old @panels, id)
-      and (old @panels).row(id) is some(was)
-      and @panels.row(id) == Panel { ..was, is_retired: true }
-  }
-
-  access.check_master(tx)
-  panel = error.found(@panels.get(id))
-  if not panel.schedule.circuits.is_empty() or @panels.count_by(it => it.fed_from, id) > 0 {
-    fail error.conflict("the panel has circuits, or feeds another panel", code: "in_use")
-  }
-
-  proof none_live_below(self, id)
-  @panels.put(id, Panel { ..panel, is_retired: true })
-}
-
-// Loads aren't checked until approval, since there may be room by then.
-pub fn State.add_whole_schedule(
-  edit self,
-  tx: Tx,
-  id: Str,
-  panel_id: Str,
-  based_on: Size,
-  schedule: Schedule,
-) {
-  claim succeeds
-    == ((old self).accepts_draft(panel_id, based_on, schedule) and (old self).has_allowance(tx))
-  claim if succeeds {
-    @drafts.differs_only_at(old @drafts, id)
-      and @drafts.row(id) == Draft {
-        panel_id,
-        based_on,
-        proposal: :whole(schedule),
-        author: tx.user_id,
-        written_at: tx.now,
-      }
-  }
-
-  panel = error.found(@panels.get(panel_id))
-  check_is_live(panel)
-  check_revision(panel, based_on)
-  if schedule.phases() != panel.schedule.phases() {
-    fail error.new(422, "new slots have to have the panel's phases", code: "phases_changed")
-  }
-
-  if placement.find_misplaced(schedule) is some(misplaced) { fail misplaced.refusal("circuits") }
-  @check_allowance(tx)
-  proposal = Proposal.whole(schedule)
-  @drafts.insert(id, Draft { panel_id, based_on, proposal, author: tx.user_id, written_at: tx.now })
-}
-
-// `remove` has the numbers of the slots to clear.
-pub fn State.add_amendment(
-  edit self,
-  tx: Tx,
-  id: Str,
-  panel_id: Str,
-  based_on: Size,
-  remove: SlotNumbers,
-  add: Circuits,
-) {
-  claim succeeds
-    == ((old self).accepts_amendment(panel_id, based_on, remove, add)
-      and (old self).has_allowance(tx))
-  claim if succeeds {
-    @drafts.differs_only_at(old @drafts, id)
-      and @drafts.row(id) is some(draft)
-      and draft == Draft {
-        panel_id,
-        based_on,
-        proposal: draft.proposal,
-        author: tx.user_id,
-        written_at: tx.now,
-      }
-      and draft.proposal is :amendment(stored)
-      and @panels.row(panel_id) is some(panel)
-      and stored.is_as_asked(panel.schedule, remove, add)
-  }
-
-  // What changed before it was written isn't held against it.
-  claim if succeeds and (old self).history_is_sound() {
-    @drafts.row(id) is some(draft) and @is_up_to_date(draft)
-  }
-
-  panel = error.found(@panels.get(panel_id))
-  check_is_live(panel)
-  check_revision(panel, based_on)
-  proposal = Proposal.amendment(Amendment.of(panel.schedule, remove, add))
-  @check_allowance(tx)
-  @drafts.insert(id, Draft { panel_id, based_on, proposal, author: tx.user_id, written_at: tx.now })
-}
-
-fn check_is_live(panel: Panel) {
-  if panel.is_retired {
-    fail error.conflict("the panel was retired", code: "retired")
-  }
-}
-
-fn check_revision(panel: Panel, based_on: Size) {
-  if based_on != panel.revision {
-    fail error.conflict(
-      "the draft is based on revision {based_on}, but the panel is at {panel.revision}",
-      code: "out_of_date",
-    )
-  }
-}
-
-// Any approval puts a whole schedule out of date, but an amendment outlasts those in other slots.
-fn check_is_up_to_date(panel: Panel, draft: Draft) {
-  check_is_live(panel)
-  match draft.proposal {
-    :whole(_) => check_revision(panel, draft.based_on)
-    :amendment(it) => if it.lowest_changed(panel.slot_history, draft.based_on) is some(number) {
-      fail error.conflict(
-        "slot {number} has changed since the draft was written",
-        code: "out_of_date",
-      )
-    }
-  }
-}
 
 pub data Feeder { panel_id: Text, panel_name: Text, capacity: Capacity, load: Load }
 
@@ -298,16 +82,6 @@ fn State.feeders_if_revised(self, panel_id: Str, panel: Panel, schedule: Schedul
     capacity = if id == panel_id { schedule.feeder_amps } else { feeder.capacity }
     Feeder { ..feeder, capacity }
   })
-}
-
-// Whether this draft could be approved now, if its feeders have room.
-pub fn State.is_pending_and_up_to_date(self, draft: Draft) -> Bool {
-  claim result == @is_up_to_date(draft)
-
-  if draft.decision is not none { return false }
-  panel = @panels.get(draft.panel_id) else panic("a panel is never deleted")
-  check_is_up_to_date(panel, draft) catch _ { return false }
-  true
 }
 
 // The feeders as approving this draft now would leave them. Returns none if it couldn't be approved
