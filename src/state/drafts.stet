@@ -11,7 +11,8 @@ pub fn State.add_whole_schedule(
   schedule: Schedule,
 ) {
   claim succeeds
-    == ((old self).accepts_draft(panel_id, based_on, schedule) and (old self).has_allowance(tx))
+    == ((old self).accepts_whole_schedule(panel_id, based_on, schedule)
+      and (old self).has_allowance(tx))
   claim if succeeds {
     @drafts.differs_only_at(old @drafts, id)
       and @drafts.row(id) == Draft {

@@ -1,11 +1,15 @@
-// When each change has to be accepted, and what it has to store, for the claims in state.stet. The
-// rules alone would be kept by a server that refused everything. None of this runs.
+// When each change has to be accepted, and what it has to store, for the claims in the other parts.
+// The rules alone would be kept by a server that refused everything. None of this runs.
 part of state
+
+// ## The daily count
 
 // Only the caller's own entries count, and only today's.
 spec fn State.has_allowance(self, tx: Tx) -> Bool {
   (@tallies.row((tx.user_id, allowance.day_of(tx.now))) else 0) < @daily_limit
 }
+
+// ## Panels
 
 spec fn State.accepts_panel(self, name: Text, fed_from: Text?, schedule: Schedule) -> Bool {
   names.first_invisible(name) is none and not @is_name_taken(name) and match fed_from {
@@ -36,6 +40,20 @@ spec fn State.hangs_from(self, id: Text, panel: Panel, fed_from: Text?) -> Bool 
       @panels.row(upstream_id) is some(upstream) and panel.feeders == [id] + upstream.feeders
   }
 }
+
+spec fn State.is_retirable(self, id: Text) -> Bool {
+  @panels.row(id) is some(panel)
+    and panel.schedule.circuits.is_empty()
+    and not @feeds_live_panel(id)
+}
+
+spec fn State.feeds_live_panel(self, id: Text) -> Bool {
+  any other_id: Text {
+    @panels.row(other_id) is some(other) and not other.is_retired and other.feeders.get(1) == id
+  }
+}
+
+// ## Moves
 
 spec fn State.accepts_move(self, id: Text, fed_from: Text?) -> Bool {
   @panels.row(id) is some(panel) and not panel.is_retired and match fed_from {
@@ -114,19 +132,14 @@ spec fn load_moved(feeder_id: Text, was: [Text], now: [Text], carried: Int) -> I
   (if now.has(feeder_id) { carried } else { 0 }) - (if was.has(feeder_id) { carried } else { 0 })
 }
 
-spec fn State.is_retirable(self, id: Text) -> Bool {
-  @panels.row(id) is some(panel)
-    and panel.schedule.circuits.is_empty()
-    and not @feeds_live_panel(id)
-}
+// ## Drafts
 
-spec fn State.feeds_live_panel(self, id: Text) -> Bool {
-  any other_id: Text {
-    @panels.row(other_id) is some(other) and not other.is_retired and other.feeders.get(1) == id
-  }
-}
-
-spec fn State.accepts_draft(self, panel_id: Text, based_on: Int, schedule: Schedule) -> Bool {
+spec fn State.accepts_whole_schedule(
+  self,
+  panel_id: Text,
+  based_on: Int,
+  schedule: Schedule,
+) -> Bool {
   @panels.row(panel_id) is some(panel)
     and not panel.is_retired
     and panel.revision == based_on
@@ -147,6 +160,19 @@ spec fn State.accepts_amendment(
     and amendment.is_possible(panel.schedule, remove, add)
 }
 
+// Nothing but the loads can stand in this draft's way.
+pub spec fn State.is_up_to_date(self, draft: Draft) -> Bool {
+  draft.decision is none
+    and @panels.row(draft.panel_id) is some(panel)
+    and not panel.is_retired
+    and match draft.proposal {
+      :whole(_) => panel.revision == draft.based_on
+      :amendment(it) => it.is_untouched(panel.slot_history, draft.based_on)
+    }
+}
+
+// ## Decisions
+
 spec fn State.is_pending(self, draft_id: Text) -> Bool {
   @drafts.row(draft_id) is some(draft) and draft.decision is none
 }
@@ -165,17 +191,6 @@ spec fn State.is_approvable(self, draft_id: Text) -> Bool {
     and not @would_overload(draft.panel_id, panel, draft.proposal.applied_to(panel.schedule))
 }
 
-// Nothing but the loads can stand in this draft's way.
-pub spec fn State.is_up_to_date(self, draft: Draft) -> Bool {
-  draft.decision is none
-    and @panels.row(draft.panel_id) is some(panel)
-    and not panel.is_retired
-    and match draft.proposal {
-      :whole(_) => panel.revision == draft.based_on
-      :amendment(it) => it.is_untouched(panel.slot_history, draft.based_on)
-    }
-}
-
 // `now` is the next revision, which is put down for each slot that it changes, and for no other.
 spec fn records_changed_slots(was: Panel, now: Panel) -> Bool {
   now.revision == was.revision + 1 and every number: Ordinal {
@@ -187,6 +202,8 @@ spec fn records_changed_slots(was: Panel, now: Panel) -> Bool {
       }
   }
 }
+
+// ## Feeder loads
 
 spec fn State.would_overload(self, panel_id: Text, panel: Panel, schedule: Schedule) -> Bool {
   any id in panel.feeders {
