@@ -8,7 +8,7 @@ import ./bodies { NoBody }
 import ./changes { Changes }
 import ./feeders { FeederView }
 import ./lists { PageSize }
-import ./names { SentCircuits }
+import ./sent { SentCircuits, SentSchedule }
 import ./proposal { Proposal }
 import ./schedule { Capacity, Circuits, Layout, Schedule, SlotNumbers }
 import ./state { database, Draft, Overloaded, Reason, State, Status }
@@ -151,28 +151,19 @@ fn create(caller: SignedIn<Text>, request: Request, id: Str, new: NewDraft) -> R
 }
 
 fn create_whole(caller: SignedIn<Text>, request: Request, id: Str, new: NewDraft) -> Response {
-  claim before State.add_whole_schedule(job, _, _, panel_id, based_on, given) {
+  claim before State.add_whole_schedule(_, _, _, panel_id, based_on, given) {
     panel_id == id
       and based_on == new.based_on
-      and new.circuits is some(asked)
-      and names.are_as_sent(given.circuits, asked)
-      and job.panels.row(id) is some(panel)
-      and given.feeder_amps == (new.feeder_amps else panel.schedule.feeder_amps)
-      and given.slots == (new.slots else panel.schedule.slots)
+      and given.circuits == new.circuits
+      and given.feeder_amps == new.feeder_amps
+      and given.slots == new.slots
   }
 
-  sent = error.check_field("circuits", new.circuits, "is needed")
+  circuits = error.check_field("circuits", new.circuits, "is needed")
+  sent = SentSchedule { feeder_amps: new.feeder_amps, slots: new.slots, circuits }
   database.write(request, caller, (state, tx) => {
-    circuits = names.accept_circuits(sent, "circuits")
-    current = error.found(state.panels.get(id)).schedule
-    schedule = Schedule {
-      feeder_amps: new.feeder_amps else current.feeder_amps,
-      slots: new.slots else current.slots,
-      circuits,
-    }
-
     draft_id = tx.new_id()
-    state.add_whole_schedule(tx, draft_id, id, new.based_on, schedule)
+    state.add_whole_schedule(tx, draft_id, id, new.based_on, sent)
     Created(view(state, draft_id)).respond()
   })
 }
@@ -182,7 +173,7 @@ fn create_amendment(caller: SignedIn<Text>, request: Request, id: Str, new: NewD
     panel_id == id
       and based_on == new.based_on
       and to_remove == (new.remove else [])
-      and names.are_as_sent(to_add, new.add else [])
+      and to_add == (new.add else [])
   }
 
   if new.circuits is not none or new.feeder_amps is not none or new.slots is not none {
@@ -197,7 +188,7 @@ fn create_amendment(caller: SignedIn<Text>, request: Request, id: Str, new: NewD
 
   database.write(request, caller, (state, tx) => {
     draft_id = tx.new_id()
-    state.add_amendment(tx, draft_id, id, new.based_on, remove, names.accept_circuits(add, "add"))
+    state.add_amendment(tx, draft_id, id, new.based_on, remove, add)
     Created(view(state, draft_id)).respond()
   })
 }

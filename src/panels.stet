@@ -6,7 +6,7 @@ import server/verbs { Verbs }
 import ./bodies { NoBody }
 import ./feeders { FeederView }
 import ./lists { PageSize }
-import ./names { SentName }
+import ./sent { SentName }
 import ./schedule { Capacity, Circuits, Layout, Schedule }
 import ./state { database, LastMove, Overloaded, State }
 

@@ -14,10 +14,13 @@ import ./allowance { DailyLimit }
 import ./amendment { Amendment }
 import ./changes
 import ./load { Load }
-import ./names { SentName }
+import ./visible_text
 import ./placement
 import ./proposal { Proposal }
 import ./schedule { Capacity, Circuit, Circuits, Name, Ordinal, Phase, Schedule, SlotNumbers }
+import ./sent {
+  are_labels_allowed, check_labels, circuits_of, is_as_sent, SentCircuits, SentName, SentSchedule,
+}
 import ./slot_history { SlotHistory }
 
 pub type State {

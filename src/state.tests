@@ -1,10 +1,34 @@
 // These break each rule on purpose. The routes never do, so nothing else would notice if a rule
 // were weakened.
 import ./samples { circuit, two_columns }
+import ./sent { SentCircuit }
 
 // Mia is the master.
 fn tx_for(name: Str) -> Tx {
   saved_state.fake_tx(name, Moment.epoch(), if name == "mia" { access.master_role } else { 0 })
+}
+
+fn as_sent(circuits: [Circuit]) -> SentCircuits {
+  circuits.map(it => SentCircuit {
+    label: it.label,
+    slots: it.slots,
+    amps: it.amps,
+    continuous: it.continuous,
+  })
+}
+
+// Adds a whole schedule that keeps the panel's slots.
+fn State.write(
+  edit self,
+  id: Str,
+  panel_id: Str,
+  based_on: Size,
+  circuits: [Circuit],
+  feeder_amps: Capacity? = none,
+  by: Str = "ann",
+) {
+  sent = SentSchedule { feeder_amps, slots: none, circuits: as_sent(circuits) }
+  @add_whole_schedule(tx_for(by), id, panel_id, based_on, sent)
 }
 
 // "main" feeds "sub". Of Ann's drafts for "sub", "done" was approved, which left "stale" out of
@@ -13,12 +37,12 @@ fn sample_job() -> State {
   var state = State {}
   state.add_panel(tx_for("ann"), "main", "MDP", none, two_columns([]))
   state.add_panel(tx_for("ann"), "sub", "LP-1", "main", two_columns([]))
-  state.add_whole_schedule(tx_for("ann"), "stale", "sub", 0, two_columns([]))
-  state.add_whole_schedule(tx_for("ann"), "done", "sub", 0, two_columns([circuit([1], 50)]))
-  state.add_whole_schedule(tx_for("ann"), "stale twin", "sub", 0, two_columns([circuit([1], 50)]))
+  state.write("stale", "sub", 0, [])
+  state.write("done", "sub", 0, [circuit([1], 50)])
+  state.write("stale twin", "sub", 0, [circuit([1], 50)])
   state.approve(tx_for("mia"), "done")
-  state.add_whole_schedule(tx_for("ann"), "no change", "sub", 1, two_columns([circuit([1], 50)]))
-  state.add_whole_schedule(tx_for("ann"), "waiting", "sub", 1, two_columns([circuit([1], 60)]))
+  state.write("no change", "sub", 1, [circuit([1], 50)])
+  state.write("waiting", "sub", 1, [circuit([1], 60)])
   state
 }
 
@@ -128,7 +152,7 @@ test "only a master moves a panel, and that changes no schedule and no draft" {
     match slip {
       0 => state.approve(tx_for("mia"), "waiting")
       1 => state.return_draft(tx_for("mia"), "waiting", "It has moved.")
-      2 => state.add_whole_schedule(tx_for("mia"), "new", "main", 0, two_columns([]))
+      2 => state.write("new", "main", 0, [], by: "mia")
       else => state.edit_panel("sub", panel => panel.revision += 1)
     }
 
@@ -230,15 +254,12 @@ test "drafts and decisions stand" {
     state => state.edit_draft("waiting", draft => draft.proposal = :whole(two_columns([]))),
   ) == rule
   expect broken_by("mia", state => state.mark("done", :returned, "mia")) == rule
-  expect broken_by(
-    "bo",
-    state => state.add_whole_schedule(tx_for("ann"), "forged", "main", 0, two_columns([])),
-  ) == rule
+  expect broken_by("bo", state => state.write("forged", "main", 0, [])) == rule
 }
 
 test "a draft can't arrive already decided" {
   decided = broken_by("mia", state => {
-    state.add_whole_schedule(tx_for("mia"), "new", "main", 0, two_columns([]))
+    state.write("new", "main", 0, [], by: "mia")
     state.mark("new", :returned, "mia")
   })
 
@@ -293,9 +314,9 @@ test "an out-of-date draft can't be forced through" {
 // "fan" was approved, and then taken out again.
 fn amended_job() -> State {
   var state = sample_job()
-  state.add_amendment(tx_for("ann"), "fan", "sub", 1, [], [circuit([2], 5)])
-  state.add_amendment(tx_for("ann"), "bell", "sub", 1, [], [circuit([2], 1)])
-  state.add_amendment(tx_for("ann"), "pump", "sub", 1, [], [circuit([4])])
+  state.add_amendment(tx_for("ann"), "fan", "sub", 1, [], as_sent([circuit([2], 5)]))
+  state.add_amendment(tx_for("ann"), "bell", "sub", 1, [], as_sent([circuit([2], 1)]))
+  state.add_amendment(tx_for("ann"), "pump", "sub", 1, [], as_sent([circuit([4])]))
   state.approve(tx_for("mia"), "fan")
   state.add_amendment(tx_for("ann"), "no fan", "sub", 2, [2], [])
   state.approve(tx_for("mia"), "no fan")
@@ -352,7 +373,7 @@ test "a draft goes into force only if it's approved, and only in its own panel" 
   expect broken_by("ann", state => state.put_in_force("sub", "waiting")) == rule
 
   var job = job_with_spares()
-  job.add_whole_schedule(tx_for("ann"), "for spare", "spare", 0, two_columns([circuit([1])]))
+  job.write("for spare", "spare", 0, [circuit([1])])
   in_two_panels = broken_in(job, "mia", state => {
     state.approve(tx_for("mia"), "for spare")
     state.put_in_force("main", "for spare")
@@ -408,7 +429,7 @@ fn job_with_spares() -> State {
   var state = sample_job()
   state.add_panel(tx_for("ann"), "spare", "Spare", "main", two_columns([]))
   state.add_panel(tx_for("ann"), "old", "Old", "main", two_columns([]))
-  state.add_whole_schedule(tx_for("ann"), "too late", "old", 0, two_columns([circuit([1])]))
+  state.write("too late", "old", 0, [circuit([1])])
   state.retire_panel(tx_for("mia"), "old")
   state
 }
@@ -465,7 +486,7 @@ test "no feeder is overloaded" {
 
 test "a feeder can't shrink below what it carries" {
   var job = sample_job()
-  job.add_whole_schedule(tx_for("ann"), "smaller", "main", 0, two_columns([], feeder_amps: 49.99))
+  job.write("smaller", "main", 0, [], feeder_amps: 49.99)
   shrunk = broken_in(job, "mia", state => {
     state.put_in_force("main", "smaller")
     state.mark("smaller", :approved, "mia")

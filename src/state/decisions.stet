@@ -131,13 +131,13 @@ pub fn State.return_draft(edit self, tx: Tx, id: Str, reason: Reason) {
   claim succeeds
     == (tx.role >= access.master_role
       and (old self).is_pending(id)
-      and names.shows_something(reason))
+      and visible_text.shows_something(reason))
   claim if succeeds {
     @has_decided(old self, id, Decision { outcome: :returned, by: tx.user_id, at: tx.now, reason })
   }
 
   access.check_master(tx)
-  if not names.shows_something(reason) {
+  if not visible_text.shows_something(reason) {
     fail error.with_field(error.bad_request("must have a visible character"), "reason")
   }
 

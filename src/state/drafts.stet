@@ -8,25 +8,23 @@ pub fn State.add_whole_schedule(
   id: Str,
   panel_id: Str,
   based_on: Size,
-  schedule: Schedule,
+  sent: SentSchedule,
 ) {
   claim succeeds
-    == ((old self).accepts_whole_schedule(panel_id, based_on, schedule)
+    == ((old self).accepts_whole_schedule(panel_id, based_on, sent)
       and (old self).has_allowance(tx))
   claim if succeeds {
-    @drafts.differs_only_at(old @drafts, id)
-      and @drafts.row(id) == Draft {
-        panel_id,
-        based_on,
-        proposal: :whole(schedule),
-        author: tx.user_id,
-        written_at: tx.now,
-      }
+    @has_written(old self, tx, id, panel_id, based_on)
+      and @drafts.row(id)?.proposal is some(:whole(stored))
+      and (old @panels).row(panel_id) is some(panel)
+      and is_as_sent(stored, sent, panel.schedule)
   }
 
+  check_labels(sent.circuits, "circuits")
   panel = error.found(@panels.get(panel_id))
   check_is_live(panel)
   check_revision(panel, based_on)
+  schedule = sent.filled_in(panel.schedule)
   if schedule.phases() != panel.schedule.phases() {
     fail error.new(422, "new slots have to have the panel's phases", code: "phases_changed")
   }
@@ -45,24 +43,16 @@ pub fn State.add_amendment(
   panel_id: Str,
   based_on: Size,
   remove: SlotNumbers,
-  add: Circuits,
+  add: SentCircuits,
 ) {
   claim succeeds
     == ((old self).accepts_amendment(panel_id, based_on, remove, add)
       and (old self).has_allowance(tx))
   claim if succeeds {
-    @drafts.differs_only_at(old @drafts, id)
-      and @drafts.row(id) is some(draft)
-      and draft == Draft {
-        panel_id,
-        based_on,
-        proposal: draft.proposal,
-        author: tx.user_id,
-        written_at: tx.now,
-      }
-      and draft.proposal is :amendment(stored)
+    @has_written(old self, tx, id, panel_id, based_on)
+      and @drafts.row(id)?.proposal is some(:amendment(stored))
       and @panels.row(panel_id) is some(panel)
-      and stored.is_as_asked(panel.schedule, remove, add)
+      and stored.is_as_asked(panel.schedule, remove, circuits_of(add))
   }
 
   // What changed before it was written isn't held against it.
@@ -70,10 +60,11 @@ pub fn State.add_amendment(
     @drafts.row(id) is some(draft) and @is_up_to_date(draft)
   }
 
+  check_labels(add, "add")
   panel = error.found(@panels.get(panel_id))
   check_is_live(panel)
   check_revision(panel, based_on)
-  proposal = Proposal.amendment(Amendment.of(panel.schedule, remove, add))
+  proposal = Proposal.amendment(Amendment.of(panel.schedule, remove, circuits_of(add)))
   @check_allowance(tx)
   @drafts.insert(id, Draft { panel_id, based_on, proposal, author: tx.user_id, written_at: tx.now })
 }

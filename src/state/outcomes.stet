@@ -12,7 +12,7 @@ spec fn State.has_allowance(self, tx: Tx) -> Bool {
 // ## Panels
 
 spec fn State.accepts_panel(self, name: Text, fed_from: Text?, schedule: Schedule) -> Bool {
-  names.first_invisible(name) is none and not @is_name_taken(name) and match fed_from {
+  visible_text.first_invisible(name) is none and not @is_name_taken(name) and match fed_from {
     none => true
     some(upstream_id) => @panels.row(upstream_id) is some(upstream) and can_feed(upstream, schedule)
   }
@@ -138,13 +138,14 @@ spec fn State.accepts_whole_schedule(
   self,
   panel_id: Text,
   based_on: Int,
-  schedule: Schedule,
+  sent: SentSchedule,
 ) -> Bool {
-  @panels.row(panel_id) is some(panel)
+  are_labels_allowed(sent.circuits)
+    and @panels.row(panel_id) is some(panel)
     and not panel.is_retired
     and panel.revision == based_on
-    and have_same_phases(panel.schedule, schedule)
-    and placement.is_well_placed(schedule)
+    and have_same_phases(panel.schedule, sent.filled_in(panel.schedule))
+    and placement.is_well_placed(sent.filled_in(panel.schedule))
 }
 
 spec fn State.accepts_amendment(
@@ -152,12 +153,33 @@ spec fn State.accepts_amendment(
   panel_id: Text,
   based_on: Int,
   remove: [Ordinal],
-  add: [Circuit],
+  add: SentCircuits,
 ) -> Bool {
-  @panels.row(panel_id) is some(panel)
+  are_labels_allowed(add)
+    and @panels.row(panel_id) is some(panel)
     and not panel.is_retired
     and panel.revision == based_on
-    and amendment.is_possible(panel.schedule, remove, add)
+    and amendment.is_possible(panel.schedule, remove, circuits_of(add))
+}
+
+// This draft, and no other, is new. It's pending, and is the caller's.
+spec fn State.has_written(
+  self,
+  before: State,
+  tx: Tx,
+  id: Text,
+  panel_id: Text,
+  based_on: Size,
+) -> Bool {
+  @drafts.differs_only_at(before.drafts, id)
+    and @drafts.row(id) is some(draft)
+    and draft == Draft {
+      panel_id,
+      based_on,
+      proposal: draft.proposal,
+      author: tx.user_id,
+      written_at: tx.now,
+    }
 }
 
 // Nothing but the loads can stand in this draft's way.

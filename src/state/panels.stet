@@ -24,7 +24,7 @@ pub fn State.add_panel(
 
   claim if (old self).is_safe() and schedule.circuits.is_empty() { @is_safe() }
 
-  if names.first_invisible(name) is some(char) { fail names.refusal(char, "name") }
+  if visible_text.first_invisible(name) is some(char) { fail visible_text.refusal(char, "name") }
 
   feeders = @feeders_under(fed_from, id, schedule)
   @check_name_is_free(name)

@@ -52,7 +52,7 @@ pub State is saved_state.Stored {
     names_are_visible = panels.all_changes(before.panels, (_, was, now) => {
       panel = now else return true
       if was is some(earlier) { return panel.name == earlier.name }
-      names.first_invisible(panel.name) is none
+      visible_text.first_invisible(panel.name) is none
     })
 
     kept_names_are_visible =
@@ -73,8 +73,8 @@ pub State is saved_state.Stored {
     labels_are_visible = drafts.all_changes(before.drafts, (_, was, now) => {
       (none, some(added)) = (was, now) else return true
       match added.proposal {
-        :whole(schedule) => names.have_visible_labels(schedule.circuits)
-        :amendment(it) => names.have_visible_labels(it.add)
+        :whole(schedule) => visible_text.have_visible_labels(schedule.circuits)
+        :amendment(it) => visible_text.have_visible_labels(it.add)
       }
     })
 
@@ -83,7 +83,7 @@ pub State is saved_state.Stored {
     proved require kept_labels_are_visible
 
     reasons_show = drafts.all_changes(before.drafts, (_, _, now) => {
-      names.shows_something(now?.decision?.reason else return true)
+      visible_text.shows_something(now?.decision?.reason else return true)
     })
 
     kept_reasons_show = tx.keeps_rule("a new reason shows something", reasons_show)
