@@ -7,7 +7,7 @@ import server/verbs { Verbs }
 import ./bodies { NoBody }
 import ./changes { Changes }
 import ./feeders { FeederView }
-import ./lists { PageSize }
+import ./lists { Cursor, PageSize }
 import ./sent { SentCircuits, SentSchedule }
 import ./proposal { Proposal }
 import ./schedule { Capacity, Circuits, Layout, Schedule, SlotNumbers }
@@ -227,7 +227,12 @@ fn show(_: SignedIn<Text>, request: Request, id: Str) -> DraftView {
   database.read(request, state => view(state, id))
 }
 
-data Wanted is http.Query { panel: Text?, status: Status?, from: Text = "", limit: PageSize = 50 }
+data Wanted is http.Query {
+  panel: Text?,
+  status: Status?,
+  from: Text = "",
+  limit: PageSize = lists.default_page_size,
+}
 
 data DraftSummary is Json {
   id: Text,
@@ -236,6 +241,10 @@ data DraftSummary is Json {
   written_at: Moment,
   status: Status,
   is_up_to_date: Bool,
+}
+
+DraftSummary is lists.Summary {
+  fn row_id(self) -> Str { @id }
 }
 
 fn summary(state: State, id: Str, draft: Draft) -> DraftSummary {
@@ -256,7 +265,7 @@ data DraftList { drafts: List<DraftSummary>, next: Text? }
 DraftList is Json { writes_null = true }
 
 fn list(_: SignedIn<Text>, request: Request, wanted: Wanted) -> DraftList {
-  lists.check_parameters(request, ["panel", "status", "from", "limit"])
+  lists.check_parameters<Wanted>(request)
   database.read(request, state => {
     if wanted.panel is some(id) and not state.panels.has(id) {
       fail error.with_field(
@@ -266,11 +275,9 @@ fn list(_: SignedIn<Text>, request: Request, wanted: Wanted) -> DraftList {
     }
 
     listing: (Text, Text) = (wanted.panel else "", wanted.status?.name else "")
-    name = "drafts.{listing.0}.{listing.1}"
-    last_id = lists.last_id(name, wanted.from, id => state.drafts.has(id))
-    rows = state.drafts.all_with_key(it => it.listing, listing).after(last_id)
-    page = rows.page("", wanted.limit, (id, draft) => summary(state, id, draft))
-    next = page.next.map(_ => lists.cursor(name, page.items[page.items.size - 1].id))
-    DraftList { drafts: page.items, next }
+    cursor = Cursor.read("drafts.{listing.0}.{listing.1}", wanted.from, id => state.drafts.has(id))
+    rows = state.drafts.all_with_key(it => it.listing, listing).after(cursor.last_id)
+    page = cursor.page(rows, wanted.limit, (id, draft) => summary(state, id, draft))
+    DraftList { drafts: page.items, next: page.next }
   })
 }

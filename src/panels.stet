@@ -5,10 +5,10 @@ import server/http { Created, Reply, Request, Response, SignedIn, Staff }
 import server/verbs { Verbs }
 import ./bodies { NoBody }
 import ./feeders { FeederView }
-import ./lists { PageSize }
+import ./lists { Cursor, PageSize }
 import ./sent { SentName }
 import ./schedule { Capacity, Circuits, Layout, Schedule }
-import ./state { database, LastMove, Overloaded, State }
+import ./state { database, LastMove, Overloaded, Panel, State }
 
 pub fn add_routes(edit router: http.Router<Text>) {
   router.write("POST /panels", create)
@@ -120,24 +120,29 @@ fn show(_: SignedIn<Text>, request: Request, id: Str) -> PanelView {
   database.read(request, state => view(state, id))
 }
 
-data Wanted is http.Query { from: Text = "", limit: PageSize = 50 }
+data Wanted is http.Query { from: Text = "", limit: PageSize = lists.default_page_size }
 
 data PanelSummary { id: Text, name: Text, fed_from: Text? }
 PanelSummary is Json { writes_null = true }
+
+PanelSummary is lists.Summary {
+  fn row_id(self) -> Str { @id }
+}
+
+// A retired panel isn't listed.
+fn summary(id: Str, panel: Panel) -> PanelSummary? {
+  if panel.is_retired { return none }
+  PanelSummary { id, name: panel.name, fed_from: panel.fed_from() }
+}
 
 data PanelList { panels: List<PanelSummary>, next: Text? }
 PanelList is Json { writes_null = true }
 
 fn list(_: SignedIn<Text>, request: Request, wanted: Wanted) -> PanelList {
-  lists.check_parameters(request, ["from", "limit"])
+  lists.check_parameters<Wanted>(request)
   database.read(request, state => {
-    last_id = lists.last_id("panels", wanted.from, id => state.panels.has(id))
-    page = state.panels.all().after(last_id).page("", wanted.limit, (id, panel) => {
-      if panel.is_retired { return none }
-      PanelSummary { id, name: panel.name, fed_from: panel.fed_from() }
-    })
-
-    next = page.next.map(_ => lists.cursor("panels", page.items[page.items.size - 1].id))
-    PanelList { panels: page.items, next }
+    cursor = Cursor.read("panels", wanted.from, id => state.panels.has(id))
+    page = cursor.page(state.panels.all().after(cursor.last_id), wanted.limit, summary)
+    PanelList { panels: page.items, next: page.next }
   })
 }
