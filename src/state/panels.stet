@@ -81,7 +81,7 @@ pub fn State.retire_panel(edit self, tx: Tx, id: Str) {
   claim if succeeds {
     @panels.differs_only_at(old @panels, id)
       and (old @panels).row(id) is some(was)
-      and @panels.row(id) == Panel { ..was, is_retired: true }
+      and identical(@panels.row(id), some(Panel { ..was, is_retired: true }))
   }
 
   access.check_master(tx)
