@@ -6,8 +6,8 @@
 // - The rest hold only if the job was sound to begin with, in the terms of safety.stet, and
 //   `keeps_rule` can't say that. They use `guard_rule`, and a proof that names what it assumes.
 //
-// Only the tests set `skips_proof`, since they break rules on purpose. `keeps_rule` allows for it,
-// and any other proof has to itself.
+// Only the tests set `skips_proof`, since they break rules on purpose. `keeps_rule` leaves their
+// changes out of its proof, and the other proofs here do so by hand.
 part of state
 
 pub State is saved_state.Stored {
@@ -23,7 +23,8 @@ pub State is saved_state.Stored {
     State { panels: _, drafts: _, loads: _, tallies: _, daily_limit: _ } = after
 
     // These aren't checked on a write, since they're about every row. They show that a sound job
-    // stays sound, so the rules' proofs may assume that. Those use them, so they come first.
+    // stays sound, which is why a rule's proof may assume that it was. They come first because
+    // some of those proofs also build on them.
     if not tx.skips_proof {
       // A move finds the panels that go with it by their connections.
       proved require if before.is_safe() and before.is_well_connected() { after.is_safe() }
